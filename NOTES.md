@@ -1,0 +1,14 @@
+# Notes
+
+## Open questions
+- **Can a case have several clerks?** SPEC.md says that no *case* is told twice, and that reach is the *subscriber's* choice. So here a case has one clerk at a time, and its next clerk isn't told what the last one was.
+- **Who knows that two publications are equivalent?** SPEC.md names no patent database, so clerks declare it. The broker never guesses from a number, not even that EP1000000A1 is EP1000000B1: some offices reuse a number under another kind code, and a wrong guess would hide a citation.
+- **Should mistakes be reversible?** SPEC.md only adds facts. So a link, a citation, an equivalence and a closing are all final.
+
+## Rules that must always hold
+1. My case is never told about a document that it already has, under that number or one known to be equivalent.
+2. Every notice shows a real chain of links, from my case to one where the document was cited, and the chain is within the reach that I chose.
+3. A closed case receives nothing, but still connects its relatives.
+4. My open case misses no citation within my reach, whether the citation, the link or my subscription came last.
+5. Nothing that the broker confirmed is lost, and a notice waits for me until I acknowledge it, even through a crash.
+6. Only I get my cases' notices, and nobody else can end my subscription or close my case.
