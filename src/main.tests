@@ -1,0 +1,42 @@
+// These tests run the real main on a simulated network, disk and clock.
+import server/scenarios { send_sigterm, write_bytes }
+
+with scenarios
+
+fn with_server(scenario: fn()) {
+  scenarios.run(main, settings: ["--listen", "127.0.0.1:8090"], scenario)
+}
+
+// Sends a line on the named connection, which stays open, and returns what arrives.
+fn send(connection: Str, line: Str) -> Text {
+  write_bytes(connection, "{line}\n", 5s).bytes().utf8_lossy()
+}
+
+fn receive(connection: Str) -> Text { write_bytes(connection, "", 1s).bytes().utf8_lossy() }
+
+test "a link needs two different filings, however they're spelled" {
+  with_server(() => {
+    expect send("ann", "LINK US1 P1") == "OK\n"
+    expect send("ann", "link p1 us1\r") == "OK\n"
+    expect send("ann", "LINK US16/123,456 us16123456") == "ERR self_link\n"
+    expect send("ann", "LINK US1") == "ERR bad_arguments\n"
+    expect send("ann", "LINK US1 P?") == "ERR bad_arguments\n"
+  })
+}
+
+test "a line that isn't a command closes the connection, and the lines after it aren't run" {
+  with_server(() => {
+    reply = write_bytes("ann", "HELLO\nLINK US1 P1\n", 1s)
+    expect reply.bytes() == "ERR unknown_command\n"
+    expect reply.is_closed()
+  })
+}
+
+test "a client is told why its connection ends" {
+  with_server(() => {
+    expect send("bob", "X".repeat(2_000)) == "BYE line_too_long\n"
+    expect send("ann", "LINK US1 P1") == "OK\n"
+    send_sigterm()
+    expect receive("ann") == "BYE shutting_down\n"
+  })
+}
