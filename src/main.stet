@@ -1,4 +1,4 @@
-// citations --listen HOST:PORT
+// TOKENS=CLERK:TOKEN,… citations --listen HOST:PORT
 //
 // A broker that spreads each cited document to the clerks of related patent applications. It keeps
 // its data in the folder that DATA names, or else in ./data. README.md describes the protocol.
@@ -7,6 +7,7 @@ import cli
 import net
 import system
 import tasks
+import server/config
 import server/listener
 import server/saved_state
 import ./broker { database }
@@ -16,13 +17,13 @@ data Options is cli.Cli {
   listen: net.Address,  // where clerks connect
 }
 
-fn serve(address: net.Address) {
+fn serve(address: net.Address, tokens: config.Tokens) {
   has_listened = listener.serve(
     address.host,
     address.port,
     talk.options,
     port => Console.line("listening on {address.line_with_port(port)}"),
-    connection => talk.handle_connection(edit connection),
+    connection => talk.handle_connection(edit connection, tokens),
     talk.send_goodbye,
   )
   if not has_listened { tasks.quit(1) }
@@ -33,5 +34,8 @@ fn serve(address: net.Address) {
 fn main() {
   system.private_file_modes()  // so that this machine's other users can't read what it saves
   options = cli.read<Options>("citations")
-  with saved_state.Store = database.open() { database.upkeep().run(() => serve(options.listen)) }
+  tokens = config.tokens_from_env("TOKENS")
+  with saved_state.Store = database.open() {
+    database.upkeep().run(() => serve(options.listen, tokens))
+  }
 }

@@ -1,11 +1,20 @@
 // These tests run the real main on a simulated network, disk and clock.
-import server/scenarios { send_sigterm, write_bytes }
+import server/scenarios { send_sigterm, wait, write_bytes }
 
 with scenarios
 
+fn token_of(clerk: Str) -> Text { "{clerk}-0123456789abcdef" }
+
+// Starts the server, and logs Ann and Bob in on connections of their names.
 fn with_server(scenario: fn()) {
-  scenarios.run(main, settings: ["--listen", "127.0.0.1:8090"], scenario)
+  tokens = "TOKENS=ann:{token_of("ann")},bob:{token_of("bob")}"
+  scenarios.run(main, settings: ["--listen", "127.0.0.1:8090", tokens], () => {
+    for clerk in ["ann", "bob"] { expect log_in(clerk, clerk) == "OK {clerk}\n" }
+    scenario()
+  })
 }
+
+fn log_in(connection: Str, clerk: Str) -> Text { send(connection, "LOGIN {token_of(clerk)}") }
 
 // Sends a line on the named connection, which stays open, and returns what arrives.
 fn send(connection: Str, line: Str) -> Text {
@@ -13,6 +22,29 @@ fn send(connection: Str, line: Str) -> Text {
 }
 
 fn receive(connection: Str) -> Text { write_bytes(connection, "", 1s).bytes().utf8_lossy() }
+
+test "nothing runs without a good token" {
+  with_server(() => {
+    (line, refusal) = each(
+      ("LINK US1 P1", "login_first"),
+      ("LOGIN ann", "bad_token"),
+      ("LOGIN", "bad_arguments"),
+      ("", "unknown_command"),
+    )
+    reply = write_bytes("stranger", "{line}\nLINK US1 P1\n", 1s)
+    expect reply.bytes() == "ERR {refusal}\n"
+    expect reply.is_closed()
+  })
+}
+
+test "a clerk may stay silent, but a stranger may not" {
+  with_server(() => {
+    expect receive("stranger") == ""
+    wait(2m)
+    expect receive("stranger") == "BYE idle\n"
+    expect send("ann", "LINK US1 P1") == "OK\n"
+  })
+}
 
 test "a link needs two different filings, however they're spelled" {
   with_server(() => {

@@ -1,6 +1,8 @@
 // Handles one connection. A command gets its reply only once its change is safely on disk.
 import error
 import net
+import server/auth_throttle
+import server/config
 import server/listener
 import server/rules
 import ./broker { Broker, database }
@@ -13,9 +15,32 @@ pub const options: listener.Options = listener.Options {
   shutdown_timeout: 4s,
 }
 
-pub fn handle_connection(edit connection: listener.Connection) {
+pub fn handle_connection(edit connection: listener.Connection, tokens: config.Tokens) {
+  connection.mark_idle()  // A shutdown doesn't wait for a connection that is between requests.
+  line = connection.read_line(max_line_size)
+  clerk = log_in(connection.socket, line, tokens) catch reason {
+    return connection.send("ERR {reason.name}\n")
+  }
+
+  connection.send("OK {clerk}\n")
+  connection.read_timeout = 30s
+  connection.idle_timeout = forever  // A clerk may only listen. TCP keepalive drops a dead one.
+  serve_clerk(edit connection)
+}
+
+// Returns the clerk's name.
+fn log_in(socket: net.Conn, line: [u8], tokens: config.Tokens) -> Text {
+  login = protocol.parse_login(line)
+  match auth_throttle.verify_token_text(socket, login.token, tokens) {
+    :valid(clerk) => clerk
+    :invalid => fail Refusal.bad_token
+    :try_later => fail Refusal.try_again
+  }
+}
+
+fn serve_clerk(edit connection: listener.Connection) {
   loop {
-    connection.mark_idle()  // A shutdown doesn't wait for a connection that is between requests.
+    connection.mark_idle()
     line = connection.read_line(max_line_size)
     reply = respond(line) catch e {
       match e {
