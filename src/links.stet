@@ -1,7 +1,11 @@
 // The links between filings, which join them into families.
 import server/store
+import ./chain { Chain, Reach }
 import ./numbers { Filing }
 import ./refusal { Refusal }
+
+// One change may visit a whole family, so this bounds how long it holds up the others.
+const max_links_per_family = 10_000
 
 data Link {}
 
@@ -13,8 +17,52 @@ pub fn Links.new() -> Links { Links {} }
 
 pub fn Links.has(self, from: Filing, to: Filing) -> Bool { @pairs.has((from, to)) }
 
-pub fn Links.add(edit self, first: Filing, second: Filing) {
+pub fn Links.is_real(self, chain: Chain) -> Bool {
+  every i in 1..chain.filings.size { @has(chain.filings[i - 1], chain.filings[i]) }
+}
+
+fn Links.neighbors(self, filing: Filing) -> List<Filing> {
+  @pairs.all().under(filing).keys().map(pair => pair.1)
+}
+
+// If this fails, the link may have been added, so discard the draft.
+pub fn Links.add(edit self, first: Filing, second: Filing, max_links: Int = max_links_per_family) {
   if first == second { fail Refusal.self_link }
   @pairs.put((first, second), Link {})
   @pairs.put((second, first), Link {})
+  if @count_in_family(first) > max_links { fail Refusal.family_too_large }
+}
+
+fn Links.count_in_family(self, member: Filing) -> Int {
+  var seen = Set.of([member]), waiting: List<Filing> = [member], link_ends = 0
+  while waiting.pop() is some(filing) {
+    for neighbor in @neighbors(filing) {
+      link_ends += 1
+      if seen.add(neighbor) { waiting.push(neighbor) }
+    }
+  }
+
+  link_ends / 2
+}
+
+// Continues `start` in every direction, without turning back through it, until the whole chain is
+// `reach` links long. Returns the shortest such chain to each filing, nearest first, beginning with
+// `start` itself.
+pub fn Links.walk(self, start: Chain, reach: Reach) -> Map<Filing, Chain> {
+  var found = Map<Filing, Chain>(), frontier: List<Chain> = [start]
+  found[start.end()] = start
+  for _ in start.length()..reach {
+    var next = List<Chain>()
+    for chain in frontier {
+      for neighbor in @neighbors(chain.end()) {
+        if found.has(neighbor) or start.filings.has(neighbor) { continue }
+        found[neighbor] = chain.then(neighbor)
+        next.push(chain.then(neighbor))
+      }
+    }
+
+    frontier = next
+  }
+
+  found
 }

@@ -1,8 +1,9 @@
 // Why a request was refused. The client gets "ERR" and the case's name, and nothing has changed.
 pub type Refusal =
-  | login_first      // A connection has to begin with LOGIN.
-  | bad_token        // No clerk has that token.
-  | try_again        // The address has sent too many wrong tokens.
-  | unknown_command  // The line isn't a command.
-  | bad_arguments    // An argument is missing, extra, malformed or out of range.
-  | self_link        // A filing can't be linked to itself.
+  | login_first       // A connection has to begin with LOGIN.
+  | bad_token         // No clerk has that token.
+  | try_again         // The address has sent too many wrong tokens.
+  | unknown_command   // The line isn't a command.
+  | bad_arguments     // An argument is missing, extra, malformed or out of range.
+  | self_link         // A filing can't be linked to itself.
+  | family_too_large  // The link would put a family over its quota.

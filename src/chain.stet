@@ -1,0 +1,23 @@
+// A route through a family.
+import ./numbers { Filing }
+
+pub const max_reach = 32
+
+// The most links that may lie between a case and a relative whose citations it hears of.
+pub type Reach = Int where 1 <= it <= max_reach
+
+// Filings in a row, each linked to the next.
+pub data Chain { filings: List<Filing> } where filings.size >= 1
+
+pub fn Chain.at(filing: Filing) -> Chain { Chain { filings: [filing] } }
+
+pub fn Chain.start(self) -> Filing { @filings[0] }
+
+pub fn Chain.end(self) -> Filing { @filings[@filings.size - 1] }
+
+// The number of links.
+pub fn Chain.length(self) -> Size { @filings.size - 1 }
+
+pub fn Chain.then(self, next: Filing) -> Chain { Chain { filings: @filings + [next] } }
+
+pub fn Chain.reversed(self) -> Chain { Chain { filings: @filings.reversed() } }
