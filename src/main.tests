@@ -1,4 +1,5 @@
 // These tests run the real main on a simulated network, disk and clock.
+import tasks
 import server/scenarios { send_sigterm, wait, write_bytes }
 
 with scenarios
@@ -70,5 +71,18 @@ test "a client is told why its connection ends" {
     expect send("ann", "LINK US1 P1") == "OK\n"
     send_sigterm()
     expect receive("ann") == "BYE shutting_down\n"
+  })
+}
+
+test "when two clerks subscribe to a case at once, only one gets it" {
+  with_server(() => {
+    replies = simulate(only: [], () => {
+      tasks.map(["ann", "bob"], clerk => send(clerk, "SUBSCRIBE US1 2"))
+    })
+
+    expect replies.sorted() == ["ERR not_your_case\n", "OK\n"]
+
+    winner = if replies[0] == "OK\n" { "ann" } else { "bob" }
+    expect send("bob", "STATUS US1") == "OK subscribed 2 {winner}\n"
   })
 }

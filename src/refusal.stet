@@ -7,3 +7,5 @@ pub type Refusal =
   | bad_arguments     // An argument is missing, extra, malformed or out of range.
   | self_link         // A filing can't be linked to itself.
   | family_too_large  // The link would put a family over its quota.
+  | not_your_case     // Another clerk subscribes to the case.
+  | case_closed       // The case is closed, which is final.

@@ -5,8 +5,10 @@ import server/auth_throttle
 import server/config
 import server/listener
 import server/rules
-import ./broker { Broker, database }
-import ./protocol { Command, max_line_size }
+import ./broker { database }
+import ./cases { Clerk }
+import ./commands
+import ./protocol { max_line_size }
 import ./refusal { Refusal }
 
 pub const options: listener.Options = listener.Options {
@@ -25,11 +27,10 @@ pub fn handle_connection(edit connection: listener.Connection, tokens: config.To
   connection.send("OK {clerk}\n")
   connection.read_timeout = 30s
   connection.idle_timeout = forever  // A clerk may only listen. TCP keepalive drops a dead one.
-  serve_clerk(edit connection)
+  serve_clerk(edit connection, clerk)
 }
 
-// Returns the clerk's name.
-fn log_in(socket: net.Conn, line: [u8], tokens: config.Tokens) -> Text {
+fn log_in(socket: net.Conn, line: [u8], tokens: config.Tokens) -> Clerk {
   login = protocol.parse_login(line)
   match auth_throttle.verify_token_text(socket, login.token, tokens) {
     :valid(clerk) => clerk
@@ -38,11 +39,11 @@ fn log_in(socket: net.Conn, line: [u8], tokens: config.Tokens) -> Text {
   }
 }
 
-fn serve_clerk(edit connection: listener.Connection) {
+fn serve_clerk(edit connection: listener.Connection, clerk: Clerk) {
   loop {
     connection.mark_idle()
     line = connection.read_line(max_line_size)
-    reply = respond(line) catch e {
+    reply = respond(clerk, line) catch e {
       match e {
         // The client may be speaking another protocol, so its later lines mustn't run as commands.
         Refusal(:unknown_command) => return connection.send("ERR unknown_command\n")
@@ -58,15 +59,13 @@ fn serve_clerk(edit connection: listener.Connection) {
   }
 }
 
-fn respond(line: [u8]) -> Text {
-  command = protocol.parse(line)
-  database.change(rules.no_caller(), (state, _) => run(edit state, command))
-  "OK"
-}
-
-fn run(edit state: Broker, command: Command) {
-  match command {
-    :link(first, second) => state.link(first, second)
+fn respond(clerk: Clerk, line: [u8]) -> Text {
+  match protocol.parse(line) {
+    :query(query) => "OK {commands.answer(database.state(), query)}"
+    :command(command) => {
+      database.change(rules.no_caller(), (state, _) => commands.run(edit state, clerk, command))
+      "OK"
+    }
   }
 }
 

@@ -1,0 +1,49 @@
+// Who looks after each case, and which cases are closed.
+import server/store
+import ./chain { Reach }
+import ./numbers { Filing }
+import ./refusal { Refusal }
+
+pub type Clerk = Text
+
+pub data Subscription { clerk: Clerk, reach: Reach }
+
+pub type Status = unassigned | subscribed(Subscription) | closed
+
+// A filing needn't be registered. One that has no row is unassigned.
+pub type Cases { statuses: store.Table<Filing, Status> = store.Table() }
+pub Cases is store.Tables
+
+pub fn Cases.new() -> Cases { Cases {} }
+
+pub fn Cases.status(self, case: Filing) -> Status { @statuses.get(case) else :unassigned }
+
+pub fn Cases.subscription(self, case: Filing) -> Subscription? {
+  if @status(case) is :subscribed(subscription) { subscription } else { none }
+}
+
+// Every change of status goes through here, on behalf of `clerk`.
+pub fn Cases.set_status(edit self, clerk: Clerk, case: Filing, take status: Status) {
+  // A case that has a clerk is theirs alone to change, and a closed case stays closed.
+  claim succeeds == match (old self).status(case) {
+    :unassigned => true
+    :subscribed(current) => current.clerk == clerk
+    :closed => status is :closed
+  }
+
+  claim if succeeds {
+    @status(case) == old status
+  } else {
+    @status(case) == (old self).status(case)
+  }
+
+  claim every other: Filing { other == case or @status(other) == (old self).status(other) }
+
+  match @status(case) {
+    :unassigned => {}
+    :subscribed(current) => if current.clerk != clerk { fail Refusal.not_your_case }
+    :closed => if status is not :closed { fail Refusal.case_closed }
+  }
+
+  @statuses.put(case, status)
+}

@@ -1,0 +1,25 @@
+// Carries out a parsed request.
+import ./broker { Broker }
+import ./cases { Clerk }
+import ./protocol { Command, Query }
+
+// If this fails, discard the draft. Every command is safe to repeat.
+pub fn run(edit state: Broker, clerk: Clerk, command: Command) {
+  match command {
+    :link(first, second) => state.link(first, second)
+    :subscribe(case, reach) => state.subscribe(clerk, case, reach)
+    :unsubscribe(case) => state.unsubscribe(clerk, case)
+    :close(case) => state.close(clerk, case)
+  }
+}
+
+// Returns what follows "OK" in the reply.
+pub fn answer(state: Broker, query: Query) -> Text {
+  match query {
+    :status(case) => match state.cases.status(case) {
+      :unassigned => "unassigned"
+      :subscribed(subscription) => "subscribed {subscription.reach} {subscription.clerk}"
+      :closed => "closed"
+    }
+  }
+}

@@ -1,0 +1,34 @@
+// Helpers that drive a Broker by protocol lines, with no network or disk.
+import server/saved_state
+import ./broker { Broker }
+import ./commands
+import ./protocol
+
+pub data Office { state: Broker = Broker() }
+
+// Saves a draft as the store would, once it has passed the rules.
+fn Office.save(edit self, take draft: Broker) {
+  var tx = saved_state.fake_tx("", Moment.epoch())
+  saved_state.run_rules(@state, draft, edit tx)
+  expect tx.broken_rule is none
+  @state = draft
+}
+
+// Returns the reply.
+pub fn Office.ask(edit self, clerk: Str, line: Str) -> Text {
+  request = protocol.parse(line) catch reason { return "ERR {reason.name}" }
+  match request {
+    :query(query) => "OK {commands.answer(@state, query)}"
+    :command(command) => {
+      var draft = copy @state
+      commands.run(edit draft, clerk, command) catch reason { return "ERR {reason.name}" }
+      @save(draft)
+      "OK"
+    }
+  }
+}
+
+// Runs commands that have to succeed. They're separated by semicolons.
+pub fn Office.run(edit self, clerk: Str, lines: Str) {
+  for line in lines.split(';') { expect @ask(clerk, line) == "OK" }
+}
