@@ -1,13 +1,30 @@
 // Everything that the broker saves, and what each command does to it. Nothing here waits. A command
 // edits a draft, which is discarded if the command is refused.
+//
+// A command never posts a notice itself, since one link can owe millions of them. It leaves leads,
+// and `follow_leads` turns those into notices, a batch at a time.
 import server/saved_state
 import server/store
 import ./cases { Cases, Clerk, Subscription }
-import ./chain { Reach }
+import ./chain { Chain, Reach, max_reach }
+import ./holdings { Holdings }
+import ./leads { Lead, Leads }
 import ./links { Links }
-import ./numbers { Filing }
+import ./mailboxes { Mailboxes, Notice }
+import ./numbers { Document, Filing }
+import ./refusal { Refusal }
 
-pub type Broker { links: Links = Links(), pub readonly cases: Cases = Cases() }
+// About how many rows one batch looks at, while other changes wait.
+const steps_per_batch = 2_000
+
+pub type Broker {
+  links: Links = Links(),
+  pub readonly cases: Cases = Cases(),
+  holdings: Holdings = Holdings(),
+  leads: Leads = Leads(),
+  pub readonly mailboxes: Mailboxes = Mailboxes(),
+}
+
 pub Broker is store.Tables
 
 pub Broker is saved_state.Stored {
@@ -18,20 +35,99 @@ pub const database = saved_state.Database<Broker>.new()
 
 pub fn Broker.new() -> Broker { Broker {} }
 
+// ## Facts
+
 pub fn Broker.link(edit self, first: Filing, second: Filing) {
   if @links.has(first, second) { return }
   @links.add(first, second)
 }
 
-// Also changes the reach of a subscription that the clerk already has.
+pub fn Broker.cite(edit self, filing: Filing, document: Document) {
+  if @holdings.is_cited(filing, document) { return }
+  index = @holdings.add_cited(filing, document)
+  for _, chain in @links.walk(Chain.at(filing), max_reach) {
+    if chain.length() > 0 {
+      @add_lead(Lead { chain: chain.reversed(), first_unread: index })
+    }
+  }
+}
+
+// ## Subscriptions
+
+// Also changes the reach of a subscription that the clerk already has. A notice that's waiting may
+// or may not have been seen, so it can be neither dropped nor sent anew. It has to stay in reach.
 pub fn Broker.subscribe(edit self, clerk: Clerk, case: Filing, reach: Reach) {
   @cases.set_status(clerk, case, :subscribed(Subscription { clerk, reach }))
+  for (_, notice) in @mailboxes.for_case(case) {
+    if notice.chain.length() > reach { fail Refusal.unacknowledged }
+  }
 }
 
 pub fn Broker.unsubscribe(edit self, clerk: Clerk, case: Filing) {
   @cases.set_status(clerk, case, :unassigned)
+  if not @mailboxes.for_case(case).is_empty() { fail Refusal.unacknowledged }
 }
 
 pub fn Broker.close(edit self, clerk: Clerk, case: Filing) {
   @cases.set_status(clerk, case, :closed)
+  for (key, _) in @mailboxes.for_case(case) { @mailboxes.withdraw(key) }
+}
+
+pub fn Broker.acknowledge(edit self, clerk: Clerk, number: Int) {
+  @mailboxes.acknowledge(clerk, number)
+}
+
+// ## From leads to notices
+
+// The subscription of the case at the chain's start, if the whole chain is within its reach.
+fn Broker.subscription_covering(self, chain: Chain) -> Subscription? {
+  subscription = try @cases.subscription(chain.start())
+  if chain.length() <= subscription.reach { subscription } else { none }
+}
+
+fn Broker.add_lead(edit self, take lead: Lead) {
+  if @subscription_covering(lead.chain) is some(subscription) {
+    @leads.add(subscription.clerk, lead)
+  }
+}
+
+// The clerks for whom `follow_leads` has something to do.
+pub fn Broker.clerks_with_work(self) -> List<Clerk> {
+  @leads.clerks().filter(clerk => @mailboxes.has_room(clerk))
+}
+
+pub fn Broker.follow_leads(edit self, clerk: Clerk, max_steps: Int = steps_per_batch) {
+  var steps = 0
+  while steps < max_steps and @mailboxes.has_room(clerk) {
+    lead = @leads.take_first(clerk) else return
+    steps += 1
+
+    // Since the lead was added, its case may have closed, changed hands or narrowed its reach.
+    subscription = @subscription_covering(lead.chain) else continue
+    if subscription.clerk != clerk { continue }
+    steps += @read_citations(clerk, lead.chain, lead.first_unread, max_steps)
+  }
+}
+
+// Returns how many it read. If it has to stop early, it leaves a lead to the rest.
+fn Broker.read_citations(edit self, clerk: Clerk, chain: Chain, first: Int, max_steps: Int) -> Int {
+  var index = first
+  while @holdings.citation(chain.end(), index) is some(document) {
+    if index - first >= max_steps or not @mailboxes.has_room(clerk) {
+      @leads.add(clerk, Lead { chain, first_unread: index })
+      break
+    }
+
+    @tell_if_new(clerk, chain, document)
+    index += 1
+  }
+
+  index - first
+}
+
+// This is the only place where a notice is made.
+fn Broker.tell_if_new(edit self, clerk: Clerk, chain: Chain, document: Document) {
+  if @holdings.get(chain.start(), document) is not none { return }
+  @holdings.add_told(chain.start(), document)
+  @mailboxes.post(clerk, Notice { document, chain })
 }

@@ -26,3 +26,71 @@ test "a reach is from 1 to 32" {
   reach = each("", "0", "33", "-1", "two", "99999999999999999999")
   expect office.ask("ann", "SUBSCRIBE US1 {reach}") == "ERR bad_arguments"
 }
+
+// ## Citations
+
+// US1 and EP2 share the earlier filing P, and US3 continues US1.
+fn family() -> Office {
+  var office = Office {}
+  office.run("ann", "LINK US1 P; LINK EP2 P; LINK US3 US1")
+  office
+}
+
+test "a citation goes to each relative whose reach covers it, and not to its own case" {
+  var office = family()
+  office.run("ann", "SUBSCRIBE US1 2; SUBSCRIBE US3 2; SUBSCRIBE OTHER 32")
+  office.run("bob", "SUBSCRIBE EP2 3; CITE EP2 D1; CITE US3 D2")
+  expect office.notices("ann") == ["NOTICE 1 US1 D2 VIA US1 US3", "NOTICE 2 US1 D1 VIA US1 P EP2"]
+  expect office.notices("bob") == ["NOTICE 1 EP2 D2 VIA EP2 P US1 US3"]
+}
+
+test "a case isn't told about a document twice, or about one that was cited against it" {
+  var office = family()
+  office.run("ann", "SUBSCRIBE US1 2; CITE US1 D1; CITE EP2 D1; CITE EP2 us7,654,321")
+  expect office.notices("ann") == ["NOTICE 1 US1 US7654321 VIA US1 P EP2"]
+  office.run("ann", "ACK 1; CITE EP2 US7654321; CITE US3 US7654321")
+  expect office.notices("ann") == []
+}
+
+test "a closed case loses its waiting notices, but still connects and informs its relatives" {
+  var office = family()
+  office.run("ann", "SUBSCRIBE US1 3; SUBSCRIBE US3 3; CITE EP2 D1")
+  expect office.notices("ann").size == 2
+  office.run("ann", "CITE EP2 D2; CLOSE US1; CITE US1 D3")
+  expect office.notices("ann") == [
+    "NOTICE 2 US3 D1 VIA US3 US1 P EP2",
+    "NOTICE 3 US3 D3 VIA US3 US1",
+    "NOTICE 4 US3 D2 VIA US3 US1 P EP2",
+  ]
+}
+
+test "a waiting notice has to be acknowledged before its subscription can leave it behind" {
+  var office = family()
+  office.run("ann", "SUBSCRIBE US1 3; CITE EP2 D1")
+  expect office.notices("ann").size == 1
+  line = each("SUBSCRIBE US1 1", "UNSUBSCRIBE US1")
+  expect office.ask("ann", line) == "ERR unacknowledged"
+  office.run("ann", "SUBSCRIBE US1 2; ACK 1; {line}")
+}
+
+test "a clerk can only acknowledge their own notices, and only those that were made" {
+  var office = family()
+  office.run("ann", "SUBSCRIBE US1 1; CITE P D1; CITE P D2; CITE P D3")
+  expect office.notices("ann").size == 3
+  expect office.ask("bob", "ACK 1") == "ERR no_such_notice"
+  expect office.ask("ann", "ACK 4") == "ERR no_such_notice"
+  office.run("ann", "ACK 2; ACK 2; ACK 0")
+  expect office.notices("ann") == ["NOTICE 3 US1 D3 VIA US1 P"]
+}
+
+test "a full mailbox holds back only its own clerk's notices, and loses none" {
+  var office = family()
+  office.run("ann", "SUBSCRIBE US1 1")
+  for i in 1..=1_001 { office.run("ann", "CITE P D{i}") }
+  expect office.notices("ann").size == 1_000
+
+  office.run("bob", "SUBSCRIBE X 1; LINK X Y; CITE Y D1")
+  expect office.notices("bob") == ["NOTICE 1 X D1 VIA X Y"]
+  office.run("ann", "ACK 1000")
+  expect office.notices("ann") == ["NOTICE 1001 US1 D1001 VIA US1 P"]
+}

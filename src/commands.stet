@@ -7,9 +7,11 @@ import ./protocol { Command, Query }
 pub fn run(edit state: Broker, clerk: Clerk, command: Command) {
   match command {
     :link(first, second) => state.link(first, second)
+    :cite(filing, document) => state.cite(filing, document)
     :subscribe(case, reach) => state.subscribe(clerk, case, reach)
     :unsubscribe(case) => state.unsubscribe(clerk, case)
     :close(case) => state.close(clerk, case)
+    :acknowledge(number) => state.acknowledge(clerk, number)
   }
 }
 

@@ -32,3 +32,16 @@ pub fn Office.ask(edit self, clerk: Str, line: Str) -> Text {
 pub fn Office.run(edit self, clerk: Str, lines: Str) {
   for line in lines.split(';') { expect @ask(clerk, line) == "OK" }
 }
+
+pub fn Office.follow_leads(edit self, clerk: Str, max_steps: Int) {
+  var draft = copy @state
+  draft.follow_leads(clerk, max_steps)
+  @save(draft)
+}
+
+// Follows leads until there's nothing to do, and returns the clerk's unacknowledged notices.
+pub fn Office.notices(edit self, clerk: Str) -> List<Text> {
+  while @state.clerks_with_work() is [next, ..] { @follow_leads(next, 100) }
+  @state.mailboxes.after(clerk, 0)
+    .map((((_, number), notice)) => protocol.notice_line(number, notice))
+}

@@ -1,6 +1,7 @@
-// The lines that clients send. README.md describes them.
+// The lines that clients send, and the notices that they get. README.md describes them.
 import ./chain { Reach }
-import ./numbers { Filing }
+import ./mailboxes { Notice }
+import ./numbers { Document, Filing }
 import ./refusal { Refusal }
 
 pub const max_line_size = 1_024
@@ -9,9 +10,11 @@ pub type Request = command(Command) | query(Query)
 
 pub type Command =
   | link(Filing, Filing)
+  | cite(Filing, Document)
   | subscribe(Filing, Reach)
   | unsubscribe(Filing)
   | close(Filing)
+  | acknowledge(Int)
 
 pub type Query = status(Filing)
 
@@ -37,17 +40,27 @@ pub fn parse_login(line: [u8]) -> Login {
 pub fn parse(line: [u8]) -> Request {
   match split(line) {
     ("LINK", [first, second]) => :command(:link(filing(first), filing(second)))
+    ("CITE", [case, cited]) => :command(:cite(filing(case), document(cited)))
     ("SUBSCRIBE", [case, links]) => :command(:subscribe(filing(case), reach(links)))
     ("UNSUBSCRIBE", [case]) => :command(:unsubscribe(filing(case)))
     ("CLOSE", [case]) => :command(:close(filing(case)))
+    ("ACK", [number]) => :command(:acknowledge(whole_number(number)))
     ("STATUS", [case]) => :query(:status(filing(case)))
-    ("LINK" | "SUBSCRIBE" | "UNSUBSCRIBE" | "CLOSE" | "STATUS", _) => fail Refusal.bad_arguments
+    ("LINK" | "CITE" | "SUBSCRIBE" | "UNSUBSCRIBE" | "CLOSE" | "ACK" | "STATUS", _) =>
+      fail Refusal.bad_arguments
     else => fail Refusal.unknown_command
   }
 }
 
 fn filing(word: Str) -> Filing { numbers.parse_filing(word) else fail Refusal.bad_arguments }
 
+fn document(word: Str) -> Document { numbers.parse_document(word) else fail Refusal.bad_arguments }
+
 fn whole_number(word: Str) -> Int { word.parse_digits(10) else fail Refusal.bad_arguments }
 
 fn reach(word: Str) -> Reach { Reach.of(whole_number(word)) else fail Refusal.bad_arguments }
+
+pub fn notice_line(number: Int, notice: Notice) -> Text {
+  route = notice.chain.filings.map(each => "{each}").join(" ")
+  "NOTICE {number} {notice.chain.start()} {notice.document} VIA {route}"
+}

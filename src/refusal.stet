@@ -9,3 +9,5 @@ pub type Refusal =
   | family_too_large  // The link would put a family over its quota.
   | not_your_case     // Another clerk subscribes to the case.
   | case_closed       // The case is closed, which is final.
+  | no_such_notice    // The clerk has had no notice with so high a number.
+  | unacknowledged    // The change would leave a notice that's waiting outside any subscription.

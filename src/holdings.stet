@@ -1,0 +1,44 @@
+// The documents that each filing has: those cited against it, and those that it was told about.
+import server/store
+import ./numbers { Document, Filing }
+
+// `position` is how many documents the case had before this one.
+pub type Holding = cited | told(position: Int)
+
+data Citation { document: Document }
+
+pub type Holdings {
+  held: store.Table<(Filing, Document), Holding> = store.Table(),
+  // Each filing's citations again, counted from 0, so that a reader can resume where it stopped.
+  citations: store.Table<(Filing, Int), Citation> = store.Table(),
+}
+
+pub Holdings is store.Tables
+
+pub fn Holdings.new() -> Holdings { Holdings {} }
+
+pub fn Holdings.get(self, filing: Filing, document: Document) -> Holding? {
+  @held.get((filing, document))
+}
+
+pub fn Holdings.is_cited(self, filing: Filing, document: Document) -> Bool {
+  @get(filing, document) is some(:cited)
+}
+
+pub fn Holdings.citation_count(self, filing: Filing) -> Int { @citations.count_under(filing) }
+
+pub fn Holdings.citation(self, filing: Filing, index: Int) -> Document? {
+  @citations.get((filing, index))?.document
+}
+
+// Returns the new citation's index.
+pub fn Holdings.add_cited(edit self, filing: Filing, document: Document) -> Int {
+  index = @citation_count(filing)
+  @citations.insert((filing, index), Citation { document })
+  @held.put((filing, document), :cited)
+  index
+}
+
+pub fn Holdings.add_told(edit self, case: Filing, document: Document) {
+  @held.insert((case, document), :told(@held.count_under(case)))
+}

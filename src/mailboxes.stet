@@ -1,0 +1,61 @@
+// The notices that each clerk has yet to acknowledge.
+import server/store
+import ./cases { Clerk }
+import ./chain { Chain }
+import ./numbers { Document, Filing }
+import ./refusal { Refusal }
+
+// A clerk's further notices wait, as leads, until they acknowledge some of these.
+pub const max_unacknowledged = 1_000
+
+// The chain runs from the case that's being told to the filing where the document was cited.
+pub data Notice { document: Document, chain: Chain }
+
+// A clerk's notices are numbered from 1, and no number is used twice.
+pub type NoticeKey = (Clerk, Int)
+
+data Counter { last_number: Int }
+
+data NoticeIndexes { case: store.Index<Filing> }
+
+NoticeIndexes is store.Indexes<NoticeKey, Notice> {
+  fn add_keys(edit self, _key: NoticeKey, notice: Notice) { @case.add(notice.chain.start()) }
+}
+
+pub type Mailboxes {
+  counters: store.Table<Clerk, Counter> = store.Table(),
+  notices: store.Table<NoticeKey, Notice, store.InMemory, NoticeIndexes> = store.Table(),
+}
+
+pub Mailboxes is store.Tables
+
+pub fn Mailboxes.new() -> Mailboxes { Mailboxes {} }
+
+pub fn Mailboxes.last_number(self, clerk: Clerk) -> Int { @counters.get(clerk)?.last_number else 0 }
+
+pub fn Mailboxes.has_room(self, clerk: Clerk) -> Bool {
+  @notices.count_under(clerk) < max_unacknowledged
+}
+
+// The clerk's notices that have a higher number, in order.
+pub fn Mailboxes.after(self, clerk: Clerk, number: Int) -> List<(NoticeKey, Notice)> {
+  @notices.all().under(clerk).after((clerk, number)).to_list()
+}
+
+pub fn Mailboxes.for_case(self, case: Filing) -> List<(NoticeKey, Notice)> {
+  @notices.all_with_key(it => it.case, case).to_list()
+}
+
+pub fn Mailboxes.post(edit self, clerk: Clerk, take notice: Notice) {
+  number = @last_number(clerk) + 1
+  @counters.put(clerk, Counter { last_number: number })
+  @notices.insert((clerk, number), notice)
+}
+
+pub fn Mailboxes.withdraw(edit self, key: NoticeKey) { @notices.remove(key) }
+
+// Acknowledges every notice up to and including this number.
+pub fn Mailboxes.acknowledge(edit self, clerk: Clerk, number: Int) {
+  if number > @last_number(clerk) { fail Refusal.no_such_notice }
+  for key in @notices.all().under(clerk).through((clerk, number)).keys() { @notices.remove(key) }
+}
