@@ -37,9 +37,9 @@ pub fn Mailboxes.has_room(self, clerk: Clerk) -> Bool {
   @notices.count_under(clerk) < max_unacknowledged
 }
 
-// The clerk's notices that have a higher number, in order.
-pub fn Mailboxes.after(self, clerk: Clerk, number: Int) -> List<(NoticeKey, Notice)> {
-  @notices.all().under(clerk).after((clerk, number)).to_list()
+// The clerk's first notices that have a higher number.
+pub fn Mailboxes.after(self, clerk: Clerk, number: Int, limit: Int) -> List<(NoticeKey, Notice)> {
+  @notices.all().under(clerk).after((clerk, number)).limit(limit).to_list()
 }
 
 pub fn Mailboxes.for_case(self, case: Filing) -> List<(NoticeKey, Notice)> {

@@ -1,6 +1,8 @@
 // These tests run the real main on a simulated network, disk and clock.
 import tasks
-import server/scenarios { send_sigterm, wait, write_bytes }
+import server/scenarios {
+  close, power_loss, send_sigterm, set_disk_fault, start, wait, write_bytes,
+}
 
 with scenarios
 
@@ -20,6 +22,11 @@ fn log_in(connection: Str, clerk: Str) -> Text { send(connection, "LOGIN {token_
 // Sends a line on the named connection, which stays open, and returns what arrives.
 fn send(connection: Str, line: Str) -> Text {
   write_bytes(connection, "{line}\n", 5s).bytes().utf8_lossy()
+}
+
+// Sends commands that have to succeed, and bring this connection no notice.
+fn run(connection: Str, lines: Str) {
+  for line in lines.split(';') { expect send(connection, line) == "OK\n" }
 }
 
 fn receive(connection: Str) -> Text { write_bytes(connection, "", 1s).bytes().utf8_lossy() }
@@ -84,5 +91,83 @@ test "when two clerks subscribe to a case at once, only one gets it" {
 
     winner = if replies[0] == "OK\n" { "ann" } else { "bob" }
     expect send("bob", "STATUS US1") == "OK subscribed 2 {winner}\n"
+  })
+}
+
+// ## Notices
+
+test "a notice is pushed to the case's clerk, and to nobody else" {
+  with_server(() => {
+    expect receive("stranger") == ""
+    run("ann", "LINK US1 P; LINK EP2 P; SUBSCRIBE US1 2")
+    run("bob", "CITE EP2 D1")
+    expect receive("ann") == "NOTICE 1 US1 D1 VIA US1 P EP2\n"
+    run("bob", "CITE P D2")
+    expect receive("ann") == "NOTICE 2 US1 D2 VIA US1 P\n"
+    expect receive(each("ann", "bob", "stranger")) == ""
+  })
+}
+
+test "a notice waits until it's acknowledged, and keeps its number" {
+  with_server(() => {
+    run("ann", "LINK US1 P; SUBSCRIBE US1 1")
+    run("bob", "CITE P D1; CITE P D2")
+    expect receive("ann").lines().size == 2
+    run("ann", "ACK 1")
+    close("ann")
+    run("bob", "CITE P D3")
+
+    power_loss()
+    start([])
+    expect log_in("back", "ann") == "OK ann\nNOTICE 2 US1 D2 VIA US1 P\nNOTICE 3 US1 D3 VIA US1 P\n"
+    expect send("again", "LOGIN {token_of("ann")} 2") == "OK ann\nNOTICE 3 US1 D3 VIA US1 P\n"
+    expect send("ahead", "LOGIN {token_of("ann")} 4") == "ERR no_such_notice\n"
+  })
+}
+
+test "when two clerks cite one document at once, a relative hears of it once" {
+  with_server(() => {
+    expect log_in("feed", "bob") == "OK bob\n"
+    run("ann", "LINK US1 A; LINK US1 B; SUBSCRIBE US1 1")
+    simulate(only: [], () => {
+      _ = tasks.all(() => run("bob", "CITE A D1"), () => run("feed", "CITE B D1"))
+    })
+
+    expect receive("ann") is "NOTICE 1 US1 D1 VIA US1 A\n" | "NOTICE 1 US1 D1 VIA US1 B\n"
+  })
+}
+
+test "a citation that can't be saved isn't spread, and can be sent again" {
+  with_server(() => {
+    run("ann", "LINK US1 P; SUBSCRIBE US1 1")
+    set_disk_fault(:full)
+    expect send("bob", "CITE P D1") == "ERR try_again\n"
+    expect receive("ann") == ""
+
+    set_disk_fault(:ok)
+    run("bob", "CITE P D1")
+    expect receive("ann") == "NOTICE 1 US1 D1 VIA US1 P\n"
+  })
+}
+
+// This runs many times, each with a different fault inside `simulate`: a crash, a power loss, a
+// full disk or a failed sync, at each write and sync in turn.
+test "whatever fails, a confirmed citation gives exactly one notice" {
+  with_server(() => {
+    run("ann", "LINK US1 P; SUBSCRIBE US1 1")
+    close("ann")
+    reply = simulate(() => {
+      answer = send("bob", "CITE P D1")
+      wait(1s)  // The notice is made in this time.
+      answer
+    })
+
+    if reply != "OK\n" {
+      expect log_in("retry", "bob") == "OK bob\n"
+      run("retry", "CITE P D1")
+    }
+
+    wait(5s)
+    expect log_in("back", "ann") == "OK ann\nNOTICE 1 US1 D1 VIA US1 P\n"
   })
 }

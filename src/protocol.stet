@@ -18,8 +18,8 @@ pub type Command =
 
 pub type Query = status(Filing)
 
-// A connection's first line.
-pub data Login { token: Text }
+// A connection's first line. `last_seen` acknowledges notices before they can be sent again.
+pub data Login { token: Text, last_seen: Int? = none }
 
 // Returns the verb in upper case, and the words after it.
 fn split(line: [u8]) -> (Text, List<Str>) {
@@ -32,6 +32,7 @@ fn split(line: [u8]) -> (Text, List<Str>) {
 pub fn parse_login(line: [u8]) -> Login {
   match split(line) {
     ("LOGIN", [token]) => Login { token }
+    ("LOGIN", [token, number]) => Login { token, last_seen: whole_number(number) }
     ("LOGIN", _) => fail Refusal.bad_arguments
     else => fail Refusal.login_first
   }

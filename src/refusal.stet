@@ -1,8 +1,9 @@
-// Why a request was refused. The client gets "ERR" and the case's name, and nothing has changed.
+// Why a request was refused. The client gets "ERR" and the case's name. Nothing has changed,
+// unless it's `try_again`, after which the command may or may not have been saved.
 pub type Refusal =
   | login_first       // A connection has to begin with LOGIN.
   | bad_token         // No clerk has that token.
-  | try_again         // The address has sent too many wrong tokens.
+  | try_again         // The store failed, or the address has sent too many wrong tokens.
   | unknown_command   // The line isn't a command.
   | bad_arguments     // An argument is missing, extra, malformed or out of range.
   | self_link         // A filing can't be linked to itself.

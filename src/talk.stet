@@ -1,4 +1,5 @@
-// Handles one connection. A command gets its reply only once its change is safely on disk.
+// Handles one connection. A command gets its reply only once its change is safely on disk, and a
+// notice is sent only once it's there too.
 import error
 import net
 import server/auth_throttle
@@ -8,11 +9,14 @@ import server/rules
 import ./broker { database }
 import ./cases { Clerk }
 import ./commands
-import ./protocol { max_line_size }
+import ./protocol { Command, max_line_size }
 import ./refusal { Refusal }
+
+const notices_per_write = 50
 
 pub const options: listener.Options = listener.Options {
   files_per_connection: 0,
+  memory_per_connection: 256 << 10,  // A write of the longest notices, and their copies.
   request_read_timeout: 30s,
   shutdown_timeout: 4s,
 }
@@ -32,40 +36,79 @@ pub fn handle_connection(edit connection: listener.Connection, tokens: config.To
 
 fn log_in(socket: net.Conn, line: [u8], tokens: config.Tokens) -> Clerk {
   login = protocol.parse_login(line)
-  match auth_throttle.verify_token_text(socket, login.token, tokens) {
-    :valid(clerk) => clerk
+  clerk = match auth_throttle.verify_token_text(socket, login.token, tokens) {
+    :valid(name) => name
     :invalid => fail Refusal.bad_token
     :try_later => fail Refusal.try_again
   }
+
+  if login.last_seen is some(number) { save(clerk, :acknowledge(number)) }
+  clerk
 }
 
 fn serve_clerk(edit connection: listener.Connection, clerk: Clerk) {
+  var last_sent = 0
   loop {
-    connection.mark_idle()
-    line = connection.read_line(max_line_size)
-    reply = respond(clerk, line) catch e {
-      match e {
-        // The client may be speaking another protocol, so its later lines mustn't run as commands.
-        Refusal(:unknown_command) => return connection.send("ERR unknown_command\n")
-        Refusal(reason) => "ERR {reason.name}"
-        error.Error(failure) => {
-          Log.line("can't save a change: {failure}")
-          "ERR try_again"
-        }
-      }
+    last_sent = send_notices(edit connection, clerk, last_sent)
+    line = read_line_or_news(edit connection, clerk, last_sent) else continue
+    reply = respond(clerk, line) catch reason {
+      // The client may be speaking another protocol, so its later lines mustn't run as commands.
+      if reason is :unknown_command { return connection.send("ERR {reason.name}\n") }
+      "ERR {reason.name}"
     }
 
     connection.send("{reply}\n")
   }
 }
 
+// Sends the next few notices, and returns the number of the last. They're read just before they're
+// written, with no wait between, so that none has been withdrawn.
+fn send_notices(edit connection: listener.Connection, clerk: Clerk, last_sent: Int) -> Int {
+  var lines = "", last = last_sent
+  for ((_, number), notice) in database.state().mailboxes
+      .after(clerk, last_sent, notices_per_write) {
+    lines.add("{protocol.notice_line(number, notice)}\n")
+    last = number
+  }
+
+  connection.send(lines)
+  connection.flush()  // Otherwise they'd wait behind the saves of any commands that have arrived.
+  last
+}
+
+// Returns none if there may be a notice to send.
+fn read_line_or_news(
+  edit connection: listener.Connection,
+  clerk: Clerk,
+  last_sent: Int,
+) -> List<u8>? {
+  news = database.watch(
+    state => not state.mailboxes.after(clerk, last_sent, 1).is_empty()
+  ) catch _ {
+    fail listener.EndReason.aborted
+  }
+
+  connection.mark_idle()
+  connection.read_line_or(max_line_size, news.key, () => news.is_due())
+}
+
 fn respond(clerk: Clerk, line: [u8]) -> Text {
   match protocol.parse(line) {
     :query(query) => "OK {commands.answer(database.state(), query)}"
     :command(command) => {
-      database.change(rules.no_caller(), (state, _) => commands.run(edit state, clerk, command))
+      save(clerk, command)
       "OK"
     }
+  }
+}
+
+fn save(clerk: Clerk, command: Command) fails Refusal {
+  database.change(
+    rules.no_caller(),
+    (state, _) => commands.run(edit state, clerk, command),
+  ) catch error.Error(failure) {
+    Log.line("can't save a change: {failure}")
+    fail Refusal.try_again
   }
 }
 
