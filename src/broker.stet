@@ -39,7 +39,25 @@ pub fn Broker.new() -> Broker { Broker {} }
 
 pub fn Broker.link(edit self, first: Filing, second: Filing) {
   if @links.has(first, second) { return }
+  around_first = @links.walk(Chain.at(first), max_reach)
+  around_second = @links.walk(Chain.at(second), max_reach)
   @links.add(first, second)
+  @lead_across(around_first, second, around_second)
+  @lead_across(around_second, first, around_first)
+}
+
+// Sends the cases around one end of a new link to explore past its other end, if that's now nearer
+// to them. Both walks are from before the link was added.
+fn Broker.lead_across(
+  edit self,
+  around_near_end: Map<Filing, Chain>,
+  far_end: Filing,
+  around_far_end: Map<Filing, Chain>,
+) {
+  for case, chain in around_near_end {
+    if around_far_end.get(case) is some(known) and known.length() <= chain.length() + 1 { continue }
+    @add_lead(Lead { chain: chain.reversed().then(far_end), task: :explore })
+  }
 }
 
 pub fn Broker.cite(edit self, filing: Filing, document: Document) {
@@ -47,7 +65,7 @@ pub fn Broker.cite(edit self, filing: Filing, document: Document) {
   index = @holdings.add_cited(filing, document)
   for _, chain in @links.walk(Chain.at(filing), max_reach) {
     if chain.length() > 0 {
-      @add_lead(Lead { chain: chain.reversed(), first_unread: index })
+      @add_lead(Lead { chain: chain.reversed(), task: :read(index) })
     }
   }
 }
@@ -61,6 +79,8 @@ pub fn Broker.subscribe(edit self, clerk: Clerk, case: Filing, reach: Reach) {
   for (_, notice) in @mailboxes.for_case(case) {
     if notice.chain.length() > reach { fail Refusal.unacknowledged }
   }
+
+  @add_lead(Lead { chain: Chain.at(case), task: :explore })
 }
 
 pub fn Broker.unsubscribe(edit self, clerk: Clerk, case: Filing) {
@@ -105,8 +125,23 @@ pub fn Broker.follow_leads(edit self, clerk: Clerk, max_steps: Int = steps_per_b
     // Since the lead was added, its case may have closed, changed hands or narrowed its reach.
     subscription = @subscription_covering(lead.chain) else continue
     if subscription.clerk != clerk { continue }
-    steps += @read_citations(clerk, lead.chain, lead.first_unread, max_steps)
+    steps += match lead.task {
+      :read(first) => @read_citations(clerk, lead.chain, first, max_steps)
+      :explore => @explore(lead.chain, subscription.reach)
+    }
   }
+}
+
+// Leaves a lead to each relative that has citations, and returns how many filings it visited.
+fn Broker.explore(edit self, start: Chain, reach: Reach) -> Int {
+  found = @links.walk(start, reach)
+  for relative, chain in found {
+    if chain.length() > 0 and @holdings.citation_count(relative) > 0 {
+      @add_lead(Lead { chain, task: :read(0) })
+    }
+  }
+
+  found.size
 }
 
 // Returns how many it read. If it has to stop early, it leaves a lead to the rest.
@@ -114,7 +149,7 @@ fn Broker.read_citations(edit self, clerk: Clerk, chain: Chain, first: Int, max_
   var index = first
   while @holdings.citation(chain.end(), index) is some(document) {
     if index - first >= max_steps or not @mailboxes.has_room(clerk) {
-      @leads.add(clerk, Lead { chain, first_unread: index })
+      @leads.add(clerk, Lead { chain, task: :read(index) })
       break
     }
 

@@ -94,3 +94,56 @@ test "a full mailbox holds back only its own clerk's notices, and loses none" {
   office.run("ann", "ACK 1000")
   expect office.notices("ann") == ["NOTICE 1001 US1 D1001 VIA US1 P"]
 }
+
+// ## Catching up
+
+test "a new link sends each side the citations that it was missing" {
+  var office = Office {}
+  office.run("ann", "LINK A1 PA; SUBSCRIBE A1 3; CITE A1 BOTH; CITE A1 FROM-A")
+  office.run("bob", "LINK B1 PB; SUBSCRIBE B1 3; CITE B1 BOTH; CITE PB FROM-B")
+  expect office.notices("ann") == []
+  expect office.notices("bob") == ["NOTICE 1 B1 FROM-B VIA B1 PB"]
+
+  office.run("bob", "ACK 1; LINK PA PB")
+  expect office.notices("ann") == ["NOTICE 1 A1 FROM-B VIA A1 PA PB"]
+  expect office.notices("bob") == ["NOTICE 2 B1 FROM-A VIA B1 PB PA A1"]
+}
+
+test "a shortcut within a family brings a distant relative into reach" {
+  var office = Office {}
+  office.run("ann", "LINK A B; LINK B C; LINK C D; LINK D E; SUBSCRIBE A 3; CITE E D1")
+  expect office.notices("ann") == []
+  office.run("ann", "LINK B D")
+  expect office.notices("ann") == ["NOTICE 1 A D1 VIA A B D E"]
+}
+
+test "a new or wider subscription catches up, from the nearest relative first" {
+  var office = family()
+  office.run("ann", "CITE EP2 D1; CITE P D1; CITE EP2 D2; SUBSCRIBE US3 2")
+  expect office.notices("ann") == ["NOTICE 1 US3 D1 VIA US3 US1 P"]
+  office.run("ann", "ACK 1; SUBSCRIBE US3 3")
+  expect office.notices("ann") == ["NOTICE 2 US3 D2 VIA US3 US1 P EP2"]
+}
+
+test "a case's next clerk gets just what the last one didn't" {
+  var office = family()
+  office.run("ann", "SUBSCRIBE US1 1; CITE P D1")
+  expect office.notices("ann").size == 1
+  office.run("ann", "ACK 1; CITE P D2; UNSUBSCRIBE US1; CITE P D3")
+  office.run("bob", "SUBSCRIBE US1 1")
+  expect office.notices("ann") == []
+  expect office.notices("bob") == ["NOTICE 1 US1 D2 VIA US1 P", "NOTICE 2 US1 D3 VIA US1 P"]
+}
+
+test "the longest reach is exactly 32 links" {
+  var office = Office {}
+  for i in 0..33 { office.run("ann", "LINK F{i} F{i + 1}") }
+  steps = ["SUBSCRIBE F0 32", "CITE F32 NEAR; CITE F33 FAR"]
+  for lines in each(steps, [steps[1], steps[0]]) {
+    office.run("ann", lines)
+    _ = office.notices("ann")
+  }
+
+  route = List.filled_by(33, i => "F{i}").join(" ")
+  expect office.notices("ann") == ["NOTICE 1 F0 NEAR VIA {route}"]
+}

@@ -5,9 +5,21 @@ import ./cases { Clerk }
 import ./chain { Chain }
 import ./numbers { Filing }
 
-// The chain runs from the case to a relative, whose citations are to be read from `first_unread`
-// on.
-pub data Lead { chain: Chain, first_unread: Int }
+// What to do at the end of a lead's chain.
+pub type Task =
+  | read(first: Int)  // Read that filing's citations, from this one on.
+  | explore           // Read all of its citations, and those of the relatives beyond it.
+
+// The chain starts at the case that may be told something.
+pub data Lead { chain: Chain, task: Task }
+
+fn Task.includes(self, other: Task) -> Bool {
+  match (self, other) {
+    (:explore, _) => true
+    (:read(_), :explore) => false
+    (:read(first), :read(other_first)) => first <= other_first
+  }
+}
 
 // The clerk, the case, the chain's length and its end. So a case hears from nearer relatives first.
 type LeadKey = (Clerk, Filing, Int, Filing)
@@ -20,7 +32,7 @@ pub fn Leads.new() -> Leads { Leads {} }
 // Two leads to the same place are merged, so they don't pile up while a clerk is away.
 pub fn Leads.add(edit self, clerk: Clerk, take lead: Lead) {
   key: LeadKey = (clerk, lead.chain.start(), lead.chain.length(), lead.chain.end())
-  if @waiting.get(key) is some(earlier) and earlier.first_unread <= lead.first_unread { return }
+  if @waiting.get(key) is some(earlier) and earlier.task.includes(lead.task) { return }
   @waiting.put(key, lead)
 }
 
