@@ -7,6 +7,7 @@ import server/saved_state
 import server/store
 import ./cases { Cases, Clerk, Subscription }
 import ./chain { Chain, Reach, max_reach }
+import ./equivalents { Equivalents }
 import ./holdings { Holdings }
 import ./leads { Lead, Leads }
 import ./links { Links }
@@ -20,6 +21,7 @@ const steps_per_batch = 2_000
 pub type Broker {
   links: Links = Links(),
   pub readonly cases: Cases = Cases(),
+  equivalents: Equivalents = Equivalents(),
   holdings: Holdings = Holdings(),
   leads: Leads = Leads(),
   pub readonly mailboxes: Mailboxes = Mailboxes(),
@@ -63,9 +65,27 @@ fn Broker.lead_across(
 pub fn Broker.cite(edit self, filing: Filing, document: Document) {
   if @holdings.is_cited(filing, document) { return }
   index = @holdings.add_cited(filing, document)
+  for (key, notice) in @mailboxes.for_case(filing) {
+    if @equivalents.are_same(notice.document, document) { @mailboxes.withdraw(key) }
+  }
+
   for _, chain in @links.walk(Chain.at(filing), max_reach) {
     if chain.length() > 0 {
       @add_lead(Lead { chain: chain.reversed(), task: :read(index) })
+    }
+  }
+}
+
+// Also withdraws the waiting notices that this shows to be repeats.
+pub fn Broker.equate(edit self, first: Document, second: Document) {
+  if @equivalents.are_same(first, second) { return }
+  @equivalents.join(first, second)
+  group = @equivalents.group(first)
+  for document in group {
+    for (key, notice) in @mailboxes.about(document) {
+      if group.any(other => @holdings.supersedes(notice.chain.start(), other, document)) {
+        @mailboxes.withdraw(key)
+      }
     }
   }
 }
@@ -162,7 +182,7 @@ fn Broker.read_citations(edit self, clerk: Clerk, chain: Chain, first: Int, max_
 
 // This is the only place where a notice is made.
 fn Broker.tell_if_new(edit self, clerk: Clerk, chain: Chain, document: Document) {
-  if @holdings.get(chain.start(), document) is not none { return }
+  if @holdings.has_any(chain.start(), @equivalents.group(document)) { return }
   @holdings.add_told(chain.start(), document)
   @mailboxes.post(clerk, Notice { document, chain })
 }

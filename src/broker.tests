@@ -147,3 +147,38 @@ test "the longest reach is exactly 32 links" {
   route = List.filled_by(33, i => "F{i}").join(" ")
   expect office.notices("ann") == ["NOTICE 1 F0 NEAR VIA {route}"]
 }
+
+// ## Equivalent documents
+
+test "a case that has a document under another number is skipped" {
+  var office = family()
+  office.run("ann", "SUBSCRIBE US1 3; SUBSCRIBE US3 3; CITE US1 US900")
+  expect office.notices("ann") == ["NOTICE 1 US3 US900 VIA US3 US1"]
+
+  // US900 and JP900 are only equivalent through the other two.
+  office.run("ann", "ACK 1; SAME US900 EP900; SAME JP900 WO900; SAME WO900 EP900; CITE EP2 JP900")
+  expect office.notices("ann") == []
+}
+
+test "a new equivalence withdraws the later of two waiting notices" {
+  var office = family()
+  office.run("ann", "SUBSCRIBE US1 1; CITE P D2; CITE P D1; CITE P D3")
+  expect office.notices("ann").size == 3
+  office.run("bob", each("SAME D1 D2", "SAME D2 D1"))
+  expect office.notices("ann") == ["NOTICE 1 US1 D2 VIA US1 P", "NOTICE 3 US1 D3 VIA US1 P"]
+}
+
+test "a waiting notice is withdrawn once its document is cited against the case itself" {
+  var office = family()
+  office.run("ann", "SUBSCRIBE US1 1; CITE P D1")
+  expect office.notices("ann").size == 1
+  office.run("bob", each("CITE US1 D1", "SAME D1 D2; CITE US1 D2", "CITE US1 D2; SAME D1 D2"))
+  expect office.notices("ann") == []
+}
+
+test "a document can have 250 numbers" {
+  var office = Office {}
+  for i in 1..250 { office.run("ann", "SAME D{i} D0") }
+  office.run("ann", "SAME D1 D2; SAME D1 D1")
+  expect office.ask("ann", "SAME D250 D7") == "ERR too_many_equivalents"
+}

@@ -8,6 +8,7 @@ pub fn run(edit state: Broker, clerk: Clerk, command: Command) {
   match command {
     :link(first, second) => state.link(first, second)
     :cite(filing, document) => state.cite(filing, document)
+    :same(first, second) => state.equate(first, second)
     :subscribe(case, reach) => state.subscribe(clerk, case, reach)
     :unsubscribe(case) => state.unsubscribe(clerk, case)
     :close(case) => state.close(clerk, case)

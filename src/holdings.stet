@@ -25,6 +25,21 @@ pub fn Holdings.is_cited(self, filing: Filing, document: Document) -> Bool {
   @get(filing, document) is some(:cited)
 }
 
+pub fn Holdings.has_any(self, filing: Filing, documents: [Document]) -> Bool {
+  documents.any(document => @get(filing, document) is not none)
+}
+
+// Whether `other` makes it needless to tell the case about `document`, if the two are equivalent.
+// Of two that it's being told about, the earlier stands, since it may have been sent already.
+pub fn Holdings.supersedes(self, case: Filing, other: Document, document: Document) -> Bool {
+  match (@get(case, other), @get(case, document)) {
+    (some(:cited), _) => true
+    (some(:told(position)), some(:told(own_position))) =>
+      other != document and position <= own_position
+    else => false
+  }
+}
+
 pub fn Holdings.citation_count(self, filing: Filing) -> Int { @citations.count_under(filing) }
 
 pub fn Holdings.citation(self, filing: Filing, index: Int) -> Document? {

@@ -16,10 +16,13 @@ pub type NoticeKey = (Clerk, Int)
 
 data Counter { last_number: Int }
 
-data NoticeIndexes { case: store.Index<Filing> }
+data NoticeIndexes { case: store.Index<Filing>, document: store.Index<Document> }
 
 NoticeIndexes is store.Indexes<NoticeKey, Notice> {
-  fn add_keys(edit self, _key: NoticeKey, notice: Notice) { @case.add(notice.chain.start()) }
+  fn add_keys(edit self, _key: NoticeKey, notice: Notice) {
+    @case.add(notice.chain.start())
+    @document.add(notice.document)
+  }
 }
 
 pub type Mailboxes {
@@ -44,6 +47,10 @@ pub fn Mailboxes.after(self, clerk: Clerk, number: Int, limit: Int) -> List<(Not
 
 pub fn Mailboxes.for_case(self, case: Filing) -> List<(NoticeKey, Notice)> {
   @notices.all_with_key(it => it.case, case).to_list()
+}
+
+pub fn Mailboxes.about(self, document: Document) -> List<(NoticeKey, Notice)> {
+  @notices.all_with_key(it => it.document, document).to_list()
 }
 
 pub fn Mailboxes.post(edit self, clerk: Clerk, take notice: Notice) {

@@ -11,6 +11,7 @@ pub type Request = command(Command) | query(Query)
 pub type Command =
   | link(Filing, Filing)
   | cite(Filing, Document)
+  | same(Document, Document)
   | subscribe(Filing, Reach)
   | unsubscribe(Filing)
   | close(Filing)
@@ -42,12 +43,13 @@ pub fn parse(line: [u8]) -> Request {
   match split(line) {
     ("LINK", [first, second]) => :command(:link(filing(first), filing(second)))
     ("CITE", [case, cited]) => :command(:cite(filing(case), document(cited)))
+    ("SAME", [first, second]) => :command(:same(document(first), document(second)))
     ("SUBSCRIBE", [case, links]) => :command(:subscribe(filing(case), reach(links)))
     ("UNSUBSCRIBE", [case]) => :command(:unsubscribe(filing(case)))
     ("CLOSE", [case]) => :command(:close(filing(case)))
     ("ACK", [number]) => :command(:acknowledge(whole_number(number)))
     ("STATUS", [case]) => :query(:status(filing(case)))
-    ("LINK" | "CITE" | "SUBSCRIBE" | "UNSUBSCRIBE" | "CLOSE" | "ACK" | "STATUS", _) =>
+    ("LINK" | "CITE" | "SAME" | "SUBSCRIBE" | "UNSUBSCRIBE" | "CLOSE" | "ACK" | "STATUS", _) =>
       fail Refusal.bad_arguments
     else => fail Refusal.unknown_command
   }
