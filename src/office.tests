@@ -42,6 +42,10 @@ pub fn Office.follow_leads(edit self, clerk: Str, max_steps: Int) {
 // Follows leads until there's nothing to do, and returns the clerk's unacknowledged notices.
 pub fn Office.notices(edit self, clerk: Str) -> List<Text> {
   while @state.clerks_with_work() is [next, ..] { @follow_leads(next, 100) }
+  @waiting(clerk)
+}
+
+pub fn Office.waiting(self, clerk: Str) -> List<Text> {
   @state.mailboxes.after(clerk, 0, Int.max_value())
     .map((((_, number), notice)) => protocol.notice_line(number, notice))
 }

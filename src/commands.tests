@@ -1,0 +1,193 @@
+// Runs random commands beside a slow model, which is written from SPEC.md and sees only the
+// protocol's lines. Leads are followed at random moments, so commands also meet unfinished work.
+import random
+import ./office { Office }
+
+const filing_count = 8
+const document_count = 8
+const clerk_names = ["ann", "bob"]
+
+type FilingId = Int where 0 <= it < filing_count
+type DocumentId = Int where 0 <= it < document_count
+type ClerkId = Int where 0 <= it <= 1
+type Small = Int where 1 <= it <= 4
+
+type Step =
+  | link(FilingId, FilingId)
+  | cite(FilingId, DocumentId)
+  | same(DocumentId, DocumentId)
+  | subscribe(ClerkId, FilingId, Small)
+  | unsubscribe(ClerkId, FilingId)
+  | close(ClerkId, FilingId)
+  | acknowledge(ClerkId, Small)
+  | follow_leads(ClerkId, Small)
+  | settle
+
+// A notice as a client reads it.
+data Seen { clerk: Int, number: Int, document: Int, route: List<Int> }
+
+data Model {
+  links: List<(Int, Int)> = [],
+  equivalences: List<(Int, Int)> = [],
+  citations: List<(Int, Int)> = [],
+  subscriptions: Map<Int, (Int, Int)> = Map(),  // Each case's clerk and reach.
+  closed: Set<Int> = Set(),
+  sent: List<Seen> = [],
+  waiting: List<Seen> = [],
+  acknowledged: List<Seen> = [],
+}
+
+fn within(pairs: [(Int, Int)], origin: Int, hops: Int) -> Set<Int> {
+  var reached = Set.of([origin])
+  for _ in 0..hops {
+    before = copy reached
+    for (a, b) in pairs {
+      if before.has(a) { reached.add(b) }
+      if before.has(b) { reached.add(a) }
+    }
+  }
+
+  reached
+}
+
+// Whether the case has an equivalent of the document, by a citation or by one of these notices.
+fn Model.has(self, case: Int, document: Int, notices: [Seen]) -> Bool {
+  same = within(@equivalences, document, document_count)
+  @citations.any(((filing, cited)) => filing == case and same.has(cited))
+    or notices.any(notice => notice.route[0] == case and same.has(notice.document))
+}
+
+fn id_of(word: Str) -> Int { word[1..].to_int() else panic("a bad number in a notice") }
+
+fn read_notices(office: Office, clerk: Int) -> List<Seen> {
+  office.waiting(clerk_names[clerk]).map(line => {
+    words = line.words().list()
+    expect words[0] == "NOTICE" and words[4] == "VIA" and words[2] == words[5]
+    number = words[1].to_int() else panic("a notice has no number")
+    Seen { clerk, number, document: id_of(words[3]), route: words[5..].map(id_of) }
+  })
+}
+
+// Checks every notice that a clerk who connected now would be sent.
+fn Model.observe(edit self, office: Office) {
+  @waiting = read_notices(office, 0) + read_notices(office, 1)
+  for notice in @waiting {
+    case = notice.route[0]
+    expect not @closed.has(case)
+    expect @subscriptions.get(case) is some((clerk, reach))
+      and clerk == notice.clerk
+      and notice.route.size - 1 <= reach
+    for i in 1..notice.route.size {
+      expect within(@links, notice.route[i - 1], 1).has(notice.route[i])
+    }
+
+    expect Set.of(notice.route).size == notice.route.size
+    expect @citations.has((notice.route[notice.route.size - 1], notice.document))
+    expect not @acknowledged.has(notice)
+
+    if not @sent.has(notice) {
+      expect notice.number == @sent.count(each => each.clerk == notice.clerk) + 1
+      @sent.push(notice)
+    }
+
+    earlier = @sent[..@sent.find(notice) else panic("it was just added")]
+    expect not @has(case, notice.document, earlier)
+  }
+}
+
+// With no work left, every case has all that's within its reach. A withdrawn notice doesn't count.
+fn Model.expect_nothing_missed(self) {
+  for case, (_, reach) in @subscriptions {
+    relatives = within(@links, case, reach)
+    for (filing, document) in @citations {
+      if relatives.has(filing) { expect @has(case, document, @acknowledged + @waiting) }
+    }
+  }
+}
+
+// The reply to a command that leaves the case with this reach, which is 0 for no subscription.
+fn Model.reply_to_change(self, clerk: Int, case: Int, reach: Int) -> Text {
+  if @closed.has(case) { return "ERR case_closed" }
+  if @subscriptions.get(case) is some((owner, _)) and owner != clerk { return "ERR not_your_case" }
+  is_left_behind = @waiting.any(notice => notice.route[0] == case and notice.route.size - 1 > reach)
+  if is_left_behind { "ERR unacknowledged" } else { "OK" }
+}
+
+fn Model.take_step(edit self, edit office: Office, step: Step) {
+  match step {
+    :link(a, b) => {
+      expect office.ask("ann", "LINK F{a} F{b}") == if a == b { "ERR self_link" } else { "OK" }
+      @links.push((a, b))
+    }
+    :cite(filing, document) => {
+      office.run("ann", "CITE F{filing} D{document}")
+      @citations.push((filing, document))
+    }
+    :same(a, b) => {
+      office.run("ann", "SAME D{a} D{b}")
+      @equivalences.push((a, b))
+    }
+    :subscribe(clerk, case, reach) => {
+      reply = @reply_to_change(clerk, case, reach)
+      expect office.ask(clerk_names[clerk], "SUBSCRIBE F{case} {reach}") == reply
+      if reply == "OK" { @subscriptions[case] = (clerk, reach) }
+    }
+    :unsubscribe(clerk, case) => {
+      reply = @reply_to_change(clerk, case, 0)
+      expect office.ask(clerk_names[clerk], "UNSUBSCRIBE F{case}") == reply
+      if reply == "OK" { _ = @subscriptions.swap_remove(case) }
+    }
+    :close(clerk, case) => {
+      is_allowed = @reply_to_change(clerk, case, 0) != "ERR not_your_case"
+      reply = office.ask(clerk_names[clerk], "CLOSE F{case}")
+      expect reply == if is_allowed { "OK" } else { "ERR not_your_case" }
+      if is_allowed {
+        _ = @subscriptions.swap_remove(case)
+        @closed.add(case)
+      }
+    }
+    :acknowledge(clerk, count) => {
+      own = @waiting.filter(notice => notice.clerk == clerk)
+      office.run(clerk_names[clerk], "ACK {own.first_items(count).last()?.number else 0}")
+      @acknowledged.extend(own.first_items(count))
+    }
+    :follow_leads(clerk, max_steps) => office.follow_leads(clerk_names[clerk], max_steps)
+    :settle => _ = office.notices("ann")
+  }
+
+  @observe(office)
+  if step is :settle { @expect_nothing_missed() }
+}
+
+fn expect_rules_hold(steps: [Step]) {
+  var office = Office {}, model = Model {}
+  for step in steps { model.take_step(edit office, step) }
+  model.take_step(edit office, :settle)
+}
+
+test "any commands keep the rules" (steps: List<Step>) { expect_rules_hold(steps) }
+
+// Closings and equivalences are rare here, or they'd soon leave nothing to tell.
+fn likely_step(edit rng: random.Rng) -> Step {
+  filing = rng.below(filing_count)
+  document = rng.below(document_count)
+  clerk = rng.below(2)
+  small = rng.below(4) + 1
+  match rng.below(40) {
+    0..=5 => :link(filing, rng.below(filing_count))
+    6..=12 => :cite(filing, document)
+    13..=14 => :same(document, rng.below(document_count))
+    15..=21 => :subscribe(clerk, filing, small)
+    22..=23 => :unsubscribe(clerk, filing)
+    24 => :close(clerk, filing)
+    25..=27 => :acknowledge(clerk, small)
+    28..=36 => :follow_leads(clerk, small)
+    else => :settle
+  }
+}
+
+test "a long day's commands keep the rules" {
+  var rng = random.new(each(0..300)), steps = List<Step>()
+  for _ in 0..80 { steps.push(likely_step(edit rng)) }
+  expect_rules_hold(steps)
+}
