@@ -10,7 +10,7 @@ import ./chain { Chain, Reach, max_reach }
 import ./equivalents { Equivalents }
 import ./holdings { Holdings }
 import ./leads { Lead, Leads }
-import ./links { Links }
+import ./links { Links, Walk }
 import ./mailboxes { Mailboxes, Notice }
 import ./numbers { Document, Filing }
 import ./refusal { Refusal }
@@ -44,21 +44,19 @@ pub fn Broker.link(edit self, first: Filing, second: Filing) {
   around_first = @links.walk(Chain.at(first), max_reach)
   around_second = @links.walk(Chain.at(second), max_reach)
   @links.add(first, second)
-  @lead_across(around_first, second, around_second)
-  @lead_across(around_second, first, around_first)
+  @lead_across(around_first, around_second)
+  @lead_across(around_second, around_first)
 }
 
 // Sends the cases around one end of a new link to explore past its other end, if that's now nearer
 // to them. Both walks are from before the link was added.
-fn Broker.lead_across(
-  edit self,
-  around_near_end: Map<Filing, Chain>,
-  far_end: Filing,
-  around_far_end: Map<Filing, Chain>,
-) {
-  for case, chain in around_near_end {
-    if around_far_end.get(case) is some(known) and known.length() <= chain.length() + 1 { continue }
-    @add_lead(Lead { chain: chain.reversed().then(far_end), task: :explore })
+fn Broker.lead_across(edit self, near_side: Walk, far_side: Walk) {
+  for case, visit in near_side.visits {
+    length = visit.length + 1
+    if far_side.visits.get(case) is some(known) and known.length <= length { continue }
+    clerk = @cases.clerk_within(case, length) else continue
+    chain = near_side.chain_to(case).reversed().then(far_side.start.end())
+    @leads.add(clerk, Lead { chain, task: :explore })
   }
 }
 
@@ -69,10 +67,11 @@ pub fn Broker.cite(edit self, filing: Filing, document: Document) {
     if @equivalents.are_same(notice.document, document) { @mailboxes.withdraw(key) }
   }
 
-  for _, chain in @links.walk(Chain.at(filing), max_reach) {
-    if chain.length() > 0 {
-      @add_lead(Lead { chain: chain.reversed(), task: :read(index) })
-    }
+  family = @links.walk(Chain.at(filing), max_reach)
+  for case, visit in family.visits {
+    if case == filing { continue }
+    clerk = @cases.clerk_within(case, visit.length) else continue
+    @leads.add(clerk, Lead { chain: family.chain_to(case).reversed(), task: :read(index) })
   }
 }
 
@@ -100,7 +99,7 @@ pub fn Broker.subscribe(edit self, clerk: Clerk, case: Filing, reach: Reach) {
     if notice.chain.length() > reach { fail Refusal.unacknowledged }
   }
 
-  @add_lead(Lead { chain: Chain.at(case), task: :explore })
+  @leads.add(clerk, Lead { chain: Chain.at(case), task: :explore })
 }
 
 pub fn Broker.unsubscribe(edit self, clerk: Clerk, case: Filing) {
@@ -119,18 +118,6 @@ pub fn Broker.acknowledge(edit self, clerk: Clerk, number: Int) {
 
 // ## From leads to notices
 
-// The subscription of the case at the chain's start, if the whole chain is within its reach.
-fn Broker.subscription_covering(self, chain: Chain) -> Subscription? {
-  subscription = try @cases.subscription(chain.start())
-  if chain.length() <= subscription.reach { subscription } else { none }
-}
-
-fn Broker.add_lead(edit self, take lead: Lead) {
-  if @subscription_covering(lead.chain) is some(subscription) {
-    @leads.add(subscription.clerk, lead)
-  }
-}
-
 // The clerks for whom `follow_leads` has something to do.
 pub fn Broker.clerks_with_work(self) -> List<Clerk> {
   @leads.clerks().filter(clerk => @mailboxes.has_room(clerk))
@@ -143,25 +130,25 @@ pub fn Broker.follow_leads(edit self, clerk: Clerk, max_steps: Int = steps_per_b
     steps += 1
 
     // Since the lead was added, its case may have closed, changed hands or narrowed its reach.
-    subscription = @subscription_covering(lead.chain) else continue
-    if subscription.clerk != clerk { continue }
+    subscription = @cases.subscription(lead.chain.start()) else continue
+    if subscription.clerk != clerk or lead.chain.length() > subscription.reach { continue }
     steps += match lead.task {
       :read(first) => @read_citations(clerk, lead.chain, first, max_steps)
-      :explore => @explore(lead.chain, subscription.reach)
+      :explore => @explore(clerk, lead.chain, subscription.reach)
     }
   }
 }
 
 // Leaves a lead to each relative that has citations, and returns how many filings it visited.
-fn Broker.explore(edit self, start: Chain, reach: Reach) -> Int {
-  found = @links.walk(start, reach)
-  for relative, chain in found {
-    if chain.length() > 0 and @holdings.citation_count(relative) > 0 {
-      @add_lead(Lead { chain, task: :read(0) })
+fn Broker.explore(edit self, clerk: Clerk, start: Chain, reach: Reach) -> Int {
+  family = @links.walk(start, reach)
+  for relative, _ in family.visits {
+    if relative != start.start() and @holdings.citation_count(relative) > 0 {
+      @leads.add(clerk, Lead { chain: family.chain_to(relative), task: :read(0) })
     }
   }
 
-  found.size
+  family.visits.size
 }
 
 // Returns how many it read. If it has to stop early, it leaves a lead to the rest.

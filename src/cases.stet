@@ -22,6 +22,12 @@ pub fn Cases.subscription(self, case: Filing) -> Subscription? {
   if @status(case) is :subscribed(subscription) { subscription } else { none }
 }
 
+// The case's clerk, if their reach covers a relative that's this many links away.
+pub fn Cases.clerk_within(self, case: Filing, distance: Int) -> Clerk? {
+  subscription = try @subscription(case)
+  if distance <= subscription.reach { subscription.clerk } else { none }
+}
+
 // Every change of status goes through here, on behalf of `clerk`.
 pub fn Cases.set_status(edit self, clerk: Clerk, case: Filing, take status: Status) {
   // A case that has a clerk is theirs alone to change, and a closed case stays closed.

@@ -18,6 +18,6 @@ pub fn Chain.end(self) -> Filing { @filings[@filings.size - 1] }
 // The number of links.
 pub fn Chain.length(self) -> Size { @filings.size - 1 }
 
-pub fn Chain.then(self, next: Filing) -> Chain { Chain { filings: @filings + [next] } }
+pub fn Chain.then(take self, next: Filing) -> Chain { Chain { filings: @filings + [next] } }
 
 pub fn Chain.reversed(self) -> Chain { Chain { filings: @filings.reversed() } }

@@ -45,24 +45,35 @@ fn Links.count_in_family(self, member: Filing) -> Int {
   link_ends / 2
 }
 
+// How a walk came to a filing: by a chain of `length` links, whose last is from `previous`.
+pub data Visit { previous: Filing, length: Int }
+
+// The filings that a walk found, nearest first. Most of their chains are never needed, so each is
+// built only when it's asked for.
+pub type Walk { pub readonly start: Chain, pub readonly visits: Map<Filing, Visit> }
+
 // Continues `start` in every direction, without turning back through it, until the whole chain is
-// `reach` links long. Returns the shortest such chain to each filing, nearest first, beginning with
-// `start` itself.
-pub fn Links.walk(self, start: Chain, reach: Reach) -> Map<Filing, Chain> {
-  var found = Map<Filing, Chain>(), frontier: List<Chain> = [start]
-  found[start.end()] = start
-  for _ in start.length()..reach {
-    var next = List<Chain>()
-    for chain in frontier {
-      for neighbor in @neighbors(chain.end()) {
-        if found.has(neighbor) or start.filings.has(neighbor) { continue }
-        found[neighbor] = chain.then(neighbor)
-        next.push(chain.then(neighbor))
+// `reach` links long. It finds the shortest such chain to each filing, including `start`'s end.
+pub fn Links.walk(self, start: Chain, reach: Reach) -> Walk {
+  var visits = Map<Filing, Visit>(), frontier: List<Filing> = [start.end()]
+  visits[start.end()] = Visit { previous: start.end(), length: start.length() }
+  for length in start.length()..reach {
+    var next = List<Filing>()
+    for filing in frontier {
+      for neighbor in @neighbors(filing) {
+        if visits.has(neighbor) or start.filings.has(neighbor) { continue }
+        visits[neighbor] = Visit { previous: filing, length: length + 1 }
+        next.push(neighbor)
       }
     }
 
     frontier = next
   }
 
-  found
+  Walk { start, visits }
+}
+
+pub fn Walk.chain_to(self, filing: Filing) -> Chain {
+  if filing == @start.end() { return copy @start }
+  @chain_to(@visits[filing].previous).then(filing)
 }

@@ -17,7 +17,7 @@ fn links_along(paths: [Str]) -> Links {
 
 fn walked(links: Links, start: Str, reach: Reach) -> List<Text> {
   found = links.walk(Chain { filings: start.words().map(filing) }, reach)
-  found.values().map(chain => chain.filings.map(each => "{each}").join(" "))
+  found.visits.keys().map(end => found.chain_to(end).filings.map(each => "{each}").join(" "))
 }
 
 test "a walk follows links in both directions, and stops at its reach" {

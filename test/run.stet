@@ -1,0 +1,132 @@
+// Runs the built server at its largest sizes, over real sockets: a family at its quota of links,
+// with the longest numbers and chains, and a hundred clerks. Then it kills the server, and checks
+// that nothing is lost or told again.
+//
+// This starts in an empty folder, with the program's path in PROGRAM and a free port in PORT.
+import exec
+import net
+import settings
+import tasks
+import server/listener
+
+const clerk_count = 100
+const feeder = clerk_count  // One more login, with no cases, so it gets no notices.
+const cases_per_clerk = 5
+const spine_length = 30  // With a hub and a case after it, that's the longest reach.
+const max_links = 10_000
+const citation_count = 250  // So each clerk is owed more than a mailbox holds.
+
+unique type Client { socket: net.Conn, connection: listener.Connection }
+
+fn token(clerk: Int) -> Text { "secret-token-number-{clerk}" }
+
+fn long(name: Str) -> Text { name.pad_end(64, '.') }
+
+fn spine(index: Int) -> Text { long("SPINE-{index}") }
+
+fn hub(clerk: Int) -> Text { long("HUB-{clerk}") }
+
+fn case(clerk: Int, index: Int) -> Text { long("CASE-{clerk}-{index}") }
+
+fn start_server(port: net.Port) -> exec.Child {
+  program = Env.get("PROGRAM") else panic("PROGRAM isn't set")
+  tokens = List.filled_by(clerk_count + 1, clerk => "clerk{clerk}:{token(clerk)}").join(",")
+  command = exec.any_program(program, ["--listen", "127.0.0.1:{port}"])
+  variables: List<exec.Variable> = [exec.Variable { name: "TOKENS", value: tokens }]
+  how = exec.Start { output: :pipe, error: :inherit, env: variables }
+  :started(server) = exec.start(command, how) else panic("the server didn't start")
+  if Exec.stream(server, :output)?.next() is none { panic("the server didn't start") }
+  server
+}
+
+fn log_in(port: net.Port, clerk: Int) -> Client {
+  socket = net.connect("127.0.0.1", port)
+  connection = listener.wrap_outgoing(socket.id(), 5m)
+  var client = Client { socket, connection }
+  client.ask("LOGIN {token(clerk)}", "OK clerk{clerk}")
+  client
+}
+
+fn Client.expect_line(edit self, expected: Str) {
+  line = @connection.read_line(4_096).utf8_lossy()
+  if line != expected { panic("expected {expected}, but got {line}") }
+}
+
+fn Client.ask(edit self, line: Str, reply: Str = "OK") {
+  @connection.send("{line}\n")
+  @expect_line(reply)
+}
+
+// Each clerk has a hub with its own cases around it, and every hub links to the end of one spine.
+fn build_family(port: net.Port) {
+  spokes = max_links - spine_length - clerk_count
+  _ = tasks.map_index(clerk_count, clerk => {
+    var client = log_in(port, clerk)
+    for spoke in clerk..spokes by clerk_count {
+      client.ask("LINK {case(clerk, spoke / clerk_count)} {hub(clerk)}")
+    }
+
+    for index in 0..cases_per_clerk { client.ask("SUBSCRIBE {case(clerk, index)} 32") }
+  })
+
+  var client = log_in(port, feeder)
+  for index in 0..spine_length { client.ask("LINK {spine(index)} {spine(index + 1)}") }
+  for clerk in 0..clerk_count { client.ask("LINK {hub(clerk)} {spine(spine_length)}") }
+  client.ask("LINK ONE-MORE {spine(0)}", "ERR family_too_large")
+}
+
+// Reads notices until each of the clerk's cases has had each document once, and acknowledges them.
+fn collect(port: net.Port, clerk: Int, documents: [Text], last_number: Int) {
+  spine_route = List.filled_by(spine_length + 1, index => spine(spine_length - index)).join(" ")
+  var owed = Set<(Text, Text)>()
+  for index in 0..cases_per_clerk {
+    for document in documents { owed.add((case(clerk, index), document)) }
+  }
+
+  var client = log_in(port, clerk), number = last_number, replies_due = 0
+  while not owed.is_empty() or replies_due > 0 {
+    line = client.connection.read_line(4_096).utf8_lossy()
+    if line == "OK" {
+      replies_due -= 1
+      continue
+    }
+
+    number += 1
+    ["NOTICE", _, told, document, ..] = line.words().list() else panic("unexpected: {line}")
+    if line != "NOTICE {number} {told} {document} VIA {told} {hub(clerk)} {spine_route}" {
+      panic("a wrong notice: {line}")
+    }
+
+    if not owed.swap_remove((told, document)) { panic("a notice that wasn't owed: {line}") }
+    if number % 200 == 0 or owed.is_empty() {
+      client.connection.send("ACK {number}\n")
+      replies_due += 1
+    }
+  }
+}
+
+fn cite_and_collect(port: net.Port, cited: [Text], owed: [Text], last_number: Int) {
+  var client = log_in(port, feeder)
+  for document in cited { client.connection.send("CITE {spine(0)} {document}\n") }
+  _ = tasks.map_index(clerk_count, clerk => collect(port, clerk, owed, last_number))
+}
+
+fn main() {
+  port = settings.port("PORT") else panic("PORT isn't set")
+  began = Clock.monotonic()
+  server = start_server(port)
+  build_family(port)
+  Log.line("built after {Clock.monotonic() - began}")
+
+  documents = List.filled_by(citation_count, index => long("DOCUMENT-{index}"))
+  cite_and_collect(port, documents, documents, 0)
+  Log.line("delivered after {Clock.monotonic() - began}")
+
+  log_in(port, feeder).ask("SAME TRANSLATION {documents[0]}")
+  _ = exec.stop(server, :kill, 10s)
+  restarted = start_server(port)
+  cite_and_collect(port, ["TRANSLATION", "NEW"], ["NEW"], cases_per_clerk * citation_count)
+  Log.line("restarted and delivered after {Clock.monotonic() - began}")
+
+  if exec.stop(restarted, :term, 10s) is not :exited(0) { panic("the server didn't stop cleanly") }
+}
