@@ -33,6 +33,8 @@ pub fn Equivalents.are_same(self, first: Document, second: Document) -> Bool {
 
 // The document and all of its equivalents.
 pub fn Equivalents.group(self, document: Document) -> List<Document> {
+  claim every other: Document { result.has(other) == @are_same(other, document) }
+
   label = @label(document)
   var group = @members.all_with_key(it => it.label, label).keys()
   if not @members.has(label) { group.push(label) }
@@ -41,9 +43,25 @@ pub fn Equivalents.group(self, document: Document) -> List<Document> {
 
 // Merges the two documents' groups.
 pub fn Equivalents.join(edit self, first: Document, second: Document) {
+  // Whatever was equivalent still is, and nothing else becomes so but through these two.
+  claim if succeeds {
+    every a: Document, b: Document {
+      @are_same(a, b)
+        == ((old self).are_same(a, b)
+          or ((old self).are_same(a, first) and (old self).are_same(b, second))
+          or ((old self).are_same(a, second) and (old self).are_same(b, first)))
+    }
+  }
+
   if @are_same(first, second) { return }
   label = @label(first)
   joining = @group(second)
   if @group(first).size + joining.size > max_group_size { fail Refusal.too_many_equivalents }
-  for document in joining { @members.put(document, Member { label }) }
+  for at, document in joining {
+    invariant every each: Document {
+      @label(each) == if joining[..at].has(each) { label } else { (old self).label(each) }
+    }
+
+    @members.put(document, Member { label })
+  }
 }

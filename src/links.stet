@@ -17,16 +17,31 @@ pub fn Links.new() -> Links { Links {} }
 
 pub fn Links.has(self, from: Filing, to: Filing) -> Bool { @pairs.has((from, to)) }
 
-pub fn Links.is_real(self, chain: Chain) -> Bool {
+pub spec fn Links.is_real(self, chain: Chain) -> Bool {
   every i in 1..chain.filings.size { @has(chain.filings[i - 1], chain.filings[i]) }
 }
 
+pub spec fn Links.is_symmetric(self) -> Bool {
+  every from: Filing, to: Filing { @has(from, to) == @has(to, from) }
+}
+
 fn Links.neighbors(self, filing: Filing) -> List<Filing> {
+  claim every other: Filing { result.has(other) == @has(filing, other) }
+
   @pairs.all().under(filing).keys().map(pair => pair.1)
 }
 
 // If this fails, the link may have been added, so discard the draft.
 pub fn Links.add(edit self, first: Filing, second: Filing, max_links: Int = max_links_per_family) {
+  claim if succeeds {
+    every from: Filing, to: Filing {
+      @has(from, to)
+        == ((old self).has(from, to)
+          or (from, to) == (first, second)
+          or (to, from) == (first, second))
+    }
+  }
+
   if first == second { fail Refusal.self_link }
   @pairs.put((first, second), Link {})
   @pairs.put((second, first), Link {})
@@ -51,29 +66,159 @@ pub data Visit { previous: Filing, length: Int }
 // The filings that a walk found, nearest first. Most of their chains are never needed, so each is
 // built only when it's asked for.
 pub type Walk { pub readonly start: Chain, pub readonly visits: Map<Filing, Visit> }
+  claim is_tree(@start, @visits)
+
+// Each visit leads back to the end of `start`, one link at a time.
+spec fn is_tree(start: Chain, visits: Map<Filing, Visit>) -> Bool {
+  visits.get(start.end())?.length == start.length() and every filing, visit in visits {
+    filing == start.end()
+      or (visit.length > start.length() and visits.get(visit.previous)?.length == visit.length - 1)
+  }
+}
+
+pub spec fn Walk.follows(self, links: Links) -> Bool {
+  links.is_real(@start) and every filing, visit in @visits {
+    filing == @start.end() or links.has(visit.previous, filing)
+  }
+}
+
+// Whether each neighbor of the filing was visited by a chain of at most `length` links, or is on
+// `start`.
+spec fn Links.is_expanded(
+  self,
+  start: Chain,
+  visits: Map<Filing, Visit>,
+  filing: Filing,
+  length: Int,
+) -> Bool {
+  every neighbor: Filing {
+    if @has(filing, neighbor) and not start.filings.has(neighbor) {
+      visits.get(neighbor) is some(visit) and visit.length <= length
+    }
+  }
+}
 
 // Continues `start` in every direction, without turning back through it, until the whole chain is
 // `reach` links long. It finds the shortest such chain to each filing, including `start`'s end.
 pub fn Links.walk(self, start: Chain, reach: Reach) -> Walk {
+  claim result.start == start
+  claim if @is_real(start) { result.follows(self) }
+  claim every _, visit in result.visits { visit.length <= max(reach, start.length()) }
+  claim every filing, visit in result.visits {
+    visit.length >= reach or @is_expanded(start, result.visits, filing, visit.length + 1)
+  }
+
   var visits = Map<Filing, Visit>(), frontier: List<Filing> = [start.end()]
   visits[start.end()] = Visit { previous: start.end(), length: start.length() }
   for length in start.length()..reach {
-    var next = List<Filing>()
-    for filing in frontier {
-      for neighbor in @neighbors(filing) {
-        if visits.has(neighbor) or start.filings.has(neighbor) { continue }
-        visits[neighbor] = Visit { previous: filing, length: length + 1 }
-        next.push(neighbor)
-      }
+    invariant is_tree(start, visits)
+    invariant every each in frontier { visits.get(each)?.length == length }
+    invariant every each, visit in visits {
+      (each == start.end() or @has(visit.previous, each))
+        and visit.length <= length
+        and if visit.length == length {
+          frontier.has(each)
+        } else {
+          @is_expanded(start, visits, each, visit.length + 1)
+        }
     }
 
-    frontier = next
+    frontier = @visit_neighbors(start, frontier, length + 1, edit visits)
   }
 
   Walk { start, visits }
 }
 
+// Visits the frontier's neighbors that are new to the walk, and returns them.
+fn Links.visit_neighbors(
+  self,
+  start: Chain,
+  frontier: [Filing],
+  length: Int,
+  edit visits: Map<Filing, Visit>,
+) -> List<Filing> {
+  claim @only_adds(old visits, visits, frontier, length, result)
+  claim every filing in frontier { @has_seen_around(start, visits, filing) }
+
+  var found = List<Filing>()
+  for at, filing in frontier {
+    invariant @only_adds(old visits, visits, frontier, length, found)
+    invariant every done in frontier[..at] { @has_seen_around(start, visits, done) }
+
+    spec earlier = visits
+    neighbors = @neighbors(filing)
+    for index, neighbor in neighbors {
+      invariant @only_adds(old visits, visits, frontier, length, found)
+      invariant every each, _ in earlier { visits.has(each) }
+      invariant every done in neighbors[..index] { visits.has(done) or start.filings.has(done) }
+
+      if visits.has(neighbor) or start.filings.has(neighbor) { continue }
+      visits[neighbor] = Visit { previous: filing, length }
+      found.push(neighbor)
+    }
+  }
+
+  found
+}
+
+spec fn Links.has_seen_around(
+  self,
+  start: Chain,
+  visits: Map<Filing, Visit>,
+  filing: Filing,
+) -> Bool {
+  every neighbor: Filing {
+    if @has(filing, neighbor) { visits.has(neighbor) or start.filings.has(neighbor) }
+  }
+}
+
+spec fn Links.only_adds(
+  self,
+  before: Map<Filing, Visit>,
+  after: Map<Filing, Visit>,
+  frontier: [Filing],
+  length: Int,
+  added: [Filing],
+) -> Bool {
+  every filing: Filing {
+    if added.has(filing) {
+      not before.has(filing)
+        and after.get(filing) is some(visit)
+        and visit.length == length
+        and frontier.has(visit.previous)
+        and @has(visit.previous, filing)
+    } else {
+      after.get(filing) == before.get(filing)
+    }
+  }
+}
+
 pub fn Walk.chain_to(self, filing: Filing) -> Chain {
+  require @visits.has(filing)
+  claim result.start() == @start.start() and result.end() == filing
+  claim result.length() == @visits[filing].length
+  claim every links: Links {
+    if @follows(links) { links.is_real(result) }
+  }
+
+  claim terminates
+  decreases @visits[filing].length
+
   if filing == @start.end() { return copy @start }
+
+  // allow(deep-input): A chain has at most `max_reach` links.
   @chain_to(@visits[filing].previous).then(filing)
+}
+
+// A walk misses no relative: if any chain within the reach leads to it, the walk finds one as
+// short.
+pub proof fn walk_misses_nobody(links: Links, chain: Chain, reach: Reach) {
+  require links.is_real(chain) and chain.length() <= reach
+  claim links.walk(Chain.at(chain.start()), reach).visits.get(chain.end()) is some(visit)
+    and visit.length <= chain.length()
+
+  spec visits = links.walk(Chain.at(chain.start()), reach).visits
+  prove every i in 0..chain.filings.size {
+    visits.get(chain.filings[i]) is some(visit) and visit.length <= i
+  }
 }
