@@ -3,6 +3,8 @@
 //
 // A command never posts a notice itself, since one link can owe millions of them. It leaves leads,
 // and `follow_leads` turns those into notices, a batch at a time.
+part promises
+
 import server/saved_state
 import server/store
 import ./cases { Cases, Clerk, Subscription }
@@ -11,7 +13,7 @@ import ./equivalents { Equivalents }
 import ./holdings { Holdings }
 import ./leads { Lead, Leads }
 import ./links { Links, Walk }
-import ./mailboxes { Mailboxes, Notice }
+import ./mailboxes { Mailboxes, Notice, NoticeKey }
 import ./numbers { Document, Filing }
 import ./refusal { Refusal }
 
@@ -30,7 +32,11 @@ pub type Broker {
 pub Broker is store.Tables
 
 pub Broker is saved_state.Stored {
-  fn rules(_before: Broker, _after: Broker, edit _tx: saved_state.Tx) {}
+  fn rules(before: Broker, after: Broker, edit tx: saved_state.Tx) {
+    if not tx.skips_proof {
+      proved require if before.is_valid() { after.is_valid() }
+    }
+  }
 }
 
 pub const database = saved_state.Database<Broker>.new()
@@ -40,6 +46,8 @@ pub fn Broker.new() -> Broker { Broker {} }
 // ## Facts
 
 pub fn Broker.link(edit self, first: Filing, second: Filing) {
+  claim if succeeds and (old self).is_valid() { @is_valid() }
+
   if @links.has(first, second) { return }
   around_first = @links.walk(Chain.at(first), max_reach)
   around_second = @links.walk(Chain.at(second), max_reach)
@@ -51,6 +59,14 @@ pub fn Broker.link(edit self, first: Filing, second: Filing) {
 // Sends the cases around one end of a new link to explore past its other end, if that's now nearer
 // to them. Both walks are from before the link was added.
 fn Broker.lead_across(edit self, near_side: Walk, far_side: Walk) {
+  claim identical(self, Broker { ..old self, leads: @leads })
+  claim if @links.is_symmetric()
+      and near_side.follows(@links)
+      and @links.has(near_side.start.start(), far_side.start.end())
+      and (old @leads).are_real(@links) {
+    @leads.are_real(@links)
+  }
+
   for case, visit in near_side.visits {
     length = visit.length + 1
     if far_side.visits.get(case) is some(known) and known.length <= length { continue }
@@ -61,11 +77,30 @@ fn Broker.lead_across(edit self, near_side: Walk, far_side: Walk) {
 }
 
 pub fn Broker.cite(edit self, filing: Filing, document: Document) {
+  claim if (old self).is_valid() { @is_valid() }
+
   if @holdings.is_cited(filing, document) { return }
   index = @holdings.add_cited(filing, document)
-  for (key, notice) in @mailboxes.for_case(filing) {
-    if @equivalents.are_same(notice.document, document) { @mailboxes.withdraw(key) }
+  @mailboxes.withdraw(@notices_repeating(filing, document))
+  @lead_to_citation(filing, index)
+}
+
+fn Broker.notices_repeating(self, case: Filing, document: Document) -> List<NoticeKey> {
+  claim every key: NoticeKey {
+    result.has(key)
+      == (@mailboxes.notice(key) is some(notice)
+        and notice.chain.start() == case
+        and @equivalents.are_same(notice.document, document))
   }
+
+  @mailboxes.for_case(case)
+    .filter(row => @equivalents.are_same(row.1.document, document))
+    .map(row => row.0)
+}
+
+fn Broker.lead_to_citation(edit self, filing: Filing, index: Int) {
+  claim identical(self, Broker { ..old self, leads: @leads })
+  claim if @links.is_symmetric() and (old @leads).are_real(@links) { @leads.are_real(@links) }
 
   family = @links.walk(Chain.at(filing), max_reach)
   for case, visit in family.visits {
@@ -77,16 +112,27 @@ pub fn Broker.cite(edit self, filing: Filing, document: Document) {
 
 // Also withdraws the waiting notices that this shows to be repeats.
 pub fn Broker.equate(edit self, first: Document, second: Document) {
+  claim if succeeds and (old self).is_valid() { @is_valid() }
+
   if @equivalents.are_same(first, second) { return }
   @equivalents.join(first, second)
-  group = @equivalents.group(first)
-  for document in group {
-    for (key, notice) in @mailboxes.about(document) {
-      if group.any(other => @holdings.supersedes(notice.chain.start(), other, document)) {
-        @mailboxes.withdraw(key)
-      }
-    }
+  @mailboxes.withdraw(@notices_superseded(@equivalents.group(first)))
+}
+
+// The notices about a document in the group, whose case has had another of the group first.
+fn Broker.notices_superseded(self, group: [Document]) -> List<NoticeKey> {
+  claim every key: NoticeKey {
+    result.has(key)
+      == (@mailboxes.notice(key) is some(notice)
+        and group.has(notice.document)
+        and @is_superseded(notice, group))
   }
+
+  @mailboxes.about(group).filter(row => @is_superseded(row.1, group)).map(row => row.0)
+}
+
+fn Broker.is_superseded(self, notice: Notice, group: [Document]) -> Bool {
+  group.any(other => @holdings.supersedes(notice.chain.start(), other, notice.document))
 }
 
 // ## Subscriptions
@@ -94,6 +140,8 @@ pub fn Broker.equate(edit self, first: Document, second: Document) {
 // Also changes the reach of a subscription that the clerk already has. A notice that's waiting may
 // or may not have been seen, so it can be neither dropped nor sent anew. It has to stay in reach.
 pub fn Broker.subscribe(edit self, clerk: Clerk, case: Filing, reach: Reach) {
+  claim if succeeds and (old self).is_valid() { @is_valid() }
+
   @cases.set_status(clerk, case, :subscribed(Subscription { clerk, reach }))
   for (_, notice) in @mailboxes.for_case(case) {
     if notice.chain.length() > reach { fail Refusal.unacknowledged }
@@ -103,16 +151,22 @@ pub fn Broker.subscribe(edit self, clerk: Clerk, case: Filing, reach: Reach) {
 }
 
 pub fn Broker.unsubscribe(edit self, clerk: Clerk, case: Filing) {
+  claim if succeeds and (old self).is_valid() { @is_valid() }
+
   @cases.set_status(clerk, case, :unassigned)
   if not @mailboxes.for_case(case).is_empty() { fail Refusal.unacknowledged }
 }
 
 pub fn Broker.close(edit self, clerk: Clerk, case: Filing) {
+  claim if succeeds and (old self).is_valid() { @is_valid() }
+
   @cases.set_status(clerk, case, :closed)
-  for (key, _) in @mailboxes.for_case(case) { @mailboxes.withdraw(key) }
+  @mailboxes.withdraw(@mailboxes.for_case(case).map(row => row.0))
 }
 
 pub fn Broker.acknowledge(edit self, clerk: Clerk, number: Int) {
+  claim if succeeds and (old self).is_valid() { @is_valid() }
+
   @mailboxes.acknowledge(clerk, number)
 }
 
@@ -124,6 +178,8 @@ pub fn Broker.clerks_with_work(self) -> List<Clerk> {
 }
 
 pub fn Broker.follow_leads(edit self, clerk: Clerk, max_steps: Int = steps_per_batch) {
+  claim if (old self).is_valid() { @is_valid() }
+
   var steps = 0
   while steps < max_steps and @mailboxes.has_room(clerk) {
     lead = @leads.take_first(clerk) else return
@@ -141,6 +197,9 @@ pub fn Broker.follow_leads(edit self, clerk: Clerk, max_steps: Int = steps_per_b
 
 // Leaves a lead to each relative that has citations, and returns how many filings it visited.
 fn Broker.explore(edit self, clerk: Clerk, start: Chain, reach: Reach) -> Int {
+  claim identical(self, Broker { ..old self, leads: @leads })
+  claim if @links.is_real(start) and (old @leads).are_real(@links) { @leads.are_real(@links) }
+
   family = @links.walk(start, reach)
   for relative, _ in family.visits {
     if relative != start.start() and @holdings.citation_count(relative) > 0 {
@@ -153,6 +212,8 @@ fn Broker.explore(edit self, clerk: Clerk, start: Chain, reach: Reach) -> Int {
 
 // Returns how many it read. If it has to stop early, it leaves a lead to the rest.
 fn Broker.read_citations(edit self, clerk: Clerk, chain: Chain, first: Int, max_steps: Int) -> Int {
+  claim if (old self).is_valid() and (old self).is_in_reach(clerk, chain) { @is_valid() }
+
   var index = first
   while @holdings.citation(chain.end(), index) is some(document) {
     if index - first >= max_steps or not @mailboxes.has_room(clerk) {
@@ -169,6 +230,13 @@ fn Broker.read_citations(edit self, clerk: Clerk, chain: Chain, first: Int, max_
 
 // This is the only place where a notice is made.
 fn Broker.tell_if_new(edit self, clerk: Clerk, chain: Chain, document: Document) {
+  claim identical(self, Broker { ..old self, holdings: @holdings, mailboxes: @mailboxes })
+  claim if (old self).is_valid()
+      and (old self).is_in_reach(clerk, chain)
+      and (old @holdings).is_cited(chain.end(), document) {
+    @is_valid()
+  }
+
   if @holdings.has_any(chain.start(), @equivalents.group(document)) { return }
   @holdings.add_told(chain.start(), document)
   @mailboxes.post(clerk, Notice { document, chain })

@@ -46,6 +46,12 @@ pub fn Holdings.citation(self, filing: Filing, index: Int) -> Document? {
   @citations.get((filing, index))?.document
 }
 
+pub spec fn Holdings.lists_only_citations(self) -> Bool {
+  every filing: Filing, index: Int {
+    if @citation(filing, index) is some(document) { @is_cited(filing, document) }
+  }
+}
+
 // Returns the new citation's index.
 pub fn Holdings.add_cited(edit self, filing: Filing, document: Document) -> Int {
   index = @citation_count(filing)

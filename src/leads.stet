@@ -3,6 +3,7 @@
 import server/store
 import ./cases { Clerk }
 import ./chain { Chain }
+import ./links { Links }
 import ./numbers { Filing }
 
 // What to do at the end of a lead's chain.
@@ -28,6 +29,12 @@ pub type Leads { waiting: store.Table<LeadKey, Lead> = store.Table() }
 pub Leads is store.Tables
 
 pub fn Leads.new() -> Leads { Leads {} }
+
+pub spec fn Leads.are_real(self, links: Links) -> Bool {
+  every key: LeadKey {
+    if @waiting.row(key) is some(lead) { links.is_real(lead.chain) }
+  }
+}
 
 // Two leads to the same place are merged, so they don't pile up while a clerk is away.
 pub fn Leads.add(edit self, clerk: Clerk, take lead: Lead) {

@@ -34,6 +34,17 @@ pub Mailboxes is store.Tables
 
 pub fn Mailboxes.new() -> Mailboxes { Mailboxes {} }
 
+pub spec fn Mailboxes.notice(self, key: NoticeKey) -> Notice? { @notices.row(key) }
+
+// No two notices tell one case about one document.
+pub spec fn Mailboxes.has_no_copies(self) -> Bool {
+  every key: NoticeKey, other_key: NoticeKey {
+    if key != other_key and @notice(key) is some(notice) and @notice(other_key) is some(other) {
+      notice.chain.start() != other.chain.start() or notice.document != other.document
+    }
+  }
+}
+
 pub fn Mailboxes.last_number(self, clerk: Clerk) -> Int { @counters.get(clerk)?.last_number else 0 }
 
 pub fn Mailboxes.has_room(self, clerk: Clerk) -> Bool {
@@ -49,8 +60,18 @@ pub fn Mailboxes.for_case(self, case: Filing) -> List<(NoticeKey, Notice)> {
   @notices.all_with_key(it => it.case, case).to_list()
 }
 
-pub fn Mailboxes.about(self, document: Document) -> List<(NoticeKey, Notice)> {
-  @notices.all_with_key(it => it.document, document).to_list()
+pub fn Mailboxes.about(self, documents: [Document]) -> List<(NoticeKey, Notice)> {
+  claim every row in result { @notice(row.0) == row.1 and documents.has(row.1.document) }
+  claim every key: NoticeKey {
+    if @notice(key) is some(notice) and documents.has(notice.document) { result.has((key, notice)) }
+  }
+
+  var found = List<(NoticeKey, Notice)>()
+  for document in documents {
+    found.append(@notices.all_with_key(it => it.document, document).to_list())
+  }
+
+  found
 }
 
 pub fn Mailboxes.post(edit self, clerk: Clerk, take notice: Notice) {
@@ -59,10 +80,16 @@ pub fn Mailboxes.post(edit self, clerk: Clerk, take notice: Notice) {
   @notices.insert((clerk, number), notice)
 }
 
-pub fn Mailboxes.withdraw(edit self, key: NoticeKey) { @notices.remove(key) }
+pub fn Mailboxes.withdraw(edit self, keys: [NoticeKey]) {
+  claim every key: NoticeKey {
+    @notice(key) == if keys.has(key) { none } else { (old self).notice(key) }
+  }
+
+  for key in keys { @notices.remove(key) }
+}
 
 // Acknowledges every notice up to and including this number.
 pub fn Mailboxes.acknowledge(edit self, clerk: Clerk, number: Int) {
   if number > @last_number(clerk) { fail Refusal.no_such_notice }
-  for key in @notices.all().under(clerk).through((clerk, number)).keys() { @notices.remove(key) }
+  @withdraw(@notices.all().under(clerk).through((clerk, number)).keys())
 }
