@@ -34,7 +34,7 @@ pub Broker is store.Tables
 pub Broker is saved_state.Stored {
   fn rules(before: Broker, after: Broker, edit tx: saved_state.Tx) {
     if not tx.skips_proof {
-      proved require if before.is_valid() { after.is_valid() }
+      proved require after.keeps_promises(before)
     }
   }
 }
@@ -46,7 +46,7 @@ pub fn Broker.new() -> Broker { Broker {} }
 // ## Facts
 
 pub fn Broker.link(edit self, first: Filing, second: Filing) {
-  claim if succeeds and (old self).is_valid() { @is_valid() }
+  claim if succeeds { @keeps_promises(old self) }
 
   if @links.has(first, second) { return }
   around_first = @links.walk(Chain.at(first), max_reach)
@@ -77,7 +77,7 @@ fn Broker.lead_across(edit self, near_side: Walk, far_side: Walk) {
 }
 
 pub fn Broker.cite(edit self, filing: Filing, document: Document) {
-  claim if (old self).is_valid() { @is_valid() }
+  claim @keeps_promises(old self)
 
   if @holdings.is_cited(filing, document) { return }
   index = @holdings.add_cited(filing, document)
@@ -112,7 +112,7 @@ fn Broker.lead_to_citation(edit self, filing: Filing, index: Int) {
 
 // Also withdraws the waiting notices that this shows to be repeats.
 pub fn Broker.equate(edit self, first: Document, second: Document) {
-  claim if succeeds and (old self).is_valid() { @is_valid() }
+  claim if succeeds { @keeps_promises(old self) }
 
   if @equivalents.are_same(first, second) { return }
   @equivalents.join(first, second)
@@ -140,7 +140,7 @@ fn Broker.is_superseded(self, notice: Notice, group: [Document]) -> Bool {
 // Also changes the reach of a subscription that the clerk already has. A notice that's waiting may
 // or may not have been seen, so it can be neither dropped nor sent anew. It has to stay in reach.
 pub fn Broker.subscribe(edit self, clerk: Clerk, case: Filing, reach: Reach) {
-  claim if succeeds and (old self).is_valid() { @is_valid() }
+  claim if succeeds { @keeps_promises(old self) }
 
   @cases.set_status(clerk, case, :subscribed(Subscription { clerk, reach }))
   for (_, notice) in @mailboxes.for_case(case) {
@@ -151,21 +151,21 @@ pub fn Broker.subscribe(edit self, clerk: Clerk, case: Filing, reach: Reach) {
 }
 
 pub fn Broker.unsubscribe(edit self, clerk: Clerk, case: Filing) {
-  claim if succeeds and (old self).is_valid() { @is_valid() }
+  claim if succeeds { @keeps_promises(old self) }
 
   @cases.set_status(clerk, case, :unassigned)
   if not @mailboxes.for_case(case).is_empty() { fail Refusal.unacknowledged }
 }
 
 pub fn Broker.close(edit self, clerk: Clerk, case: Filing) {
-  claim if succeeds and (old self).is_valid() { @is_valid() }
+  claim if succeeds { @keeps_promises(old self) }
 
   @cases.set_status(clerk, case, :closed)
   @mailboxes.withdraw(@mailboxes.for_case(case).map(row => row.0))
 }
 
 pub fn Broker.acknowledge(edit self, clerk: Clerk, number: Int) {
-  claim if succeeds and (old self).is_valid() { @is_valid() }
+  claim if succeeds { @keeps_promises(old self) }
 
   @mailboxes.acknowledge(clerk, number)
 }
@@ -178,7 +178,7 @@ pub fn Broker.clerks_with_work(self) -> List<Clerk> {
 }
 
 pub fn Broker.follow_leads(edit self, clerk: Clerk, max_steps: Int = steps_per_batch) {
-  claim if (old self).is_valid() { @is_valid() }
+  claim @keeps_promises(old self)
 
   var steps = 0
   while steps < max_steps and @mailboxes.has_room(clerk) {
@@ -212,6 +212,7 @@ fn Broker.explore(edit self, clerk: Clerk, start: Chain, reach: Reach) -> Int {
 
 // Returns how many it read. If it has to stop early, it leaves a lead to the rest.
 fn Broker.read_citations(edit self, clerk: Clerk, chain: Chain, first: Int, max_steps: Int) -> Int {
+  claim @builds_on(old self)
   claim if (old self).is_valid() and (old self).is_in_reach(clerk, chain) { @is_valid() }
 
   var index = first
@@ -231,6 +232,16 @@ fn Broker.read_citations(edit self, clerk: Clerk, chain: Chain, first: Int, max_
 // This is the only place where a notice is made.
 fn Broker.tell_if_new(edit self, clerk: Clerk, chain: Chain, document: Document) {
   claim identical(self, Broker { ..old self, holdings: @holdings, mailboxes: @mailboxes })
+  claim @builds_on(old self)
+
+  // The case is told exactly when it lacks the document.
+  spec key = (clerk, (old @mailboxes).last_number(clerk) + 1)
+  claim if (old self).lacks(chain.start(), document) {
+    @mailboxes.notice(key) == Notice { document, chain }
+  } else {
+    identical(self, old self)
+  }
+
   claim if (old self).is_valid()
       and (old self).is_in_reach(clerk, chain)
       and (old @holdings).is_cited(chain.end(), document) {

@@ -53,6 +53,10 @@ pub fn Mailboxes.has_room(self, clerk: Clerk) -> Bool {
 
 // The clerk's first notices that have a higher number.
 pub fn Mailboxes.after(self, clerk: Clerk, number: Int, limit: Int) -> List<(NoticeKey, Notice)> {
+  claim every row in result {
+    @notice(row.0) == row.1 and row.0.0 == clerk and row.0.1 > number
+  }
+
   @notices.all().under(clerk).after((clerk, number)).limit(limit).to_list()
 }
 

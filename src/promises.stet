@@ -39,4 +39,64 @@ spec fn Broker.is_valid(self) -> Bool {
     }
 }
 
+// Nothing that the broker knew is forgotten, and a case is only told what it had under no number.
+spec fn Broker.builds_on(self, before: Broker) -> Bool {
+  (every filing: Filing, document: Document {
+    if before.holdings.get(filing, document) is not none {
+      @holdings.get(filing, document) is not none
+    }
+  })
+    and (every a: Document, b: Document {
+      if before.equivalents.are_same(a, b) { @equivalents.are_same(a, b) }
+    })
+    and (every case: Filing {
+      if before.cases.status(case) is :closed { @cases.status(case) is :closed }
+    })
+    and every key: NoticeKey {
+      if @mailboxes.notice(key) is some(notice) {
+        before.mailboxes.notice(key) == notice
+          or before.lacks(notice.chain.start(), notice.document)
+      }
+    }
+}
+
+spec fn Broker.lacks(self, case: Filing, document: Document) -> Bool {
+  every other: Document {
+    if @equivalents.are_same(other, document) { @holdings.get(case, other) is none }
+  }
+}
+
+spec fn Broker.keeps_promises(self, before: Broker) -> Bool {
+  @builds_on(before) and if before.is_valid() { @is_valid() } else { true }
+}
+
 pub proof fn new_broker_is_valid() { claim Broker {}.is_valid() }
+
+// The harm that a clerk would see, in any state that the broker can reach.
+pub proof fn no_notice_does_harm(
+  state: Broker,
+  key: NoticeKey,
+  other_key: NoticeKey,
+  cited: Document,
+) {
+  require state.is_valid()
+
+  // A closed case has no notice.
+  claim if state.mailboxes.notice(key) is some(notice) {
+    state.cases.status(notice.chain.start()) is not :closed
+  }
+
+  // No case has a notice about a document that was cited against it, under any number.
+  claim if state.mailboxes.notice(key) is some(notice)
+      and state.holdings.is_cited(notice.chain.start(), cited) {
+    not state.equivalents.are_same(cited, notice.document)
+  }
+
+  // No case has two notices about equivalent documents.
+  claim if key != other_key
+      and state.mailboxes.notice(key) is some(notice)
+      and state.mailboxes.notice(other_key) is some(other)
+      and notice.chain.start() == other.chain.start() {
+    not state.equivalents.are_same(notice.document, other.document)
+  }
+}
