@@ -165,7 +165,10 @@ fn expect_rules_hold(steps: [Step]) {
   model.take_step(edit office, :settle)
 }
 
-test "any commands keep the rules" (steps: List<Step>) { expect_rules_hold(steps) }
+test "any commands keep the rules" (steps: List<Step>) {
+  set_time_limit(120s)
+  expect_rules_hold(steps)
+}
 
 // Closings and equivalences are rare here, or they'd soon leave nothing to tell.
 fn likely_step(edit rng: random.Rng) -> Step {

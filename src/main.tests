@@ -171,3 +171,56 @@ test "whatever fails, a confirmed citation gives exactly one notice" {
     expect log_in("back", "ann") == "OK ann\nNOTICE 1 US1 D1 VIA US1 P\n"
   })
 }
+
+test "a backlog goes on as soon as its clerk makes room" {
+  with_server(() => {
+    run("bob", "LINK US1 P")
+    citations = List.filled_by(1_002, i => "CITE P D{i + 1}").join("\n")
+    expect send("bob", citations) == "OK\n".repeat(1_002)
+
+    lines = send("ann", "SUBSCRIBE US1 1").lines().map(line => "{line}")
+    expect lines.size == 1_001 and lines.last() == "NOTICE 1000 US1 D1000 VIA US1 P"
+    expect send("ann", "ACK 1") == "OK\nNOTICE 1001 US1 D1001 VIA US1 P\n"
+  })
+}
+
+test "when a case closes as a relative is cited, no notice follows the confirmation" {
+  with_server(() => {
+    run("ann", "LINK US1 P; SUBSCRIBE US1 1")
+    (heard, _) = simulate(only: [], () => {
+      tasks.all(() => send("ann", "CLOSE US1"), () => run("bob", "CITE P D1"))
+    })
+
+    expect heard + receive("ann") is "OK\n" | "NOTICE 1 US1 D1 VIA US1 P\nOK\n"
+    expect log_in("again", "ann") == "OK ann\n"
+  })
+}
+
+test "whatever fails, a new link catches up both sides, and repeats nothing that was acknowledged" {
+  with_server(() => {
+    run("ann", "SUBSCRIBE US1 1; CITE US1 D1; CITE US1 US900; SAME US900 EP900")
+    run("bob", "SUBSCRIBE EP2 1; CITE EP2 D2; CITE EP2 EP900")
+    close("bob")
+    (linked, acknowledged) = simulate(() => {
+      heard = send("ann", "LINK US1 EP2")
+      (heard.starts_with("OK\n"), heard.contains("NOTICE 1") and send("ann", "ACK 1") == "OK\n")
+    })
+
+    if not linked {
+      expect log_in("retry", "bob").starts_with("OK bob\n")
+      expect send("retry", "LINK US1 EP2").lines().has("OK")
+    }
+
+    wait(5s)
+    power_loss()
+    start([])
+    expect log_in("bob-back", "bob") == "OK bob\nNOTICE 1 EP2 D1 VIA EP2 US1\n"
+
+    // An acknowledgment that got no reply may have been saved too.
+    heard = log_in("ann-back", "ann")
+    expect heard == "OK ann\n"
+      or (not acknowledged and heard == "OK ann\nNOTICE 1 US1 D2 VIA US1 EP2\n")
+    expect send("ann-back", "ACK 2") == "ERR no_such_notice\n"
+    expect send("ann-back", "ACK 1") == "OK\n"
+  })
+}
