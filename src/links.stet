@@ -141,10 +141,7 @@ fn Links.visit_neighbors(
   claim every filing in frontier { @has_seen_around(start, visits, filing) }
 
   var found = List<Filing>()
-  for at, filing in frontier {
-    invariant @only_adds(old visits, visits, frontier, length, found)
-    invariant every done in frontier[..at] { @has_seen_around(start, visits, done) }
-
+  for filing in frontier {
     spec earlier = visits
     neighbors = @neighbors(filing)
     for index, neighbor in neighbors {

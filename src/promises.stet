@@ -39,7 +39,8 @@ spec fn Broker.is_valid(self) -> Bool {
     }
 }
 
-// Nothing that the broker knew is forgotten, and a case is only told what it had under no number.
+// No held document, equivalence or closing is forgotten, and each new notice is about a document
+// that its case had under no number.
 spec fn Broker.builds_on(self, before: Broker) -> Bool {
   (every filing: Filing, document: Document {
     if before.holdings.get(filing, document) is not none {
