@@ -12,3 +12,14 @@
 4. My open case misses no citation within my reach, whether the citation, the link or my subscription came last.
 5. Nothing that the broker confirmed is lost, and a notice waits for me until I acknowledge it, even through a crash.
 6. Only I get my cases' notices, and nobody else can end my subscription or close my case.
+
+## Other rules
+- Filings and documents needn't be registered, so a mistyped number is just another filing or document.
+- Any clerk may link, cite, declare an equivalence, ask a case's status, or close a case that has no clerk.
+- A case isn't told about its own citations.
+- A case hears from its nearer relatives first, among those that it has yet to hear from. A clerk's backlog is worked through in the order of their cases' numbers.
+- A notice that's waiting is withdrawn, leaving a gap in the numbers, if its case closes, or turns out to have had the document already. Of two waiting notices that turn out to be equivalent, the earlier stays. A line that was already written to a connection can't be called back.
+- A clerk can't unsubscribe from a case, or narrow its reach, if that would leave out a notice that they haven't acknowledged. They get `ERR unacknowledged`.
+- To hand over the cases of a clerk who has left, log in with a token for their name, acknowledge their notices and unsubscribe.
+- Verbs may be in either letter case. A refused login, or a line that isn't a command (even an empty one), closes the connection.
+- A connection that hasn't logged in may be silent for a minute, and one that has for as long as it likes. One that reads nothing for a minute while the broker is writing is dropped.
