@@ -65,6 +65,7 @@ Whatever commands are run, and in whatever order, these hold of every notice tha
 - When it was made, its case had never been told about or cited with that document or a known equivalent. And no case has two waiting notices about equivalent documents, or one about an equivalent of its own citation.
 
 These are proved of single functions:
+- A link, a citation, an equivalence, a subscription or a closing that's accepted is recorded.
 - The search of a family finds every relative within the reach, by a shortest chain.
 - Once a citation is offered to a case, the case is told exactly when it lacks that document.
 - `SAME` joins the two documents' groups, and no others.
@@ -75,7 +76,7 @@ The proofs take the store's word for how its tables behave.
 ## What's only tested
 
 - **That no citation is missed.** Offering each one to each case in reach is compared with a slow model on random commands (src/commands.tests).
-- Parsing, logging in, writing the waiting notices to the right connections, and surviving crashes and a failing disk (src/main.tests).
+- Turning each line into the right call, logging in, writing the waiting notices to the right connections, and surviving crashes and a failing disk (src/main.tests).
 - The largest family, with a hundred clerks, on the built server (test/run.stet). There a citation takes about 0.1 s. Catching up is the slow case: when 9,900 subscribed cases were merged into one family, it took five minutes, though other clerks' notices weren't held up.
 
 ## How it's built

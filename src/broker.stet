@@ -46,6 +46,7 @@ pub fn Broker.new() -> Broker { Broker {} }
 // ## Facts
 
 pub fn Broker.link(edit self, first: Filing, second: Filing) {
+  claim if succeeds { @links.has(first, second) }
   claim if succeeds { @keeps_promises(old self) }
 
   if @links.has(first, second) { return }
@@ -77,6 +78,7 @@ fn Broker.lead_across(edit self, near_side: Walk, far_side: Walk) {
 }
 
 pub fn Broker.cite(edit self, filing: Filing, document: Document) {
+  claim @holdings.is_cited(filing, document)
   claim @keeps_promises(old self)
 
   if @holdings.is_cited(filing, document) { return }
@@ -112,6 +114,7 @@ fn Broker.lead_to_citation(edit self, filing: Filing, index: Int) {
 
 // Also withdraws the waiting notices that this shows to be repeats.
 pub fn Broker.equate(edit self, first: Document, second: Document) {
+  claim if succeeds { @equivalents.are_same(first, second) }
   claim if succeeds { @keeps_promises(old self) }
 
   if @equivalents.are_same(first, second) { return }
@@ -140,6 +143,10 @@ fn Broker.is_superseded(self, notice: Notice, group: [Document]) -> Bool {
 // Also changes the reach of a subscription that the clerk already has. A notice that's waiting may
 // or may not have been seen, so it can be neither dropped nor sent anew. It has to stay in reach.
 pub fn Broker.subscribe(edit self, clerk: Clerk, case: Filing, reach: Reach) {
+  claim if succeeds {
+    @cases.status(case) == :subscribed(Subscription { clerk, reach })
+  }
+
   claim if succeeds { @keeps_promises(old self) }
 
   @cases.set_status(clerk, case, :subscribed(Subscription { clerk, reach }))
@@ -158,6 +165,7 @@ pub fn Broker.unsubscribe(edit self, clerk: Clerk, case: Filing) {
 }
 
 pub fn Broker.close(edit self, clerk: Clerk, case: Filing) {
+  claim if succeeds { @cases.status(case) is :closed }
   claim if succeeds { @keeps_promises(old self) }
 
   @cases.set_status(clerk, case, :closed)
