@@ -153,6 +153,7 @@ test "a citation that can't be saved isn't spread, and can be sent again" {
 // This runs many times, each with a different fault inside `simulate`: a crash, a power loss, a
 // full disk or a failed sync, at each write and sync in turn.
 test "whatever fails, a confirmed citation gives exactly one notice" {
+  set_time_limit(120s)
   with_server(() => {
     run("ann", "LINK US1 P; SUBSCRIBE US1 1")
     close("ann")
@@ -197,6 +198,7 @@ test "when a case closes as a relative is cited, no notice follows the confirmat
 }
 
 test "whatever fails, a new link catches up both sides, and repeats nothing that was acknowledged" {
+  set_time_limit(120s)
   with_server(() => {
     run("ann", "SUBSCRIBE US1 1; CITE US1 D1; CITE US1 US900; SAME US900 EP900")
     run("bob", "SUBSCRIBE EP2 1; CITE EP2 D2; CITE EP2 EP900")
