@@ -46,7 +46,9 @@ pub fn Broker.new() -> Broker { Broker {} }
 // ## Facts
 
 pub fn Broker.link(edit self, first: Filing, second: Filing) {
+  claim identical(self, Broker { ..old self, links: @links, leads: @leads })
   claim if succeeds { @links.has(first, second) }
+  claim if succeeds and (old @links).is_symmetric() { @links.adds_only(old @links, first, second) }
   claim if succeeds { @keeps_promises(old self) }
 
   if @links.has(first, second) { return }
@@ -78,7 +80,14 @@ fn Broker.lead_across(edit self, near_side: Walk, far_side: Walk) {
 }
 
 pub fn Broker.cite(edit self, filing: Filing, document: Document) {
-  claim @holdings.is_cited(filing, document)
+  claim identical(self, Broker {
+    ..old self,
+    holdings: @holdings,
+    leads: @leads,
+    mailboxes: @mailboxes,
+  })
+
+  claim @holdings.cites_only(old @holdings, filing, document)
   claim @keeps_promises(old self)
 
   if @holdings.is_cited(filing, document) { return }
@@ -114,7 +123,8 @@ fn Broker.lead_to_citation(edit self, filing: Filing, index: Int) {
 
 // Also withdraws the waiting notices that this shows to be repeats.
 pub fn Broker.equate(edit self, first: Document, second: Document) {
-  claim if succeeds { @equivalents.are_same(first, second) }
+  claim identical(self, Broker { ..old self, equivalents: @equivalents, mailboxes: @mailboxes })
+  claim if succeeds { @equivalents.joins_only(old @equivalents, first, second) }
   claim if succeeds { @keeps_promises(old self) }
 
   if @equivalents.are_same(first, second) { return }
@@ -143,8 +153,9 @@ fn Broker.is_superseded(self, notice: Notice, group: [Document]) -> Bool {
 // Also changes the reach of a subscription that the clerk already has. A notice that's waiting may
 // or may not have been seen, so it can be neither dropped nor sent anew. It has to stay in reach.
 pub fn Broker.subscribe(edit self, clerk: Clerk, case: Filing, reach: Reach) {
+  claim identical(self, Broker { ..old self, cases: @cases, leads: @leads })
   claim if succeeds {
-    @cases.status(case) == :subscribed(Subscription { clerk, reach })
+    @cases.sets_only(old @cases, case, :subscribed(Subscription { clerk, reach }))
   }
 
   claim if succeeds { @keeps_promises(old self) }
@@ -158,6 +169,8 @@ pub fn Broker.subscribe(edit self, clerk: Clerk, case: Filing, reach: Reach) {
 }
 
 pub fn Broker.unsubscribe(edit self, clerk: Clerk, case: Filing) {
+  claim identical(self, Broker { ..old self, cases: @cases })
+  claim if succeeds { @cases.sets_only(old @cases, case, :unassigned) }
   claim if succeeds { @keeps_promises(old self) }
 
   @cases.set_status(clerk, case, :unassigned)
@@ -165,7 +178,8 @@ pub fn Broker.unsubscribe(edit self, clerk: Clerk, case: Filing) {
 }
 
 pub fn Broker.close(edit self, clerk: Clerk, case: Filing) {
-  claim if succeeds { @cases.status(case) is :closed }
+  claim identical(self, Broker { ..old self, cases: @cases, mailboxes: @mailboxes })
+  claim if succeeds { @cases.sets_only(old @cases, case, :closed) }
   claim if succeeds { @keeps_promises(old self) }
 
   @cases.set_status(clerk, case, :closed)
@@ -173,6 +187,8 @@ pub fn Broker.close(edit self, clerk: Clerk, case: Filing) {
 }
 
 pub fn Broker.acknowledge(edit self, clerk: Clerk, number: Int) {
+  claim identical(self, Broker { ..old self, mailboxes: @mailboxes })
+  claim if succeeds { @mailboxes.acknowledges_only(old @mailboxes, clerk, number) }
   claim if succeeds { @keeps_promises(old self) }
 
   @mailboxes.acknowledge(clerk, number)
@@ -186,6 +202,7 @@ pub fn Broker.clerks_with_work(self) -> List<Clerk> {
 }
 
 pub fn Broker.follow_leads(edit self, clerk: Clerk, max_steps: Int = steps_per_batch) {
+  claim @has_same_facts(old self)
   claim @keeps_promises(old self)
 
   var steps = 0
@@ -220,6 +237,7 @@ fn Broker.explore(edit self, clerk: Clerk, start: Chain, reach: Reach) -> Int {
 
 // Returns how many it read. If it has to stop early, it leaves a lead to the rest.
 fn Broker.read_citations(edit self, clerk: Clerk, chain: Chain, first: Int, max_steps: Int) -> Int {
+  claim @has_same_facts(old self)
   claim @builds_on(old self)
   claim if (old self).is_valid() and (old self).is_in_reach(clerk, chain) { @is_valid() }
 
@@ -240,6 +258,7 @@ fn Broker.read_citations(edit self, clerk: Clerk, chain: Chain, first: Int, max_
 // This is the only place where a notice is made.
 fn Broker.tell_if_new(edit self, clerk: Clerk, chain: Chain, document: Document) {
   claim identical(self, Broker { ..old self, holdings: @holdings, mailboxes: @mailboxes })
+  claim @has_same_facts(old self)
   claim @builds_on(old self)
 
   // The case is told exactly when it lacks the document.

@@ -28,6 +28,12 @@ pub fn Cases.clerk_within(self, case: Filing, distance: Int) -> Clerk? {
   if distance <= subscription.reach { subscription.clerk } else { none }
 }
 
+// Whether the case has this status, and every other is as it was.
+pub spec fn Cases.sets_only(self, before: Cases, case: Filing, status: Status) -> Bool {
+  @status(case) == status
+    and every other: Filing { other == case or @status(other) == before.status(other) }
+}
+
 // Every change of status goes through here, on behalf of `clerk`.
 pub fn Cases.set_status(edit self, clerk: Clerk, case: Filing, take status: Status) {
   // A case that has a clerk is theirs alone to change, and a closed case stays closed.

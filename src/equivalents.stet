@@ -41,17 +41,24 @@ pub fn Equivalents.group(self, document: Document) -> List<Document> {
   group
 }
 
+// Whatever was equivalent still is, and nothing else becomes so but through these two.
+pub spec fn Equivalents.joins_only(
+  self,
+  before: Equivalents,
+  first: Document,
+  second: Document,
+) -> Bool {
+  every a: Document, b: Document {
+    @are_same(a, b)
+      == (before.are_same(a, b)
+        or (before.are_same(a, first) and before.are_same(b, second))
+        or (before.are_same(a, second) and before.are_same(b, first)))
+  }
+}
+
 // Merges the two documents' groups.
 pub fn Equivalents.join(edit self, first: Document, second: Document) {
-  // Whatever was equivalent still is, and nothing else becomes so but through these two.
-  claim if succeeds {
-    every a: Document, b: Document {
-      @are_same(a, b)
-        == ((old self).are_same(a, b)
-          or ((old self).are_same(a, first) and (old self).are_same(b, second))
-          or ((old self).are_same(a, second) and (old self).are_same(b, first)))
-    }
-  }
+  claim if succeeds { @joins_only(old self, first, second) }
 
   if @are_same(first, second) { return }
   label = @label(first)

@@ -52,6 +52,24 @@ pub spec fn Holdings.lists_only_citations(self) -> Bool {
   }
 }
 
+// Whether these are the holdings of `before`, and this one citation.
+pub spec fn Holdings.cites_only(
+  self,
+  before: Holdings,
+  filing: Filing,
+  document: Document,
+) -> Bool {
+  @is_cited(filing, document) and every other: Filing, held: Document {
+    (other, held) == (filing, document) or @get(other, held) == before.get(other, held)
+  }
+}
+
+pub spec fn Holdings.has_same_citations(self, before: Holdings) -> Bool {
+  identical(@citations, before.citations) and every filing: Filing, document: Document {
+    @is_cited(filing, document) == before.is_cited(filing, document)
+  }
+}
+
 // Returns the new citation's index.
 pub fn Holdings.add_cited(edit self, filing: Filing, document: Document) -> Int {
   index = @citation_count(filing)

@@ -25,6 +25,14 @@ pub spec fn Links.is_symmetric(self) -> Bool {
   every from: Filing, to: Filing { @has(from, to) == @has(to, from) }
 }
 
+// Whether these are the links of `before`, and one between `first` and `second`.
+pub spec fn Links.adds_only(self, before: Links, first: Filing, second: Filing) -> Bool {
+  every from: Filing, to: Filing {
+    @has(from, to)
+      == (before.has(from, to) or (from, to) == (first, second) or (to, from) == (first, second))
+  }
+}
+
 fn Links.neighbors(self, filing: Filing) -> List<Filing> {
   claim every other: Filing { result.has(other) == @has(filing, other) }
 
@@ -33,14 +41,7 @@ fn Links.neighbors(self, filing: Filing) -> List<Filing> {
 
 // If this fails, the link may have been added, so discard the draft.
 pub fn Links.add(edit self, first: Filing, second: Filing, max_links: Int = max_links_per_family) {
-  claim if succeeds {
-    every from: Filing, to: Filing {
-      @has(from, to)
-        == ((old self).has(from, to)
-          or (from, to) == (first, second)
-          or (to, from) == (first, second))
-    }
-  }
+  claim if succeeds { @adds_only(old self, first, second) }
 
   if first == second { fail Refusal.self_link }
   @pairs.put((first, second), Link {})

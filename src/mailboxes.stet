@@ -85,6 +85,7 @@ pub fn Mailboxes.post(edit self, clerk: Clerk, take notice: Notice) {
 }
 
 pub fn Mailboxes.withdraw(edit self, keys: [NoticeKey]) {
+  claim identical(@counters, old @counters)
   claim every key: NoticeKey {
     @notice(key) == if keys.has(key) { none } else { (old self).notice(key) }
   }
@@ -92,8 +93,22 @@ pub fn Mailboxes.withdraw(edit self, keys: [NoticeKey]) {
   for key in keys { @notices.remove(key) }
 }
 
+// Whether the clerk's notices up to this number are gone, and all else is as it was.
+pub spec fn Mailboxes.acknowledges_only(
+  self,
+  before: Mailboxes,
+  clerk: Clerk,
+  number: Int,
+) -> Bool {
+  identical(@counters, before.counters) and every key: NoticeKey {
+    @notice(key) == if key.0 == clerk and key.1 <= number { none } else { before.notice(key) }
+  }
+}
+
 // Acknowledges every notice up to and including this number.
 pub fn Mailboxes.acknowledge(edit self, clerk: Clerk, number: Int) {
+  claim if succeeds { @acknowledges_only(old self, clerk, number) }
+
   if number > @last_number(clerk) { fail Refusal.no_such_notice }
   @withdraw(@notices.all().under(clerk).through((clerk, number)).keys())
 }

@@ -61,6 +61,14 @@ spec fn Broker.builds_on(self, before: Broker) -> Bool {
     }
 }
 
+// Whether all that the clerks have declared is as it was.
+spec fn Broker.has_same_facts(self, before: Broker) -> Bool {
+  identical(@links, before.links)
+    and identical(@cases, before.cases)
+    and identical(@equivalents, before.equivalents)
+    and @holdings.has_same_citations(before.holdings)
+}
+
 spec fn Broker.lacks(self, case: Filing, document: Document) -> Bool {
   every other: Document {
     if @equivalents.are_same(other, document) { @holdings.get(case, other) is none }
