@@ -202,11 +202,14 @@ pub fn Broker.clerks_with_work(self) -> List<Clerk> {
 }
 
 pub fn Broker.follow_leads(edit self, clerk: Clerk, max_steps: Int = steps_per_batch) {
-  claim @has_same_facts(old self)
+  claim @only_delivers(old self)
   claim @keeps_promises(old self)
 
   var steps = 0
   while steps < max_steps and @mailboxes.has_room(clerk) {
+    invariant @only_delivers(old self)
+    invariant if (old self).is_valid() { @is_valid() }
+
     lead = @leads.take_first(clerk) else return
     steps += 1
 
@@ -237,8 +240,7 @@ fn Broker.explore(edit self, clerk: Clerk, start: Chain, reach: Reach) -> Int {
 
 // Returns how many it read. If it has to stop early, it leaves a lead to the rest.
 fn Broker.read_citations(edit self, clerk: Clerk, chain: Chain, first: Int, max_steps: Int) -> Int {
-  claim @has_same_facts(old self)
-  claim @builds_on(old self)
+  claim @only_delivers(old self)
   claim if (old self).is_valid() and (old self).is_in_reach(clerk, chain) { @is_valid() }
 
   var index = first
@@ -258,8 +260,7 @@ fn Broker.read_citations(edit self, clerk: Clerk, chain: Chain, first: Int, max_
 // This is the only place where a notice is made.
 fn Broker.tell_if_new(edit self, clerk: Clerk, chain: Chain, document: Document) {
   claim identical(self, Broker { ..old self, holdings: @holdings, mailboxes: @mailboxes })
-  claim @has_same_facts(old self)
-  claim @builds_on(old self)
+  claim @only_delivers(old self)
 
   // The case is told exactly when it lacks the document.
   spec key = (clerk, (old @mailboxes).last_number(clerk) + 1)

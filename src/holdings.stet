@@ -46,6 +46,29 @@ pub fn Holdings.citation(self, filing: Filing, index: Int) -> Document? {
   @citations.get((filing, index))?.document
 }
 
+// The order in which a case was told about its documents has no ties.
+pub spec fn Holdings.is_ordered(self) -> Bool {
+  (every case: Filing, document: Document {
+    if @get(case, document) is some(:told(position)) {
+      0 <= position < @held.count_in(:under(case))
+    }
+  })
+    and every case: Filing, a: Document, b: Document {
+      if a != b and @get(case, a) is some(:told(position)) {
+        @get(case, b) != some(:told(position))
+      }
+    }
+}
+
+// Nothing that was held has changed, except to become a citation.
+pub spec fn Holdings.builds_on(self, before: Holdings) -> Bool {
+  every filing: Filing, document: Document {
+    if before.get(filing, document) is some(holding) {
+      @get(filing, document) == holding or @is_cited(filing, document)
+    }
+  }
+}
+
 pub spec fn Holdings.lists_only_citations(self) -> Bool {
   every filing: Filing, index: Int {
     if @citation(filing, index) is some(document) { @is_cited(filing, document) }
@@ -72,6 +95,8 @@ pub spec fn Holdings.has_same_citations(self, before: Holdings) -> Bool {
 
 // Returns the new citation's index.
 pub fn Holdings.add_cited(edit self, filing: Filing, document: Document) -> Int {
+  claim if (old self).is_ordered() { @is_ordered() }
+
   index = @citation_count(filing)
   @citations.insert((filing, index), Citation { document })
   @held.put((filing, document), :cited)
@@ -79,5 +104,7 @@ pub fn Holdings.add_cited(edit self, filing: Filing, document: Document) -> Int 
 }
 
 pub fn Holdings.add_told(edit self, case: Filing, document: Document) {
+  claim if (old self).is_ordered() { @is_ordered() }
+
   @held.insert((case, document), :told(@held.count_under(case)))
 }

@@ -25,6 +25,12 @@ pub spec fn Links.is_symmetric(self) -> Bool {
   every from: Filing, to: Filing { @has(from, to) == @has(to, from) }
 }
 
+pub spec fn Links.has_all_of(self, before: Links) -> Bool {
+  every from: Filing, to: Filing {
+    if before.has(from, to) { @has(from, to) }
+  }
+}
+
 // Whether these are the links of `before`, and one between `first` and `second`.
 pub spec fn Links.adds_only(self, before: Links, first: Filing, second: Filing) -> Bool {
   every from: Filing, to: Filing {

@@ -45,6 +45,35 @@ pub spec fn Mailboxes.has_no_copies(self) -> Bool {
   }
 }
 
+pub spec fn Mailboxes.is_numbered(self) -> Bool {
+  (every clerk: Clerk { @last_number(clerk) >= 0 }) and every key: NoticeKey {
+    if @notice(key) is not none { 1 <= key.1 <= @last_number(key.0) }
+  }
+}
+
+// No last number goes down, and each new notice has a higher one. So no notice is altered, and none
+// hides behind a number that its clerk has been sent or has acknowledged.
+pub spec fn Mailboxes.counts_on_from(self, before: Mailboxes) -> Bool {
+  (every clerk: Clerk { @last_number(clerk) >= before.last_number(clerk) })
+    and every key: NoticeKey {
+      if @notice(key) is some(notice) {
+        before.notice(key) == notice or key.1 > before.last_number(key.0)
+      }
+    }
+}
+
+pub spec fn Mailboxes.has_all_of(self, before: Mailboxes) -> Bool {
+  every key: NoticeKey {
+    if before.notice(key) is some(notice) { @notice(key) == notice }
+  }
+}
+
+pub spec fn Mailboxes.has_notice_of(self, case: Filing, document: Document) -> Bool {
+  any key: NoticeKey {
+    @notice(key) is some(notice) and notice.chain.start() == case and notice.document == document
+  }
+}
+
 pub fn Mailboxes.last_number(self, clerk: Clerk) -> Int { @counters.get(clerk)?.last_number else 0 }
 
 pub fn Mailboxes.has_room(self, clerk: Clerk) -> Bool {

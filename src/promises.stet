@@ -33,20 +33,20 @@ spec fn Broker.is_valid(self) -> Bool {
   @links.is_symmetric()
     and @leads.are_real(@links)
     and @holdings.lists_only_citations()
+    and @holdings.is_ordered()
     and @mailboxes.has_no_copies()
+    and @mailboxes.is_numbered()
     and every key: NoticeKey {
       if @mailboxes.notice(key) is some(notice) { @is_fit(key.0, notice) }
     }
 }
 
-// No held document, equivalence or closing is forgotten, and each new notice is about a document
-// that its case had under no number.
+// No link, citation, held document, equivalence or closing is forgotten, and each new notice has a
+// new number, and is about a document that its case had under no number.
 spec fn Broker.builds_on(self, before: Broker) -> Bool {
-  (every filing: Filing, document: Document {
-    if before.holdings.get(filing, document) is not none {
-      @holdings.get(filing, document) is not none
-    }
-  })
+  @links.has_all_of(before.links)
+    and @holdings.builds_on(before.holdings)
+    and @mailboxes.counts_on_from(before.mailboxes)
     and (every a: Document, b: Document {
       if before.equivalents.are_same(a, b) { @equivalents.are_same(a, b) }
     })
@@ -61,12 +61,24 @@ spec fn Broker.builds_on(self, before: Broker) -> Bool {
     }
 }
 
-// Whether all that the clerks have declared is as it was.
-spec fn Broker.has_same_facts(self, before: Broker) -> Bool {
+// Whether all that the clerks have declared is as it was, and every notice still waits.
+spec fn Broker.only_delivers(self, before: Broker) -> Bool {
+  opaque
   identical(@links, before.links)
     and identical(@cases, before.cases)
     and identical(@equivalents, before.equivalents)
     and @holdings.has_same_citations(before.holdings)
+    and @mailboxes.has_all_of(before.mailboxes)
+    and @builds_on(before)
+    and @tells_by_notice(before)
+}
+
+proof fn deliveries_add_up(first: Broker, second: Broker, third: Broker) {
+  about second.only_delivers(first), third.only_delivers(second)
+
+  require second.only_delivers(first), third.only_delivers(second)
+
+  claim third.only_delivers(first)
 }
 
 spec fn Broker.lacks(self, case: Filing, document: Document) -> Bool {
@@ -75,8 +87,55 @@ spec fn Broker.lacks(self, case: Filing, document: Document) -> Bool {
   }
 }
 
+// A case only counts as told about a document once a notice about it is waiting.
+spec fn Broker.tells_by_notice(self, before: Broker) -> Bool {
+  every case: Filing, document: Document {
+    if @holdings.get(case, document) is some(:told(_))
+        and before.holdings.get(case, document) is none {
+      @mailboxes.has_notice_of(case, document)
+    }
+  }
+}
+
+// Whether the case has the document apart from being told about it: it or an equivalent was cited
+// there, or the case was told about an equivalent sooner.
+spec fn Broker.has_otherwise(self, case: Filing, document: Document) -> Bool {
+  any other: Document {
+    @equivalents.are_same(other, document)
+      and match (@holdings.get(case, other), @holdings.get(case, document)) {
+        (some(:cited), _) => true
+        (some(:told(position)), some(:told(own_position))) => position < own_position
+        else => false
+      }
+  }
+}
+
+// Each notice still waits, unless its case is closed or has no need of it.
+spec fn Broker.keeps_needed_notices(self, before: Broker) -> Bool {
+  every key: NoticeKey {
+    if before.mailboxes.notice(key) is some(notice) {
+      @mailboxes.notice(key) == notice
+        or @cases.status(notice.chain.start()) is :closed
+        or @has_otherwise(notice.chain.start(), notice.document)
+    }
+  }
+}
+
+// Whether the whole change is one clerk's acknowledgment.
+spec fn Broker.only_acknowledges(self, before: Broker) -> Bool {
+  identical(self, Broker { ..before, mailboxes: @mailboxes }) and any clerk: Clerk, number: Int {
+    @mailboxes.acknowledges_only(before.mailboxes, clerk, number)
+  }
+}
+
 spec fn Broker.keeps_promises(self, before: Broker) -> Bool {
-  @builds_on(before) and if before.is_valid() { @is_valid() } else { true }
+  @builds_on(before)
+    and @tells_by_notice(before)
+    and if before.is_valid() {
+      @is_valid() and (@keeps_needed_notices(before) or @only_acknowledges(before))
+    } else {
+      true
+    }
 }
 
 pub proof fn new_broker_is_valid() { claim Broker {}.is_valid() }
