@@ -3,7 +3,7 @@
 //
 // A command never posts a notice itself, since one link can owe millions of them. It leaves leads,
 // and `follow_leads` turns those into notices, a batch at a time.
-part promises
+part effects, promises
 
 import server/saved_state
 import server/store
@@ -15,6 +15,7 @@ import ./leads { Lead, Leads }
 import ./links { Links, Walk }
 import ./mailboxes { Mailboxes, Notice, NoticeKey }
 import ./numbers { Document, Filing }
+import ./protocol { Command }
 import ./refusal { Refusal }
 
 // About how many rows one batch looks at, while other changes wait.
@@ -88,6 +89,7 @@ pub fn Broker.cite(edit self, filing: Filing, document: Document) {
   })
 
   claim @holdings.cites_only(old @holdings, filing, document)
+  claim if (old self).is_valid() { @keeps_needed_notices(old self) }
   claim @keeps_promises(old self)
 
   if @holdings.is_cited(filing, document) { return }
@@ -125,6 +127,7 @@ fn Broker.lead_to_citation(edit self, filing: Filing, index: Int) {
 pub fn Broker.equate(edit self, first: Document, second: Document) {
   claim identical(self, Broker { ..old self, equivalents: @equivalents, mailboxes: @mailboxes })
   claim if succeeds { @equivalents.joins_only(old @equivalents, first, second) }
+  claim if succeeds and (old self).is_valid() { @keeps_needed_notices(old self) }
   claim if succeeds { @keeps_promises(old self) }
 
   if @equivalents.are_same(first, second) { return }
@@ -180,6 +183,7 @@ pub fn Broker.unsubscribe(edit self, clerk: Clerk, case: Filing) {
 pub fn Broker.close(edit self, clerk: Clerk, case: Filing) {
   claim identical(self, Broker { ..old self, cases: @cases, mailboxes: @mailboxes })
   claim if succeeds { @cases.sets_only(old @cases, case, :closed) }
+  claim if succeeds { @keeps_needed_notices(old self) }
   claim if succeeds { @keeps_promises(old self) }
 
   @cases.set_status(clerk, case, :closed)

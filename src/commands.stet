@@ -1,10 +1,30 @@
 // Carries out a parsed request.
 import ./broker { Broker }
-import ./cases { Clerk }
+import ./cases { Clerk, Status }
+import ./numbers { Filing }
 import ./protocol { Command, Query }
 
 // If this fails, discard the draft. Every command is safe to repeat.
 pub fn run(edit state: Broker, clerk: Clerk, command: Command) {
+  // Another clerk's case stays as it is, and no case is given to another clerk.
+  claim every case: Filing {
+    if belongs_to_another((old state).cases.status(case), clerk)
+        or belongs_to_another(state.cases.status(case), clerk) {
+      state.cases.status(case) == (old state).cases.status(case)
+    }
+  }
+
+  claim if succeeds and (old state).is_valid() { state.records_only(old state, clerk, command) }
+
+  // Only its own clerk's acknowledgment ends a notice that's needed.
+  claim if succeeds and (old state).is_valid() {
+    if command is :acknowledge(number) {
+      state.mailboxes.acknowledges_only((old state).mailboxes, clerk, number)
+    } else {
+      state.keeps_needed_notices(old state)
+    }
+  }
+
   match command {
     :link(first, second) => state.link(first, second)
     :cite(filing, document) => state.cite(filing, document)
@@ -14,6 +34,10 @@ pub fn run(edit state: Broker, clerk: Clerk, command: Command) {
     :close(case) => state.close(clerk, case)
     :acknowledge(number) => state.acknowledge(clerk, number)
   }
+}
+
+spec fn belongs_to_another(status: Status, clerk: Clerk) -> Bool {
+  status is :subscribed(subscription) and subscription.clerk != clerk
 }
 
 // Returns what follows "OK" in the reply.

@@ -29,7 +29,7 @@ spec fn is_first_of_its_group(
   }
 }
 
-spec fn Broker.is_valid(self) -> Bool {
+pub spec fn Broker.is_valid(self) -> Bool {
   @links.is_symmetric()
     and @leads.are_real(@links)
     and @holdings.lists_only_citations()
@@ -111,7 +111,7 @@ spec fn Broker.has_otherwise(self, case: Filing, document: Document) -> Bool {
 }
 
 // Each notice still waits, unless its case is closed or has no need of it.
-spec fn Broker.keeps_needed_notices(self, before: Broker) -> Bool {
+pub spec fn Broker.keeps_needed_notices(self, before: Broker) -> Bool {
   every key: NoticeKey {
     if before.mailboxes.notice(key) is some(notice) {
       @mailboxes.notice(key) == notice
