@@ -10,6 +10,10 @@ pub data Subscription { clerk: Clerk, reach: Reach }
 
 pub type Status = unassigned | subscribed(Subscription) | closed
 
+pub spec fn Status.is_another_clerks(self, clerk: Clerk) -> Bool {
+  self is :subscribed(subscription) and subscription.clerk != clerk
+}
+
 // A filing needn't be registered. One that has no row is unassigned.
 pub type Cases { statuses: store.Table<Filing, Status> = store.Table() }
 pub Cases is store.Tables

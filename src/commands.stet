@@ -1,15 +1,19 @@
 // Carries out a parsed request.
 import ./broker { Broker }
-import ./cases { Clerk, Status }
+import ./cases { Clerk }
 import ./numbers { Filing }
 import ./protocol { Command, Query }
 
 // If this fails, discard the draft. Every command is safe to repeat.
 pub fn run(edit state: Broker, clerk: Clerk, command: Command) {
+  claim if (old state).is_valid() {
+    if (old state).refusal(clerk, command) is some(reason) { fails reason } else { succeeds }
+  }
+
   // Another clerk's case stays as it is, and no case is given to another clerk.
   claim every case: Filing {
-    if belongs_to_another((old state).cases.status(case), clerk)
-        or belongs_to_another(state.cases.status(case), clerk) {
+    if (old state).cases.status(case).is_another_clerks(clerk)
+        or state.cases.status(case).is_another_clerks(clerk) {
       state.cases.status(case) == (old state).cases.status(case)
     }
   }
@@ -34,10 +38,6 @@ pub fn run(edit state: Broker, clerk: Clerk, command: Command) {
     :close(case) => state.close(clerk, case)
     :acknowledge(number) => state.acknowledge(clerk, number)
   }
-}
-
-spec fn belongs_to_another(status: Status, clerk: Clerk) -> Bool {
-  status is :subscribed(subscription) and subscription.clerk != clerk
 }
 
 // Returns what follows "OK" in the reply.

@@ -1,4 +1,5 @@
-// What each command has to do. None of this runs: `commands.run` is proved against it.
+// What each command has to do, and when it's refused. None of this runs: `commands.run` is proved
+// against it.
 part of broker
 
 // Whether the command's fact was recorded, and every other is as it was.
@@ -27,4 +28,24 @@ pub spec fn Broker.records_only(self, before: Broker, clerk: Clerk, command: Com
   }
 
   has_links and has_holdings and has_equivalents and has_cases
+}
+
+// Why the command has to be refused, or none if it has to be accepted. The quotas are README.md's,
+// and are written out so that a slip in the code's constants can't change them.
+pub spec fn Broker.refusal(self, clerk: Clerk, command: Command) -> Refusal? {
+  match command {
+    :link(first, second) if first == second => :self_link
+    :link(first, second) if @links.has(first, second) => none
+    :link(first, second) if not @links.has_room_for(first, second, 10_000) => :family_too_large
+    :same(first, second) if @equivalents.are_same(first, second) => none
+    :same(first, second) if not @equivalents.have_at_most(first, second, 250) =>
+      :too_many_equivalents
+    :subscribe(case, _) | :unsubscribe(case) | :close(case)
+      if @cases.status(case).is_another_clerks(clerk) => :not_your_case
+    :subscribe(case, _) | :unsubscribe(case) if @cases.status(case) is :closed => :case_closed
+    :subscribe(case, reach) if @mailboxes.has_notice_beyond(case, reach) => :unacknowledged
+    :unsubscribe(case) if @mailboxes.has_notice_for(case) => :unacknowledged
+    :acknowledge(number) if number > @mailboxes.last_number(clerk) => :no_such_notice
+    else => none
+  }
 }

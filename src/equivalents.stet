@@ -33,6 +33,7 @@ pub fn Equivalents.are_same(self, first: Document, second: Document) -> Bool {
 
 // The document and all of its equivalents.
 pub fn Equivalents.group(self, document: Document) -> List<Document> {
+  claim result.all_distinct(other => other)
   claim every other: Document { result.has(other) == @are_same(other, document) }
 
   label = @label(document)
@@ -56,14 +57,47 @@ pub spec fn Equivalents.joins_only(
   }
 }
 
+// Whether the two documents have no more than `count` numbers between them.
+pub spec fn Equivalents.have_at_most(self, first: Document, second: Document, count: Int) -> Bool {
+  any numbers: List<Document> {
+    numbers.size <= count and @lists_groups(numbers, first, second)
+  }
+}
+
+spec fn Equivalents.lists_groups(
+  self,
+  numbers: [Document],
+  first: Document,
+  second: Document,
+) -> Bool {
+  every other: Document {
+    if @are_same(other, first) or @are_same(other, second) { numbers.has(other) }
+  }
+}
+
 // Merges the two documents' groups.
 pub fn Equivalents.join(edit self, first: Document, second: Document) {
   claim if succeeds { @joins_only(old self, first, second) }
+  claim if (old self).are_same(first, second)
+      or (old self).have_at_most(first, second, max_group_size) {
+    succeeds
+  } else {
+    fails :too_many_equivalents
+  }
 
   if @are_same(first, second) { return }
   label = @label(first)
+  staying = @group(first)
   joining = @group(second)
-  if @group(first).size + joining.size > max_group_size { fail Refusal.too_many_equivalents }
+  spec both = staying + joining
+  prove @lists_groups(both, first, second) and both.all_distinct(each => each)
+  prove every numbers: List<Document> {
+    if @lists_groups(numbers, first, second) { both.size <= numbers.size }
+  } by {
+    pigeonhole(both, each => each, numbers)
+  }
+
+  if staying.size + joining.size > max_group_size { fail Refusal.too_many_equivalents }
   for at, document in joining {
     invariant every each: Document {
       @label(each) == if joining[..at].has(each) { label } else { (old self).label(each) }

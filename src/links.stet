@@ -39,15 +39,52 @@ pub spec fn Links.adds_only(self, before: Links, first: Filing, second: Filing) 
   }
 }
 
+pub spec fn Links.has_no_self_link(self) -> Bool {
+  every filing: Filing { not @has(filing, filing) }
+}
+
 fn Links.neighbors(self, filing: Filing) -> List<Filing> {
+  claim result.all_distinct(other => other)
   claim every other: Filing { result.has(other) == @has(filing, other) }
 
   @pairs.all().under(filing).keys().map(pair => pair.1)
 }
 
+// A list of links, which has each from both of its ends.
+spec data Ends { pairs: List<(Filing, Filing)> }
+
+// Whether the list has every link of this filing.
+spec fn Links.is_listed(self, ends: Ends, filing: Filing) -> Bool {
+  every other: Filing {
+    if @has(filing, other) { ends.pairs.has((filing, other)) }
+  }
+}
+
+// Whether the list has every link of the member's family. It may have others too.
+spec fn Links.lists_family(self, ends: Ends, member: Filing) -> Bool {
+  @is_listed(ends, member) and every pair in ends.pairs { @is_listed(ends, pair.1) }
+}
+
+// Whether the two families, and a link between them, come to no more than `max_links` links.
+pub spec fn Links.has_room_for(self, first: Filing, second: Filing, max_links: Int) -> Bool {
+  any ends: Ends {
+    ends.pairs.size / 2 <= max_links
+      and ends.pairs.has((first, second))
+      and ends.pairs.has((second, first))
+      and @lists_family(ends, first)
+  }
+}
+
 // If this fails, the link may have been added, so discard the draft.
 pub fn Links.add(edit self, first: Filing, second: Filing, max_links: Int = max_links_per_family) {
   claim if succeeds { @adds_only(old self, first, second) }
+  claim if first == second {
+    fails :self_link
+  } else if (old self).has_room_for(first, second, max_links) {
+    succeeds
+  } else {
+    fails :family_too_large
+  }
 
   if first == second { fail Refusal.self_link }
   @pairs.put((first, second), Link {})
@@ -56,15 +93,67 @@ pub fn Links.add(edit self, first: Filing, second: Filing, max_links: Int = max_
 }
 
 fn Links.count_in_family(self, member: Filing) -> Int {
+  // It's the size of the shortest list that has the whole family.
+  claim any ends: Ends {
+    @lists_family(ends, member) and result == ends.pairs.size / 2
+  }
+
+  claim every ends: Ends {
+    if @lists_family(ends, member) { result <= ends.pairs.size / 2 }
+  }
+
   var seen = Set.of([member]), waiting: List<Filing> = [member], link_ends = 0
+  spec var counted = Ends { pairs: [] }
   while waiting.pop() is some(filing) {
-    for neighbor in @neighbors(filing) {
+    invariant link_ends == counted.pairs.size and @is_counting(member, seen, waiting, counted)
+    invariant every each in seen { waiting.has(each) or @is_listed(counted, each) }
+
+    neighbors = @neighbors(filing)
+    for index, neighbor in neighbors {
+      invariant link_ends == counted.pairs.size and @is_counting(member, seen, waiting, counted)
+      invariant seen.has(filing) and not waiting.has(filing)
+      invariant every each in seen {
+        each == filing or waiting.has(each) or @is_listed(counted, each)
+      }
+
+      invariant every other: Filing {
+        counted.pairs.has((filing, other)) == neighbors[..index].has(other)
+      }
+
       link_ends += 1
+      spec counted = Ends { pairs: counted.pairs + [(filing, neighbor)] }
       if seen.add(neighbor) { waiting.push(neighbor) }
     }
   }
 
+  prove @lists_family(counted, member)
+  prove every ends: Ends {
+    if @lists_family(ends, member) { counted.pairs.size <= ends.pairs.size }
+  } by {
+    pigeonhole(counted.pairs, pair => pair, ends.pairs)
+  }
+
   link_ends / 2
+}
+
+// Whether only the family has been seen, and no link has been counted twice from the same end.
+spec fn Links.is_counting(
+  self,
+  member: Filing,
+  seen: Set<Filing>,
+  waiting: [Filing],
+  counted: Ends,
+) -> Bool {
+  seen.has(member)
+    and waiting.all_distinct(each => each)
+    and counted.pairs.all_distinct(pair => pair)
+    and (every each in waiting { seen.has(each) })
+    and (every pair in counted.pairs {
+      @has(pair.0, pair.1) and seen.has(pair.0) and seen.has(pair.1) and not waiting.has(pair.0)
+    })
+    and every ends: Ends, each: Filing {
+      if @lists_family(ends, member) and seen.has(each) { @is_listed(ends, each) }
+    }
 }
 
 // How a walk came to a filing: by a chain of `length` links, whose last is from `previous`.

@@ -74,6 +74,19 @@ pub spec fn Mailboxes.has_notice_of(self, case: Filing, document: Document) -> B
   }
 }
 
+pub spec fn Mailboxes.has_notice_for(self, case: Filing) -> Bool {
+  any key: NoticeKey {
+    @notice(key) is some(notice) and notice.chain.start() == case
+  }
+}
+
+// Whether the case has a notice whose chain has more links than this.
+pub spec fn Mailboxes.has_notice_beyond(self, case: Filing, length: Int) -> Bool {
+  any key: NoticeKey {
+    @notice(key) is some(notice) and notice.chain.start() == case and notice.chain.length() > length
+  }
+}
+
 pub fn Mailboxes.last_number(self, clerk: Clerk) -> Int { @counters.get(clerk)?.last_number else 0 }
 
 pub fn Mailboxes.has_room(self, clerk: Clerk) -> Bool {

@@ -31,6 +31,7 @@ spec fn is_first_of_its_group(
 
 pub spec fn Broker.is_valid(self) -> Bool {
   @links.is_symmetric()
+    and @links.has_no_self_link()
     and @leads.are_real(@links)
     and @holdings.lists_only_citations()
     and @holdings.is_ordered()
