@@ -1,6 +1,8 @@
 // The links between filings, which join them into families.
+part distances
+
 import server/store
-import ./chain { Chain, Reach }
+import ./chain { Chain, Reach, max_reach }
 import ./numbers { Filing }
 import ./refusal { Refusal }
 
@@ -194,14 +196,35 @@ spec fn Links.is_expanded(
   }
 }
 
+spec fn Walk.is_complete(self, links: Links, reach: Int) -> Bool {
+  every filing, visit in @visits {
+    visit.length >= reach or links.is_expanded(@start, @visits, filing, visit.length + 1)
+  }
+}
+
+// Whether the walk came by a shortest chain to each filing in reach that has one through the end of
+// `start`. If `start` is a single filing, that's all of them.
+pub spec fn Walk.finds_shortest(self, links: Links, reach: Int) -> Bool {
+  every filing: Filing {
+    distance = links.distance(@start.start(), filing)
+    (if @visits.get(filing) is some(visit) { distance <= visit.length } else { true })
+      and if @start.length() + links.distance(@start.end(), filing) <= distance <= reach {
+        @visits.get(filing)?.length == distance
+      } else {
+        true
+      }
+  }
+}
+
 // Continues `start` in every direction, without turning back through it, until the whole chain is
 // `reach` links long. It finds the shortest such chain to each filing, including `start`'s end.
 pub fn Links.walk(self, start: Chain, reach: Reach) -> Walk {
   claim result.start == start
   claim if @is_real(start) { result.follows(self) }
   claim every _, visit in result.visits { visit.length <= max(reach, start.length()) }
-  claim every filing, visit in result.visits {
-    visit.length >= reach or @is_expanded(start, result.visits, filing, visit.length + 1)
+  claim result.is_complete(self, reach)
+  claim if @is_real(start) { result.finds_shortest(self, reach) } by {
+    complete_walk_finds_shortest(self, result, reach)
   }
 
   var visits = Map<Filing, Visit>(), frontier: List<Filing> = [start.end()]
