@@ -3,7 +3,7 @@
 //
 // A command never posts a notice itself, since one link can owe millions of them. It leaves leads,
 // and `follow_leads` turns those into notices, a batch at a time.
-part effects, promises
+part coverage, effects, promises
 
 import server/saved_state
 import server/store
@@ -11,7 +11,7 @@ import ./cases { Cases, Clerk, Subscription }
 import ./chain { Chain, Reach, max_reach }
 import ./equivalents { Equivalents }
 import ./holdings { Holdings }
-import ./leads { Lead, Leads }
+import ./leads { Lead, LeadKey, Leads, Task, key_of }
 import ./links { Links, Walk }
 import ./mailboxes { Mailboxes, Notice, NoticeKey }
 import ./numbers { Document, Filing }
@@ -36,6 +36,7 @@ pub Broker is saved_state.Stored {
   fn rules(before: Broker, after: Broker, edit tx: saved_state.Tx) {
     if not tx.skips_proof {
       proved require after.keeps_promises(before)
+      proved require after.keeps_covering(before)
     }
   }
 }
@@ -51,13 +52,20 @@ pub fn Broker.link(edit self, first: Filing, second: Filing) {
   claim if succeeds { @links.has(first, second) }
   claim if succeeds and (old @links).is_symmetric() { @links.adds_only(old @links, first, second) }
   claim if succeeds { @keeps_promises(old self) }
+  claim if succeeds { @keeps_covering(old self) }
 
   if @links.has(first, second) { return }
   around_first = @links.walk(Chain.at(first), max_reach)
   around_second = @links.walk(Chain.at(second), max_reach)
   @links.add(first, second)
   @lead_across(around_first, around_second)
+  spec halfway = self
   @lead_across(around_second, around_first)
+  proof if (old self).is_valid() and (old self).misses_nothing() {
+    walks_lead_across(old @links, around_first, around_second, halfway, self)
+    walks_lead_across(old @links, around_second, around_first, self, self)
+    link_misses_nothing(old self, self, first, second)
+  }
 }
 
 // Sends the cases around one end of a new link to explore past its other end, if that's now nearer
@@ -71,7 +79,15 @@ fn Broker.lead_across(edit self, near_side: Walk, far_side: Walk) {
     @leads.are_real(@links)
   }
 
+  claim @leads.builds_on(old @leads)
+  claim every case, _ in near_side.visits { @is_sent_across(near_side, far_side, case) }
+
   for case, visit in near_side.visits {
+    invariant @leads.builds_on(old @leads)
+    invariant every each, _ in near_side.visits {
+      _rest.has(each) or @is_sent_across(near_side, far_side, each)
+    }
+
     length = visit.length + 1
     if far_side.visits.get(case) is some(known) and known.length <= length { continue }
     clerk = @cases.clerk_within(case, length) else continue
@@ -91,11 +107,15 @@ pub fn Broker.cite(edit self, filing: Filing, document: Document) {
   claim @holdings.cites_only(old @holdings, filing, document)
   claim if (old self).is_valid() { @keeps_needed_notices(old self) }
   claim @keeps_promises(old self)
+  claim @keeps_covering(old self)
 
   if @holdings.is_cited(filing, document) { return }
   index = @holdings.add_cited(filing, document)
   @mailboxes.withdraw(@notices_repeating(filing, document))
   @lead_to_citation(filing, index)
+  proof if (old self).is_valid() and (old self).misses_nothing() {
+    citation_misses_nothing(old self, self, filing, index)
+  }
 }
 
 fn Broker.notices_repeating(self, case: Filing, document: Document) -> List<NoticeKey> {
@@ -114,9 +134,18 @@ fn Broker.notices_repeating(self, case: Filing, document: Document) -> List<Noti
 fn Broker.lead_to_citation(edit self, filing: Filing, index: Int) {
   claim identical(self, Broker { ..old self, leads: @leads })
   claim if @links.is_symmetric() and (old @leads).are_real(@links) { @leads.are_real(@links) }
+  claim if index >= 0 { @leads.builds_on(old @leads) }
+  claim if index >= 0 {
+    every case: Filing { @is_sent_to_read(case, filing, index) }
+  }
 
   family = @links.walk(Chain.at(filing), max_reach)
   for case, visit in family.visits {
+    invariant if index >= 0 { @leads.builds_on(old @leads) }
+    invariant if index >= 0 {
+      every each, _ in family.visits { _rest.has(each) or @is_sent_to_read(each, filing, index) }
+    }
+
     if case == filing { continue }
     clerk = @cases.clerk_within(case, visit.length) else continue
     @leads.add(clerk, Lead { chain: family.chain_to(case).reversed(), task: :read(index) })
@@ -129,6 +158,7 @@ pub fn Broker.equate(edit self, first: Document, second: Document) {
   claim if succeeds { @equivalents.joins_only(old @equivalents, first, second) }
   claim if succeeds and (old self).is_valid() { @keeps_needed_notices(old self) }
   claim if succeeds { @keeps_promises(old self) }
+  claim if succeeds { @keeps_covering(old self) }
 
   if @equivalents.are_same(first, second) { return }
   @equivalents.join(first, second)
@@ -162,6 +192,7 @@ pub fn Broker.subscribe(edit self, clerk: Clerk, case: Filing, reach: Reach) {
   }
 
   claim if succeeds { @keeps_promises(old self) }
+  claim if succeeds { @keeps_covering(old self) }
 
   @cases.set_status(clerk, case, :subscribed(Subscription { clerk, reach }))
   for (_, notice) in @mailboxes.for_case(case) {
@@ -169,12 +200,16 @@ pub fn Broker.subscribe(edit self, clerk: Clerk, case: Filing, reach: Reach) {
   }
 
   @leads.add(clerk, Lead { chain: Chain.at(case), task: :explore })
+  proof if (old self).misses_nothing() {
+    subscription_misses_nothing(old self, self, clerk, case, reach)
+  }
 }
 
 pub fn Broker.unsubscribe(edit self, clerk: Clerk, case: Filing) {
   claim identical(self, Broker { ..old self, cases: @cases })
   claim if succeeds { @cases.sets_only(old @cases, case, :unassigned) }
   claim if succeeds { @keeps_promises(old self) }
+  claim if succeeds { @keeps_covering(old self) }
 
   @cases.set_status(clerk, case, :unassigned)
   if not @mailboxes.for_case(case).is_empty() { fail Refusal.unacknowledged }
@@ -185,6 +220,7 @@ pub fn Broker.close(edit self, clerk: Clerk, case: Filing) {
   claim if succeeds { @cases.sets_only(old @cases, case, :closed) }
   claim if succeeds { @keeps_needed_notices(old self) }
   claim if succeeds { @keeps_promises(old self) }
+  claim if succeeds { @keeps_covering(old self) }
 
   @cases.set_status(clerk, case, :closed)
   @mailboxes.withdraw(@mailboxes.for_case(case).map(row => row.0))
@@ -194,6 +230,7 @@ pub fn Broker.acknowledge(edit self, clerk: Clerk, number: Int) {
   claim identical(self, Broker { ..old self, mailboxes: @mailboxes })
   claim if succeeds { @mailboxes.acknowledges_only(old @mailboxes, clerk, number) }
   claim if succeeds { @keeps_promises(old self) }
+  claim if succeeds { @keeps_covering(old self) }
 
   @mailboxes.acknowledge(clerk, number)
 }
@@ -208,22 +245,48 @@ pub fn Broker.clerks_with_work(self) -> List<Clerk> {
 pub fn Broker.follow_leads(edit self, clerk: Clerk, max_steps: Int = steps_per_batch) {
   claim @only_delivers(old self)
   claim @keeps_promises(old self)
+  claim @keeps_covering(old self)
 
   var steps = 0
   while steps < max_steps and @mailboxes.has_room(clerk) {
     invariant @only_delivers(old self)
     invariant if (old self).is_valid() { @is_valid() }
+    invariant @keeps_covering(old self)
 
-    lead = @leads.take_first(clerk) else return
-    steps += 1
+    steps += @follow_first_lead(clerk, max_steps) else return
+  }
+}
 
-    // Since the lead was added, its case may have closed, changed hands or narrowed its reach.
-    subscription = @cases.subscription(lead.chain.start()) else continue
-    if subscription.clerk != clerk or lead.chain.length() > subscription.reach { continue }
-    steps += match lead.task {
-      :read(first) => @read_citations(clerk, lead.chain, first, max_steps)
-      :explore => @explore(clerk, lead.chain, subscription.reach)
-    }
+// Returns how many steps it took, or none if the clerk has no leads.
+fn Broker.follow_first_lead(edit self, clerk: Clerk, max_steps: Int) -> Int? {
+  claim @only_delivers(old self)
+  claim if (old self).is_valid() { @is_valid() }
+  claim @keeps_covering(old self)
+
+  lead = try @leads.take_first(clerk)
+  spec others = @leads
+  steps = @follow(clerk, lead, max_steps)
+  proof if (old self).is_valid() and (old self).misses_nothing() {
+    following_misses_nothing(old self, others, self, key_of(clerk, lead.chain), lead.task)
+  }
+
+  steps + 1
+}
+
+fn Broker.follow(edit self, clerk: Clerk, lead: Lead, max_steps: Int) -> Int {
+  claim @only_delivers(old self)
+  claim if (old self).is_valid() and @links.is_real(lead.chain) and lead.task.is_valid() {
+    @is_valid()
+      and @leads.builds_on(old @leads)
+      and @has_followed(key_of(clerk, lead.chain), lead.task)
+  }
+
+  // Since the lead was added, its case may have closed, changed hands or narrowed its reach.
+  subscription = @cases.subscription(lead.chain.start()) else return 0
+  if subscription.clerk != clerk or lead.chain.length() > subscription.reach { return 0 }
+  match lead.task {
+    :read(first) => @read_citations(clerk, lead.chain, first, max_steps)
+    :explore => @explore(clerk, lead.chain, subscription.reach)
   }
 }
 
@@ -231,12 +294,31 @@ pub fn Broker.follow_leads(edit self, clerk: Clerk, max_steps: Int = steps_per_b
 fn Broker.explore(edit self, clerk: Clerk, start: Chain, reach: Reach) -> Int {
   claim identical(self, Broker { ..old self, leads: @leads })
   claim if @links.is_real(start) and (old @leads).are_real(@links) { @leads.are_real(@links) }
+  claim @leads.builds_on(old @leads)
+  claim if @is_in_reach(clerk, start)
+      and @cases.subscription(start.start())?.reach == reach
+      and @holdings.lists_only_citations()
+      and @holdings.lists_every_citation() {
+    @has_followed(key_of(clerk, start), :explore)
+  }
 
   family = @links.walk(start, reach)
   for relative, _ in family.visits {
+    invariant @leads.builds_on(old @leads)
+    invariant every each, _ in family.visits {
+      _rest.has(each) or @is_sent_to_visit(clerk, family, each)
+    }
+
     if relative != start.start() and @holdings.citation_count(relative) > 0 {
       @leads.add(clerk, Lead { chain: family.chain_to(relative), task: :read(0) })
     }
+  }
+
+  proof if @is_in_reach(clerk, start)
+      and @cases.subscription(start.start())?.reach == reach
+      and @holdings.lists_only_citations()
+      and @holdings.lists_every_citation() {
+    walk_follows_lead(self, clerk, family, reach)
   }
 
   family.visits.size
@@ -244,13 +326,23 @@ fn Broker.explore(edit self, clerk: Clerk, start: Chain, reach: Reach) -> Int {
 
 // Returns how many it read. If it has to stop early, it leaves a lead to the rest.
 fn Broker.read_citations(edit self, clerk: Clerk, chain: Chain, first: Int, max_steps: Int) -> Int {
+  spec is_sound = (old self).is_valid() and (old self).is_in_reach(clerk, chain) and first >= 0
   claim @only_delivers(old self)
-  claim if (old self).is_valid() and (old self).is_in_reach(clerk, chain) { @is_valid() }
+  claim if is_sound {
+    @is_valid()
+      and @leads.builds_on(old @leads)
+      and @has_followed(key_of(clerk, chain), :read(first))
+  }
 
   var index = first
   while @holdings.citation(chain.end(), index) is some(document) {
+    invariant @only_delivers(old self) and identical(@leads, old @leads) and index >= first
+    invariant if is_sound { @is_valid() and @is_in_reach(clerk, chain) }
+    invariant @has_read(chain, first, index)
+
     if index - first >= max_steps or not @mailboxes.has_room(clerk) {
       @leads.add(clerk, Lead { chain, task: :read(index) })
+      prove if is_sound { @leads.are_real(@links) and @is_valid() }
       break
     }
 
@@ -265,6 +357,8 @@ fn Broker.read_citations(edit self, clerk: Clerk, chain: Chain, first: Int, max_
 fn Broker.tell_if_new(edit self, clerk: Clerk, chain: Chain, document: Document) {
   claim identical(self, Broker { ..old self, holdings: @holdings, mailboxes: @mailboxes })
   claim @only_delivers(old self)
+
+  claim not @lacks(chain.start(), document)
 
   // The case is told exactly when it lacks the document.
   spec key = (clerk, (old @mailboxes).last_number(clerk) + 1)

@@ -42,6 +42,10 @@ pub fn Holdings.supersedes(self, case: Filing, other: Document, document: Docume
 
 pub fn Holdings.citation_count(self, filing: Filing) -> Int { @citations.count_under(filing) }
 
+pub spec fn Holdings.listed_count(self, filing: Filing) -> Int {
+  @citations.count_in(:under(filing))
+}
+
 pub fn Holdings.citation(self, filing: Filing, index: Int) -> Document? {
   @citations.get((filing, index))?.document
 }
@@ -75,6 +79,18 @@ pub spec fn Holdings.lists_only_citations(self) -> Bool {
   }
 }
 
+// Each filing's citations are all listed, from 0 and with no gaps.
+pub spec fn Holdings.lists_every_citation(self) -> Bool {
+  (every filing: Filing, index: Int {
+    (@citation(filing, index) is not none) == (0 <= index < @listed_count(filing))
+  })
+    and every filing: Filing, document: Document {
+      if @is_cited(filing, document) {
+        any index: Int { @citation(filing, index) == document }
+      }
+    }
+}
+
 // Whether these are the holdings of `before`, and this one citation.
 pub spec fn Holdings.cites_only(
   self,
@@ -95,6 +111,13 @@ pub spec fn Holdings.has_same_citations(self, before: Holdings) -> Bool {
 
 // Returns the new citation's index.
 pub fn Holdings.add_cited(edit self, filing: Filing, document: Document) -> Int {
+  claim result >= 0 and @citation(filing, result) == document
+  claim every other: Filing, index: Int {
+    (other, index) == (filing, result)
+      or @citation(other, index) == (old self).citation(other, index)
+  }
+
+  claim if (old self).lists_every_citation() { @lists_every_citation() }
   claim if (old self).is_ordered() { @is_ordered() }
 
   index = @citation_count(filing)

@@ -14,7 +14,7 @@ pub type Task =
 // The chain starts at the case that may be told something.
 pub data Lead { chain: Chain, task: Task }
 
-fn Task.includes(self, other: Task) -> Bool {
+pub fn Task.includes(self, other: Task) -> Bool {
   match (self, other) {
     (:explore, _) => true
     (:read(_), :explore) => false
@@ -23,7 +23,7 @@ fn Task.includes(self, other: Task) -> Bool {
 }
 
 // The clerk, the case, the chain's length and its end. So a case hears from nearer relatives first.
-type LeadKey = (Clerk, Filing, Int, Filing)
+pub type LeadKey = (Clerk, Filing, Int, Filing)
 
 pub type Leads { waiting: store.Table<LeadKey, Lead> = store.Table() }
 pub Leads is store.Tables
@@ -36,14 +36,58 @@ pub spec fn Leads.are_real(self, links: Links) -> Bool {
   }
 }
 
+pub spec fn key_of(clerk: Clerk, chain: Chain) -> LeadKey {
+  (clerk, chain.start(), chain.length(), chain.end())
+}
+
+pub spec fn Task.is_valid(self) -> Bool { not (self is :read(first) and first < 0) }
+
+// Each lead is under the key that describes it.
+pub spec fn Leads.are_filed(self) -> Bool {
+  every key: LeadKey {
+    if @waiting.row(key) is some(lead) { key == key_of(key.0, lead.chain) and lead.task.is_valid() }
+  }
+}
+
+pub spec fn Leads.task(self, key: LeadKey) -> Task? { @waiting.row(key)?.task }
+
+// Whether the lead under this key would do all of the task.
+pub spec fn Leads.has(self, key: LeadKey, task: Task) -> Bool {
+  @task(key) is some(waiting) and waiting.includes(task)
+}
+
+// Whether no work of `before` has been lost or misfiled.
+pub spec fn Leads.builds_on(self, before: Leads) -> Bool {
+  (if before.are_filed() { @are_filed() } else { true }) and every key: LeadKey {
+    if before.task(key) is some(task) { @has(key, task) }
+  }
+}
+
 // Two leads to the same place are merged, so they don't pile up while a clerk is away.
 pub fn Leads.add(edit self, clerk: Clerk, take lead: Lead) {
+  claim @has(key_of(clerk, lead.chain), lead.task)
+  claim if lead.task.is_valid() { @builds_on(old self) }
+  claim every links: Links {
+    if (old self).are_real(links) and links.is_real(lead.chain) { @are_real(links) }
+  }
+
   key: LeadKey = (clerk, lead.chain.start(), lead.chain.length(), lead.chain.end())
   if @waiting.get(key) is some(earlier) and earlier.task.includes(lead.task) { return }
   @waiting.put(key, lead)
 }
 
 pub fn Leads.take_first(edit self, clerk: Clerk) -> Lead? {
+  claim if (old self).are_filed() {
+    @are_filed()
+      and if result is some(lead) {
+        (old self).task(key_of(clerk, lead.chain)) == lead.task and every key: LeadKey {
+          @task(key) == if key == key_of(clerk, lead.chain) { none } else { (old self).task(key) }
+        }
+      } else {
+        identical(self, old self)
+      }
+  }
+
   (key, lead) = try @waiting.all().under(clerk).limit(1).to_list().first()
   @waiting.remove(key)
   lead

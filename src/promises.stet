@@ -33,7 +33,9 @@ pub spec fn Broker.is_valid(self) -> Bool {
   @links.is_symmetric()
     and @links.has_no_self_link()
     and @leads.are_real(@links)
+    and @leads.are_filed()
     and @holdings.lists_only_citations()
+    and @holdings.lists_every_citation()
     and @holdings.is_ordered()
     and @mailboxes.has_no_copies()
     and @mailboxes.is_numbered()
