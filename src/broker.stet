@@ -13,7 +13,7 @@ import ./equivalents { Equivalents }
 import ./holdings { Holdings }
 import ./leads { Lead, LeadKey, Leads, Task, key_of }
 import ./links { Links, Walk }
-import ./mailboxes { Mailboxes, Notice, NoticeKey }
+import ./mailboxes { Mailboxes, Notice, NoticeKey, max_unacknowledged }
 import ./numbers { Document, Filing }
 import ./protocol { Command }
 import ./refusal { Refusal }
@@ -239,6 +239,10 @@ pub fn Broker.acknowledge(edit self, clerk: Clerk, number: Int) {
 
 // The clerks for whom `follow_leads` has something to do.
 pub fn Broker.clerks_with_work(self) -> List<Clerk> {
+  claim every clerk: Clerk {
+    result.has(clerk) == (@leads.clerks().has(clerk) and @mailboxes.count(clerk) < 1_000)
+  }
+
   @leads.clerks().filter(clerk => @mailboxes.has_room(clerk))
 }
 
@@ -246,12 +250,22 @@ pub fn Broker.follow_leads(edit self, clerk: Clerk, max_steps: Int = steps_per_b
   claim @only_delivers(old self)
   claim @keeps_promises(old self)
   claim @keeps_covering(old self)
+  claim if max_steps > 0
+      and (old @leads).has_any_for(clerk)
+      and (old @mailboxes).count(clerk) < 1_000 {
+    @has_less_work(old @leads)
+  }
 
   var steps = 0
   while steps < max_steps and @mailboxes.has_room(clerk) {
     invariant @only_delivers(old self)
     invariant if (old self).is_valid() { @is_valid() }
     invariant @keeps_covering(old self)
+    invariant if steps == 0 {
+      identical(self, old self)
+    } else {
+      steps > 0 and @has_less_work(old @leads)
+    }
 
     steps += @follow_first_lead(clerk, max_steps) else return
   }
@@ -262,6 +276,12 @@ fn Broker.follow_first_lead(edit self, clerk: Clerk, max_steps: Int) -> Int? {
   claim @only_delivers(old self)
   claim if (old self).is_valid() { @is_valid() }
   claim @keeps_covering(old self)
+  claim if result is some(steps) {
+    steps > 0
+      and if (old self).may_read(clerk, max_steps) { @has_less_work(old @leads) } else { true }
+  } else {
+    identical(self, old self) and not @leads.has_any_for(clerk)
+  }
 
   lead = try @leads.take_first(clerk)
   spec others = @leads
@@ -274,6 +294,11 @@ fn Broker.follow_first_lead(edit self, clerk: Clerk, max_steps: Int) -> Int? {
 }
 
 fn Broker.follow(edit self, clerk: Clerk, lead: Lead, max_steps: Int) -> Int {
+  claim result >= 0 and @leads.left_to_explore() == (old @leads).left_to_explore()
+  claim if lead.task is :read(_) and (old self).may_read(clerk, max_steps) {
+    @reads_less(old @leads, lead.task)
+  }
+
   claim @only_delivers(old self)
   claim if (old self).is_valid() and @links.is_real(lead.chain) and lead.task.is_valid() {
     @is_valid()
@@ -292,6 +317,7 @@ fn Broker.follow(edit self, clerk: Clerk, lead: Lead, max_steps: Int) -> Int {
 
 // Leaves a lead to each relative that has citations, and returns how many filings it visited.
 fn Broker.explore(edit self, clerk: Clerk, start: Chain, reach: Reach) -> Int {
+  claim result >= 0 and @leads.left_to_explore() == (old @leads).left_to_explore()
   claim identical(self, Broker { ..old self, leads: @leads })
   claim if @links.is_real(start) and (old @leads).are_real(@links) { @leads.are_real(@links) }
   claim @leads.builds_on(old @leads)
@@ -304,6 +330,7 @@ fn Broker.explore(edit self, clerk: Clerk, start: Chain, reach: Reach) -> Int {
 
   family = @links.walk(start, reach)
   for relative, _ in family.visits {
+    invariant @leads.left_to_explore() == (old @leads).left_to_explore()
     invariant @leads.builds_on(old @leads)
     invariant every each, _ in family.visits {
       _rest.has(each) or @is_sent_to_visit(clerk, family, each)
@@ -327,6 +354,8 @@ fn Broker.explore(edit self, clerk: Clerk, start: Chain, reach: Reach) -> Int {
 // Returns how many it read. If it has to stop early, it leaves a lead to the rest.
 fn Broker.read_citations(edit self, clerk: Clerk, chain: Chain, first: Int, max_steps: Int) -> Int {
   spec is_sound = (old self).is_valid() and (old self).is_in_reach(clerk, chain) and first >= 0
+  claim result >= 0 and @leads.left_to_explore() == (old @leads).left_to_explore()
+  claim if (old self).may_read(clerk, max_steps) { @reads_less(old @leads, :read(first)) }
   claim @only_delivers(old self)
   claim if is_sound {
     @is_valid()
@@ -338,6 +367,7 @@ fn Broker.read_citations(edit self, clerk: Clerk, chain: Chain, first: Int, max_
   while @holdings.citation(chain.end(), index) is some(document) {
     invariant @only_delivers(old self) and identical(@leads, old @leads) and index >= first
     invariant if is_sound { @is_valid() and @is_in_reach(clerk, chain) }
+    invariant index > first or identical(self, old self)
     invariant @has_read(chain, first, index)
 
     if index - first >= max_steps or not @mailboxes.has_room(clerk) {

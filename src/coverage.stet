@@ -42,6 +42,35 @@ spec fn Broker.keeps_covering(self, before: Broker) -> Bool {
 
 pub proof fn new_broker_misses_nothing() { claim Broker {}.misses_nothing() }
 
+// The harm that a firm would suffer, in any state that the broker can reach. Unless its clerk still
+// has leads, a case has each document that was cited at the end of any chain within its reach.
+pub proof fn no_citation_is_missed(state: Broker, clerk: Clerk, chain: Chain, document: Document) {
+  require state.is_valid(), state.misses_nothing()
+  require state.is_in_reach(clerk, chain), state.holdings.is_cited(chain.end(), document)
+  claim state.leads.has_any_for(clerk) or state.truly_has(chain.start(), document)
+
+  links.no_chain_is_shorter(state.links, chain, chain.length())
+  if state.lacks(chain.start(), document) {
+    prove every index: Int, reach: Reach {
+      if state.holdings.citation(chain.end(), index) == document
+          and state.cases.subscription(chain.start())?.reach == reach {
+        state.leads.has_any_for(clerk)
+      }
+    } by {
+      prove state.owes(Debt { clerk, case: chain.start(), reach, filing: chain.end(), index })
+    }
+  } else {
+    prove every other: Document {
+      if state.equivalents.are_same(other, document)
+          and state.holdings.get(chain.start(), other) is not none {
+        state.truly_has(chain.start(), document)
+      }
+    } by {
+      one_of_a_group_came_first(state, chain.start(), other)
+    }
+  }
+}
+
 // A debt stays covered as leads are added, and as links are if its citation comes no closer.
 proof fn stays_covered(before: Broker, after: Broker, debt: Debt) {
   require before.covers(debt), after.leads.builds_on(before.leads)
@@ -270,4 +299,24 @@ proof fn following_misses_nothing(
       stays_covered(Broker { ..before, leads: others }, after, debt)
     }
   }
+}
+
+// ## Why the leads run out
+
+// Whether there's less to explore, or else as much to explore and less to read.
+spec fn Broker.has_less_work(self, before: Leads) -> Bool {
+  @leads.left_to_explore() < before.left_to_explore() or @reads_less(before, none)
+}
+
+// Whether there's as much to explore, and less to read than `before` had along with this task.
+spec fn Broker.reads_less(self, before: Leads, task: Task?) -> Bool {
+  @leads.left_to_explore() == before.left_to_explore() and every most: Size {
+    if @holdings.lists_at_most(most) {
+      @leads.left_to_read(most) < before.left_to_read(most) + (task?.reads(most) else 0)
+    }
+  }
+}
+
+spec fn Broker.may_read(self, clerk: Clerk, max_steps: Int) -> Bool {
+  max_steps > 0 and @mailboxes.count(clerk) < max_unacknowledged
 }

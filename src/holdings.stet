@@ -91,6 +91,10 @@ pub spec fn Holdings.lists_every_citation(self) -> Bool {
     }
 }
 
+pub spec fn Holdings.lists_at_most(self, most: Int) -> Bool {
+  every filing: Filing, index: Int { index < most or @citation(filing, index) is none }
+}
+
 // Whether these are the holdings of `before`, and this one citation.
 pub spec fn Holdings.cites_only(
   self,

@@ -51,6 +51,10 @@ pub spec fn Leads.are_filed(self) -> Bool {
 
 pub spec fn Leads.task(self, key: LeadKey) -> Task? { @waiting.row(key)?.task }
 
+pub spec fn Leads.has_any_for(self, clerk: Clerk) -> Bool {
+  any key: LeadKey { key.0 == clerk and @task(key) is not none }
+}
+
 // Whether the lead under this key would do all of the task.
 pub spec fn Leads.has(self, key: LeadKey, task: Task) -> Bool {
   @task(key) is some(waiting) and waiting.includes(task)
@@ -63,10 +67,36 @@ pub spec fn Leads.builds_on(self, before: Leads) -> Bool {
   }
 }
 
+// The two measures of the work that's left, if no filing has over `most` citations.
+pub spec fn Leads.left_to_explore(self) -> Int { @waiting.sum(lead => lead.task.explorations()) }
+
+pub spec fn Leads.left_to_read(self, most: Size) -> Int {
+  @waiting.sum(lead => lead.task.reads(most))
+}
+
+pub spec fn Task.explorations(self) -> Int {
+  if self is :explore { 1 } else { 0 }
+}
+
+pub spec fn Task.reads(self, most: Int) -> Int {
+  if self is :read(first) { 1 + max(most - first, 0) } else { 0 }
+}
+
+// Neither measure can go down forever.
+pub proof fn work_is_never_negative(leads: Leads, most: Size) {
+  claim leads.left_to_explore() >= 0 and leads.left_to_read(most) >= 0
+}
+
 // Two leads to the same place are merged, so they don't pile up while a clerk is away.
 pub fn Leads.add(edit self, clerk: Clerk, take lead: Lead) {
   claim @has(key_of(clerk, lead.chain), lead.task)
   claim if lead.task.is_valid() { @builds_on(old self) }
+  claim if lead.task is :read(_) {
+    @left_to_explore() == (old self).left_to_explore() and every most: Size {
+      @left_to_read(most) <= (old self).left_to_read(most) + lead.task.reads(most)
+    }
+  }
+
   claim every links: Links {
     if (old self).are_real(links) and links.is_real(lead.chain) { @are_real(links) }
   }
@@ -77,14 +107,20 @@ pub fn Leads.add(edit self, clerk: Clerk, take lead: Lead) {
 }
 
 pub fn Leads.take_first(edit self, clerk: Clerk) -> Lead? {
-  claim if (old self).are_filed() {
+  claim if result is none { identical(self, old self) }
+  claim (result is not none) == (old self).has_any_for(clerk)
+  claim if result is some(lead) {
+    @left_to_explore() == (old self).left_to_explore() - lead.task.explorations()
+      and every most: Size {
+        @left_to_read(most) == (old self).left_to_read(most) - lead.task.reads(most)
+      }
+  }
+
+  claim if result is some(lead) and (old self).are_filed() {
     @are_filed()
-      and if result is some(lead) {
-        (old self).task(key_of(clerk, lead.chain)) == lead.task and every key: LeadKey {
-          @task(key) == if key == key_of(clerk, lead.chain) { none } else { (old self).task(key) }
-        }
-      } else {
-        identical(self, old self)
+      and (old self).task(key_of(clerk, lead.chain)) == lead.task
+      and every key: LeadKey {
+        @task(key) == if key == key_of(clerk, lead.chain) { none } else { (old self).task(key) }
       }
   }
 
@@ -93,10 +129,16 @@ pub fn Leads.take_first(edit self, clerk: Clerk) -> Lead? {
   lead
 }
 
-// The clerks who have any leads. It reads one row for each.
+// The clerks who have any leads. It reads one row for each. That it leaves nobody out is only
+// tested, since the store's claims don't say how `after` orders a key of four parts.
 pub fn Leads.clerks(self) -> List<Clerk> {
+  claim every clerk in result { @has_any_for(clerk) }
+
   var clerks = List<Clerk>(), next = @waiting.all().limit(1).keys()
   while next is [(clerk, _, _, _)] {
+    invariant every key in next { @task(key) is not none }
+    invariant every each in clerks { @has_any_for(each) }
+
     clerks.push(clerk)
     next = @waiting.all().after(clerk).limit(1).keys()
   }

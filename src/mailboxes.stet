@@ -87,6 +87,8 @@ pub spec fn Mailboxes.has_notice_beyond(self, case: Filing, length: Int) -> Bool
   }
 }
 
+pub spec fn Mailboxes.count(self, clerk: Clerk) -> Int { @notices.count_in(:under(clerk)) }
+
 pub fn Mailboxes.last_number(self, clerk: Clerk) -> Int { @counters.get(clerk)?.last_number else 0 }
 
 pub fn Mailboxes.has_room(self, clerk: Clerk) -> Bool {
@@ -97,6 +99,15 @@ pub fn Mailboxes.has_room(self, clerk: Clerk) -> Bool {
 pub fn Mailboxes.after(self, clerk: Clerk, number: Int, limit: Int) -> List<(NoticeKey, Notice)> {
   claim every row in result {
     @notice(row.0) == row.1 and row.0.0 == clerk and row.0.1 > number
+  }
+
+  // They're in order, and none is skipped.
+  claim every i in 1..result.size { result[i - 1].0.1 < result[i].0.1 }
+  claim every later: Int {
+    if later > number and @notice((clerk, later)) is some(notice) {
+      result.has(((clerk, later), notice))
+        or (result.size >= limit and every row in result { row.0.1 < later })
+    }
   }
 
   @notices.all().under(clerk).after((clerk, number)).limit(limit).to_list()

@@ -171,3 +171,51 @@ pub proof fn no_notice_does_harm(
     not state.equivalents.are_same(notice.document, other.document)
   }
 }
+
+// Whether the case was told about the document, and has it in no other way.
+spec fn Broker.relies_on_notice(self, case: Filing, document: Document) -> Bool {
+  @holdings.get(case, document) is some(:told(_)) and not @has_otherwise(case, document)
+}
+
+// Whether the case has the document or an equivalent, by a citation or by a notice that can't have
+// been withdrawn as a repeat.
+spec fn Broker.truly_has(self, case: Filing, document: Document) -> Bool {
+  any held: Document {
+    @equivalents.are_same(held, document)
+      and (@holdings.is_cited(case, held) or @relies_on_notice(case, held))
+  }
+}
+
+// Two notices are never both withdrawn, each as a repeat of the other.
+proof fn one_of_a_group_came_first(state: Broker, case: Filing, document: Document) {
+  require state.holdings.is_ordered(), state.holdings.get(case, document) is not none
+  claim state.truly_has(case, document)
+  decreases if state.holdings.get(case, document) is some(:told(position)) { position } else { 0 }
+
+  if state.holdings.get(case, document) is some(:told(own_position)) {
+    prove every other: Document {
+      if state.equivalents.are_same(other, document)
+          and state.holdings.get(case, other) is some(:told(position))
+          and position < own_position {
+        state.truly_has(case, document)
+      }
+    } by {
+      one_of_a_group_came_first(state, case, other)
+    }
+  }
+}
+
+// If an open case relies on a notice that isn't waiting, then that was so before this change too,
+// or this change is an acknowledgment. So, going back to the start, the notice was acknowledged.
+pub proof fn only_acknowledging_ends_a_notice(
+  before: Broker,
+  after: Broker,
+  case: Filing,
+  document: Document,
+) {
+  require before.is_valid(), after.keeps_promises(before)
+  require after.cases.status(case) is not :closed, after.relies_on_notice(case, document)
+  require not after.mailboxes.has_notice_of(case, document)
+  claim before.cases.status(case) is not :closed and before.relies_on_notice(case, document)
+  claim not before.mailboxes.has_notice_of(case, document) or after.only_acknowledges(before)
+}
