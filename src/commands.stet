@@ -50,3 +50,9 @@ pub fn answer(state: Broker, query: Query) -> Text {
     }
   }
 }
+
+// An answer tells nothing about anyone's notices.
+pub proof fn answer_ignores_notices(one: Broker, other: Broker, query: Query) {
+  require identical(one.cases, other.cases)
+  claim answer(one, query) == answer(other, query)
+}

@@ -49,3 +49,21 @@ pub spec fn Broker.refusal(self, clerk: Clerk, command: Command) -> Refusal? {
     else => none
   }
 }
+
+// Whether a command is refused, and why, tells a clerk nothing about anyone else's notices.
+pub proof fn refusal_ignores_other_clerks(
+  one: Broker,
+  other: Broker,
+  clerk: Clerk,
+  command: Command,
+) {
+  require one.is_valid(), other.is_valid()
+  require identical(one.links, other.links), identical(one.cases, other.cases)
+  require identical(one.equivalents, other.equivalents)
+  require one.mailboxes.last_number(clerk) == other.mailboxes.last_number(clerk)
+  require every key: NoticeKey {
+    key.0 != clerk or one.mailboxes.notice(key) == other.mailboxes.notice(key)
+  }
+
+  claim one.refusal(clerk, command) == other.refusal(clerk, command)
+}

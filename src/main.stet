@@ -13,6 +13,21 @@ import server/saved_state
 import ./broker { database }
 import ./dispatcher
 import ./talk
+import ./commands
+import ./cases
+import ./mailboxes
+import ./links
+import ./holdings
+import ./equivalents
+
+// There's no way around `commands.run`, whose claims say who may change what.
+claim never uses saved_state.Database.change except [talk.save, dispatcher.run_batch]
+claim never uses commands.run except [talk.handle_connection]
+claim never uses cases.Cases.set_status except [commands.run]
+claim never uses mailboxes.Mailboxes.acknowledge except [commands.run]
+claim never uses links.Links.add except [commands.run]
+claim never uses holdings.Holdings.add_cited except [commands.run]
+claim never uses equivalents.Equivalents.join except [commands.run]
 
 data Options is cli.Cli {
   listen: net.Address,  // where clerks connect

@@ -108,6 +108,44 @@ test "a notice is pushed to the case's clerk, and to nobody else" {
   })
 }
 
+// What Bob sees as he pries at Ann's case, which may have notices.
+fn pry(has_notices: Bool) -> Text {
+  var seen = ""
+  with_server(() => {
+    run("ann", "LINK US1 P; LINK P Q; LINK EP2 X; SUBSCRIBE US1 2")
+    run("bob", "SUBSCRIBE EP2 1")
+    if has_notices {
+      for document in ["D1", "D2"] { expect send("ann", "CITE Q {document}").contains("NOTICE") }
+    }
+
+    lines = "SUBSCRIBE US1 1;UNSUBSCRIBE US1;CLOSE US1;STATUS US1;ACK 2;ACK 1;ACK 0;CITE X D1;ACK 1"
+    for line in lines.split(';') { seen.add(send("bob", line)) }
+    seen.add(send("ahead", "LOGIN {token_of("bob")} 2"))
+    seen.add(send("again", "LOGIN {token_of("bob")} 1"))
+
+    expect log_in("back", "ann").lines().size == if has_notices { 3 } else { 1 }
+  })
+
+  seen
+}
+
+test "another clerk can't see or end my notices, or tell whether I have any" {
+  expect pry(has_notices: each(true, false)).lines() == [
+    "ERR not_your_case",
+    "ERR not_your_case",
+    "ERR not_your_case",
+    "OK subscribed 2 ann",
+    "ERR no_such_notice",
+    "ERR no_such_notice",
+    "OK",
+    "OK",
+    "NOTICE 1 EP2 D1 VIA EP2 X",
+    "OK",
+    "ERR no_such_notice",
+    "OK bob",
+  ]
+}
+
 test "a notice waits until it's acknowledged, and keeps its number" {
   with_server(() => {
     run("ann", "LINK US1 P; SUBSCRIBE US1 1")

@@ -6,9 +6,11 @@ import server/auth_throttle
 import server/config
 import server/listener
 import server/rules
+import server/saved_state
 import ./broker { database }
 import ./cases { Clerk }
 import ./commands
+import ./mailboxes { Mailboxes }
 import ./protocol { Command, max_line_size }
 import ./refusal { Refusal }
 
@@ -22,6 +24,11 @@ pub const options: listener.Options = listener.Options {
 }
 
 pub fn handle_connection(edit connection: listener.Connection, tokens: config.Tokens) {
+  // Commands are run, and notices are sent, only for the clerk whose token was given.
+  claim before commands.run(_, who, _) { has_given_token(who) }
+  claim before send_notices(_, who, _) { has_given_token(who) }
+  claim never uses protocol.notice_line except [send_notices]
+
   connection.mark_idle()  // A shutdown doesn't wait for a connection that is between requests.
   line = connection.read_line(max_line_size)
   clerk = log_in(connection.socket, line, tokens) catch reason {
@@ -32,6 +39,10 @@ pub fn handle_connection(edit connection: listener.Connection, tokens: config.To
   connection.read_timeout = 30s
   connection.idle_timeout = forever  // A clerk may only listen. TCP keepalive drops a dead one.
   serve_clerk(edit connection, clerk)
+}
+
+spec fn has_given_token(clerk: Clerk) -> Bool {
+  any auth_throttle.verify_token_text(_, _, _) returned :valid(name) { name == clerk }
 }
 
 fn log_in(socket: net.Conn, line: [u8], tokens: config.Tokens) -> Clerk {
@@ -64,6 +75,8 @@ fn serve_clerk(edit connection: listener.Connection, clerk: Clerk) {
 // Sends the next few notices, and returns the number of the last. They're read just before they're
 // written, with no wait between, so that none has been withdrawn.
 fn send_notices(edit connection: listener.Connection, clerk: Clerk, last_sent: Int) -> Int {
+  claim before Mailboxes.after(_, who, number, _) { who == clerk and number == last_sent }
+
   var lines = "", last = last_sent
   for ((_, number), notice) in database.state().mailboxes
       .after(clerk, last_sent, notices_per_write) {
@@ -93,6 +106,11 @@ fn read_line_or_news(
 }
 
 fn respond(clerk: Clerk, line: [u8]) -> Text {
+  // A command only gets "OK" once it's saved.
+  claim if succeeds {
+    after protocol.parse(_) returned :command(command) { save(clerk, command) returned _ }
+  }
+
   match protocol.parse(line) {
     :query(query) => "OK {commands.answer(database.state(), query)}"
     :command(command) => {
@@ -103,6 +121,9 @@ fn respond(clerk: Clerk, line: [u8]) -> Text {
 }
 
 fn save(clerk: Clerk, command: Command) fails Refusal {
+  claim if succeeds { saved_state.Database.change returned _ }
+  claim if succeeds { commands.run(_, clerk, command) returned _ }
+
   database.change(
     rules.no_caller(),
     (state, _) => commands.run(edit state, clerk, command),
