@@ -1,10 +1,11 @@
 // Runs random commands beside a slow model, which is written from SPEC.md and sees only the
 // protocol's lines. Leads are followed at random moments, so commands also meet unfinished work.
 import random
+import ./chain { Reach }
 import ./office { Office }
 
-const filing_count = 8
-const document_count = 8
+const filing_count = 48
+const document_count = 48
 const clerk_names = ["ann", "bob"]
 
 type FilingId = Int where 0 <= it < filing_count
@@ -16,12 +17,25 @@ type Step =
   | link(FilingId, FilingId)
   | cite(FilingId, DocumentId)
   | same(DocumentId, DocumentId)
-  | subscribe(ClerkId, FilingId, Small)
+  | subscribe(ClerkId, FilingId, Reach)
   | unsubscribe(ClerkId, FilingId)
   | close(ClerkId, FilingId)
   | acknowledge(ClerkId, Small)
   | follow_leads(ClerkId, Small)
   | settle
+
+// The same step among 8 filings and 8 documents, with a reach of up to 4, so that steps often meet.
+fn Step.crowded(self) -> Step {
+  match self {
+    :link(a, b) => :link(a % 8, b % 8)
+    :cite(filing, document) => :cite(filing % 8, document % 8)
+    :same(a, b) => :same(a % 8, b % 8)
+    :subscribe(clerk, case, reach) => :subscribe(clerk, case % 8, (reach - 1) % 4 + 1)
+    :unsubscribe(clerk, case) => :unsubscribe(clerk, case % 8)
+    :close(clerk, case) => :close(clerk, case % 8)
+    :acknowledge(_, _) | :follow_leads(_, _) | :settle => self
+  }
+}
 
 // A notice as a client reads it.
 data Seen { clerk: Int, number: Int, document: Int, route: List<Int> }
@@ -45,6 +59,8 @@ fn within(pairs: [(Int, Int)], origin: Int, hops: Int) -> Set<Int> {
       if before.has(a) { reached.add(b) }
       if before.has(b) { reached.add(a) }
     }
+
+    if reached.size == before.size { break }
   }
 
   reached
@@ -55,6 +71,11 @@ fn Model.has(self, case: Int, document: Int, notices: [Seen]) -> Bool {
   same = within(@equivalences, document, document_count)
   @citations.any(((filing, cited)) => filing == case and same.has(cited))
     or notices.any(notice => notice.route[0] == case and same.has(notice.document))
+}
+
+fn Model.is_repeat(self, notice: Seen) -> Bool {
+  earlier = @sent[..@sent.find(notice) else panic("the notice wasn't sent")]
+  @has(notice.route[0], notice.document, earlier)
 }
 
 fn id_of(word: Str) -> Int { word[1..].to_int() else panic("a bad number in a notice") }
@@ -70,7 +91,12 @@ fn read_notices(office: Office, clerk: Int) -> List<Seen> {
 
 // Checks every notice that a clerk who connected now would be sent.
 fn Model.observe(edit self, office: Office) {
-  @waiting = read_notices(office, 0) + read_notices(office, 1)
+  were_waiting = replace(edit @waiting, read_notices(office, 0) + read_notices(office, 1))
+  for notice in were_waiting {
+    if @waiting.has(notice) or @acknowledged.has(notice) { continue }
+    expect @closed.has(notice.route[0]) or @is_repeat(notice)
+  }
+
   for notice in @waiting {
     case = notice.route[0]
     expect not @closed.has(case)
@@ -90,8 +116,7 @@ fn Model.observe(edit self, office: Office) {
       @sent.push(notice)
     }
 
-    earlier = @sent[..@sent.find(notice) else panic("it was just added")]
-    expect not @has(case, notice.document, earlier)
+    expect not @is_repeat(notice)
   }
 }
 
@@ -159,15 +184,17 @@ fn Model.take_step(edit self, edit office: Office, step: Step) {
   if step is :settle { @expect_nothing_missed() }
 }
 
-fn expect_rules_hold(steps: [Step]) {
+// Returns the number of links in the longest chain that was sent.
+fn expect_rules_hold(steps: [Step]) -> Int {
   var office = Office {}, model = Model {}
   for step in steps { model.take_step(edit office, step) }
   model.take_step(edit office, :settle)
+  model.sent.map(notice => notice.route.size - 1).max() else 0
 }
 
 test "any commands keep the rules" (steps: List<Step>) {
   set_time_limit(120s)
-  expect_rules_hold(steps)
+  _ = expect_rules_hold(steps.map(step => step.crowded()))
 }
 
 // Closings and equivalences are rare here, or they'd soon leave nothing to tell.
@@ -180,7 +207,7 @@ fn likely_step(edit rng: random.Rng) -> Step {
     0..=5 => :link(filing, rng.below(filing_count))
     6..=12 => :cite(filing, document)
     13..=14 => :same(document, rng.below(document_count))
-    15..=21 => :subscribe(clerk, filing, small)
+    15..=21 => :subscribe(clerk, filing, rng.below(32) + 1)
     22..=23 => :unsubscribe(clerk, filing)
     24 => :close(clerk, filing)
     25..=27 => :acknowledge(clerk, small)
@@ -191,6 +218,24 @@ fn likely_step(edit rng: random.Rng) -> Step {
 
 test "a long day's commands keep the rules" {
   var rng = random.new(each(0..300)), steps = List<Step>()
-  for _ in 0..80 { steps.push(likely_step(edit rng)) }
-  expect_rules_hold(steps)
+  for _ in 0..80 { steps.push(likely_step(edit rng).crowded()) }
+  _ = expect_rules_hold(steps)
+}
+
+// Random links would soon bring every filing near every other. So these make one long line, in a
+// random order, and the shortcuts come once it's whole.
+test "a sprawling family keeps the rules" {
+  set_time_limit(120s)
+  var rng = random.new(each(0..20))
+  var growth = List.filled_by(filing_count - 1, at => Step.link(at, at + 1))
+  growth.extend([:subscribe(0, 0, 32), :cite(32, 0), :cite(33, 1)])
+  while growth.size < 110 {
+    step = likely_step(edit rng)
+    if step is not :link(_, _) { growth.push(step) }
+  }
+
+  rng.shuffle(edit growth)
+  var steps = growth + [:settle]
+  for _ in 0..40 { steps.push(likely_step(edit rng)) }
+  expect expect_rules_hold(steps) > 16
 }

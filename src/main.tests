@@ -211,6 +211,25 @@ test "whatever fails, a confirmed citation gives exactly one notice" {
   })
 }
 
+test "whatever fails, a confirmed command is never undone" {
+  set_time_limit(120s)
+  with_server(() => {
+    run("ann", "LINK US1 P; SUBSCRIBE US1 1; SUBSCRIBE US2 1; CITE US1 US900")
+    (line, check, expected) = each(
+      ("SUBSCRIBE US2 7", "STATUS US2", "OK subscribed 7 ann\n"),
+      ("UNSUBSCRIBE US2", "STATUS US2", "OK unassigned\n"),
+      ("CLOSE US2", "STATUS US2", "OK closed\n"),
+      ("SAME US900 EP900", "CITE P EP900", "OK\n"),  // No notice follows.
+    )
+    if simulate(() => send("ann", line)) != "OK\n" { return }
+
+    power_loss()
+    start([])
+    expect log_in("back", "ann") == "OK ann\n"
+    expect send("back", check) + receive("back") == expected
+  })
+}
+
 test "a backlog goes on as soon as its clerk makes room" {
   with_server(() => {
     run("bob", "LINK US1 P")
