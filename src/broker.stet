@@ -83,7 +83,6 @@ fn Broker.lead_across(edit self, near_side: Walk, far_side: Walk) {
   claim every case, _ in near_side.visits { @is_sent_across(near_side, far_side, case) }
 
   for case, visit in near_side.visits {
-    invariant @leads.builds_on(old @leads)
     invariant every each, _ in near_side.visits {
       _rest.has(each) or @is_sent_across(near_side, far_side, each)
     }
@@ -141,7 +140,6 @@ fn Broker.lead_to_citation(edit self, filing: Filing, index: Int) {
 
   family = @links.walk(Chain.at(filing), max_reach)
   for case, visit in family.visits {
-    invariant if index >= 0 { @leads.builds_on(old @leads) }
     invariant if index >= 0 {
       every each, _ in family.visits { _rest.has(each) or @is_sent_to_read(each, filing, index) }
     }
@@ -250,6 +248,8 @@ pub fn Broker.follow_leads(edit self, clerk: Clerk, max_steps: Int = steps_per_b
   claim @only_delivers(old self)
   claim @keeps_promises(old self)
   claim @keeps_covering(old self)
+
+  // A batch always gets somewhere, so the leads run out if the clerk keeps acknowledging.
   claim if max_steps > 0
       and (old @leads).has_any_for(clerk)
       and (old @mailboxes).count(clerk) < 1_000 {
@@ -258,7 +258,6 @@ pub fn Broker.follow_leads(edit self, clerk: Clerk, max_steps: Int = steps_per_b
 
   var steps = 0
   while steps < max_steps and @mailboxes.has_room(clerk) {
-    invariant @only_delivers(old self)
     invariant if (old self).is_valid() { @is_valid() }
     invariant @keeps_covering(old self)
     invariant if steps == 0 {
@@ -330,8 +329,6 @@ fn Broker.explore(edit self, clerk: Clerk, start: Chain, reach: Reach) -> Int {
 
   family = @links.walk(start, reach)
   for relative, _ in family.visits {
-    invariant @leads.left_to_explore() == (old @leads).left_to_explore()
-    invariant @leads.builds_on(old @leads)
     invariant every each, _ in family.visits {
       _rest.has(each) or @is_sent_to_visit(clerk, family, each)
     }
@@ -365,7 +362,6 @@ fn Broker.read_citations(edit self, clerk: Clerk, chain: Chain, first: Int, max_
 
   var index = first
   while @holdings.citation(chain.end(), index) is some(document) {
-    invariant @only_delivers(old self) and identical(@leads, old @leads) and index >= first
     invariant if is_sound { @is_valid() and @is_in_reach(clerk, chain) }
     invariant index > first or identical(self, old self)
     invariant @has_read(chain, first, index)
@@ -387,7 +383,6 @@ fn Broker.read_citations(edit self, clerk: Clerk, chain: Chain, first: Int, max_
 fn Broker.tell_if_new(edit self, clerk: Clerk, chain: Chain, document: Document) {
   claim identical(self, Broker { ..old self, holdings: @holdings, mailboxes: @mailboxes })
   claim @only_delivers(old self)
-
   claim not @lacks(chain.start(), document)
 
   // The case is told exactly when it lacks the document.

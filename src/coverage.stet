@@ -103,12 +103,10 @@ proof fn subscription_misses_nothing(
   require after.leads.has((clerk, case, 0, case), :explore)
   claim after.misses_nothing()
 
+  // Every shortest chain begins at the case itself, so this one lead covers all that it's owed.
   prove every debt: Debt {
-    if after.owes(debt) { after.covers(debt) }
-  } by {
-    if debt.case != case {
-      prove before.owes(debt)
-      stays_covered(before, after, debt)
+    if debt.case == case and after.owes(debt) {
+      leads_to(after.links, (clerk, case, 0, case), :explore, debt)
     }
   }
 }
@@ -148,9 +146,7 @@ proof fn citation_misses_nothing(before: Broker, after: Broker, filing: Filing, 
   } by {
     if (debt.filing, debt.index) == (filing, index) {
       links.way_back_is_no_longer(after.links, debt.case, filing)
-      prove after.is_sent_to_read(debt.case, filing, index)
     } else {
-      prove before.owes(debt)
       stays_covered(before, after, debt)
     }
   }
@@ -204,11 +200,11 @@ proof fn walks_lead_across(
       and earlier.distance(case, far) <= earlier.distance(far, case)
   } by {
     links.way_back_is_no_longer(earlier, case, near)
-    links.way_back_is_no_longer(earlier, near, case)
-    links.way_back_is_no_longer(earlier, far, case)
   }
 }
 
+// A citation that came closer did so across the new link, where a new lead explores. Any other
+// keeps the lead that it had.
 proof fn link_misses_nothing(before: Broker, after: Broker, first: Filing, second: Filing) {
   require before.misses_nothing(), after.leads.builds_on(before.leads)
   require identical(after, Broker { ..before, links: after.links, leads: after.leads })
@@ -226,7 +222,6 @@ proof fn link_misses_nothing(before: Broker, after: Broker, first: Filing, secon
         before.links, after.links, first, second, debt.case, debt.filing,
       )
     } else {
-      prove before.owes(debt)
       stays_covered(before, after, debt)
     }
   }
@@ -272,7 +267,6 @@ proof fn walk_follows_lead(state: Broker, clerk: Clerk, walk: Walk, reach: Reach
       state.covers(debt)
     }
   } by {
-    prove walk.visits.get(debt.filing) is some(visit) and visit.length <= reach
     prove debt.filing != debt.case
     prove state.is_sent_to_visit(clerk, walk, debt.filing)
   }

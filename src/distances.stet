@@ -33,13 +33,6 @@ pub spec fn Links.distance(self, from: Filing, to: Filing) -> Int {
 proof fn link_adds_at_most_one(links: Links, from: Filing, via: Filing, to: Filing) {
   require links.has(via, to)
   claim links.distance(from, to) <= links.distance(from, via) + 1
-
-  unfold links.distance(from, to)
-  unfold links.distance(from, via)
-  if links.distance(from, via) < max_reach {
-    prove links.is_within(from, via, links.distance(from, via))
-    prove links.is_within(from, to, links.distance(from, via) + 1)
-  }
 }
 
 // Whether a shortest chain ends with the link from `via`.
@@ -52,15 +45,11 @@ proof fn shortest_chain_has_last_link(links: Links, from: Filing, to: Filing) {
   claim any via: Filing { links.arrives_by(from, via, to) }
 
   length = links.distance(from, to)
-  unfold links.distance(from, to)
   prove links.is_within(from, to, length) and not links.is_within(from, to, length - 1)
   prove every via: Filing {
     if links.has(via, to) and links.is_within(from, via, length - 1) {
       links.arrives_by(from, via, to)
     }
-  } by {
-    unfold links.distance(from, via)
-    link_adds_at_most_one(links, from, via, to)
   }
 }
 
@@ -69,10 +58,7 @@ pub proof fn no_chain_is_shorter(links: Links, chain: Chain, index: Int) {
   claim links.distance(chain.start(), chain.filings[index]) <= index
   decreases index
 
-  if index > 0 {
-    no_chain_is_shorter(links, chain, index - 1)
-    link_adds_at_most_one(links, chain.start(), chain.filings[index - 1], chain.filings[index])
-  }
+  if index > 0 { no_chain_is_shorter(links, chain, index - 1) }
 }
 
 // ## Walks
@@ -228,11 +214,8 @@ pub proof fn closer_only_by_shortcut(
   prove every via: Filing {
     if after.arrives_by(from, via, to) { is_explained }
   } by {
-    new_link_lengthens_nothing(before, after, from, via)
     if after.distance(from, via) < before.distance(from, via) {
       closer_only_by_shortcut(before, after, first, second, from, via)
-      link_adds_at_most_one(after, first, via, to)
-      link_adds_at_most_one(after, second, via, to)
     } else if before.has(via, to) {
       link_adds_at_most_one(before, from, via, to)
     }

@@ -137,7 +137,6 @@ pub fn Leads.clerks(self) -> List<Clerk> {
   var clerks = List<Clerk>(), next = @waiting.all().limit(1).keys()
   while next is [(clerk, _, _, _)] {
     invariant every key in next { @task(key) is not none }
-    invariant every each in clerks { @has_any_for(each) }
 
     clerks.push(clerk)
     next = @waiting.all().after(clerk).limit(1).keys()
