@@ -143,6 +143,13 @@ spec fn Broker.keeps_promises(self, before: Broker) -> Bool {
 
 pub proof fn new_broker_is_valid() { claim Broker {}.is_valid() }
 
+// A new broker knows nothing, so each fact that it has later came from a command.
+pub proof fn new_broker_has_no_facts(filing: Filing, other: Filing, a: Document, b: Document) {
+  spec state = Broker {}
+  claim not state.links.has(filing, other) and state.holdings.get(filing, a) is none
+  claim state.cases.status(filing) is :unassigned and state.equivalents.are_same(a, b) == (a == b)
+}
+
 // The harm that a clerk would see, in any state that the broker can reach.
 pub proof fn no_notice_does_harm(
   state: Broker,
