@@ -59,28 +59,41 @@ A family may have 10,000 links, and a document 250 numbers. A clerk gets 1,000 n
 
 ## What's proved
 
-Whatever commands are run, and in whatever order, these hold of every notice that's waiting to be sent or acknowledged (src/promises.stet):
-- Its chain is made of real links, and ends at a filing where the document was cited.
-- Its case is open, its clerk is that case's subscriber, and the chain is within the current reach.
-- When it was made, its case had never been told about or cited with that document or a known equivalent. And no case has two waiting notices about equivalent documents, or one about an equivalent of its own citation.
+These hold after every change, whatever commands are run and in whatever order (src/promises.stet and src/coverage.stet). The numbers are those of the rules in NOTES.md.
+- **No repeats (1).** When a notice is made, its case has never been told about or cited with that document or a known equivalent. No case has two waiting notices about equivalent documents, or one about an equivalent of its own citation.
+- **Real chains (2, 3).** A waiting notice's chain is made of real links, and ends at a filing where the document was cited. Its case is open, its clerk is that case's subscriber, and the chain is within the current reach.
+- **Nothing is missed (3, 4).** For each citation within an open case's reach, even through closed cases, the case has that document or an equivalent, or else its clerk has saved work that leads to it. To *have* a document, it was cited there, or a notice about it is waiting or was acknowledged. Each batch of that work leaves less to do, provided that the clerk's mailbox has room.
+- **Nothing is lost (5).** No link, citation, equivalence or closing is forgotten. A notice is never altered, and its number is never used again. It waits until it's acknowledged, unless its case closes, or turns out to have an equivalent that was cited there or told sooner.
 
-These are proved of single functions:
-- A link, a citation, an equivalence, a subscription or a closing that's accepted is recorded.
-- The search of a family finds every relative within the reach, by a shortest chain.
-- Once a citation is offered to a case, the case is told exactly when it lacks that document.
-- `SAME` joins the two documents' groups, and no others.
-- Only its clerk can change the status of a subscribed case, and a closed case stays closed.
+These hold of `commands.run`, which is the only way to change a link, a citation, an equivalence or a case's status, or to acknowledge a notice (src/commands.stet and src/effects.stet):
+- An accepted command records its own fact, and no other. `ACK` removes just that clerk's notices, up to that number.
+- A command is refused exactly when `Broker.refusal` gives a reason, and with that reason. So a valid one is accepted, right up to the quotas.
+- **Nobody can change another clerk's case, or subscribe someone else (6).** Neither a refusal nor the reply to `STATUS` depends on another clerk's notices.
 
-The proofs take the store's word for how its tables behave.
+And these hold of a connection (src/talk.stet):
+- It runs commands, and reads notices to send, only for the clerk whose token was accepted (6).
+- Each read of a mailbox gives that clerk's next notices in order, and skips none.
+- A command's reply is only `OK` once the store has confirmed its change.
+
+### Where the proofs stop
+- They take the store's word for how its tables behave, that a confirmed change is on disk, and that a refused one is discarded. They take the library's word for whose token it is.
+- They start from an empty broker. Nothing checks these rules at run time, so they aren't checked of data that's edited by other means.
+- They cover calls that return. A change that panics saves nothing, and a valid command can still get `ERR try_again` if the store fails.
+- They say nothing of time, so a clerk might tell from a slow reply that another has a backlog.
 
 ## What's only tested
 
-- **That no citation is missed.** Offering each one to each case in reach is compared with a slow model on random commands (src/commands.tests).
-- Turning each line into the right call, logging in, writing the waiting notices to the right connections, and surviving crashes and a failing disk (src/main.tests).
+- **That the saved work gets done.** Finding every clerk who has some is in src/leads.tests, and running their batches in the background is in src/main.tests.
+- Turning each line into the right command and each notice into the right line, keeping a connection's place in its mailbox, and waking it for a new notice (src/main.tests).
+- Surviving crashes and a failing disk (src/main.tests).
+- That a case hears from nearer relatives first (src/broker.tests).
 - The largest family, with a hundred clerks, on the built server (test/run.stet). There a citation takes about 0.1 s. Catching up is the slow case: when 9,900 subscribed cases were merged into one family, it took five minutes, though other clerks' notices weren't held up.
+
+The rules are also compared with a slow model on random commands, both in crowded families of 8 filings and in sprawling ones of 48, with any reach (src/commands.tests).
 
 ## How it's built
 
 - **talk.stet** handles a connection, **protocol.stet** parses its lines, and **commands.stet** runs them.
 - **broker.stet** is the saved state, whose parts are **links**, **cases**, **equivalents**, **holdings**, **leads** and **mailboxes**. A command saves a fact, and *leads* for the cases that it may concern.
 - **dispatcher.stet** follows the leads in the background, which makes the notices.
+- **promises**, **effects**, **coverage** and **distances** are there for the proofs, and do nothing at run time.
