@@ -125,6 +125,22 @@ test "a new or wider subscription catches up, from the nearest relative first" {
   expect office.notices("ann") == ["NOTICE 2 US3 D2 VIA US3 US1 P EP2"]
 }
 
+test "a clerk who keeps sending the same subscription still hears about their other cases" {
+  var office = family()
+  office.run("ann", "SUBSCRIBE US1 1; LINK WO1 WO2; SUBSCRIBE WO1 1")
+  for i in 0..10 { office.run("ann", "CITE US1 D{i}; CITE P D{i}") }
+  expect office.notices("ann") == []
+
+  // Going through US1's relatives takes more than one of these batches.
+  office.run("bob", "CITE WO2 NEW")
+  for _ in 0..20 {
+    office.run("ann", "SUBSCRIBE US1 1")
+    office.follow_leads("ann", 5)
+  }
+
+  expect office.waiting("ann") == ["NOTICE 1 WO1 NEW VIA WO1 WO2"]
+}
+
 test "a case's next clerk gets just what the last one didn't" {
   var office = family()
   office.run("ann", "SUBSCRIBE US1 1; CITE P D1")
