@@ -50,6 +50,7 @@ pub fn Broker.new() -> Broker { Broker {} }
 pub fn Broker.link(edit self, first: Filing, second: Filing) {
   claim identical(self, Broker { ..old self, links: @links, leads: @leads })
   claim if succeeds { @links.has(first, second) }
+  claim if (old @links).has(first, second) { @has_same_work(old self) }
   claim if succeeds and (old @links).is_symmetric() { @links.adds_only(old @links, first, second) }
   claim if succeeds { @keeps_promises(old self) }
   claim if succeeds { @keeps_covering(old self) }
@@ -104,6 +105,7 @@ pub fn Broker.cite(edit self, filing: Filing, document: Document) {
   })
 
   claim @holdings.cites_only(old @holdings, filing, document)
+  claim if (old @holdings).is_cited(filing, document) { @has_same_work(old self) }
   claim if (old self).is_valid() { @keeps_needed_notices(old self) }
   claim @keeps_promises(old self)
   claim @keeps_covering(old self)
@@ -189,6 +191,7 @@ pub fn Broker.subscribe(edit self, clerk: Clerk, case: Filing, reach: Reach) {
     @cases.sets_only(old @cases, case, :subscribed(Subscription { clerk, reach }))
   }
 
+  claim if not (old self).is_news(clerk, :subscribe(case, reach)) { @has_same_work(old self) }
   claim if succeeds { @keeps_promises(old self) }
   claim if succeeds { @keeps_covering(old self) }
 

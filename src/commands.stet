@@ -20,6 +20,9 @@ pub fn run(edit state: Broker, clerk: Clerk, command: Command) {
 
   claim if succeeds and (old state).is_valid() { state.records_only(old state, clerk, command) }
 
+  // Only news adds to the saved work, so no amount of repeating can hold a notice back.
+  claim if succeeds and not (old state).is_news(clerk, command) { state.has_same_work(old state) }
+
   // Only its own clerk's acknowledgment ends a notice that's needed.
   claim if succeeds and (old state).is_valid() {
     if command is :acknowledge(number) {

@@ -30,6 +30,19 @@ pub spec fn Broker.records_only(self, before: Broker, clerk: Clerk, command: Com
   has_links and has_holdings and has_equivalents and has_cases
 }
 
+// Whether the command tells the broker of a link, a citation or a subscription that it didn't have.
+// Nothing else can leave a case owed more than it was.
+pub spec fn Broker.is_news(self, clerk: Clerk, command: Command) -> Bool {
+  match command {
+    :link(first, second) => not @links.has(first, second)
+    :cite(filing, document) => not @holdings.is_cited(filing, document)
+    :subscribe(case, reach) => @cases.status(case) != :subscribed(Subscription { clerk, reach })
+    else => false
+  }
+}
+
+pub spec fn Broker.has_same_work(self, before: Broker) -> Bool { identical(@leads, before.leads) }
+
 // Why the command has to be refused, or none if it has to be accepted. The quotas are README.md's,
 // and are written out so that a slip in the code's constants can't change them.
 pub spec fn Broker.refusal(self, clerk: Clerk, command: Command) -> Refusal? {
