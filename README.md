@@ -67,6 +67,7 @@ These hold after every change, whatever commands are run and in whatever order (
 
 These hold of `commands.run`, which is the only way to change a link, a citation, an equivalence or a case's status, or to acknowledge a notice (src/commands.stet and src/effects.stet):
 - An accepted command records its own fact, and no other. `ACK` removes just that clerk's notices, up to that number.
+- Only a new link, a new citation or a changed subscription adds to the saved work. So sending a command again can't hold a notice back.
 - A command is refused exactly when `Broker.refusal` gives a reason, and with that reason. So a valid one is accepted, right up to the quotas.
 - **Nobody can change another clerk's case, or subscribe someone else (6).** Neither a refusal nor the reply to `STATUS` depends on another clerk's notices.
 

@@ -195,7 +195,9 @@ pub fn Broker.subscribe(edit self, clerk: Clerk, case: Filing, reach: Reach) {
   claim if succeeds { @keeps_promises(old self) }
   claim if succeeds { @keeps_covering(old self) }
 
-  @cases.set_status(clerk, case, :subscribed(Subscription { clerk, reach }))
+  subscription = Subscription { clerk, reach }
+  if @cases.subscription(case) == subscription { return }
+  @cases.set_status(clerk, case, :subscribed(subscription))
   for (_, notice) in @mailboxes.for_case(case) {
     if notice.chain.length() > reach { fail Refusal.unacknowledged }
   }
