@@ -7,7 +7,7 @@ import exec
 import net
 import settings
 import tasks
-import server/listener
+import ./clients { log_in, long, start_server }
 
 const clerk_count = 100
 const feeder = clerk_count  // One more login, with no cases, so it gets no notices.
@@ -16,46 +16,11 @@ const spine_length = 30  // With a hub and a case after it, that's the longest r
 const max_links = 10_000
 const citation_count = 250  // So each clerk is owed more than a mailbox holds.
 
-unique type Client { socket: net.Conn, connection: listener.Connection }
-
-fn token(clerk: Int) -> Text { "secret-token-number-{clerk}" }
-
-fn long(name: Str) -> Text { name.pad_end(64, '.') }
-
 fn spine(index: Int) -> Text { long("SPINE-{index}") }
 
 fn hub(clerk: Int) -> Text { long("HUB-{clerk}") }
 
 fn case(clerk: Int, index: Int) -> Text { long("CASE-{clerk}-{index}") }
-
-fn start_server(port: net.Port) -> exec.Child {
-  program = Env.get("PROGRAM") else panic("PROGRAM isn't set")
-  tokens = List.filled_by(clerk_count + 1, clerk => "clerk{clerk}:{token(clerk)}").join(",")
-  command = exec.any_program(program, ["--listen", "127.0.0.1:{port}"])
-  variables: List<exec.Variable> = [exec.Variable { name: "TOKENS", value: tokens }]
-  how = exec.Start { output: :pipe, error: :inherit, env: variables }
-  :started(server) = exec.start(command, how) else panic("the server didn't start")
-  if Exec.stream(server, :output)?.next() is none { panic("the server didn't start") }
-  server
-}
-
-fn log_in(port: net.Port, clerk: Int) -> Client {
-  socket = net.connect("127.0.0.1", port)
-  connection = listener.wrap_outgoing(socket.id(), 5m)
-  var client = Client { socket, connection }
-  client.ask("LOGIN {token(clerk)}", "OK clerk{clerk}")
-  client
-}
-
-fn Client.expect_line(edit self, expected: Str) {
-  line = @connection.read_line(4_096).utf8_lossy()
-  if line != expected { panic("expected {expected}, but got {line}") }
-}
-
-fn Client.ask(edit self, line: Str, reply: Str = "OK") {
-  @connection.send("{line}\n")
-  @expect_line(reply)
-}
 
 // Each clerk has a hub with its own cases around it, and every hub links to the end of one spine.
 fn build_family(port: net.Port) {
@@ -85,7 +50,7 @@ fn collect(port: net.Port, clerk: Int, documents: [Text], last_number: Int) {
 
   var client = log_in(port, clerk), number = last_number, replies_due = 0
   while not owed.is_empty() or replies_due > 0 {
-    line = client.connection.read_line(4_096).utf8_lossy()
+    line = client.read_line()
     if line == "OK" {
       replies_due -= 1
       continue
@@ -114,7 +79,7 @@ fn cite_and_collect(port: net.Port, cited: [Text], owed: [Text], last_number: In
 fn main() {
   port = settings.port("PORT") else panic("PORT isn't set")
   began = Clock.monotonic()
-  server = start_server(port)
+  server = start_server(port, clerk_count + 1)
   build_family(port)
   Log.line("built after {Clock.monotonic() - began}")
 
@@ -124,7 +89,7 @@ fn main() {
 
   log_in(port, feeder).ask("SAME TRANSLATION {documents[0]}")
   _ = exec.stop(server, :kill, 10s)
-  restarted = start_server(port)
+  restarted = start_server(port, clerk_count + 1)
   cite_and_collect(port, ["TRANSLATION", "NEW"], ["NEW"], cases_per_clerk * citation_count)
   Log.line("restarted and delivered after {Clock.monotonic() - began}")
 
