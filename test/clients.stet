@@ -22,12 +22,29 @@ pub fn start_server(port: net.Port, clerk_count: Size) -> exec.Child {
   server
 }
 
-pub fn log_in(port: net.Port, clerk: Int) -> Client {
+fn connect(port: net.Port) -> Client {
   socket = net.connect("127.0.0.1", port)
   connection = listener.wrap_outgoing(socket.id(), 5m)
-  var client = Client { socket, connection }
+  Client { socket, connection }
+}
+
+pub fn log_in(port: net.Port, clerk: Int) -> Client {
+  var client = connect(port)
   client.ask("LOGIN {token(clerk)}", "OK clerk{clerk}")
   client
+}
+
+// Sends a login and the text, closes the sending side as `nc -N` does, and returns the lines that
+// come after the login's reply.
+pub fn pipe_through(port: net.Port, clerk: Int, text: Str) -> List<Text> {
+  var client = connect(port), lines = List<Text>()
+  client.connection.send("LOGIN {token(clerk)}\n{text}")
+  client.connection.flush()
+  Net.shutdown(client.socket.id())
+  if client.read_line() != "OK clerk{clerk}" { panic("the login failed") }
+  loop {
+    lines.push(client.read_line() catch :closed { return lines })
+  }
 }
 
 pub fn Client.read_line(edit self) -> Text { @connection.read_line(4_096).utf8_lossy() }
