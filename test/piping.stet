@@ -1,25 +1,46 @@
-// A client that has no more to send, as when a script is piped into `nc -N`, still gets every
-// notice that's waiting. A scene can't close just one side of a connection, so this is a script.
+// A client that has no more to send, as when a script is piped into `nc -N`, still gets every reply
+// and every notice that's waiting. A scene can't close one side of a connection, so this is a
+// script.
 import exec
+import net
 import settings
 import ./clients { log_in, pipe_through, start_server }
 
 const ann = 0
 const bob = 1
-const full_mailbox = 1_000
+
+// From none to a full mailbox, and around the size of one write.
+const backlogs = [0, 1, 49, 50, 51, 100, 101, 537, 1_000]
+
+// However many commands it sends, and whether or not its last line is cut short.
+fn expect_everything(port: net.Port, notices: [Text]) {
+  for command_count in [0, 1, 3, 30] {
+    for command in ["STATUS US1\n", "ACK 0\n", "CITE ELSEWHERE D1\n", "ACK 1001\n"] {
+      for ending in ["", "CLOSE US1"] {
+        lines = pipe_through(port, ann, command.repeat(command_count) + ending)
+        heard = lines.filter(line => line.starts_with("NOTICE"))
+        if heard != notices { panic("got {heard.size} of {notices.size} notices") }
+        if lines.size != heard.size + command_count {
+          panic("the replies don't match the commands")
+        }
+      }
+    }
+  }
+}
 
 fn main() {
   port = settings.port("PORT") else panic("PORT isn't set")
   server = start_server(port, 2)
-  var watcher = log_in(port, ann), feeder = log_in(port, bob)
+  var watcher = log_in(port, ann), feeder = log_in(port, bob), notices = List<Text>()
   watcher.ask("LINK US1 P")
   watcher.ask("SUBSCRIBE US1 1")
-  for number in 1..=full_mailbox { feeder.ask("CITE P D{number}") }
-  notices = List.filled_by(full_mailbox, _ => watcher.read_line())
+  for backlog in backlogs {
+    while notices.size < backlog {
+      feeder.ask("CITE P D{notices.size}")
+      notices.push(watcher.read_line())
+    }
 
-  lines = pipe_through(port, ann, "")
-  if lines != notices {
-    panic("got {lines.size} lines, with {notices.size} notices waiting")
+    expect_everything(port, notices)
   }
 
   if exec.stop(server, :term, 10s) is not :exited(0) { panic("the server didn't stop cleanly") }
