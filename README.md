@@ -55,6 +55,8 @@ Two kinds of line can arrive between replies, so a client has to keep reading:
 - `NOTICE number case document VIA case … source` gives the chain of links from your case to the one where the document was cited. Your notices are numbered from 1. Until you acknowledge one, each of your connections gets it once, under the same number. To see none twice, log in with the last number that you recorded.
 - `BYE reason` comes just before the broker closes the connection.
 
+A client that closes just its sending side, as `nc -N` does, gets its replies and the notices that are waiting, and then the connection ends. Notices that are still being made wait for its next connection.
+
 A family may have 10,000 links, and a document 250 numbers. A clerk gets 1,000 notices ahead of their acknowledgments, and the rest wait.
 
 ## What's proved

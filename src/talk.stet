@@ -7,7 +7,7 @@ import server/config
 import server/listener
 import server/rules
 import server/saved_state
-import ./broker { database }
+import ./broker { Broker, database }
 import ./cases { Clerk }
 import ./commands
 import ./mailboxes { Mailboxes }
@@ -61,7 +61,13 @@ fn serve_clerk(edit connection: listener.Connection, clerk: Clerk) {
   var last_sent = 0
   loop {
     last_sent = send_notices(edit connection, clerk, last_sent)
-    line = read_line_or_news(edit connection, clerk, last_sent) else continue
+    next = read_line_or_news(edit connection, clerk, last_sent) catch :closed {
+      // The client has no more to send, but may still be reading.
+      send_remaining_notices(edit connection, clerk, last_sent)
+      fail listener.EndReason.closed
+    }
+
+    line = next else continue
     reply = respond(clerk, line) catch reason {
       // The client may be speaking another protocol, so its later lines mustn't run as commands.
       if reason is :unknown_command { return connection.send("ERR {reason.name}\n") }
@@ -89,15 +95,26 @@ fn send_notices(edit connection: listener.Connection, clerk: Clerk, last_sent: I
   last
 }
 
+fn send_remaining_notices(edit connection: listener.Connection, clerk: Clerk, last_sent: Int) {
+  var last = last_sent
+  while has_notices_after(database.state(), clerk, last) {
+    last = send_notices(edit connection, clerk, last)
+  }
+
+  connection.mark_idle()
+}
+
+fn has_notices_after(state: Broker, clerk: Clerk, number: Int) -> Bool {
+  not state.mailboxes.after(clerk, number, 1).is_empty()
+}
+
 // Returns none if there may be a notice to send.
 fn read_line_or_news(
   edit connection: listener.Connection,
   clerk: Clerk,
   last_sent: Int,
 ) -> List<u8>? {
-  news = database.watch(
-    state => not state.mailboxes.after(clerk, last_sent, 1).is_empty()
-  ) catch _ {
+  news = database.watch(state => has_notices_after(state, clerk, last_sent)) catch _ {
     fail listener.EndReason.aborted
   }
 
