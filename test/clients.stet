@@ -11,11 +11,12 @@ fn token(clerk: Int) -> Text { "secret-token-number-{clerk}" }
 pub fn long(name: Str) -> Text { name.pad_end(64, '.') }
 
 // Its clerks are numbered from 0.
-pub fn start_server(port: net.Port, clerk_count: Size) -> exec.Child {
+pub fn start_server(port: net.Port, clerk_count: Size, memory_limit: Str? = none) -> exec.Child {
   program = Env.get("PROGRAM") else panic("PROGRAM isn't set")
   tokens = List.filled_by(clerk_count, clerk => "clerk{clerk}:{token(clerk)}").join(",")
   command = exec.any_program(program, ["--listen", "127.0.0.1:{port}"])
-  variables: List<exec.Variable> = [exec.Variable { name: "TOKENS", value: tokens }]
+  var variables: List<exec.Variable> = [exec.Variable { name: "TOKENS", value: tokens }]
+  if memory_limit is some(value) { variables.push(exec.Variable { name: "STET_MEMORY", value }) }
   how = exec.Start { output: :pipe, error: :inherit, env: variables }
   :started(server) = exec.start(command, how) else panic("the server didn't start")
   if Exec.stream(server, :output)?.next() is none { panic("the server didn't start") }

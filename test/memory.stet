@@ -1,0 +1,78 @@
+// A clerk is away while their family is cited, until the work that's saved for them would be over
+// twice the server's memory. The server has to keep taking commands, and to tell that clerk
+// everything when they're back. A scene has no memory limit, so this is a script.
+import exec
+import net
+import settings
+import tasks
+import ./clients { Client, log_in, long, start_server }
+
+const ann = 0
+const bob = 1
+const case_count = 300
+const relative_count = 300
+const relatives_per_document = 10
+const spine_length = 30  // Long chains make each lead large, so that few of them fill the memory.
+
+fn spine(index: Int) -> Text { long("SPINE-{index}") }
+
+fn case(index: Int) -> Text { long("CASE-{index}") }
+
+fn relative(index: Int) -> Text { long("RELATIVE-{index}") }
+
+fn document_of(relative_index: Int) -> Text { "D{relative_index / relatives_per_document}" }
+
+// Sends a command until it's accepted, since the server may be short of memory for a moment.
+fn insist(edit client: Client, line: Str) {
+  deadline = Clock.monotonic() + 30s
+  loop {
+    client.connection.send("{line}\n")
+    reply = client.read_line()
+    if reply == "OK" { return }
+    if reply != "ERR try_again" or Clock.monotonic() > deadline { panic("{line} got {reply}") }
+    _ = tasks.sleep(200ms)
+  }
+}
+
+// Ann's cases are at one end of a spine, and their relatives are at the other.
+fn build_family(port: net.Port) {
+  var client = log_in(port, ann)
+  for index in 0..spine_length { client.ask("LINK {spine(index)} {spine(index + 1)}") }
+  for index in 0..relative_count { client.ask("LINK {relative(index)} {spine(spine_length)}") }
+  for index in 0..case_count {
+    client.ask("LINK {case(index)} {spine(0)}")
+    client.ask("SUBSCRIBE {case(index)} 32")
+  }
+}
+
+// Reads notices until each case has had each document once.
+fn collect(port: net.Port) {
+  var owed = Set<(Text, Text)>()
+  for case_index in 0..case_count {
+    for index in 0..relative_count { owed.add((case(case_index), document_of(index))) }
+  }
+
+  var client = log_in(port, ann), count = 0
+  while not owed.is_empty() {
+    line = client.read_line()
+    if line == "OK" { continue }
+    ["NOTICE", number, told, document, ..] = line.words().list() else panic("unexpected: {line}")
+    if not owed.swap_remove((told, document)) { panic("a notice that wasn't owed: {line}") }
+    count += 1
+    if count % 200 == 0 { client.connection.send("ACK {number}\n") }
+  }
+}
+
+fn main() {
+  port = settings.port("PORT") else panic("PORT isn't set")
+  server = start_server(port, 2, memory_limit: "64M")
+  build_family(port)
+
+  var feeder = log_in(port, bob)
+  for index in 0..relative_count {
+    insist(edit feeder, "CITE {relative(index)} {document_of(index)}")
+  }
+
+  collect(port)
+  if exec.stop(server, :term, 10s) is not :exited(0) { panic("the server didn't stop cleanly") }
+}
