@@ -1,6 +1,6 @@
-// A clerk is away while their family is cited, until the work that's saved for them would be over
-// twice the server's memory. The server has to keep taking commands, and to tell that clerk
-// everything when they're back. A scene has no memory limit, so this is a script.
+// A clerk is away while their family grows. The links alone, and the citations alone, each leave
+// more work than fits in the server's memory. It has to keep taking commands, and to tell that
+// clerk everything when they're back. A scene has no memory limit, so this is a script.
 import exec
 import net
 import settings
@@ -20,7 +20,10 @@ fn case(index: Int) -> Text { long("CASE-{index}") }
 
 fn relative(index: Int) -> Text { long("RELATIVE-{index}") }
 
-fn document_of(relative_index: Int) -> Text { "D{relative_index / relatives_per_document}" }
+// The even relatives are cited before they're linked, and the odd ones after.
+fn document_of(relative_index: Int) -> Text {
+  "D{relative_index % 2}-{relative_index / 2 / relatives_per_document}"
+}
 
 // Sends a command until it's accepted, since the server may be short of memory for a moment.
 fn insist(edit client: Client, line: Str) {
@@ -34,11 +37,10 @@ fn insist(edit client: Client, line: Str) {
   }
 }
 
-// Ann's cases are at one end of a spine, and their relatives are at the other.
+// Ann's cases are at one end of a spine, and their relatives will be at the other.
 fn build_family(port: net.Port) {
   var client = log_in(port, ann)
   for index in 0..spine_length { client.ask("LINK {spine(index)} {spine(index + 1)}") }
-  for index in 0..relative_count { client.ask("LINK {relative(index)} {spine(spine_length)}") }
   for index in 0..case_count {
     client.ask("LINK {case(index)} {spine(0)}")
     client.ask("SUBSCRIBE {case(index)} 32")
@@ -70,7 +72,17 @@ fn main() {
 
   var feeder = log_in(port, bob)
   for index in 0..relative_count {
-    insist(edit feeder, "CITE {relative(index)} {document_of(index)}")
+    if index % 2 == 0 { feeder.ask("CITE {relative(index)} {document_of(index)}") }
+  }
+
+  for index in 0..relative_count {
+    insist(edit feeder, "LINK {relative(index)} {spine(spine_length)}")
+  }
+
+  for index in 0..relative_count {
+    if index % 2 == 1 {
+      insist(edit feeder, "CITE {relative(index)} {document_of(index)}")
+    }
   }
 
   collect(port)
