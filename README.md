@@ -9,6 +9,8 @@ A TCP broker that spreads a newly cited document to the clerks of related patent
 
 TOKENS names each clerk and their token. Use random ones of 16 bytes or more. The data goes in the folder that DATA names, or else in ./data. There's no TLS, so keep the broker on a trusted network or behind a tunnel.
 
+All of the data is in memory too, which STET_MEMORY can limit, as in `STET_MEMORY=2G`. If backlogs take it to 70% full, the broker shrinks them to one entry for each case. That loses nothing, but those cases catch up more slowly, and commands may get `ERR try_again` meanwhile.
+
 Connect with a line client, such as `nc 127.0.0.1 7400`, and type the lines that are marked `>`:
 
     > LOGIN ann-0123456789abcdef
@@ -88,6 +90,7 @@ And these hold of a connection (src/talk.stet):
 
 - **That the saved work gets done.** Finding every clerk who has some is in src/leads.tests, and running their batches in the background is in src/main.tests.
 - Turning each line into the right command and each notice into the right line, keeping a connection's place in its mailbox, and waking it for a new notice (src/main.tests).
+- That shrinking the backlogs frees memory, so that a clerk who's away can't lock the others out (test/memory.stet).
 - Surviving crashes and a failing disk (src/main.tests).
 - That a case hears from nearer relatives first (src/broker.tests).
 - The largest family, with a hundred clerks, on the built server (test/run.stet). There a citation takes about 0.1 s. Catching up is the slow case: when 9,900 subscribed cases were merged into one family, it took five minutes, though other clerks' notices weren't held up.
@@ -99,4 +102,5 @@ The rules are also compared with a slow model on random commands, both in crowde
 - **talk.stet** handles a connection, **protocol.stet** parses its lines, and **commands.stet** runs them.
 - **broker.stet** is the saved state, whose parts are **links**, **cases**, **equivalents**, **holdings**, **leads** and **mailboxes**. A command saves a fact, and *leads* for the cases that it may concern.
 - **dispatcher.stet** follows the leads in the background, which makes the notices.
+- **folding.stet** replaces each case's leads by one, when memory is short.
 - **promises**, **effects**, **coverage** and **distances** are there for the proofs, and do nothing at run time.

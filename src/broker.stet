@@ -408,3 +408,32 @@ fn Broker.tell_if_new(edit self, clerk: Clerk, chain: Chain, document: Document)
   @holdings.add_told(chain.start(), document)
   @mailboxes.post(clerk, Notice { document, chain })
 }
+
+// ## Freeing memory
+
+// Folds the next batch of leads after `last`, so that in the end each case has just one. That costs
+// the case a whole catch-up. Returns the key to go on from, or none if there were no more.
+pub fn Broker.fold_leads(edit self, last: LeadKey?, limit: Int) -> LeadKey? {
+  claim identical(self, Broker { ..old self, leads: @leads })
+  claim @keeps_promises(old self)
+  claim @keeps_covering(old self)
+
+  keys = @leads.keys_after(last, limit)
+  for key in keys {
+    invariant identical(self, Broker { ..old self, leads: @leads })
+    invariant if (old self).is_valid() { @is_valid() }
+    invariant @keeps_covering(old self)
+
+    @fold_lead(key)
+  }
+
+  keys.last()
+}
+
+fn Broker.fold_lead(edit self, key: LeadKey) {
+  claim identical(self, Broker { ..old self, leads: @leads })
+  claim if (old self).is_valid() { @is_valid() }
+  claim @keeps_covering(old self)
+
+  @leads.fold(key)
+}

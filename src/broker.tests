@@ -198,3 +198,27 @@ test "a document can have 250 numbers" {
   office.run("ann", "SAME D1 D2; SAME D1 D1")
   expect office.ask("ann", "SAME D250 D7") == "ERR too_many_equivalents"
 }
+
+// ## Freeing memory
+
+test "folding leaves each case one lead, which brings it all that it was owed" {
+  var office = family()
+  office.run("ann", "SUBSCRIBE US1 2; SUBSCRIBE US3 2; SUBSCRIBE OTHER 1")
+  office.run("bob", "SUBSCRIBE EP2 1")
+  expect office.notices("ann") == []
+  office.run("bob", "CITE EP2 D1; CITE P D2; CITE NEW D3; LINK NEW P")
+
+  limit = each(1, 2, 100)
+  var last: LeadKey? = none
+  while office.fold_leads(last, limit) is some(key) { last = key }
+  expect office.state.leads.keys_after(none, 100).map(key => "{key.0} {key.1}")
+    == ["ann US1", "ann US3", "bob EP2"]
+
+  expect office.notices("bob") == ["NOTICE 1 EP2 D2 VIA EP2 P"]
+  expect office.notices("ann") == [
+    "NOTICE 1 US1 D2 VIA US1 P",
+    "NOTICE 2 US1 D1 VIA US1 P EP2",
+    "NOTICE 3 US1 D3 VIA US1 P NEW",
+    "NOTICE 4 US3 D2 VIA US3 US1 P",
+  ]
+}

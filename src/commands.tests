@@ -2,6 +2,7 @@
 // protocol's lines. Leads are followed at random moments, so commands also meet unfinished work.
 import random
 import ./chain { Reach }
+import ./leads { LeadKey }
 import ./office { Office }
 
 const filing_count = 48
@@ -22,6 +23,7 @@ type Step =
   | close(ClerkId, FilingId)
   | acknowledge(ClerkId, Small)
   | follow_leads(ClerkId, Small)
+  | fold_leads(Small)
   | settle
 
 // The same step among 8 filings and 8 documents, with a reach of up to 4, so that steps often meet.
@@ -33,7 +35,7 @@ fn Step.crowded(self) -> Step {
     :subscribe(clerk, case, reach) => :subscribe(clerk, case % 8, (reach - 1) % 4 + 1)
     :unsubscribe(clerk, case) => :unsubscribe(clerk, case % 8)
     :close(clerk, case) => :close(clerk, case % 8)
-    :acknowledge(_, _) | :follow_leads(_, _) | :settle => self
+    :acknowledge(_, _) | :follow_leads(_, _) | :fold_leads(_) | :settle => self
   }
 }
 
@@ -49,6 +51,7 @@ data Model {
   sent: List<Seen> = [],
   waiting: List<Seen> = [],
   acknowledged: List<Seen> = [],
+  last_folded: LeadKey? = none,
 }
 
 fn within(pairs: [(Int, Int)], origin: Int, hops: Int) -> Set<Int> {
@@ -177,6 +180,7 @@ fn Model.take_step(edit self, edit office: Office, step: Step) {
       @acknowledged.extend(own.first_items(count))
     }
     :follow_leads(clerk, max_steps) => office.follow_leads(clerk_names[clerk], max_steps)
+    :fold_leads(limit) => @last_folded = office.fold_leads(@last_folded, limit)
     :settle => _ = office.notices("ann")
   }
 
@@ -203,7 +207,7 @@ fn likely_step(edit rng: random.Rng) -> Step {
   document = rng.below(document_count)
   clerk = rng.below(2)
   small = rng.below(4) + 1
-  match rng.below(40) {
+  match rng.below(42) {
     0..=5 => :link(filing, rng.below(filing_count))
     6..=12 => :cite(filing, document)
     13..=14 => :same(document, rng.below(document_count))
@@ -212,6 +216,7 @@ fn likely_step(edit rng: random.Rng) -> Step {
     24 => :close(clerk, filing)
     25..=27 => :acknowledge(clerk, small)
     28..=36 => :follow_leads(clerk, small)
+    37..=38 => :fold_leads(small)
     else => :settle
   }
 }

@@ -87,7 +87,7 @@ pub proof fn work_is_never_negative(leads: Leads, most: Size) {
   claim leads.left_to_explore() >= 0 and leads.left_to_read(most) >= 0
 }
 
-// Two leads to the same place are merged, so they don't pile up while a clerk is away.
+// Two leads to the same place are merged.
 pub fn Leads.add(edit self, clerk: Clerk, take lead: Lead) {
   claim @has(key_of(clerk, lead.chain), lead.task)
   claim if lead.task.is_valid() { @builds_on(old self) }
@@ -127,6 +127,32 @@ pub fn Leads.take_first(edit self, clerk: Clerk) -> Lead? {
   (key, lead) = try @waiting.all().under(clerk).limit(1).to_list().first()
   @waiting.remove(key)
   lead
+}
+
+// The first keys after this one, or the first of all.
+pub fn Leads.keys_after(self, last: LeadKey?, limit: Int) -> List<LeadKey> {
+  key = last else return @waiting.all().limit(limit).keys()
+  @waiting.all().after(key).limit(limit).keys()
+}
+
+// Replaces the lead by one that explores from its case, which comes to all that any other could.
+pub fn Leads.fold(edit self, key: LeadKey) {
+  claim if (old self).are_filed() { @are_filed() }
+  claim every links: Links {
+    if (old self).are_real(links) { @are_real(links) }
+  }
+
+  claim @has((key.0, key.1, 0, key.1), :explore)
+  claim every other: LeadKey {
+    other == key or other == (key.0, key.1, 0, key.1) or @task(other) == (old self).task(other)
+  }
+
+  (clerk, case, _, _) = key
+  from_case: LeadKey = (clerk, case, 0, case)
+  if key != from_case { @waiting.remove(key) }
+  if @waiting.get(from_case)?.task is not some(:explore) {
+    @waiting.put(from_case, Lead { chain: Chain.at(case), task: :explore })
+  }
 }
 
 // The clerks who have any leads. It reads one row for each. That it leaves nobody out is only

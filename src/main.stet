@@ -12,6 +12,7 @@ import server/listener
 import server/saved_state
 import ./broker { database }
 import ./dispatcher
+import ./folding
 import ./talk
 import ./commands
 import ./cases
@@ -21,7 +22,12 @@ import ./holdings
 import ./equivalents
 
 // There's no way around `commands.run`, whose claims say who may change what.
-claim never uses saved_state.Database.change except [talk.save, dispatcher.run_batch]
+claim never uses saved_state.Database.change except [
+  talk.save,
+  dispatcher.run_batch,
+  folding.fold_batch,
+]
+
 claim never uses commands.run except [talk.handle_connection]
 claim never uses cases.Cases.set_status except [commands.run]
 claim never uses mailboxes.Mailboxes.acknowledge except [commands.run]
@@ -41,7 +47,7 @@ fn serve(address: net.Address, tokens: config.Tokens) {
     port => Console.line("listening on {address.line_with_port(port)}"),
     connection => talk.handle_connection(edit connection, tokens),
     talk.send_goodbye,
-    background: dispatcher.run,
+    background: () => { _ = tasks.all(dispatcher.run, folding.run) },
   )
   if not has_listened { tasks.quit(1) }
 }

@@ -2,6 +2,7 @@
 import server/saved_state
 import ./broker { Broker }
 import ./commands
+import ./leads { LeadKey }
 import ./protocol
 
 pub data Office { state: Broker = Broker() }
@@ -37,6 +38,13 @@ pub fn Office.follow_leads(edit self, clerk: Str, max_steps: Int) {
   var draft = copy @state
   draft.follow_leads(clerk, max_steps)
   @save(draft)
+}
+
+pub fn Office.fold_leads(edit self, last: LeadKey?, limit: Int) -> LeadKey? {
+  var draft = copy @state
+  next = draft.fold_leads(last, limit)
+  @save(draft)
+  next
 }
 
 // Follows leads until there's nothing to do, and returns the clerk's unacknowledged notices.
