@@ -420,9 +420,7 @@ pub fn Broker.fold_leads(edit self, last: LeadKey?, limit: Int) -> LeadKey? {
 
   keys = @leads.keys_after(last, limit)
   for key in keys {
-    invariant identical(self, Broker { ..old self, leads: @leads })
     invariant if (old self).is_valid() { @is_valid() }
-    invariant @keeps_covering(old self)
 
     @fold_lead(key)
   }

@@ -147,6 +147,7 @@ proof fn citation_misses_nothing(before: Broker, after: Broker, filing: Filing, 
     if (debt.filing, debt.index) == (filing, index) {
       links.way_back_is_no_longer(after.links, debt.case, filing)
     } else {
+      // Any other citation keeps the lead that it had.
       stays_covered(before, after, debt)
     }
   }
