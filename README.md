@@ -51,7 +51,7 @@ Each request is one line of up to 1,024 bytes, and gets one reply, in order: `OK
 | `ACK number` | You've recorded your notices up to and including this one. |
 | `STATUS case` | Replies `OK unassigned`, `OK subscribed reach clerk` or `OK closed`. |
 
-A filing or a document is a number of up to 64 letters, digits, hyphens and dots. Letter case, commas and slashes are ignored.
+A filing or a document is a number of up to 64 letters, digits, hyphens and dots. Letter case, commas and slashes are ignored. So add the kind code to a patent's number, as in US10,123,456B2, or it's taken for the application US10/123,456.
 
 Two kinds of line can arrive between replies, so a client has to keep reading:
 - `NOTICE number case document VIA case … source` gives the chain of links from your case to the one where the document was cited. Your notices are numbered from 1. Until you acknowledge one, each of your connections gets it once, under the same number. To see none twice, log in with the last number that you recorded.
@@ -66,14 +66,14 @@ A family may have 10,000 links, and a document 250 numbers. A clerk gets 1,000 n
 These hold after every change, whatever commands are run and in whatever order (src/promises.stet and src/coverage.stet). The numbers are those of the rules in NOTES.md.
 - **No repeats (1).** When a notice is made, its case has never been told about or cited with that document or a known equivalent. No case has two waiting notices about equivalent documents, or one about an equivalent of its own citation.
 - **Real chains (2, 3).** A waiting notice's chain is made of real links, and ends at a filing where the document was cited. Its case is open, its clerk is that case's subscriber, and the chain is within the current reach.
-- **Nothing is missed (3, 4).** For each citation within an open case's reach, even through closed cases, the case has that document or an equivalent, or else its clerk has saved work that leads to it. To *have* a document, it was cited there, or a notice about it is waiting or was acknowledged. Each batch of that work leaves less to do, provided that the clerk's mailbox has room.
+- **Nothing is missed (3, 4).** For each citation within an open case's reach, even through closed cases, the case has that document or an equivalent, or else its clerk has saved work that leads to it. To *have* a document, it was cited there, or a notice about it is waiting or was acknowledged. Each batch of that work leaves less to do, provided that the clerk's mailbox has room. Shrinking a backlog misses nothing either, but starts its cases' work over.
 - **Nothing is lost (5).** No link, citation, equivalence or closing is forgotten. A notice is never altered, and its number is never used again. It waits until it's acknowledged, unless its case closes, or turns out to have an equivalent that was cited there or told sooner.
 
 These hold of `commands.run`, which is the only way to change a link, a citation, an equivalence or a case's status, or to acknowledge a notice (src/commands.stet and src/effects.stet):
 - An accepted command records its own fact, and no other. `ACK` removes just that clerk's notices, up to that number.
-- Only a new link, a new citation or a changed subscription adds to the saved work. So sending a command again can't hold a notice back.
+- Only a new link, a new citation or a changed subscription adds to the saved work. A command that's sent again adds none.
 - A command is refused exactly when `Broker.refusal` gives a reason, and with that reason. So a valid one is accepted, right up to the quotas.
-- **Nobody can change another clerk's case, or subscribe someone else (6).** Neither a refusal nor the reply to `STATUS` depends on another clerk's notices.
+- **Nobody can close another clerk's case, change their subscription, or subscribe someone else (6).** Neither a refusal nor the reply to `STATUS` depends on another clerk's notices.
 
 And these hold of a connection (src/talk.stet):
 - It runs commands, and reads notices to send, only for the clerk whose token was accepted (6).
@@ -81,19 +81,20 @@ And these hold of a connection (src/talk.stet):
 - A command's reply is only `OK` once the store has confirmed its change.
 
 ### Where the proofs stop
+- They take every clerk's word. Any clerk can cite a document against your case, or declare it equivalent to one that your case has, and then you aren't told about it.
 - They take the store's word for how its tables behave, that a confirmed change is on disk, and that a refused one is discarded. They take the library's word for whose token it is.
-- They start from an empty broker. Nothing checks these rules at run time, so they aren't checked of data that's edited by other means.
-- They cover calls that return. A change that panics saves nothing, and a valid command can still get `ERR try_again` if the store fails.
-- They say nothing of time, so a clerk might tell from a slow reply that another has a backlog.
+- They start from an empty broker. Nothing checks these rules at run time, so they aren't checked of data that's edited by other means. Restoring a backup gives out its later notice numbers again, so afterward each clerk should first log in without a number.
+- They cover calls that return. A change that panics saves nothing, and a valid command can still get `ERR try_again` if the store fails or memory is short.
+- They say nothing of time, so a clerk might tell from a slow reply, or from `ERR try_again`, that another has a backlog.
 
 ## What's only tested
 
 - **That the saved work gets done.** Finding every clerk who has some is in src/leads.tests, and running their batches in the background is in src/main.tests.
-- Turning each line into the right command and each notice into the right line, keeping a connection's place in its mailbox, and waking it for a new notice (src/main.tests).
+- Turning each line into the right command and each notice into the right line, keeping a connection's place in its mailbox, and waking it for a new notice (src/main.tests). Sending what's waiting once a client has closed its side is in test/piping.stet.
 - That shrinking the backlogs frees memory, so that a clerk who's away can't lock the others out (test/memory.stet).
 - Surviving crashes and a failing disk (src/main.tests).
 - That a case hears from nearer relatives first (src/broker.tests).
-- The largest family, with a hundred clerks, on the built server (test/run.stet). There a citation takes about 0.1 s. Catching up is the slow case: when 9,900 subscribed cases were merged into one family, it took five minutes, though other clerks' notices weren't held up.
+- The largest family, with a hundred clerks, on the built server (test/run.stet). There a citation takes about 0.1 s. Catching up is the slow case, since each case goes through all of its relatives' citations. Subscribing to a family of 1,000 cases with 20 citations each took 20 s, and merging 9,900 subscribed cases into one family took three to five minutes. That clerk's other notices can wait as long, but other clerks' don't.
 
 The rules are also compared with a slow model on random commands, both in crowded families of 8 filings and in sprawling ones of 48, with any reach (src/commands.tests).
 
