@@ -1,7 +1,7 @@
 // These tests run the real main on a simulated network, disk and clock.
 import tasks
 import server/scenarios {
-  close, power_loss, send_sigterm, set_disk_fault, start, wait, write_bytes,
+  close, kill, main_host, power_loss, send_sigterm, set_disk_fault, start, wait, write_bytes,
 }
 
 with scenarios
@@ -281,5 +281,128 @@ test "whatever fails, a new link catches up both sides, and repeats nothing that
       or (not acknowledged and heard == "OK ann\nNOTICE 1 US1 D2 VIA US1 EP2\n")
     expect send("ann-back", "ACK 2") == "ERR no_such_notice\n"
     expect send("ann-back", "ACK 1") == "OK\n"
+  })
+}
+
+// ## Acknowledging only what was sent
+
+// Ann's case A hears of what's cited against B.
+fn with_subscription(scenario: fn()) {
+  with_server(() => {
+    run("ann", "LINK A B; SUBSCRIBE A 1")
+    scenario()
+  })
+}
+
+// Bob cites these documents against B.
+fn cite(first: Int, last: Int) {
+  citations = List.filled_by(last - first + 1, i => "CITE B D{first + i}")
+  expect send("bob", citations.join("\n")) == "OK\n".repeat(citations.size)
+}
+
+// Ann's notices, where each has the number of its document.
+fn notices(first: Int, last: Int) -> Text {
+  List.filled_by(last - first + 1, i => "NOTICE {first + i} A D{first + i} VIA A B\n").join("")
+}
+
+// Ann logs in with the last number that she says she saw.
+fn resume(connection: Str, number: Int) -> Text {
+  reply = write_bytes(connection, "LOGIN {token_of("ann")} {number}\n", 5s)
+  expect reply.is_closed() == reply.bytes().starts_with("ERR")
+  if reply.is_closed() { close(connection) }
+  reply.bytes().utf8_lossy()
+}
+
+test "after a restore, an old number doesn't acknowledge the new notices" {
+  with_subscription(() => {
+    cite(1, 1)
+    expect receive("ann") == notices(1, 1)
+    run("ann", "ACK 1")
+    send_sigterm()
+    backup = main_host().edit_disk(disk => copy disk.files)
+    start([])
+    for clerk in ["ann", "bob"] {
+      close(clerk)
+      expect log_in(clerk, clerk) == "OK {clerk}\n"
+    }
+
+    cite(2, 3)
+    expect receive("ann") == notices(2, 3)
+
+    send_sigterm()
+    main_host().edit_disk(disk => { disk.files = backup })
+    start([])
+    close("bob")
+    expect log_in("bob", "bob") == "OK bob\n"
+    cite(4, 6)
+    for _ in 0..2 { expect resume("back", 3) == "ERR not_sent\n" }
+    expect log_in("back", "ann")
+      == "OK ann\nNOTICE 2 A D4 VIA A B\nNOTICE 3 A D5 VIA A B\nNOTICE 4 A D6 VIA A B\n"
+    run("back", "ACK 4")
+  })
+}
+
+test "a mistyped number acknowledges nothing" {
+  with_subscription(() => {
+    cite(1, 12)
+    expect receive("ann") == notices(1, 12)
+    close("ann")
+    cite(13, 30)
+    for number in [13, 21, 30] { expect resume("back", number) == "ERR not_sent\n" }
+    expect resume("back", 31) == "ERR no_such_notice\n"
+    if each(true, false) {
+      expect log_in("back", "ann") == "OK ann\n" + notices(1, 30)
+    } else {
+      expect resume("back", 12) == "OK ann\n" + notices(13, 30)
+    }
+  })
+}
+
+test "a notice that I got can be acknowledged after a crash" {
+  with_subscription(() => {
+    cite(1, 2)
+    expect receive("ann") == notices(1, 2)
+    if each(true, false) { kill() } else { power_loss() }
+    start([])
+    expect resume("back", 2) == "OK ann\n"
+  })
+}
+
+test "a notice that was withdrawn unsent causes no refusal" {
+  with_subscription(() => {
+    close("ann")
+    cite(1, 2)
+    run("bob", "CITE A D1")
+    expect resume("back", 2) == "ERR not_sent\n"
+    expect resume("back", 1) == "OK ann\n" + notices(2, 2)
+  })
+}
+
+test "what another clerk was sent doesn't count as sent to me" {
+  with_subscription(() => {
+    close("ann")
+    run("bob", "LINK C B; SUBSCRIBE C 1")
+    expect send("bob", "CITE B D1") == "OK\nNOTICE 1 C D1 VIA C B\n"
+    expect resume("back", 1) == "ERR not_sent\n"
+    run("bob", "ACK 1")
+  })
+}
+
+// A broker that kept no record of what it sent wrote this. Ann had got the notices of D1 and D2,
+// and acknowledged the first.
+const older_data = embed "fixtures/layout-2/"
+
+test "older data opens, and its waiting notices count as not sent" {
+  with_server(() => {
+    send_sigterm()
+    main_host().edit_disk(disk => {
+      disk.files.clear()
+      for (name, bytes) in older_data { disk.files["data/{name}"] = bytes }
+    })
+
+    start([])
+    expect resume("back", 2) == "ERR not_sent\n"
+    expect resume("back", 1) == "OK ann\n" + notices(2, 2)
+    run("back", "ACK 2")
   })
 }
