@@ -1,4 +1,5 @@
 // These tests run the real main on a simulated network, disk and clock.
+import random
 import tasks
 import server/scenarios {
   close, kill, main_host, power_loss, send_sigterm, set_disk_fault, start, wait, write_bytes,
@@ -404,5 +405,111 @@ test "older data opens, and its waiting notices count as not sent" {
     expect resume("back", 2) == "ERR not_sent\n"
     expect resume("back", 1) == "OK ann\n" + notices(2, 2)
     run("back", "ACK 2")
+  })
+}
+
+// Ann's mailbox as the tests can tell it from outside. `got` is what reached any connection of
+// hers.
+data Ledger { last: Int = 0, waiting: List<Int> = [], got: Set<Int> = Set() }
+
+// Returns the lines that aren't notices.
+fn Ledger.hear(edit self, text: Str) -> Text {
+  var replies = ""
+  for line in text.lines() {
+    if line.words().list() is ["NOTICE", number, ..] {
+      @got.add(number.to_int() else panic("a notice has no number"))
+    } else {
+      replies.add("{line}\n")
+    }
+  }
+
+  replies
+}
+
+// Returns the refusal that's due, if any.
+fn Ledger.acknowledge(edit self, number: Int) -> Text? {
+  if number > @last { return "ERR no_such_notice\n" }
+  if @waiting.any(each => each <= number and not @got.has(each)) { return "ERR not_sent\n" }
+  @waiting.retain(each => each > number)
+  none
+}
+
+// Any number, but most often one at the edge of what Ann got or of what was made.
+fn Ledger.likely_number(self, edit rng: random.Rng) -> Int {
+  edges = [@got.keys().max() else 0, @last, rng.below(@last + 1)]
+  max(edges[rng.below(3)] + rng.below(3) - 1, 0)
+}
+
+// Ann comes and goes at two desks, while Bob makes and withdraws her notices.
+fn Ledger.work_a_shift(edit self, edit rng: random.Rng) {
+  var present = Set<Text>()
+  for _ in 0..12 {
+    desk = "desk-{rng.below(2)}"
+    number = @likely_number(edit rng)
+    match rng.below(8) {
+      0..=1 => {
+        count = [1, 2, 3, 60][rng.below(4)]
+        cite(@last + 1, @last + count)
+        @waiting.append(List.filled_by(count, i => @last + 1 + i))
+        @last += count
+      }
+      2 if number <= @last => {
+        run("bob", "CITE A D{number}")
+        @waiting.retain(each => each != number)
+      }
+      3..=4 => {
+        for each in replace(edit present, Set()) { close(each) }
+      }
+      _ if present.has(desk) => {
+        due = @acknowledge(number) else "OK\n"
+        expect @hear(send(desk, "ACK {number}")) == due
+      }
+      else => {
+        due = @acknowledge(number) else "OK ann\n"
+        expect @hear(resume(desk, number)) == due
+        if due == "OK ann\n" { present.add(desk) }
+      }
+    }
+
+    for each in present {
+      expect @hear(receive(each)) == ""
+      expect @got.has_all(Set.of(@waiting))
+    }
+
+    wait(1s)  // The broker notices who has left.
+  }
+
+  for desk in present { close(desk) }
+}
+
+test "through crashes and restores, I can acknowledge exactly what I got" {
+  set_time_limit(120s)
+  var rng = random.new(each(0..40))
+  with_subscription(() => {
+    close("ann")
+    var ledger = Ledger {}
+    var backups = List<(Ledger, Map<Text, List<u8>>)>()
+    for _ in 0..5 {
+      ledger.work_a_shift(edit rng)
+      close("bob")
+      match rng.below(3) {
+        0 => kill()
+        1 => power_loss()
+        else => send_sigterm()
+      }
+
+      backups.push((ledger, main_host().edit_disk(disk => copy disk.files)))
+      if rng.below(2) == 0 {
+        (earlier, files) = backups[rng.below(backups.size)]
+        ledger = earlier
+        main_host().edit_disk(disk => { disk.files = files })
+      }
+
+      start([])
+      expect log_in("bob", "bob") == "OK bob\n"
+    }
+
+    still_waiting = ledger.waiting.map(number => notices(number, number)).join("")
+    expect log_in("back", "ann") == "OK ann\n" + still_waiting
   })
 }
