@@ -229,6 +229,16 @@ pub fn Broker.close(edit self, clerk: Clerk, case: Filing) {
   @mailboxes.withdraw(@mailboxes.for_case(case).map(row => row.0))
 }
 
+// ## Sending and acknowledging
+
+pub fn Broker.mark_sent(edit self, clerk: Clerk, number: Int) {
+  claim identical(self, Broker { ..old self, mailboxes: @mailboxes })
+  claim @keeps_promises(old self)
+  claim @keeps_covering(old self)
+
+  @mailboxes.mark_sent(clerk, number)
+}
+
 pub fn Broker.acknowledge(edit self, clerk: Clerk, number: Int) {
   claim identical(self, Broker { ..old self, mailboxes: @mailboxes })
   claim if succeeds { @mailboxes.acknowledges_only(old @mailboxes, clerk, number) }

@@ -21,6 +21,7 @@ type Step =
   | subscribe(ClerkId, FilingId, Reach)
   | unsubscribe(ClerkId, FilingId)
   | close(ClerkId, FilingId)
+  | send(ClerkId, Small)
   | acknowledge(ClerkId, Small)
   | follow_leads(ClerkId, Small)
   | fold_leads(Small)
@@ -35,7 +36,7 @@ fn Step.crowded(self) -> Step {
     :subscribe(clerk, case, reach) => :subscribe(clerk, case % 8, (reach - 1) % 4 + 1)
     :unsubscribe(clerk, case) => :unsubscribe(clerk, case % 8)
     :close(clerk, case) => :close(clerk, case % 8)
-    :acknowledge(_, _) | :follow_leads(_, _) | :fold_leads(_) | :settle => self
+    :send(_, _) | :acknowledge(_, _) | :follow_leads(_, _) | :fold_leads(_) | :settle => self
   }
 }
 
@@ -48,8 +49,9 @@ data Model {
   citations: List<(Int, Int)> = [],
   subscriptions: Map<Int, (Int, Int)> = Map(),  // Each case's clerk and reach.
   closed: Set<Int> = Set(),
-  sent: List<Seen> = [],
+  made: List<Seen> = [],
   waiting: List<Seen> = [],
+  sent: List<Seen> = [],
   acknowledged: List<Seen> = [],
   last_folded: LeadKey? = none,
 }
@@ -77,7 +79,7 @@ fn Model.has(self, case: Int, document: Int, notices: [Seen]) -> Bool {
 }
 
 fn Model.is_repeat(self, notice: Seen) -> Bool {
-  earlier = @sent[..@sent.find(notice) else panic("the notice wasn't sent")]
+  earlier = @made[..@made.find(notice) else panic("the notice wasn't made")]
   @has(notice.route[0], notice.document, earlier)
 }
 
@@ -114,9 +116,9 @@ fn Model.observe(edit self, office: Office) {
     expect @citations.has((notice.route[notice.route.size - 1], notice.document))
     expect not @acknowledged.has(notice)
 
-    if not @sent.has(notice) {
-      expect notice.number == @sent.count(each => each.clerk == notice.clerk) + 1
-      @sent.push(notice)
+    if not @made.has(notice) {
+      expect notice.number == @made.count(each => each.clerk == notice.clerk) + 1
+      @made.push(notice)
     }
 
     expect not @is_repeat(notice)
@@ -174,26 +176,36 @@ fn Model.take_step(edit self, edit office: Office, step: Step) {
         @closed.add(case)
       }
     }
+    :send(clerk, count) => {
+      first = @waiting.filter(notice => notice.clerk == clerk).first_items(count)
+      office.mark_sent(clerk_names[clerk], first.last()?.number else 0)
+      @sent.extend(first)
+    }
     :acknowledge(clerk, count) => {
-      own = @waiting.filter(notice => notice.clerk == clerk)
-      office.run(clerk_names[clerk], "ACK {own.first_items(count).last()?.number else 0}")
-      @acknowledged.extend(own.first_items(count))
+      first = @waiting.filter(notice => notice.clerk == clerk).first_items(count)
+      were_sent = first.all(notice => @sent.has(notice))
+      reply = office.ask(clerk_names[clerk], "ACK {first.last()?.number else 0}")
+      expect reply == if were_sent { "OK" } else { "ERR not_sent" }
+      if were_sent { @acknowledged.extend(first) }
     }
     :follow_leads(clerk, max_steps) => office.follow_leads(clerk_names[clerk], max_steps)
     :fold_leads(limit) => @last_folded = office.fold_leads(@last_folded, limit)
-    :settle => _ = office.notices("ann")
+    :settle => {
+      _ = office.notices("ann")
+      @sent.append(read_notices(office, 0))
+    }
   }
 
   @observe(office)
   if step is :settle { @expect_nothing_missed() }
 }
 
-// Returns the number of links in the longest chain that was sent.
+// Returns the number of links in the longest chain of any notice.
 fn expect_rules_hold(steps: [Step]) -> Int {
   var office = Office {}, model = Model {}
   for step in steps { model.take_step(edit office, step) }
   model.take_step(edit office, :settle)
-  model.sent.map(notice => notice.route.size - 1).max() else 0
+  model.made.map(notice => notice.route.size - 1).max() else 0
 }
 
 test "any commands keep the rules" (steps: List<Step>) {
@@ -207,7 +219,7 @@ fn likely_step(edit rng: random.Rng) -> Step {
   document = rng.below(document_count)
   clerk = rng.below(2)
   small = rng.below(4) + 1
-  match rng.below(42) {
+  match rng.below(45) {
     0..=5 => :link(filing, rng.below(filing_count))
     6..=12 => :cite(filing, document)
     13..=14 => :same(document, rng.below(document_count))
@@ -217,6 +229,7 @@ fn likely_step(edit rng: random.Rng) -> Step {
     25..=27 => :acknowledge(clerk, small)
     28..=36 => :follow_leads(clerk, small)
     37..=38 => :fold_leads(small)
+    39..=41 => :send(clerk, small)
     else => :settle
   }
 }

@@ -59,6 +59,7 @@ pub spec fn Broker.refusal(self, clerk: Clerk, command: Command) -> Refusal? {
     :subscribe(case, reach) if @mailboxes.has_notice_beyond(case, reach) => :unacknowledged
     :unsubscribe(case) if @mailboxes.has_notice_for(case) => :unacknowledged
     :acknowledge(number) if number > @mailboxes.last_number(clerk) => :no_such_notice
+    :acknowledge(number) if @mailboxes.has_unsent(clerk, number) => :not_sent
     else => none
   }
 }
@@ -74,6 +75,7 @@ pub proof fn refusal_ignores_other_clerks(
   require identical(one.links, other.links), identical(one.cases, other.cases)
   require identical(one.equivalents, other.equivalents)
   require one.mailboxes.last_number(clerk) == other.mailboxes.last_number(clerk)
+  require one.mailboxes.last_sent(clerk) == other.mailboxes.last_sent(clerk)
   require every key: NoticeKey {
     key.0 != clerk or one.mailboxes.notice(key) == other.mailboxes.notice(key)
   }

@@ -14,7 +14,9 @@ pub data Notice { document: Document, chain: Chain }
 // A clerk's notices are numbered from 1, and no number is used twice.
 pub type NoticeKey = (Clerk, Int)
 
-data Counter { last_number: Int }
+// Every connection sends the waiting notices in order, from the first. So those that have been sent
+// are just the ones up to `last_sent`.
+data Counter { last_number: Int, last_sent: Int = 0 }
 
 data NoticeIndexes { case: store.Index<Filing>, document: store.Index<Document> }
 
@@ -87,9 +89,18 @@ pub spec fn Mailboxes.has_notice_beyond(self, case: Filing, length: Int) -> Bool
   }
 }
 
+// Whether a notice with this number or a lower one is waiting, and has never been sent.
+pub spec fn Mailboxes.has_unsent(self, clerk: Clerk, number: Int) -> Bool {
+  any unsent: Int {
+    @last_sent(clerk) < unsent <= number and @notice((clerk, unsent)) is not none
+  }
+}
+
 pub spec fn Mailboxes.count(self, clerk: Clerk) -> Int { @notices.count_in(:under(clerk)) }
 
 pub fn Mailboxes.last_number(self, clerk: Clerk) -> Int { @counters.get(clerk)?.last_number else 0 }
+
+pub fn Mailboxes.last_sent(self, clerk: Clerk) -> Int { @counters.get(clerk)?.last_sent else 0 }
 
 pub fn Mailboxes.has_room(self, clerk: Clerk) -> Bool {
   @notices.count_under(clerk) < max_unacknowledged
@@ -133,8 +144,15 @@ pub fn Mailboxes.about(self, documents: [Document]) -> List<(NoticeKey, Notice)>
 
 pub fn Mailboxes.post(edit self, clerk: Clerk, take notice: Notice) {
   number = @last_number(clerk) + 1
-  @counters.put(clerk, Counter { last_number: number })
+  @counters.put(clerk, Counter { last_number: number, last_sent: @last_sent(clerk) })
   @notices.insert((clerk, number), notice)
+}
+
+pub fn Mailboxes.mark_sent(edit self, clerk: Clerk, number: Int) {
+  require number <= @last_number(clerk)
+
+  if number <= @last_sent(clerk) { return }  // Another connection got further.
+  @counters.put(clerk, Counter { last_number: @last_number(clerk), last_sent: number })
 }
 
 pub fn Mailboxes.withdraw(edit self, keys: [NoticeKey]) {
@@ -163,5 +181,10 @@ pub fn Mailboxes.acknowledge(edit self, clerk: Clerk, number: Int) {
   claim if succeeds { @acknowledges_only(old self, clerk, number) }
 
   if number > @last_number(clerk) { fail Refusal.no_such_notice }
+  if @after(clerk, @last_sent(clerk), 1) is [((_, first_unsent), _), ..]
+      and first_unsent <= number {
+    fail Refusal.not_sent
+  }
+
   @withdraw(@notices.all().under(clerk).through((clerk, number)).keys())
 }

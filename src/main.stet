@@ -24,6 +24,7 @@ import ./equivalents
 // There's no way around `commands.run`, whose claims say who may change what.
 claim never uses saved_state.Database.change except [
   talk.save,
+  talk.mark_next_write,
   dispatcher.run_batch,
   folding.fold_batch,
 ]

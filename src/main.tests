@@ -389,6 +389,70 @@ test "what another clerk was sent doesn't count as sent to me" {
   })
 }
 
+test "whatever fails as a notice is sent, I can acknowledge it if I got it" {
+  set_time_limit(120s)
+  with_subscription(() => {
+    close("ann")
+    cite(1, 2)
+    heard = simulate(() => log_in("ann", "ann"))
+
+    power_loss()
+    start([])
+    count = heard.count("NOTICE")
+    expect resume("back", count) == "OK ann\n" + notices(count + 1, 2)
+  })
+}
+
+test "while the disk fails, only the notices that were never sent have to wait" {
+  with_subscription(() => {
+    cite(1, 1)
+    close("ann")
+    cite(2, 2)
+    set_disk_fault(:full)
+    expect log_in("back", "ann") == "OK ann\n" + notices(1, 1)
+    expect write_bytes("back", "STATUS B\nSTATUS B\nSTAT", 500ms).bytes()
+      == "OK unassigned\n".repeat(2)
+    wait(5s)
+    expect send("back", "US B") == "OK unassigned\n"
+
+    set_disk_fault(:ok)
+    wait(5s)
+    expect receive("back") == notices(2, 2)
+  })
+}
+
+test "a notice doesn't count as sent if I left while the disk was failing" {
+  with_subscription(() => {
+    close("ann")
+    cite(1, 1)
+    set_disk_fault(:full)
+    expect log_in("ann", "ann") == "OK ann\n"
+    close("ann")
+    wait(1s)
+
+    set_disk_fault(:ok)
+    wait(5s)
+    expect resume("back", 1) == "ERR not_sent\n"
+  })
+}
+
+test "a notice that's being marked as the broker shuts down is still written" {
+  with_subscription(() => {
+    close("ann")
+    cite(1, 1)
+    set_disk_fault(:slow(20ms))
+    (heard, _) = tasks.all(
+      () => log_in("ann", "ann"),
+      () => {
+        wait(10ms)
+        send_sigterm()
+      },
+    )
+
+    expect heard == "OK ann\n" + notices(1, 1) + "BYE shutting_down\n"
+  })
+}
+
 // A broker that kept no record of what it sent wrote this. Ann had got the notices of D1 and D2,
 // and acknowledged the first.
 const older_data = embed "fixtures/layout-2/"

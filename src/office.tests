@@ -47,9 +47,16 @@ pub fn Office.fold_leads(edit self, last: LeadKey?, limit: Int) -> LeadKey? {
   next
 }
 
-// Follows leads until there's nothing to do, and returns the clerk's unacknowledged notices.
+pub fn Office.mark_sent(edit self, clerk: Str, number: Int) {
+  var draft = copy @state
+  draft.mark_sent(clerk, number)
+  @save(draft)
+}
+
+// Follows leads until there's nothing to do, and sends the clerk their unacknowledged notices.
 pub fn Office.notices(edit self, clerk: Str) -> List<Text> {
   while @state.clerks_with_work() is [next, ..] { @follow_leads(next, 100) }
+  @mark_sent(clerk, @state.mailboxes.last_number(clerk))
   @waiting(clerk)
 }
 

@@ -11,5 +11,6 @@ pub type Refusal =
   | not_your_case  // Another clerk subscribes to the case.
   | case_closed  // The case is closed, which is final.
   | no_such_notice  // The clerk has had no notice with so high a number.
+  | not_sent  // The number would acknowledge a waiting notice that the clerk was never sent.
   | unacknowledged  // The change would leave a notice that's waiting outside any subscription.
   | too_many_equivalents  // The document would have more numbers than its quota.

@@ -1,7 +1,9 @@
 // Handles one connection. A command gets its reply only once its change is safely on disk, and a
-// notice is sent only once it's there too.
+// notice is written only once it's marked there as sent, so that no crash can stop its clerk from
+// acknowledging it.
 import error
 import net
+import tasks
 import server/auth_throttle
 import server/config
 import server/listener
@@ -15,6 +17,7 @@ import ./protocol { Command, max_line_size }
 import ./refusal { Refusal }
 
 const notices_per_write = 50
+const pause_after_failure = 2s
 
 pub const options: listener.Options = listener.Options {
   files_per_connection: 0,
@@ -58,12 +61,18 @@ fn log_in(socket: net.Conn, line: [u8], tokens: config.Tokens) -> Clerk {
 }
 
 fn serve_clerk(edit connection: listener.Connection, clerk: Clerk) {
-  var last_sent = 0
+  var place = 0  // The number of the last notice that was written to this connection.
   loop {
-    last_sent = send_notices(edit connection, clerk, last_sent)
-    next = read_line_or_news(edit connection, clerk, last_sent) catch :closed {
+    is_marked = mark_next_write(clerk, place)
+    place = send_notices(edit connection, clerk, place)
+    next = read_line_or_news(
+      edit connection,
+      clerk,
+      place,
+      should_pause: not is_marked,
+    ) catch :closed {
       // The client has no more to send, but may still be reading.
-      send_remaining_notices(edit connection, clerk, last_sent)
+      send_remaining_notices(edit connection, clerk, place)
       fail listener.EndReason.closed
     }
 
@@ -78,14 +87,33 @@ fn serve_clerk(edit connection: listener.Connection, clerk: Clerk) {
   }
 }
 
-// Sends the next few notices, and returns the number of the last. They're read just before they're
-// written, with no wait between, so that none has been withdrawn.
-fn send_notices(edit connection: listener.Connection, clerk: Clerk, last_sent: Int) -> Int {
-  claim before Mailboxes.after(_, who, number, _) { who == clerk and number == last_sent }
+// Marks as sent just the notices of the next write, which has to follow at once. Returns false if
+// that couldn't be saved.
+fn mark_next_write(clerk: Clerk, place: Int) -> Bool {
+  ((_, end), _) =
+    database.state().mailboxes.after(clerk, place, notices_per_write).last() else return true
+  if end <= database.state().mailboxes.last_sent(clerk) { return true }
 
-  var lines = "", last = last_sent
-  for ((_, number), notice) in database.state().mailboxes
-      .after(clerk, last_sent, notices_per_write) {
+  database.change(rules.no_caller(), (state, tx) => {
+    tx.allow_when_full()  // Sending is how a backlog's memory gets freed.
+    state.mark_sent(clerk, end)
+  }) catch e {
+    if not tasks.is_canceled() { Log.line("can't mark notices as sent to {clerk}: {e}") }
+    return false
+  }
+
+  true
+}
+
+// Sends the next notices that are marked, and returns the new place. They're read just before
+// they're written, with no wait between, so that none has been withdrawn.
+fn send_notices(edit connection: listener.Connection, clerk: Clerk, place: Int) -> Int {
+  claim before Mailboxes.after(_, who, number, _) { who == clerk and number == place }
+
+  last_sent = database.state().mailboxes.last_sent(clerk)
+  var lines = "", last = place
+  for ((_, number), notice) in database.state().mailboxes.after(clerk, place, notices_per_write) {
+    if number > last_sent { break }
     lines.add("{protocol.notice_line(number, notice)}\n")
     last = number
   }
@@ -95,10 +123,17 @@ fn send_notices(edit connection: listener.Connection, clerk: Clerk, last_sent: I
   last
 }
 
-fn send_remaining_notices(edit connection: listener.Connection, clerk: Clerk, last_sent: Int) {
-  var last = last_sent
+fn send_remaining_notices(edit connection: listener.Connection, clerk: Clerk, place: Int) {
+  var last = place
   while has_notices_after(database.state(), clerk, last) {
+    is_marked = mark_next_write(clerk, last)
     last = send_notices(edit connection, clerk, last)
+    if not is_marked {
+      // The client may be long gone by the time the store works, so don't wait for that.
+      connection.send("BYE try_again\n")
+      connection.flush()
+      break
+    }
   }
 
   connection.mark_idle()
@@ -108,19 +143,26 @@ fn has_notices_after(state: Broker, clerk: Clerk, number: Int) -> Bool {
   not state.mailboxes.after(clerk, number, 1).is_empty()
 }
 
-// Returns none if there may be a notice to send.
+// Returns none if there may be a notice to send. A pause holds back the news, but not a line.
 fn read_line_or_news(
   edit connection: listener.Connection,
   clerk: Clerk,
-  last_sent: Int,
+  place: Int,
+  should_pause: Bool,
 ) -> List<u8>? {
-  news = database.watch(state => has_notices_after(state, clerk, last_sent)) catch _ {
+  news = database.watch(state => has_notices_after(state, clerk, place)) catch _ {
     fail listener.EndReason.aborted
   }
 
   connection.mark_idle()
+  if should_pause and not has_request(connection) {
+    _ = connection.wait_for_more_input_or(news.key, pause_after_failure, () => false)
+  }
+
   connection.read_line_or(max_line_size, news.key, () => news.is_due())
 }
+
+fn has_request(connection: listener.Connection) -> Bool { connection.buffered().has('\n') }
 
 fn respond(clerk: Clerk, line: [u8]) -> Text {
   // A command only gets "OK" once it's saved.
