@@ -453,6 +453,19 @@ test "a notice that's being marked as the broker shuts down is still written" {
   })
 }
 
+test "a wrong number can't end a notice that's about to be written to my other connection" {
+  with_subscription(() => {
+    close("ann")
+    cite(1, 2)
+    (heard, reply) = simulate(only: [], () => {
+      tasks.all(() => log_in("ann", "ann"), () => resume("back", 2))
+    })
+
+    expect heard == "OK ann\n" + notices(1, 2)
+    expect reply is "OK ann\n" | "ERR not_sent\n"
+  })
+}
+
 // A broker that kept no record of what it sent wrote this. Ann had got the notices of D1 and D2,
 // and acknowledged the first.
 const older_data = embed "fixtures/layout-2/"
