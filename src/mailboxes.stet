@@ -176,15 +176,16 @@ pub spec fn Mailboxes.acknowledges_only(
   }
 }
 
+pub fn Mailboxes.check_acknowledgment(self, clerk: Clerk, number: Int) {
+  if number > @last_number(clerk) { fail Refusal.no_such_notice }
+  ((_, first_unsent), _) = @after(clerk, @last_sent(clerk), 1).first() else return
+  if first_unsent <= number { fail Refusal.not_sent }
+}
+
 // Acknowledges every notice up to and including this number.
 pub fn Mailboxes.acknowledge(edit self, clerk: Clerk, number: Int) {
   claim if succeeds { @acknowledges_only(old self, clerk, number) }
 
-  if number > @last_number(clerk) { fail Refusal.no_such_notice }
-  if @after(clerk, @last_sent(clerk), 1) is [((_, first_unsent), _), ..]
-      and first_unsent <= number {
-    fail Refusal.not_sent
-  }
-
+  @check_acknowledgment(clerk, number)
   @withdraw(@notices.all().under(clerk).through((clerk, number)).keys())
 }

@@ -183,6 +183,11 @@ fn save(clerk: Clerk, command: Command) fails Refusal {
   claim if succeeds { saved_state.Database.change returned _ }
   claim if succeeds { commands.run(_, clerk, command) returned _ }
 
+  // A change also sees marks that aren't on disk yet, though their notices can't have been written.
+  if command is :acknowledge(number) {
+    database.state().mailboxes.check_acknowledgment(clerk, number)
+  }
+
   database.change(
     rules.no_caller(),
     (state, _) => commands.run(edit state, clerk, command),
