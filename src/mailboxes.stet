@@ -11,6 +11,12 @@ pub const max_unacknowledged = 1_000
 // The chain runs from the case that's being told to the filing where the document was cited.
 pub data Notice { document: Document, chain: Chain }
 
+// About how many bytes its line has.
+fn Notice.size(self) -> Int {
+  route = @chain.filings.sum(filing => filing.value.size + 1)
+  "NOTICE 1000   VIA ".size + @chain.start().value.size + @document.value.size + route
+}
+
 // A clerk's notices are numbered from 1, and no number is used twice.
 pub type NoticeKey = (Clerk, Int)
 
@@ -122,6 +128,19 @@ pub fn Mailboxes.after(self, clerk: Clerk, number: Int, limit: Int) -> List<(Not
   }
 
   @notices.all().under(clerk).after((clerk, number)).limit(limit).to_list()
+}
+
+// How many of the clerk's notices after this number it takes to fill that many bytes, if there are
+// enough.
+pub fn Mailboxes.count_to_fill(self, clerk: Clerk, number: Int, bytes: Int) -> Int {
+  var count = 0, filled = 0
+  for row in @notices.all().under(clerk).after((clerk, number)) {
+    if filled >= bytes { break }
+    count += 1
+    filled += row.value().size()
+  }
+
+  count
 }
 
 pub fn Mailboxes.for_case(self, case: Filing) -> List<(NoticeKey, Notice)> {

@@ -3,6 +3,7 @@ import random
 import tasks
 import server/scenarios {
   close, kill, main_host, power_loss, send_sigterm, set_disk_fault, start, wait, write_bytes,
+  write_bytes_until,
 }
 
 with scenarios
@@ -590,3 +591,28 @@ test "through crashes and restores, I can acknowledge exactly what I got" {
     expect log_in("back", "ann") == "OK ann\n" + still_waiting
   })
 }
+
+// How long Ann takes to read 2,000 notices, if she acknowledges each `batch` without waiting for
+// the reply, and a sync takes 10 ms.
+fn time_to_drain(batch: Int) -> Duration {
+  var took = 0s
+  with_server(() => {
+    for i in 0..40 { run("ann", "LINK A{i} B; SUBSCRIBE A{i} 1") }
+    close("ann")
+    cite(1, 50)
+
+    set_disk_fault(:slow(10ms))
+    acknowledgments = List.filled_by(1_000 / batch, i => "ACK {(i + 1) * batch}\n").join("")
+    began = Clock.monotonic()
+    for (text, last) in [("LOGIN {token_of("ann")}\n", 1_000), (acknowledgments, 2_000)] {
+      reply = write_bytes_until("ann", text, 5m, heard => heard.bytes().contains("NOTICE {last} "))
+      expect reply.bytes().utf8_lossy().count("NOTICE") == 1_000
+    }
+
+    took = Clock.monotonic() - began
+  })
+
+  took
+}
+
+test "sending a full mailbox takes just one sync" { expect time_to_drain(1_000) < 300ms }

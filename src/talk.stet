@@ -12,11 +12,14 @@ import server/saved_state
 import ./broker { Broker, database }
 import ./cases { Clerk }
 import ./commands
-import ./mailboxes { Mailboxes }
+import ./mailboxes { Mailboxes, Notice, NoticeKey }
 import ./protocol { Command, max_line_size }
 import ./refusal { Refusal }
 
-const notices_per_write = 50
+// A write of new notices costs a sync. This is a full mailbox of ordinary ones, or 50 of the
+// longest.
+const bytes_per_write = 114_000
+
 const pause_after_failure = 2s
 
 pub const options: listener.Options = listener.Options {
@@ -87,11 +90,15 @@ fn serve_clerk(edit connection: listener.Connection, clerk: Clerk) {
   }
 }
 
+fn next_write(clerk: Clerk, place: Int) -> List<(NoticeKey, Notice)> {
+  state = database.state()
+  state.mailboxes.after(clerk, place, state.mailboxes.count_to_fill(clerk, place, bytes_per_write))
+}
+
 // Marks as sent just the notices of the next write, which has to follow at once. Returns false if
 // that couldn't be saved.
 fn mark_next_write(clerk: Clerk, place: Int) -> Bool {
-  ((_, end), _) =
-    database.state().mailboxes.after(clerk, place, notices_per_write).last() else return true
+  ((_, end), _) = next_write(clerk, place).last() else return true
   if end <= database.state().mailboxes.last_sent(clerk) { return true }
 
   database.change(rules.no_caller(), (state, tx) => {
@@ -112,7 +119,7 @@ fn send_notices(edit connection: listener.Connection, clerk: Clerk, place: Int) 
 
   last_sent = database.state().mailboxes.last_sent(clerk)
   var lines = "", last = place
-  for ((_, number), notice) in database.state().mailboxes.after(clerk, place, notices_per_write) {
+  for ((_, number), notice) in next_write(clerk, place) {
     if number > last_sent { break }
     lines.add("{protocol.notice_line(number, notice)}\n")
     last = number
