@@ -592,6 +592,16 @@ test "through crashes and restores, I can acknowledge exactly what I got" {
   })
 }
 
+// ## The cost of marking notices as sent
+
+test "a burst of requests holds a new notice back only briefly" {
+  with_subscription(() => {
+    heard = send("ann", List.filled_by(100, i => "CITE B D{i + 1}").join("\n"))
+    expect heard.count("NOTICE") == 100
+    expect heard.lines().find("NOTICE 1 A D1 VIA A B") is some(position) and position <= 20
+  })
+}
+
 // How long Ann takes to read 2,000 notices, if she acknowledges each `batch` without waiting for
 // the reply, and a sync takes 10 ms.
 fn time_to_drain(batch: Int) -> Duration {
@@ -616,3 +626,8 @@ fn time_to_drain(batch: Int) -> Duration {
 }
 
 test "sending a full mailbox takes just one sync" { expect time_to_drain(1_000) < 300ms }
+
+test "acknowledging each notice takes few syncs beyond its own" {
+  set_time_limit(120s)
+  expect time_to_drain(1) < 16s
+}

@@ -20,6 +20,9 @@ import ./refusal { Refusal }
 // longest.
 const bytes_per_write = 114_000
 
+// In a burst of requests, new notices share a sync, or they'd double the time that it takes.
+const requests_per_mark = 16
+
 const pause_after_failure = 2s
 
 pub const options: listener.Options = listener.Options {
@@ -65,14 +68,17 @@ fn log_in(socket: net.Conn, line: [u8], tokens: config.Tokens) -> Clerk {
 
 fn serve_clerk(edit connection: listener.Connection, clerk: Clerk) {
   var place = 0  // The number of the last notice that was written to this connection.
+  var turn = 0
   loop {
-    is_marked = mark_next_write(clerk, place)
+    should_mark = not has_request(connection) or turn % requests_per_mark == 0
+    turn += 1
+    has_failed = should_mark and not mark_next_write(clerk, place)
     place = send_notices(edit connection, clerk, place)
     next = read_line_or_news(
       edit connection,
       clerk,
       place,
-      should_pause: not is_marked,
+      should_pause: has_failed,
     ) catch :closed {
       // The client has no more to send, but may still be reading.
       send_remaining_notices(edit connection, clerk, place)
