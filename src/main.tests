@@ -467,6 +467,23 @@ test "a wrong number can't end a notice that's about to be written to my other c
   })
 }
 
+test "a connection that ends partway through a backlog leaves the rest unsent" {
+  with_server(() => {
+    filings = List.filled_by(33, i => "F{i}".pad_end(64, '.'))
+    for i in 0..32 { run("ann", "LINK {filings[i]} {filings[i + 1]}") }
+    run("ann", "SUBSCRIBE {filings[0]} 32")
+    close("ann")
+    for i in 0..60 { run("bob", "CITE {filings[32]} D{i}") }
+
+    heard = send("ann", "LOGIN {token_of("ann")}\nACK 60\nHELLO")
+    expect heard.ends_with("ERR not_sent\nERR unknown_command\n")
+    count = heard.count("NOTICE")
+    expect 0 < count < 60
+    expect resume("back", count + 1) == "ERR not_sent\n"
+    expect resume("back", count).count("NOTICE") == 60 - count
+  })
+}
+
 // A broker that kept no record of what it sent wrote this. Ann had got the notices of D1 and D2,
 // and acknowledged the first.
 const older_data = embed "fixtures/layout-2/"
