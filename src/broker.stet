@@ -233,6 +233,11 @@ pub fn Broker.close(edit self, clerk: Clerk, case: Filing) {
 
 pub fn Broker.mark_sent(edit self, clerk: Clerk, number: Int) {
   claim identical(self, Broker { ..old self, mailboxes: @mailboxes })
+  claim every each: Clerk {
+    was = (old @mailboxes).last_sent(each)
+    @mailboxes.last_sent(each) == if each == clerk { max(was, number) } else { was }
+  }
+
   claim @keeps_promises(old self)
   claim @keeps_covering(old self)
 

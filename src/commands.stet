@@ -23,6 +23,9 @@ pub fn run(edit state: Broker, clerk: Clerk, command: Command) {
   // Only news adds to the saved work, so no amount of repeating can hold a notice back.
   claim if succeeds and not (old state).is_news(clerk, command) { state.has_same_work(old state) }
 
+  // No command makes a notice count as sent.
+  claim if succeeds { state.mailboxes.has_same_marks((old state).mailboxes) }
+
   // Only its own clerk's acknowledgment ends a notice that's needed.
   claim if succeeds and (old state).is_valid() {
     if command is :acknowledge(number) {

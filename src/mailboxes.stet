@@ -54,15 +54,16 @@ pub spec fn Mailboxes.has_no_copies(self) -> Bool {
 }
 
 pub spec fn Mailboxes.is_numbered(self) -> Bool {
-  (every clerk: Clerk { @last_number(clerk) >= 0 }) and every key: NoticeKey {
+  (every clerk: Clerk { 0 <= @last_sent(clerk) <= @last_number(clerk) }) and every key: NoticeKey {
     if @notice(key) is not none { 1 <= key.1 <= @last_number(key.0) }
   }
 }
 
-// No last number goes down, and each new notice has a higher one. So no notice is altered, and none
+// No counter goes down, and each new notice has a higher number. So no notice is altered, and none
 // hides behind a number that its clerk has been sent or has acknowledged.
 pub spec fn Mailboxes.counts_on_from(self, before: Mailboxes) -> Bool {
   (every clerk: Clerk { @last_number(clerk) >= before.last_number(clerk) })
+    and (every clerk: Clerk { @last_sent(clerk) >= before.last_sent(clerk) })
     and every key: NoticeKey {
       if @notice(key) is some(notice) {
         before.notice(key) == notice or key.1 > before.last_number(key.0)
@@ -74,6 +75,10 @@ pub spec fn Mailboxes.has_all_of(self, before: Mailboxes) -> Bool {
   every key: NoticeKey {
     if before.notice(key) is some(notice) { @notice(key) == notice }
   }
+}
+
+pub spec fn Mailboxes.has_same_marks(self, before: Mailboxes) -> Bool {
+  every clerk: Clerk { @last_sent(clerk) == before.last_sent(clerk) }
 }
 
 pub spec fn Mailboxes.has_notice_of(self, case: Filing, document: Document) -> Bool {
@@ -183,16 +188,19 @@ pub fn Mailboxes.withdraw(edit self, keys: [NoticeKey]) {
   for key in keys { @notices.remove(key) }
 }
 
-// Whether the clerk's notices up to this number are gone, and all else is as it was.
+// Whether the clerk's notices up to this number had been sent and are gone, and all else is as it
+// was.
 pub spec fn Mailboxes.acknowledges_only(
   self,
   before: Mailboxes,
   clerk: Clerk,
   number: Int,
 ) -> Bool {
-  identical(@counters, before.counters) and every key: NoticeKey {
-    @notice(key) == if key.0 == clerk and key.1 <= number { none } else { before.notice(key) }
-  }
+  identical(@counters, before.counters)
+    and not before.has_unsent(clerk, number)
+    and every key: NoticeKey {
+      @notice(key) == if key.0 == clerk and key.1 <= number { none } else { before.notice(key) }
+    }
 }
 
 pub fn Mailboxes.check_acknowledgment(self, clerk: Clerk, number: Int) {

@@ -36,6 +36,9 @@ claim never uses links.Links.add except [commands.run]
 claim never uses holdings.Holdings.add_cited except [commands.run]
 claim never uses equivalents.Equivalents.join except [commands.run]
 
+// Only a connection that's about to write a notice marks it as sent.
+claim never uses mailboxes.Mailboxes.mark_sent except [talk.mark_next_write]
+
 data Options is cli.Cli {
   listen: net.Address,  // where clerks connect
 }

@@ -64,7 +64,8 @@ spec fn Broker.builds_on(self, before: Broker) -> Bool {
     }
 }
 
-// Whether all that the clerks have declared is as it was, and every notice still waits.
+// Whether all that the clerks have declared or been sent is as it was, and every notice still
+// waits.
 spec fn Broker.only_delivers(self, before: Broker) -> Bool {
   opaque
   identical(@links, before.links)
@@ -72,6 +73,7 @@ spec fn Broker.only_delivers(self, before: Broker) -> Bool {
     and identical(@equivalents, before.equivalents)
     and @holdings.has_same_citations(before.holdings)
     and @mailboxes.has_all_of(before.mailboxes)
+    and @mailboxes.has_same_marks(before.mailboxes)
     and @builds_on(before)
     and @tells_by_notice(before)
 }
@@ -225,4 +227,28 @@ pub proof fn only_acknowledging_ends_a_notice(
   require not after.mailboxes.has_notice_of(case, document)
   claim before.cases.status(case) is not :closed and before.relies_on_notice(case, document)
   claim not before.mailboxes.has_notice_of(case, document) or after.only_acknowledges(before)
+}
+
+// Whatever the change, a notice that was never sent still waits, unless its case has no need of it.
+pub proof fn no_unsent_notice_is_lost(before: Broker, after: Broker, clerk: Clerk, number: Int) {
+  require before.is_valid(), after.keeps_promises(before)
+  require number > before.mailboxes.last_sent(clerk)
+  claim if before.mailboxes.notice((clerk, number)) is some(notice) {
+    after.mailboxes.notice((clerk, number)) == notice
+      or after.cases.status(notice.chain.start()) is :closed
+      or after.has_otherwise(notice.chain.start(), notice.document)
+  }
+}
+
+// Whatever the change, a number that was sent stays so, and its acknowledgment isn't refused.
+pub proof fn what_was_sent_can_be_acknowledged(
+  before: Broker,
+  after: Broker,
+  clerk: Clerk,
+  number: Int,
+) {
+  require before.is_valid(), after.keeps_promises(before)
+  require number <= before.mailboxes.last_sent(clerk)
+  claim number <= after.mailboxes.last_sent(clerk)
+  claim after.refusal(clerk, :acknowledge(number)) is none
 }

@@ -35,6 +35,7 @@ pub const options: listener.Options = listener.Options {
 pub fn handle_connection(edit connection: listener.Connection, tokens: config.Tokens) {
   // Commands are run, and notices are sent, only for the clerk whose token was given.
   claim before commands.run(_, who, _) { has_given_token(who) }
+  claim before Broker.mark_sent(_, who, _) { has_given_token(who) }
   claim before send_notices(_, who, _) { has_given_token(who) }
   claim never uses protocol.notice_line except [send_notices]
 
@@ -122,6 +123,9 @@ fn mark_next_write(clerk: Clerk, place: Int) -> Bool {
 // they're written, with no wait between, so that none has been withdrawn.
 fn send_notices(edit connection: listener.Connection, clerk: Clerk, place: Int) -> Int {
   claim before Mailboxes.after(_, who, number, _) { who == clerk and number == place }
+  claim before protocol.notice_line(number, _) {
+    any Mailboxes.last_sent(_, who) returned mark { who == clerk and number <= mark }
+  }
 
   last_sent = database.state().mailboxes.last_sent(clerk)
   var lines = "", last = place
