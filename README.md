@@ -35,6 +35,16 @@ Connect with a line client, such as `nc 127.0.0.1 7400`, and type the lines that
 
 The last link shows that the European case shares an earlier filing with Ann's. She hears of its Japanese citation, but not of EP1500000A1, which her case has as a US patent.
 
+### Backing up and restoring
+
+To back up, stop the broker with SIGTERM, wait for it to exit, copy the whole data folder (`cp -a data backup`), and start it again. To restore, stop it, move the data folder aside, copy the backup in its place (`cp -a backup data`), and start it. Don't mix the files of the two.
+
+A restore forgets everything since the backup, including what was sent and acknowledged. So send the later commands again, and expect some notices twice.
+
+**After a restore, an old number may come again with another document.** Acknowledging it gets `ERR not_sent`, but only until the new notice has been sent to any of that clerk's connections. So tell the clerks of a restore: each should forget their last number, log in without one, and record every notice that comes, even under a number that they've seen.
+
+Data from a broker that kept no record of what it sent still opens, but that broker can't read it afterward, so back it up first.
+
 ## The protocol
 
 Each request is one line of up to 1,024 bytes, and gets one reply, in order: `OK …` or `ERR reason` (src/refusal.stet explains each). `OK` means that the change is on disk. After `ERR try_again` or no reply, it may or may not be, and every command is safe to send again.
@@ -48,7 +58,7 @@ Each request is one line of up to 1,024 bytes, and gets one reply, in order: `OK
 | `SUBSCRIBE case reach` | Hear of all citations, past and future, up to `reach` links away (1 to 32). A parent is 1 link away, and a sibling 2. Send it again to change the reach. |
 | `UNSUBSCRIBE case` | Give the case up, so that another clerk can subscribe. |
 | `CLOSE case` | The case receives nothing more, ever. Its links and citations still count. |
-| `ACK number` | You've recorded your notices up to and including this one. |
+| `ACK number` | You've recorded your notices up to and including this one. A number above your last gets `ERR no_such_notice`. |
 | `STATUS case` | Replies `OK unassigned`, `OK subscribed reach clerk` or `OK closed`. |
 
 A filing or a document is a number of up to 64 letters, digits, hyphens and dots. Letter case, commas and slashes are ignored. So add the kind code to a patent's number, as in US10,123,456B2, or it's taken for the application US10/123,456.
@@ -57,7 +67,9 @@ Two kinds of line can arrive between replies, so a client has to keep reading:
 - `NOTICE number case document VIA case … source` gives the chain of links from your case to the one where the document was cited. Your notices are numbered from 1. Until you acknowledge one, each of your connections gets it once, under the same number. To see none twice, log in with the last number that you recorded.
 - `BYE reason` comes just before the broker closes the connection.
 
-A client that closes just its sending side, as `nc -N` does, gets its replies and the notices that are waiting, and then the connection ends. Notices that are still being made wait for its next connection.
+`ACK` and `LOGIN` get `ERR not_sent`, and acknowledge nothing, if their number would acknowledge a waiting notice that the broker has never sent you. **On `ERR not_sent`, log in without a number,** and record every notice that comes. A notice counts as sent once the broker has set out to write it to any of your connections, even if a crash or a lost connection then keeps it from arriving. So acknowledge only what you've recorded.
+
+A client that closes just its sending side, as `nc -N` does, gets its replies and the notices that are waiting, and then the connection ends. Notices that are still being made wait for its next connection. If a failing disk holds any back, it gets `BYE try_again`.
 
 A family may have 10,000 links, and a document 250 numbers. A clerk gets 1,000 notices ahead of their acknowledgments, and the rest wait.
 
@@ -68,6 +80,7 @@ These hold after every change, whatever commands are run and in whatever order (
 - **Real chains (2, 3).** A waiting notice's chain is made of real links, and ends at a filing where the document was cited. Its case is open, its clerk is that case's subscriber, and the chain is within the current reach.
 - **Nothing is missed (3, 4).** For each citation within an open case's reach, even through closed cases, the case has that document or an equivalent, or else its clerk has saved work that leads to it. To *have* a document, it was cited there, or a notice about it is waiting or was acknowledged. Each batch of that work leaves less to do, provided that the clerk's mailbox has room. Shrinking a backlog misses nothing either, but starts its cases' work over.
 - **Nothing is lost (5).** No link, citation, equivalence or closing is forgotten. A notice is never altered, and its number is never used again. It waits until it's acknowledged, unless its case closes, or turns out to have an equivalent that was cited there or told sooner.
+- **Only what was sent is acknowledged (7, 8).** No acknowledgment ends a notice that isn't marked as sent. A mark is never lost, and no acknowledgment up to it is refused. No command marks a notice, and nor does making one.
 
 These hold of `commands.run`, which is the only way to change a link, a citation, an equivalence or a case's status, or to acknowledge a notice (src/commands.stet and src/effects.stet):
 - An accepted command records its own fact, and no other. `ACK` removes just that clerk's notices, up to that number.
@@ -78,12 +91,13 @@ These hold of `commands.run`, which is the only way to change a link, a citation
 And these hold of a connection (src/talk.stet):
 - It runs commands, and reads notices to send, only for the clerk whose token was accepted (6).
 - Each read of a mailbox gives that clerk's next notices in order, and skips none.
+- It marks only that clerk's notices as sent, and writes no notice beyond the mark that it has read for them (8).
 - A command's reply is only `OK` once the store has confirmed its change.
 
 ### Where the proofs stop
 - They take every clerk's word. Any clerk can cite a document against your case, or declare it equivalent to one that your case has, and then you aren't told about it.
 - They take the store's word for how its tables behave, that a confirmed change is on disk, and that a refused one is discarded. They take the library's word for whose token it is.
-- They start from an empty broker. Nothing checks these rules at run time, so they aren't checked of data that's edited by other means. Restoring a backup gives out its later notice numbers again, so afterward each clerk should first log in without a number.
+- They start from an empty broker. Nothing checks these rules at run time, so they aren't checked of data that's edited by other means. They don't hold across a restore, which gives out the later notice numbers again.
 - They cover calls that return. A change that panics saves nothing, and a valid command can still get `ERR try_again` if the store fails or memory is short.
 - They say nothing of time, so a clerk might tell from a slow reply, or from `ERR try_again`, that another has a backlog.
 
@@ -91,6 +105,7 @@ And these hold of a connection (src/talk.stet):
 
 - **That the saved work gets done.** Finding every clerk who has some is in src/leads.tests, and running their batches in the background is in src/main.tests.
 - Turning each line into the right command and each notice into the right line, keeping a connection's place in its mailbox, and waking it for a new notice (src/main.tests). Sending what's waiting once a client has closed its side is in test/piping.stet.
+- **That the marks match what's written:** a connection marks just the notices of its next write, the mark is on disk first, and another connection's acknowledgment doesn't overtake the write. So are restores, older data, and that marking takes few syncs (src/main.tests). It takes one for each write of about 110 KB, which is a full mailbox of ordinary notices, or 50 of the longest.
 - That shrinking the backlogs frees memory, so that a clerk who's away can't lock the others out (test/memory.stet).
 - Surviving crashes and a failing disk (src/main.tests).
 - That a case hears from nearer relatives first (src/broker.tests).
