@@ -23,7 +23,7 @@ None.
 - A case hears from its nearer relatives first, among those that it has yet to hear from. A clerk's backlog is worked through in the order of their cases' numbers.
 - A notice that's waiting is withdrawn, leaving a gap in the numbers, if its case closes, or turns out to have had the document already. Of two waiting notices that turn out to be equivalent, the earlier stays. A line that was already written to a connection can't be called back.
 - In data from a broker that kept no record of what it sent, every waiting notice counts as not yet sent.
-- If a client sends requests without waiting for their replies, a new notice may wait behind 16 of them.
+- If a client's requests come within 2 ms of the last reply, or before it, a new notice may wait behind 16 of them.
 - While nothing can be saved, a notice that has never been sent waits, and is tried again every 2 seconds. Requests are still answered, and notices that were sent before still go to a new connection.
 - A clerk can't unsubscribe from a case, or narrow its reach, if that would leave out a notice that they haven't acknowledged. They get `ERR unacknowledged`.
 - To hand over the cases of a clerk who has left, log in with a token for their name, acknowledge their notices and unsubscribe.

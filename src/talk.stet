@@ -22,6 +22,7 @@ const bytes_per_write = 114_000
 
 // In a burst of requests, new notices share a sync, or they'd double the time that it takes.
 const requests_per_mark = 16
+const max_gap_in_burst = 2ms
 
 const pause_after_failure = 2s
 
@@ -69,23 +70,24 @@ fn log_in(socket: net.Conn, line: [u8], tokens: config.Tokens) -> Clerk {
 
 fn serve_clerk(edit connection: listener.Connection, clerk: Clerk) {
   var place = 0  // The number of the last notice that was written to this connection.
-  var turn = 0
+  var burst_size = 0
   loop {
-    should_mark = not has_request(connection) or turn % requests_per_mark == 0
-    turn += 1
-    has_failed = should_mark and not mark_next_write(clerk, place)
+    pause = if burst_size % requests_per_mark != 0 {
+      max_gap_in_burst
+    } else if mark_next_write(clerk, place) {
+      0s
+    } else {
+      pause_after_failure
+    }
+
     place = send_notices(edit connection, clerk, place)
-    next = read_line_or_news(
-      edit connection,
-      clerk,
-      place,
-      should_pause: has_failed,
-    ) catch :closed {
+    next = read_line_or_news(edit connection, clerk, place, pause) catch :closed {
       // The client has no more to send, but may still be reading.
       send_remaining_notices(edit connection, clerk, place)
       fail listener.EndReason.closed
     }
 
+    burst_size = if next is none { 0 } else { burst_size + 1 }
     line = next else continue
     reply = respond(clerk, line) catch reason {
       // The client may be speaking another protocol, so its later lines mustn't run as commands.
@@ -165,21 +167,19 @@ fn read_line_or_news(
   edit connection: listener.Connection,
   clerk: Clerk,
   place: Int,
-  should_pause: Bool,
+  pause: Duration,
 ) -> List<u8>? {
   news = database.watch(state => has_notices_after(state, clerk, place)) catch _ {
     fail listener.EndReason.aborted
   }
 
   connection.mark_idle()
-  if should_pause and not has_request(connection) {
-    _ = connection.wait_for_more_input_or(news.key, pause_after_failure, () => false)
+  if pause > 0s and not connection.buffered().has('\n') {
+    _ = connection.wait_for_more_input_or(news.key, pause, () => false)
   }
 
   connection.read_line_or(max_line_size, news.key, () => news.is_due())
 }
-
-fn has_request(connection: listener.Connection) -> Bool { connection.buffered().has('\n') }
 
 fn respond(clerk: Clerk, line: [u8]) -> Text {
   // A command only gets "OK" once it's saved.
