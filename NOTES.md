@@ -4,24 +4,30 @@
 None.
 
 ## Rules that must always hold
-1. My case is never told about a document that it already has, under that number or one known to be equivalent.
+1. Whatever is taken back, my case is never told about a document that it has, under that number or one known to be equivalent. It *has* a document only while that's cited there, or a notice of it is waiting or was acknowledged.
 2. Every notice shows a real chain of links, from my case to one where the document was cited, and the chain is within the reach that I chose.
 3. A closed case receives nothing, but still connects its relatives.
-4. My open case misses no citation within my reach, whether the citation, the link or my subscription came last.
-5. Nothing that the broker confirmed is lost, and a notice waits for me until I acknowledge it, even through a crash.
+4. My open case misses no citation within my reach, whether the citation, the link or my subscription came last, and whatever is taken back.
+5. Nothing that the broker confirmed is lost unless a clerk takes it back, and a notice waits for me until I acknowledge it or it's withdrawn, even through a crash.
 6. Only I get my cases' notices, and nobody else can end my subscription or close my case.
 7. No acknowledgment ends a notice that the broker has never sent me.
 8. I can acknowledge any notice that I got, even after a crash, unless the data has since been restored from a backup.
+9. Once a correction is confirmed, the broker writes no notice that relies on what was taken back, even from a backlog or after a crash.
+10. A correction takes back its own fact, and no other.
 
 ## Other rules
 - A case has one clerk at a time, and its next clerk isn't told what the last one was.
 - Equivalence is declared, and never guessed, not even that EP1000000A1 is EP1000000B1.
-- A link, a citation, an equivalence and a closing are all final.
+- Any clerk may take back any link, citation, declaration or closing, whoever made it. Nobody's waiting notices can get that refused.
+- `UNLINK` or `UNSAME` of a number and itself gets `OK unchanged`.
+- A reopened case has no clerk, not even its last one.
 - Filings and documents needn't be registered, so a mistyped number is just another filing or document.
 - Any clerk may link, cite, declare an equivalence, ask a case's status, or close a case that has no clerk.
 - A case isn't told about its own citations.
 - A case hears from its nearer relatives first, among those that it has yet to hear from. A clerk's backlog is worked through in the order of their cases' numbers.
-- A notice that's waiting is withdrawn, leaving a gap in the numbers, if its case closes, or turns out to have had the document already. Of two waiting notices that turn out to be equivalent, the earlier stays. A line that was already written to a connection can't be called back.
+- A notice that's waiting is withdrawn, leaving a gap in the numbers, if its case closes or turns out to have had the document already, or if its citation or a link of its chain is taken back. Of two waiting notices that turn out to be equivalent, the earlier stays. A line that was already written to a connection can't be called back.
+- A withdrawn notice counts for nothing, even if it was sent. An acknowledged one counts for good.
+- In data from a broker that had no corrections, each number of a group counts as declared the same as the group's first in ASCII order, and a notice that may have been withdrawn counts as withdrawn.
 - In data from a broker that kept no record of what it sent, every waiting notice counts as not yet sent.
 - If a client's requests come within 2 ms of the last reply, or before it, a new notice may wait behind 16 of them.
 - While nothing can be saved, a notice that has never been sent waits, and is tried again every 2 seconds. Requests are still answered, and notices that were sent before still go to a new connection.
