@@ -3,7 +3,7 @@
 //
 // A command never posts a notice itself, since one link can owe millions of them. It leaves leads,
 // and `follow_leads` turns those into notices, a batch at a time.
-part coverage, effects, promises
+part corrections, coverage, effects, promises
 
 import server/saved_state
 import server/store
@@ -15,7 +15,7 @@ import ./leads { Lead, LeadKey, Leads, Task, key_of }
 import ./links { Links, Walk }
 import ./mailboxes { Mailboxes, Notice, NoticeKey, max_unacknowledged }
 import ./numbers { Document, Filing }
-import ./protocol { Command }
+import ./protocol { Command, Correction, Outcome }
 import ./refusal { Refusal }
 
 // About how many rows one batch looks at, while other changes wait.
@@ -111,8 +111,8 @@ pub fn Broker.cite(edit self, filing: Filing, document: Document) {
   claim @keeps_covering(old self)
 
   if @holdings.is_cited(filing, document) { return }
+  @withdraw(@notices_repeating(filing, document))
   index = @holdings.add_cited(filing, document)
-  @mailboxes.withdraw(@notices_repeating(filing, document))
   @lead_to_citation(filing, index)
   proof if (old self).is_valid() and (old self).misses_nothing() {
     citation_misses_nothing(old self, self, filing, index)
@@ -154,7 +154,13 @@ fn Broker.lead_to_citation(edit self, filing: Filing, index: Int) {
 
 // Also withdraws the waiting notices that this shows to be repeats.
 pub fn Broker.equate(edit self, first: Document, second: Document) {
-  claim identical(self, Broker { ..old self, equivalents: @equivalents, mailboxes: @mailboxes })
+  claim identical(self, Broker {
+    ..old self,
+    equivalents: @equivalents,
+    holdings: @holdings,
+    mailboxes: @mailboxes,
+  })
+
   claim if succeeds { @equivalents.joins_only(old @equivalents, first, second) }
   claim if succeeds and (old self).is_valid() { @keeps_needed_notices(old self) }
   claim if succeeds { @keeps_promises(old self) }
@@ -162,7 +168,7 @@ pub fn Broker.equate(edit self, first: Document, second: Document) {
 
   if @equivalents.are_same(first, second) { return }
   @equivalents.join(first, second)
-  @mailboxes.withdraw(@notices_superseded(@equivalents.group(first)))
+  @withdraw(@notices_superseded(@equivalents.group(first)))
 }
 
 // The notices about a document in the group, whose case has had another of the group first.
@@ -219,14 +225,30 @@ pub fn Broker.unsubscribe(edit self, clerk: Clerk, case: Filing) {
 }
 
 pub fn Broker.close(edit self, clerk: Clerk, case: Filing) {
-  claim identical(self, Broker { ..old self, cases: @cases, mailboxes: @mailboxes })
+  claim identical(self, Broker {
+    ..old self,
+    cases: @cases,
+    holdings: @holdings,
+    mailboxes: @mailboxes,
+  })
+
   claim if succeeds { @cases.sets_only(old @cases, case, :closed) }
   claim if succeeds { @keeps_needed_notices(old self) }
   claim if succeeds { @keeps_promises(old self) }
   claim if succeeds { @keeps_covering(old self) }
 
   @cases.set_status(clerk, case, :closed)
-  @mailboxes.withdraw(@mailboxes.for_case(case).map(row => row.0))
+  @withdraw(@mailboxes.for_case(case).map(row => row.0))
+}
+
+// A withdrawn notice may never have arrived, so its case no longer counts as told.
+fn Broker.withdraw(edit self, keys: [NoticeKey]) {
+  for key in keys {
+    notice = @mailboxes.notice(key) else panic("only a waiting notice can be withdrawn")
+    @holdings.remove_told(notice.chain.start(), notice.document)
+  }
+
+  @mailboxes.remove(keys)
 }
 
 // ## Sending and acknowledging

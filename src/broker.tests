@@ -14,11 +14,12 @@ test "a case is its clerk's alone until they unsubscribe" {
   office.run("bob", "SUBSCRIBE US1 32")
 }
 
-test "a closed case stays closed" {
+test "a closed case stays closed until it's reopened" {
   var office = Office {}
   office.run("ann", "SUBSCRIBE US1 2; CLOSE US1; CLOSE US1")
   expect office.ask("ann", each("SUBSCRIBE US1 2", "UNSUBSCRIBE US1")) == "ERR case_closed"
   expect office.ask("ann", "STATUS US1") == "OK closed"
+  office.run("bob", "REOPEN US1; SUBSCRIBE US1 1")
 }
 
 test "a reach is from 1 to 32" {

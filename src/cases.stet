@@ -38,7 +38,14 @@ pub spec fn Cases.sets_only(self, before: Cases, case: Filing, status: Status) -
     and every other: Filing { other == case or @status(other) == before.status(other) }
 }
 
-// Every change of status goes through here, on behalf of `clerk`.
+// Returns false if the case wasn't closed.
+pub fn Cases.reopen(edit self, case: Filing) -> Bool {
+  if @status(case) is not :closed { return false }
+  @statuses.remove(case)
+  true
+}
+
+// Every other change of status goes through here, on behalf of `clerk`.
 pub fn Cases.set_status(edit self, clerk: Clerk, case: Filing, take status: Status) {
   // A case that has a clerk is theirs alone to change, and a closed case stays closed.
   claim succeeds == match (old self).status(case) {

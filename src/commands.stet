@@ -2,10 +2,10 @@
 import ./broker { Broker }
 import ./cases { Clerk }
 import ./numbers { Filing }
-import ./protocol { Command, Query }
+import ./protocol { Command, Outcome, Query }
 
 // If this fails, discard the draft. Every command is safe to repeat.
-pub fn run(edit state: Broker, clerk: Clerk, command: Command) {
+pub fn run(edit state: Broker, clerk: Clerk, command: Command) -> Outcome {
   claim if (old state).is_valid() {
     if (old state).refusal(clerk, command) is some(reason) { fails reason } else { succeeds }
   }
@@ -43,7 +43,10 @@ pub fn run(edit state: Broker, clerk: Clerk, command: Command) {
     :unsubscribe(case) => state.unsubscribe(clerk, case)
     :close(case) => state.close(clerk, case)
     :acknowledge(number) => state.acknowledge(clerk, number)
+    :correct(correction) => return state.correct(correction)
   }
+
+  :done
 }
 
 // Returns what follows "OK" in the reply.

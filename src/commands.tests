@@ -1,5 +1,6 @@
-// Runs random commands beside a slow model, which is written from SPEC.md and sees only the
-// protocol's lines. Leads are followed at random moments, so commands also meet unfinished work.
+// Runs random commands beside a slow model, which is written from SPEC.md and NOTES.md, and sees
+// only the protocol's lines. Leads are followed at random moments, so commands also meet unfinished
+// work.
 import random
 import ./chain { Reach }
 import ./leads { LeadKey }
@@ -21,6 +22,7 @@ type Step =
   | subscribe(ClerkId, FilingId, Reach)
   | unsubscribe(ClerkId, FilingId)
   | close(ClerkId, FilingId)
+  | reopen(FilingId)
   | send(ClerkId, Small)
   | acknowledge(ClerkId, Small)
   | follow_leads(ClerkId, Small)
@@ -36,6 +38,7 @@ fn Step.crowded(self) -> Step {
     :subscribe(clerk, case, reach) => :subscribe(clerk, case % 8, (reach - 1) % 4 + 1)
     :unsubscribe(clerk, case) => :unsubscribe(clerk, case % 8)
     :close(clerk, case) => :close(clerk, case % 8)
+    :reopen(case) => :reopen(case % 8)
     :send(_, _) | :acknowledge(_, _) | :follow_leads(_, _) | :fold_leads(_) | :settle => self
   }
 }
@@ -78,9 +81,10 @@ fn Model.has(self, case: Int, document: Int, notices: [Seen]) -> Bool {
     or notices.any(notice => notice.route[0] == case and same.has(notice.document))
 }
 
+// Whether the case has the document apart from this notice, and from any that came after it.
 fn Model.is_repeat(self, notice: Seen) -> Bool {
   earlier = @made[..@made.find(notice) else panic("the notice wasn't made")]
-  @has(notice.route[0], notice.document, earlier)
+  @has(notice.route[0], notice.document, @acknowledged + earlier.filter(each => @waiting.has(each)))
 }
 
 fn id_of(word: Str) -> Int { word[1..].to_int() else panic("a bad number in a notice") }
@@ -116,7 +120,7 @@ fn Model.observe(edit self, office: Office) {
     expect @citations.has((notice.route[notice.route.size - 1], notice.document))
     expect not @acknowledged.has(notice)
 
-    if not @made.has(notice) {
+    if not were_waiting.has(notice) {
       expect notice.number == @made.count(each => each.clerk == notice.clerk) + 1
       @made.push(notice)
     }
@@ -141,6 +145,10 @@ fn Model.reply_to_change(self, clerk: Int, case: Int, reach: Int) -> Text {
   if @subscriptions.get(case) is some((owner, _)) and owner != clerk { return "ERR not_your_case" }
   is_left_behind = @waiting.any(notice => notice.route[0] == case and notice.route.size - 1 > reach)
   if is_left_behind { "ERR unacknowledged" } else { "OK" }
+}
+
+fn reply_to_correction(was_there: Bool) -> Text {
+  if was_there { "OK" } else { "OK unchanged" }
 }
 
 fn Model.take_step(edit self, edit office: Office, step: Step) {
@@ -175,6 +183,10 @@ fn Model.take_step(edit self, edit office: Office, step: Step) {
         _ = @subscriptions.swap_remove(case)
         @closed.add(case)
       }
+    }
+    :reopen(case) => {
+      expect office.ask("bob", "REOPEN F{case}") == reply_to_correction(@closed.has(case))
+      _ = @closed.swap_remove(case)
     }
     :send(clerk, count) => {
       first = @waiting.filter(notice => notice.clerk == clerk).first_items(count)
@@ -238,6 +250,35 @@ test "a long day's commands keep the rules" {
   var rng = random.new(each(0..300)), steps = List<Step>()
   for _ in 0..80 { steps.push(likely_step(edit rng).crowded()) }
   _ = expect_rules_hold(steps)
+}
+
+// Takes back a fact that one of the steps gave.
+fn likely_correction(edit rng: random.Rng, steps: [Step]) -> Step? {
+  corrections = steps.filter_map(step => match step {
+    :close(_, case) => some(Step.reopen(case))
+    else => none
+  })
+
+  rng.choice(corrections)
+}
+
+fn with_corrections(edit rng: random.Rng, steps: [Step]) -> List<Step> {
+  var mixed = List<Step>()
+  for at, step in steps {
+    mixed.push(step)
+    if rng.below(4) == 0 and likely_correction(edit rng, steps[..=at]) is some(correction) {
+      mixed.push(correction)
+    }
+  }
+
+  mixed
+}
+
+test "a long day's mistakes and corrections keep the rules" {
+  set_time_limit(120s)
+  var rng = random.new(each(0..500)), steps = List<Step>()
+  for _ in 0..120 { steps.push(likely_step(edit rng).crowded()) }
+  _ = expect_rules_hold(with_corrections(edit rng, steps))
 }
 
 // Random links would soon bring every filing near every other. So these make one long line, in a

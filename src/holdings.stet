@@ -1,8 +1,9 @@
-// The documents that each filing has: those cited against it, and those that it was told about.
+// The documents that each filing has: those cited against it, and those that it was told about
+// by a notice that's waiting or was acknowledged.
 import server/store
 import ./numbers { Document, Filing }
 
-// `position` is how many documents the case had before this one.
+// Of two documents that a case was told about, the earlier has the lower `position`.
 pub type Holding = cited | told(position: Int)
 
 data Citation { document: Document }
@@ -11,6 +12,7 @@ pub type Holdings {
   held: store.Table<(Filing, Document), Holding> = store.Table(),
   // Each filing's citations again, counted from 0, so that a reader can resume where it stopped.
   citations: store.Table<(Filing, Int), Citation> = store.Table(),
+  next_position: Int = 0,
 }
 
 pub Holdings is store.Tables
@@ -53,9 +55,7 @@ pub fn Holdings.citation(self, filing: Filing, index: Int) -> Document? {
 // The order in which a case was told about its documents has no ties.
 pub spec fn Holdings.is_ordered(self) -> Bool {
   (every case: Filing, document: Document {
-    if @get(case, document) is some(:told(position)) {
-      0 <= position < @held.count_in(:under(case))
-    }
+    if @get(case, document) is some(:told(position)) { position < @next_position }
   })
     and every case: Filing, a: Document, b: Document {
       if a != b and @get(case, a) is some(:told(position)) {
@@ -133,5 +133,10 @@ pub fn Holdings.add_cited(edit self, filing: Filing, document: Document) -> Int 
 pub fn Holdings.add_told(edit self, case: Filing, document: Document) {
   claim if (old self).is_ordered() { @is_ordered() }
 
-  @held.insert((case, document), :told(@held.count_under(case)))
+  @held.insert((case, document), :told(@next_position))
+  @next_position += 1
+}
+
+pub fn Holdings.remove_told(edit self, case: Filing, document: Document) {
+  if @get(case, document) is some(:told(_)) { @held.remove((case, document)) }
 }

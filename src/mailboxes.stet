@@ -42,7 +42,7 @@ pub Mailboxes is store.Tables
 
 pub fn Mailboxes.new() -> Mailboxes { Mailboxes {} }
 
-pub spec fn Mailboxes.notice(self, key: NoticeKey) -> Notice? { @notices.row(key) }
+pub fn Mailboxes.notice(self, key: NoticeKey) -> Notice? { @notices.get(key) }
 
 // No two notices tell one case about one document.
 pub spec fn Mailboxes.has_no_copies(self) -> Bool {
@@ -179,7 +179,7 @@ pub fn Mailboxes.mark_sent(edit self, clerk: Clerk, number: Int) {
   @counters.put(clerk, Counter { last_number: @last_number(clerk), last_sent: number })
 }
 
-pub fn Mailboxes.withdraw(edit self, keys: [NoticeKey]) {
+pub fn Mailboxes.remove(edit self, keys: [NoticeKey]) {
   claim identical(@counters, old @counters)
   claim every key: NoticeKey {
     @notice(key) == if keys.has(key) { none } else { (old self).notice(key) }
@@ -214,5 +214,5 @@ pub fn Mailboxes.acknowledge(edit self, clerk: Clerk, number: Int) {
   claim if succeeds { @acknowledges_only(old self, clerk, number) }
 
   @check_acknowledgment(clerk, number)
-  @withdraw(@notices.all().under(clerk).through((clerk, number)).keys())
+  @remove(@notices.all().under(clerk).through((clerk, number)).keys())
 }

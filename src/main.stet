@@ -31,6 +31,8 @@ claim never uses saved_state.Database.change except [
 
 claim never uses commands.run except [talk.handle_connection]
 claim never uses cases.Cases.set_status except [commands.run]
+claim never uses broker.Broker.correct except [commands.run]
+claim never uses cases.Cases.reopen except [commands.run]
 claim never uses mailboxes.Mailboxes.acknowledge except [commands.run]
 claim never uses links.Links.add except [commands.run]
 claim never uses holdings.Holdings.add_cited except [commands.run]

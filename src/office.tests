@@ -22,9 +22,9 @@ pub fn Office.ask(edit self, clerk: Str, line: Str) -> Text {
     :query(query) => "OK {commands.answer(@state, query)}"
     :command(command) => {
       var draft = copy @state
-      commands.run(edit draft, clerk, command) catch reason { return "ERR {reason.name}" }
+      outcome = commands.run(edit draft, clerk, command) catch reason { return "ERR {reason.name}" }
       @save(draft)
-      "OK"
+      protocol.reply_line(outcome)
     }
   }
 }

@@ -1,4 +1,4 @@
-// The lines that clients send, and the notices that they get. README.md describes them.
+// The lines that clients send, and the replies and notices that they get. README.md describes them.
 import ./chain { Reach }
 import ./mailboxes { Notice }
 import ./numbers { Document, Filing }
@@ -16,6 +16,14 @@ pub type Command =
   | unsubscribe(Filing)
   | close(Filing)
   | acknowledge(Int)
+  | correct(Correction)
+
+pub type Correction = reopen(Filing)
+
+// What came of a command that was accepted.
+pub type Outcome =
+  | done
+  | unchanged  // There was nothing to take back.
 
 pub type Query = status(Filing)
 
@@ -48,9 +56,11 @@ pub fn parse(line: [u8]) -> Request {
     ("UNSUBSCRIBE", [case]) => :command(:unsubscribe(filing(case)))
     ("CLOSE", [case]) => :command(:close(filing(case)))
     ("ACK", [number]) => :command(:acknowledge(whole_number(number)))
+    ("REOPEN", [case]) => :command(:correct(:reopen(filing(case))))
     ("STATUS", [case]) => :query(:status(filing(case)))
     ("LINK" | "CITE" | "SAME" | "SUBSCRIBE" | "UNSUBSCRIBE" | "CLOSE" | "ACK" | "STATUS", _) =>
       fail Refusal.bad_arguments
+    ("REOPEN", _) => fail Refusal.bad_arguments
     else => fail Refusal.unknown_command
   }
 }
@@ -62,6 +72,13 @@ fn document(word: Str) -> Document { numbers.parse_document(word) else fail Refu
 fn whole_number(word: Str) -> Int { word.parse_digits(10) else fail Refusal.bad_arguments }
 
 fn reach(word: Str) -> Reach { Reach.of(whole_number(word)) else fail Refusal.bad_arguments }
+
+pub fn reply_line(outcome: Outcome) -> Text {
+  match outcome {
+    :done => "OK"
+    :unchanged => "OK unchanged"
+  }
+}
 
 pub fn notice_line(number: Int, notice: Notice) -> Text {
   route = notice.chain.filings.map(each => "{each}").join(" ")

@@ -9,7 +9,7 @@ pub type Refusal =
   | self_link  // A filing can't be linked to itself.
   | family_too_large  // The link would put a family over its quota.
   | not_your_case  // Another clerk subscribes to the case.
-  | case_closed  // The case is closed, which is final.
+  | case_closed  // The case is closed, and has to be reopened first.
   | no_such_notice  // The clerk has had no notice with so high a number.
   | not_sent  // The number would acknowledge a waiting notice that the clerk was never sent.
   | unacknowledged  // The change would leave a notice that's waiting outside any subscription.

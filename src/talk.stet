@@ -13,7 +13,7 @@ import ./broker { Broker, database }
 import ./cases { Clerk }
 import ./commands
 import ./mailboxes { Mailboxes, Notice, NoticeKey }
-import ./protocol { Command, max_line_size }
+import ./protocol { Command, Outcome, max_line_size }
 import ./refusal { Refusal }
 
 // A write of new notices costs a sync. This is a full mailbox of ordinary ones, or 50 of the
@@ -64,7 +64,7 @@ fn log_in(socket: net.Conn, line: [u8], tokens: config.Tokens) -> Clerk {
     :try_later => fail Refusal.try_again
   }
 
-  if login.last_seen is some(number) { save(clerk, :acknowledge(number)) }
+  if login.last_seen is some(number) { _ = save(clerk, :acknowledge(number)) }
   clerk
 }
 
@@ -189,14 +189,11 @@ fn respond(clerk: Clerk, line: [u8]) -> Text {
 
   match protocol.parse(line) {
     :query(query) => "OK {commands.answer(database.state(), query)}"
-    :command(command) => {
-      save(clerk, command)
-      "OK"
-    }
+    :command(command) => protocol.reply_line(save(clerk, command))
   }
 }
 
-fn save(clerk: Clerk, command: Command) fails Refusal {
+fn save(clerk: Clerk, command: Command) -> Outcome fails Refusal {
   claim if succeeds { saved_state.Database.change returned _ }
   claim if succeeds { commands.run(_, clerk, command) returned _ }
 
