@@ -92,7 +92,7 @@ fn Broker.lead_across(edit self, near_side: Walk, far_side: Walk) {
     if far_side.visits.get(case) is some(known) and known.length <= length { continue }
     clerk = @cases.clerk_within(case, length) else continue
     chain = near_side.chain_to(case).reversed().then(far_side.start.end())
-    @leads.add(clerk, Lead { chain, task: :explore })
+    @leads.add(@links, clerk, Lead { chain, task: :explore })
   }
 }
 
@@ -148,7 +148,7 @@ fn Broker.lead_to_citation(edit self, filing: Filing, index: Int) {
 
     if case == filing { continue }
     clerk = @cases.clerk_within(case, visit.length) else continue
-    @leads.add(clerk, Lead { chain: family.chain_to(case).reversed(), task: :read(index) })
+    @leads.add(@links, clerk, Lead { chain: family.chain_to(case).reversed(), task: :read(index) })
   }
 }
 
@@ -208,7 +208,7 @@ pub fn Broker.subscribe(edit self, clerk: Clerk, case: Filing, reach: Reach) {
     if notice.chain.length() > reach { fail Refusal.unacknowledged }
   }
 
-  @leads.add(clerk, Lead { chain: Chain.at(case), task: :explore })
+  @leads.add(@links, clerk, Lead { chain: Chain.at(case), task: :explore })
   proof if (old self).misses_nothing() {
     subscription_misses_nothing(old self, self, clerk, case, reach)
   }
@@ -350,6 +350,7 @@ fn Broker.follow(edit self, clerk: Clerk, lead: Lead, max_steps: Int) -> Int {
   // Since the lead was added, its case may have closed, changed hands or narrowed its reach.
   subscription = @cases.subscription(lead.chain.start()) else return 0
   if subscription.clerk != clerk or lead.chain.length() > subscription.reach { return 0 }
+  if not @links.has_chain(lead.chain) { return 0 }
   match lead.task {
     :read(first) => @read_citations(clerk, lead.chain, first, max_steps)
     :explore => @explore(clerk, lead.chain, subscription.reach)
@@ -376,7 +377,7 @@ fn Broker.explore(edit self, clerk: Clerk, start: Chain, reach: Reach) -> Int {
     }
 
     if relative != start.start() and @holdings.citation_count(relative) > 0 {
-      @leads.add(clerk, Lead { chain: family.chain_to(relative), task: :read(0) })
+      @leads.add(@links, clerk, Lead { chain: family.chain_to(relative), task: :read(0) })
     }
   }
 
@@ -409,7 +410,7 @@ fn Broker.read_citations(edit self, clerk: Clerk, chain: Chain, first: Int, max_
     invariant @has_read(chain, first, index)
 
     if index - first >= max_steps or not @mailboxes.has_room(clerk) {
-      @leads.add(clerk, Lead { chain, task: :read(index) })
+      @leads.add(@links, clerk, Lead { chain, task: :read(index) })
       prove if is_sound { @leads.are_real(@links) and @is_valid() }
       break
     }

@@ -18,6 +18,14 @@ pub fn Chain.end(self) -> Filing { @filings[@filings.size - 1] }
 // The number of links.
 pub fn Chain.length(self) -> Size { @filings.size - 1 }
 
+// Whether it crosses the link between these two, in either direction.
+pub fn Chain.uses_link(self, first: Filing, second: Filing) -> Bool {
+  any i in 1..@filings.size {
+    (@filings[i - 1] == first and @filings[i] == second)
+      or (@filings[i - 1] == second and @filings[i] == first)
+  }
+}
+
 pub fn Chain.then(take self, next: Filing) -> Chain { Chain { filings: @filings + [next] } }
 
 pub fn Chain.reversed(self) -> Chain { Chain { filings: @filings.reversed() } }

@@ -22,6 +22,7 @@ type Step =
   | subscribe(ClerkId, FilingId, Reach)
   | unsubscribe(ClerkId, FilingId)
   | close(ClerkId, FilingId)
+  | unlink(FilingId, FilingId)
   | reopen(FilingId)
   | send(ClerkId, Small)
   | acknowledge(ClerkId, Small)
@@ -38,6 +39,7 @@ fn Step.crowded(self) -> Step {
     :subscribe(clerk, case, reach) => :subscribe(clerk, case % 8, (reach - 1) % 4 + 1)
     :unsubscribe(clerk, case) => :unsubscribe(clerk, case % 8)
     :close(clerk, case) => :close(clerk, case % 8)
+    :unlink(a, b) => :unlink(a % 8, b % 8)
     :reopen(case) => :reopen(case % 8)
     :send(_, _) | :acknowledge(_, _) | :follow_leads(_, _) | :fold_leads(_) | :settle => self
   }
@@ -87,6 +89,15 @@ fn Model.is_repeat(self, notice: Seen) -> Bool {
   @has(notice.route[0], notice.document, @acknowledged + earlier.filter(each => @waiting.has(each)))
 }
 
+// Whether its chain and its citation stand.
+fn Model.is_real(self, notice: Seen) -> Bool {
+  @citations.has((notice.route[notice.route.size - 1], notice.document))
+    and every i in 1..notice.route.size {
+      @links.has((notice.route[i - 1], notice.route[i]))
+        or @links.has((notice.route[i], notice.route[i - 1]))
+    }
+}
+
 fn id_of(word: Str) -> Int { word[1..].to_int() else panic("a bad number in a notice") }
 
 fn read_notices(office: Office, clerk: Int) -> List<Seen> {
@@ -103,7 +114,7 @@ fn Model.observe(edit self, office: Office) {
   were_waiting = replace(edit @waiting, read_notices(office, 0) + read_notices(office, 1))
   for notice in were_waiting {
     if @waiting.has(notice) or @acknowledged.has(notice) { continue }
-    expect @closed.has(notice.route[0]) or @is_repeat(notice)
+    expect @closed.has(notice.route[0]) or @is_repeat(notice) or not @is_real(notice)
   }
 
   for notice in @waiting {
@@ -112,12 +123,8 @@ fn Model.observe(edit self, office: Office) {
     expect @subscriptions.get(case) is some((clerk, reach))
       and clerk == notice.clerk
       and notice.route.size - 1 <= reach
-    for i in 1..notice.route.size {
-      expect within(@links, notice.route[i - 1], 1).has(notice.route[i])
-    }
-
+    expect @is_real(notice)
     expect Set.of(notice.route).size == notice.route.size
-    expect @citations.has((notice.route[notice.route.size - 1], notice.document))
     expect not @acknowledged.has(notice)
 
     if not were_waiting.has(notice) {
@@ -147,6 +154,13 @@ fn Model.reply_to_change(self, clerk: Int, case: Int, reach: Int) -> Text {
   if is_left_behind { "ERR unacknowledged" } else { "OK" }
 }
 
+// Returns whether it was there, in either order.
+fn remove_pair(edit pairs: List<(Int, Int)>, a: Int, b: Int) -> Bool {
+  size = pairs.size
+  pairs.retain(pair => pair != (a, b) and pair != (b, a))
+  pairs.size < size
+}
+
 fn reply_to_correction(was_there: Bool) -> Text {
   if was_there { "OK" } else { "OK unchanged" }
 }
@@ -155,7 +169,7 @@ fn Model.take_step(edit self, edit office: Office, step: Step) {
   match step {
     :link(a, b) => {
       expect office.ask("ann", "LINK F{a} F{b}") == if a == b { "ERR self_link" } else { "OK" }
-      @links.push((a, b))
+      if a != b { @links.push((a, b)) }
     }
     :cite(filing, document) => {
       office.run("ann", "CITE F{filing} D{document}")
@@ -183,6 +197,10 @@ fn Model.take_step(edit self, edit office: Office, step: Step) {
         _ = @subscriptions.swap_remove(case)
         @closed.add(case)
       }
+    }
+    :unlink(a, b) => {
+      was_there = remove_pair(edit @links, a, b)
+      expect office.ask("bob", "UNLINK F{a} F{b}") == reply_to_correction(was_there)
     }
     :reopen(case) => {
       expect office.ask("bob", "REOPEN F{case}") == reply_to_correction(@closed.has(case))
@@ -255,7 +273,8 @@ test "a long day's commands keep the rules" {
 // Takes back a fact that one of the steps gave.
 fn likely_correction(edit rng: random.Rng, steps: [Step]) -> Step? {
   corrections = steps.filter_map(step => match step {
-    :close(_, case) => some(Step.reopen(case))
+    :link(a, b) => some(Step.unlink(b, a))
+    :close(_, case) => :reopen(case)
     else => none
   })
 
@@ -296,5 +315,15 @@ test "a sprawling family keeps the rules" {
   rng.shuffle(edit growth)
   var steps = growth + [:settle]
   for _ in 0..40 { steps.push(likely_step(edit rng)) }
+  corrected = with_corrections(edit rng, steps)
   expect expect_rules_hold(steps) > 16
+  _ = expect_rules_hold(corrected)
+
+  // These corrections come once the family is whole.
+  for _ in 0..20 {
+    steps.push(likely_correction(edit rng, steps) else panic("there's nothing to take back"))
+    steps.push(likely_step(edit rng))
+  }
+
+  _ = expect_rules_hold(steps)
 }

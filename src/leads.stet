@@ -1,5 +1,8 @@
 // Work that a command leaves for later: places where a case may find citations that it lacks. A
 // lead is saved with the command that caused it, so a crash can't lose one.
+//
+// A lead is *broken* once a link of its chain is taken back. There may be millions of those, so
+// they stay here, counting for nothing, until their turn comes.
 import server/store
 import ./cases { Clerk }
 import ./chain { Chain }
@@ -87,8 +90,8 @@ pub proof fn work_is_never_negative(leads: Leads, most: Size) {
   claim leads.left_to_explore() >= 0 and leads.left_to_read(most) >= 0
 }
 
-// Two leads to the same place are merged.
-pub fn Leads.add(edit self, clerk: Clerk, take lead: Lead) {
+// Two leads to the same place are merged, unless the earlier is broken.
+pub fn Leads.add(edit self, links: Links, clerk: Clerk, take lead: Lead) {
   claim @has(key_of(clerk, lead.chain), lead.task)
   claim if lead.task.is_valid() { @builds_on(old self) }
   claim if lead.task is :read(_) {
@@ -97,13 +100,16 @@ pub fn Leads.add(edit self, clerk: Clerk, take lead: Lead) {
     }
   }
 
-  claim every links: Links {
-    if (old self).are_real(links) and links.is_real(lead.chain) { @are_real(links) }
+  key: LeadKey = (clerk, lead.chain.start(), lead.chain.length(), lead.chain.end())
+  if @waiting.get(key) is some(earlier) and earlier.task.includes(lead.task) {
+    if earlier.chain == lead.chain or links.has_chain(earlier.chain) { return }
   }
 
-  key: LeadKey = (clerk, lead.chain.start(), lead.chain.length(), lead.chain.end())
-  if @waiting.get(key) is some(earlier) and earlier.task.includes(lead.task) { return }
   @waiting.put(key, lead)
+}
+
+pub fn Leads.has_any_from(self, clerk: Clerk, case: Filing) -> Bool {
+  @waiting.count_under((clerk, case)) > 0
 }
 
 pub fn Leads.take_first(edit self, clerk: Clerk) -> Lead? {

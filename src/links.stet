@@ -23,6 +23,16 @@ pub spec fn Links.is_real(self, chain: Chain) -> Bool {
   every i in 1..chain.filings.size { @has(chain.filings[i - 1], chain.filings[i]) }
 }
 
+pub fn Links.has_chain(self, chain: Chain) -> Bool {
+  claim result == @is_real(chain)
+
+  for i in 1..chain.filings.size {
+    if not @has(chain.filings[i - 1], chain.filings[i]) { return false }
+  }
+
+  true
+}
+
 pub spec fn Links.is_symmetric(self) -> Bool {
   every from: Filing, to: Filing { @has(from, to) == @has(to, from) }
 }
@@ -92,6 +102,11 @@ pub fn Links.add(edit self, first: Filing, second: Filing, max_links: Int = max_
   @pairs.put((first, second), Link {})
   @pairs.put((second, first), Link {})
   if @count_in_family(first) > max_links { fail Refusal.family_too_large }
+}
+
+pub fn Links.remove(edit self, first: Filing, second: Filing) {
+  @pairs.remove((first, second))
+  @pairs.remove((second, first))
 }
 
 fn Links.count_in_family(self, member: Filing) -> Int {

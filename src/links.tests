@@ -43,3 +43,9 @@ test "the limit on links is for each family, and counts both families of a merge
   links.add(filing("Y"), filing("Z"), max_links: 4)
   expect links.add(filing("D"), filing("X"), max_links: 6) fails :family_too_large
 }
+
+test "a link that was taken back doesn't count toward the limit" {
+  var links = links_along(["A B C A"])
+  links.remove(filing("A"), filing("C"))
+  links.add(filing("C"), filing("D"), max_links: 3)
+}

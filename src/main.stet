@@ -35,6 +35,7 @@ claim never uses broker.Broker.correct except [commands.run]
 claim never uses cases.Cases.reopen except [commands.run]
 claim never uses mailboxes.Mailboxes.acknowledge except [commands.run]
 claim never uses links.Links.add except [commands.run]
+claim never uses links.Links.remove except [commands.run]
 claim never uses holdings.Holdings.add_cited except [commands.run]
 claim never uses equivalents.Equivalents.join except [commands.run]
 

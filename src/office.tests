@@ -53,9 +53,14 @@ pub fn Office.mark_sent(edit self, clerk: Str, number: Int) {
   @save(draft)
 }
 
-// Follows leads until there's nothing to do, and sends the clerk their unacknowledged notices.
-pub fn Office.notices(edit self, clerk: Str) -> List<Text> {
+// Follows leads until there's nothing to do.
+pub fn Office.make_notices(edit self) {
   while @state.clerks_with_work() is [next, ..] { @follow_leads(next, 100) }
+}
+
+// Makes the notices, and sends the clerk their unacknowledged ones.
+pub fn Office.notices(edit self, clerk: Str) -> List<Text> {
+  @make_notices()
   @mark_sent(clerk, @state.mailboxes.last_number(clerk))
   @waiting(clerk)
 }
