@@ -443,6 +443,7 @@ fn Broker.tell_if_new(edit self, clerk: Clerk, chain: Chain, document: Document)
   }
 
   if @holdings.has_any(chain.start(), @equivalents.group(document)) { return }
+  if not @holdings.is_cited(chain.end(), document) { return }  // It was taken back.
   @holdings.add_told(chain.start(), document)
   @mailboxes.post(clerk, Notice { document, chain })
 }

@@ -23,6 +23,7 @@ type Step =
   | unsubscribe(ClerkId, FilingId)
   | close(ClerkId, FilingId)
   | unlink(FilingId, FilingId)
+  | uncite(FilingId, DocumentId)
   | reopen(FilingId)
   | send(ClerkId, Small)
   | acknowledge(ClerkId, Small)
@@ -40,6 +41,7 @@ fn Step.crowded(self) -> Step {
     :unsubscribe(clerk, case) => :unsubscribe(clerk, case % 8)
     :close(clerk, case) => :close(clerk, case % 8)
     :unlink(a, b) => :unlink(a % 8, b % 8)
+    :uncite(filing, document) => :uncite(filing % 8, document % 8)
     :reopen(case) => :reopen(case % 8)
     :send(_, _) | :acknowledge(_, _) | :follow_leads(_, _) | :fold_leads(_) | :settle => self
   }
@@ -202,6 +204,11 @@ fn Model.take_step(edit self, edit office: Office, step: Step) {
       was_there = remove_pair(edit @links, a, b)
       expect office.ask("bob", "UNLINK F{a} F{b}") == reply_to_correction(was_there)
     }
+    :uncite(filing, document) => {
+      was_there = @citations.has((filing, document))
+      expect office.ask("bob", "UNCITE F{filing} D{document}") == reply_to_correction(was_there)
+      @citations.retain(citation => citation != (filing, document))
+    }
     :reopen(case) => {
       expect office.ask("bob", "REOPEN F{case}") == reply_to_correction(@closed.has(case))
       _ = @closed.swap_remove(case)
@@ -274,6 +281,7 @@ test "a long day's commands keep the rules" {
 fn likely_correction(edit rng: random.Rng, steps: [Step]) -> Step? {
   corrections = steps.filter_map(step => match step {
     :link(a, b) => some(Step.unlink(b, a))
+    :cite(filing, document) => :uncite(filing, document)
     :close(_, case) => :reopen(case)
     else => none
   })

@@ -5,6 +5,7 @@ part of broker
 pub fn Broker.correct(edit self, correction: Correction) -> Outcome {
   match correction {
     :unlink(first, second) => @unlink(first, second)
+    :uncite(filing, document) => @uncite(filing, document)
     :reopen(case) => @reopen(case)
   }
 }
@@ -29,6 +30,30 @@ fn Broker.do_without_link(edit self, clerk: Clerk, case: Filing, first: Filing, 
   @withdraw(broken)
   if not broken.is_empty() or @leads.has_any_from(clerk, case) {
     @leads.add(@links, clerk, Lead { chain: Chain.at(case), task: :explore })
+  }
+}
+
+fn Broker.uncite(edit self, filing: Filing, document: Document) -> Outcome {
+  if not @holdings.is_cited(filing, document) { return :unchanged }
+  reports =
+    @mailboxes.about([document]).filter(row => row.1.chain.end() == filing).map(row => row.0)
+  @withdraw(reports)
+  @holdings.remove_cited(filing, document)
+  @lead_to_document(document)
+  :done
+}
+
+// Sends each case that has the document under no number to the nearest citation of it, if that's
+// within reach. So a case gets one lead at most, however widely the document is cited.
+fn Broker.lead_to_document(edit self, document: Document) {
+  group = @equivalents.group(document)
+  citations = @holdings.citations_of(group)
+  nearest = @links.find_nearest(citations.keys())
+  for case, visit in nearest.visits {
+    clerk = @cases.clerk_within(case, visit.length) else continue
+    if @holdings.has_any(case, group) { continue }
+    chain = nearest.chain_to(case).reversed()
+    @leads.add(@links, clerk, Lead { chain, task: :read(citations[chain.end()]) })
   }
 }
 

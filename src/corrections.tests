@@ -21,8 +21,10 @@ fn Office.brings(edit self, lines: Str) -> List<Text> {
 
 test "a correction's numbers are read as any others are" {
   var office = Office {}
-  line = each("UNLINK A", "UNLINK A B C", "UNLINK A B?", "REOPEN", "REOPEN A B", "REOPEN A?")
-  expect office.ask("bob", line) == "ERR bad_arguments"
+  verb = each("UNLINK", "UNCITE", "REOPEN")
+  expect office.ask("bob", "{verb} {each("", "A B C", "A B?", "A?")}") == "ERR bad_arguments"
+  expect office.ask("bob", each("UNLINK A", "UNCITE A", "REOPEN A B")) == "ERR bad_arguments"
+  office.run("bob", "CITE A US7654321; uncite a us7,654,321")
   office.run("bob", "LINK US16100200 B; unlink b us16/100,200")
   office.run("bob", "CLOSE US16100200; reopen us16/100,200")
 }
@@ -73,6 +75,57 @@ test "taking back a link makes no work for a case that's up to date, and loses n
   expect office.brings("LINK B C; CITE B D1").size == 1
   office.run("bob", "UNLINK B C")
   expect office.state.clerks_with_work() == []
+}
+
+// ## Citations
+
+test "a case hears of what its own wrong citation had hidden, unless it acknowledged that" {
+  var office = subscribed_office()
+  expect office.brings("CITE A D1; CITE B D1") == []
+  expect office.brings("UNCITE A D1") == ["NOTICE 1 A D1 VIA A B"]
+  office.run("ann", "ACK 1")
+  expect office.brings("CITE A D1; UNCITE A D1; UNCITE B D1; CITE B D1") == []
+}
+
+test "a notice that a wrong citation withdrew comes again, even if its number was acknowledged" {
+  var office = subscribed_office()
+  expect office.brings("CITE B D1").size == 1
+  office.run("ann", "CITE A D1; ACK 1")
+  expect office.brings("UNCITE A D1") == ["NOTICE 2 A D1 VIA A B"]
+}
+
+test "a citation is taken back under its exact number, and an equivalent one takes its place" {
+  var office = subscribed_office()
+  expect office.brings("CITE B D1; CITE B D2; SAME D1 D2; SAME D1 D3") == ["NOTICE 1 A D1 VIA A B"]
+  expect office.ask("bob", each("UNCITE A D1", "UNCITE B D3")) == "OK unchanged"
+  office.run("bob", "UNCITE B D1")
+  expect office.notices("ann") == ["NOTICE 3 A D2 VIA A B"]
+}
+
+test "a notice stays as it is when another filing's citation of its document is taken back" {
+  var office = subscribed_office()
+  expect office.brings("LINK B C; CITE C D1; CITE B D1") == ["NOTICE 1 A D1 VIA A B C"]
+  office.run("bob", "UNCITE B D1")
+  expect office.notices("ann") == ["NOTICE 1 A D1 VIA A B C"]
+}
+
+test "a backlog skips a citation that was taken back, and keeps the others in order" {
+  var office = subscribed_office()
+  office.run("bob", "CITE B D1; CITE B D2; CITE B D3; CITE B D4")
+  office.follow_leads("ann", 1)
+  office.run("bob", "UNCITE B D2")
+  expect office.notices("ann")
+    == ["NOTICE 1 A D1 VIA A B", "NOTICE 2 A D3 VIA A B", "NOTICE 3 A D4 VIA A B"]
+  expect office.brings("CITE B D2") == ["NOTICE 4 A D2 VIA A B"]
+}
+
+test "a citation takes another's place from exactly 32 links away" {
+  var office = Office {}
+  for i in 0..33 { office.run("ann", "LINK F{i} F{i + 1}") }
+  office.run("ann", "SUBSCRIBE F0 32; CITE F0 NEAR; CITE F0 FAR; CITE F32 NEAR; CITE F33 FAR")
+  expect office.notices("ann") == []
+  route = List.filled_by(33, i => "F{i}").join(" ")
+  expect office.brings("UNCITE F0 FAR; UNCITE F0 NEAR") == ["NOTICE 1 F0 NEAR VIA {route}"]
 }
 
 // ## Closings

@@ -4,14 +4,26 @@ import server/store
 import ./numbers { Document, Filing }
 
 // Of two documents that a case was told about, the earlier has the lower `position`.
-pub type Holding = cited | told(position: Int)
+pub type Holding =
+  | cited
+  | told(position: Int)
+  | told_then_cited(position: Int)  // Its notice was acknowledged, which outlasts the citation.
 
 data Citation { document: Document }
+
+data CitationIndexes { document: store.Index<Document> }
+
+CitationIndexes is store.Indexes<(Filing, Int), Citation> {
+  fn add_keys(edit self, _key: (Filing, Int), citation: Citation) {
+    @document.add(citation.document)
+  }
+}
 
 pub type Holdings {
   held: store.Table<(Filing, Document), Holding> = store.Table(),
   // Each filing's citations again, counted from 0, so that a reader can resume where it stopped.
-  citations: store.Table<(Filing, Int), Citation> = store.Table(),
+  // One that's taken back keeps its place here, so only `held` says whether it stands.
+  citations: store.Table<(Filing, Int), Citation, store.InMemory, CitationIndexes> = store.Table(),
   next_position: Int = 0,
 }
 
@@ -24,7 +36,7 @@ pub fn Holdings.get(self, filing: Filing, document: Document) -> Holding? {
 }
 
 pub fn Holdings.is_cited(self, filing: Filing, document: Document) -> Bool {
-  @get(filing, document) is some(:cited)
+  @get(filing, document) is some(:cited | :told_then_cited(_))
 }
 
 pub fn Holdings.has_any(self, filing: Filing, documents: [Document]) -> Bool {
@@ -35,7 +47,7 @@ pub fn Holdings.has_any(self, filing: Filing, documents: [Document]) -> Bool {
 // Of two that it's being told about, the earlier stands, since it may have been sent already.
 pub fn Holdings.supersedes(self, case: Filing, other: Document, document: Document) -> Bool {
   match (@get(case, other), @get(case, document)) {
-    (some(:cited), _) => true
+    (some(:cited | :told_then_cited(_)), _) => true
     (some(:told(position)), some(:told(own_position))) =>
       other != document and position <= own_position
     else => false
@@ -50,6 +62,18 @@ pub spec fn Holdings.listed_count(self, filing: Filing) -> Int {
 
 pub fn Holdings.citation(self, filing: Filing, index: Int) -> Document? {
   @citations.get((filing, index))?.document
+}
+
+// Each filing where one of the documents is cited, and the index of such a citation.
+pub fn Holdings.citations_of(self, documents: [Document]) -> Map<Filing, Int> {
+  var found = Map<Filing, Int>()
+  for document in documents {
+    for (filing, index) in @citations.all_with_key(it => it.document, document).keys() {
+      if @is_cited(filing, document) { found[filing] = index }
+    }
+  }
+
+  found
 }
 
 // The order in which a case was told about its documents has no ties.
@@ -126,8 +150,21 @@ pub fn Holdings.add_cited(edit self, filing: Filing, document: Document) -> Int 
 
   index = @citation_count(filing)
   @citations.insert((filing, index), Citation { document })
-  @held.put((filing, document), :cited)
+  match @get(filing, document) {
+    none => @held.put((filing, document), :cited)
+    some(:told(position)) => @held.put((filing, document), :told_then_cited(position))
+    some(:cited | :told_then_cited(_)) => {}
+  }
+
   index
+}
+
+pub fn Holdings.remove_cited(edit self, filing: Filing, document: Document) {
+  match @get(filing, document) {
+    some(:cited) => @held.remove((filing, document))
+    some(:told_then_cited(position)) => @held.put((filing, document), :told(position))
+    some(:told(_)) | none => {}
+  }
 }
 
 pub fn Holdings.add_told(edit self, case: Filing, document: Document) {

@@ -1,5 +1,5 @@
 // The links between filings, which join them into families.
-part distances
+part distances, nearest
 
 import server/store
 import ./chain { Chain, Reach, max_reach }
@@ -257,22 +257,22 @@ pub fn Links.walk(self, start: Chain, reach: Reach) -> Walk {
         }
     }
 
-    frontier = @visit_neighbors(start, frontier, length + 1, edit visits)
+    frontier = @visit_neighbors(start.filings, frontier, length + 1, edit visits)
   }
 
   Walk { start, visits }
 }
 
-// Visits the frontier's neighbors that are new to the walk, and returns them.
+// Visits the frontier's neighbors that are new to the walk and aren't avoided, and returns them.
 fn Links.visit_neighbors(
   self,
-  start: Chain,
+  avoided: [Filing],
   frontier: [Filing],
   length: Int,
   edit visits: Map<Filing, Visit>,
 ) -> List<Filing> {
   claim @only_adds(old visits, visits, frontier, length, result)
-  claim every filing in frontier { @has_seen_around(start, visits, filing) }
+  claim every filing in frontier { @has_seen_around(avoided, visits, filing) }
 
   var found = List<Filing>()
   for filing in frontier {
@@ -281,9 +281,9 @@ fn Links.visit_neighbors(
     for index, neighbor in neighbors {
       invariant @only_adds(old visits, visits, frontier, length, found)
       invariant every each, _ in earlier { visits.has(each) }
-      invariant every done in neighbors[..index] { visits.has(done) or start.filings.has(done) }
+      invariant every done in neighbors[..index] { visits.has(done) or avoided.has(done) }
 
-      if visits.has(neighbor) or start.filings.has(neighbor) { continue }
+      if visits.has(neighbor) or avoided.has(neighbor) { continue }
       visits[neighbor] = Visit { previous: filing, length }
       found.push(neighbor)
     }
@@ -294,12 +294,12 @@ fn Links.visit_neighbors(
 
 spec fn Links.has_seen_around(
   self,
-  start: Chain,
+  avoided: [Filing],
   visits: Map<Filing, Visit>,
   filing: Filing,
 ) -> Bool {
   every neighbor: Filing {
-    if @has(filing, neighbor) { visits.has(neighbor) or start.filings.has(neighbor) }
+    if @has(filing, neighbor) { visits.has(neighbor) or avoided.has(neighbor) }
   }
 }
 

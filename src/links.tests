@@ -37,6 +37,13 @@ test "a walk that continues a chain counts its links, and doesn't turn back" {
   expect walked(links, "A B", 1) == ["A B"]
 }
 
+test "a walk from several filings finds the nearest of them to each relative" {
+  nearest = links_along(["A B C D E F", "X Y", "P Q"]).find_nearest("A F X".words().map(filing))
+  chains = nearest.visits.keys().map(end => nearest.chain_to(end))
+  expect chains.map(chain => chain.filings.map(each => "{each}").join(" "))
+    == ["A", "F", "X", "A B", "F E", "X Y", "A B C", "F E D"]
+}
+
 test "the limit on links is for each family, and counts both families of a merger" {
   var links = links_along(["A B C A", "X Y"])
   links.add(filing("C"), filing("D"), max_links: 4)

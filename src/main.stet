@@ -37,6 +37,7 @@ claim never uses mailboxes.Mailboxes.acknowledge except [commands.run]
 claim never uses links.Links.add except [commands.run]
 claim never uses links.Links.remove except [commands.run]
 claim never uses holdings.Holdings.add_cited except [commands.run]
+claim never uses holdings.Holdings.remove_cited except [commands.run]
 claim never uses equivalents.Equivalents.join except [commands.run]
 
 // Only a connection that's about to write a notice marks it as sent.

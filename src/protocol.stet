@@ -18,7 +18,7 @@ pub type Command =
   | acknowledge(Int)
   | correct(Correction)
 
-pub type Correction = unlink(Filing, Filing) | reopen(Filing)
+pub type Correction = unlink(Filing, Filing) | uncite(Filing, Document) | reopen(Filing)
 
 // What came of a command that was accepted.
 pub type Outcome =
@@ -57,11 +57,12 @@ pub fn parse(line: [u8]) -> Request {
     ("CLOSE", [case]) => :command(:close(filing(case)))
     ("ACK", [number]) => :command(:acknowledge(whole_number(number)))
     ("UNLINK", [first, second]) => :command(:correct(:unlink(filing(first), filing(second))))
+    ("UNCITE", [case, cited]) => :command(:correct(:uncite(filing(case), document(cited))))
     ("REOPEN", [case]) => :command(:correct(:reopen(filing(case))))
     ("STATUS", [case]) => :query(:status(filing(case)))
     ("LINK" | "CITE" | "SAME" | "SUBSCRIBE" | "UNSUBSCRIBE" | "CLOSE" | "ACK" | "STATUS", _) =>
       fail Refusal.bad_arguments
-    ("UNLINK" | "REOPEN", _) => fail Refusal.bad_arguments
+    ("UNLINK" | "UNCITE" | "REOPEN", _) => fail Refusal.bad_arguments
     else => fail Refusal.unknown_command
   }
 }
