@@ -166,9 +166,9 @@ pub fn Broker.equate(edit self, first: Document, second: Document) {
   claim if succeeds { @keeps_promises(old self) }
   claim if succeeds { @keeps_covering(old self) }
 
-  if @equivalents.are_same(first, second) { return }
-  @equivalents.join(first, second)
-  @withdraw(@notices_superseded(@equivalents.group(first)))
+  were_same = @equivalents.are_same(first, second)
+  @equivalents.declare(first, second)
+  if not were_same { @withdraw(@notices_superseded(@equivalents.group(first))) }
 }
 
 // The notices about a document in the group, whose case has had another of the group first.

@@ -24,6 +24,7 @@ type Step =
   | close(ClerkId, FilingId)
   | unlink(FilingId, FilingId)
   | uncite(FilingId, DocumentId)
+  | unsame(DocumentId, DocumentId)
   | reopen(FilingId)
   | send(ClerkId, Small)
   | acknowledge(ClerkId, Small)
@@ -42,6 +43,7 @@ fn Step.crowded(self) -> Step {
     :close(clerk, case) => :close(clerk, case % 8)
     :unlink(a, b) => :unlink(a % 8, b % 8)
     :uncite(filing, document) => :uncite(filing % 8, document % 8)
+    :unsame(a, b) => :unsame(a % 8, b % 8)
     :reopen(case) => :reopen(case % 8)
     :send(_, _) | :acknowledge(_, _) | :follow_leads(_, _) | :fold_leads(_) | :settle => self
   }
@@ -167,6 +169,14 @@ fn reply_to_correction(was_there: Bool) -> Text {
   if was_there { "OK" } else { "OK unchanged" }
 }
 
+fn Model.expect_still_same(self, reply: Str, first: Int, second: Int) {
+  expect reply.starts_with("OK still_same ")
+  chain = reply.words().list()[2..].map(id_of)
+  expect chain.first() == first and chain.last() == second
+  for i in 1..chain.size { expect within(@equivalences, chain[i - 1], 1).has(chain[i]) }
+  expect not within(@equivalences, first, chain.size - 2).has(second)
+}
+
 fn Model.take_step(edit self, edit office: Office, step: Step) {
   match step {
     :link(a, b) => {
@@ -179,7 +189,7 @@ fn Model.take_step(edit self, edit office: Office, step: Step) {
     }
     :same(a, b) => {
       office.run("ann", "SAME D{a} D{b}")
-      @equivalences.push((a, b))
+      if a != b { @equivalences.push((a, b)) }
     }
     :subscribe(clerk, case, reach) => {
       reply = @reply_to_change(clerk, case, reach)
@@ -208,6 +218,15 @@ fn Model.take_step(edit self, edit office: Office, step: Step) {
       was_there = @citations.has((filing, document))
       expect office.ask("bob", "UNCITE F{filing} D{document}") == reply_to_correction(was_there)
       @citations.retain(citation => citation != (filing, document))
+    }
+    :unsame(a, b) => {
+      was_there = remove_pair(edit @equivalences, a, b)
+      reply = office.ask("bob", "UNSAME D{a} D{b}")
+      if a != b and within(@equivalences, a, document_count).has(b) {
+        @expect_still_same(reply, a, b)
+      } else {
+        expect reply == reply_to_correction(was_there)
+      }
     }
     :reopen(case) => {
       expect office.ask("bob", "REOPEN F{case}") == reply_to_correction(@closed.has(case))
@@ -282,6 +301,7 @@ fn likely_correction(edit rng: random.Rng, steps: [Step]) -> Step? {
   corrections = steps.filter_map(step => match step {
     :link(a, b) => some(Step.unlink(b, a))
     :cite(filing, document) => :uncite(filing, document)
+    :same(a, b) => :unsame(b, a)
     :close(_, case) => :reopen(case)
     else => none
   })
@@ -305,6 +325,19 @@ test "a long day's mistakes and corrections keep the rules" {
   set_time_limit(120s)
   var rng = random.new(each(0..500)), steps = List<Step>()
   for _ in 0..120 { steps.push(likely_step(edit rng).crowded()) }
+  _ = expect_rules_hold(with_corrections(edit rng, steps))
+}
+
+// Those have few equivalences, which seldom form a cycle.
+test "tangled equivalences keep the rules" {
+  set_time_limit(120s)
+  var rng = random.new(each(0..200)), steps = List<Step>()
+  for _ in 0..60 {
+    (a, b) = (rng.below(8), rng.below(8))
+    steps.push(if rng.below(3) == 0 { :same(a, b) } else { :unsame(a, b) })
+    steps.push(likely_step(edit rng).crowded())
+  }
+
   _ = expect_rules_hold(with_corrections(edit rng, steps))
 }
 

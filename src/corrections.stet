@@ -6,6 +6,7 @@ pub fn Broker.correct(edit self, correction: Correction) -> Outcome {
   match correction {
     :unlink(first, second) => @unlink(first, second)
     :uncite(filing, document) => @uncite(filing, document)
+    :unsame(first, second) => @unsame(first, second)
     :reopen(case) => @reopen(case)
   }
 }
@@ -40,6 +41,17 @@ fn Broker.uncite(edit self, filing: Filing, document: Document) -> Outcome {
   @withdraw(reports)
   @holdings.remove_cited(filing, document)
   @lead_to_document(document)
+  :done
+}
+
+fn Broker.unsame(edit self, first: Document, second: Document) -> Outcome {
+  if first == second { return :unchanged }
+  was_declared = @equivalents.is_declared(first, second)
+  if was_declared { @equivalents.take_back(first, second) }
+  if @equivalents.chains_from(first).get(second) is some(chain) { return :still_same(chain) }
+  if not was_declared { return :unchanged }
+  @lead_to_document(first)
+  @lead_to_document(second)
   :done
 }
 

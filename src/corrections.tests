@@ -21,10 +21,12 @@ fn Office.brings(edit self, lines: Str) -> List<Text> {
 
 test "a correction's numbers are read as any others are" {
   var office = Office {}
-  verb = each("UNLINK", "UNCITE", "REOPEN")
+  verb = each("UNLINK", "UNCITE", "UNSAME", "REOPEN")
   expect office.ask("bob", "{verb} {each("", "A B C", "A B?", "A?")}") == "ERR bad_arguments"
-  expect office.ask("bob", each("UNLINK A", "UNCITE A", "REOPEN A B")) == "ERR bad_arguments"
+  expect office.ask("bob", each("UNLINK A", "UNCITE A", "UNSAME A", "REOPEN A B"))
+    == "ERR bad_arguments"
   office.run("bob", "CITE A US7654321; uncite a us7,654,321")
+  office.run("bob", "SAME D1 US7654321; unsame d1 us7,654,321")
   office.run("bob", "LINK US16100200 B; unlink b us16/100,200")
   office.run("bob", "CLOSE US16100200; reopen us16/100,200")
 }
@@ -126,6 +128,53 @@ test "a citation takes another's place from exactly 32 links away" {
   expect office.notices("ann") == []
   route = List.filled_by(33, i => "F{i}").join(" ")
   expect office.brings("UNCITE F0 FAR; UNCITE F0 NEAR") == ["NOTICE 1 F0 NEAR VIA {route}"]
+}
+
+// ## Equivalences
+
+test "taking back an equivalence brings what it had hidden" {
+  var office = subscribed_office()
+  expect office.brings("SAME D1 D2; CITE B D1; CITE B D2") == ["NOTICE 1 A D1 VIA A B"]
+  expect office.brings("UNSAME D2 D1") == ["NOTICE 2 A D2 VIA A B"]
+  expect office.ask("bob", each("UNSAME D2 D1", "UNSAME D1 D1")) == "OK unchanged"
+  expect office.notices("ann") == ["NOTICE 1 A D1 VIA A B", "NOTICE 2 A D2 VIA A B"]
+}
+
+test "documents stay equivalent while other declarations join them" {
+  var office = subscribed_office()
+  expect office.brings("CITE A D1; SAME D1 D2; SAME D2 D3; SAME D1 D3; CITE B D3") == []
+  for _ in 0..2 {
+    expect office.ask("bob", "UNSAME D1 D3") == "OK still_same D1 D2 D3"
+    expect office.notices("ann") == []
+  }
+
+  expect office.brings("UNSAME D1 D2") == ["NOTICE 1 A D3 VIA A B"]
+  expect office.brings("CITE B D2") == []
+}
+
+test "a pair that was declared while it was equivalent already outlasts the others" {
+  var office = subscribed_office()
+  expect office.brings("CITE A D1; SAME D1 D2; SAME D2 D3; SAME D3 D1; CITE B D3") == []
+  expect office.ask("bob", "UNSAME D1 D2") == "OK still_same D1 D3 D2"
+  expect office.brings("UNSAME D2 D3") == []
+}
+
+test "a notice that an equivalence withdrew comes again, and one that was acknowledged doesn't" {
+  var office = subscribed_office()
+  expect office.brings("CITE B D1; CITE B D2; CITE B D3").size == 3
+  office.run("ann", "ACK 2; SAME D1 D2; SAME D1 D3; ACK 3")
+  expect office.brings("UNSAME D1 D2; UNSAME D1 D3") == ["NOTICE 4 A D3 VIA A B"]
+}
+
+test "a number that was split off doesn't count toward a document's 250" {
+  var office = Office {}
+  for i in 1..250 { office.run("ann", "SAME D{i - 1} D{i}") }
+  chain = List.filled_by(250, i => "D{i}").join(" ")
+  expect office.ask("ann", "UNSAME D0 D249") == "OK still_same {chain}"
+
+  expect office.ask("ann", "SAME D250 D7") == "ERR too_many_equivalents"
+  office.run("ann", "UNSAME D0 D1; SAME D250 D7")
+  expect office.ask("ann", "SAME D0 D1") == "ERR too_many_equivalents"
 }
 
 // ## Closings

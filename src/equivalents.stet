@@ -15,7 +15,11 @@ MemberIndexes is store.Indexes<Document, Member> {
   fn add_keys(edit self, _document: Document, member: Member) { @label.add(member.label) }
 }
 
+data Declaration {}
+
+// The groups follow from the declarations, each of which is stored in both orders.
 pub type Equivalents {
+  declarations: store.Table<(Document, Document), Declaration> = store.Table(),
   members: store.Table<Document, Member, store.InMemory, MemberIndexes> = store.Table(),
 }
 
@@ -75,8 +79,20 @@ spec fn Equivalents.lists_groups(
   }
 }
 
+pub fn Equivalents.is_declared(self, first: Document, second: Document) -> Bool {
+  @declarations.has((first, second))
+}
+
+// The pair is recorded even if they were equivalent already, so that it outlasts the other pairs.
+pub fn Equivalents.declare(edit self, first: Document, second: Document) {
+  if first == second or @is_declared(first, second) { return }
+  @join(first, second)
+  @declarations.put((first, second), Declaration {})
+  @declarations.put((second, first), Declaration {})
+}
+
 // Merges the two documents' groups.
-pub fn Equivalents.join(edit self, first: Document, second: Document) {
+fn Equivalents.join(edit self, first: Document, second: Document) {
   claim if succeeds { @joins_only(old self, first, second) }
   claim if (old self).are_same(first, second)
       or (old self).have_at_most(first, second, max_group_size) {
@@ -105,4 +121,37 @@ pub fn Equivalents.join(edit self, first: Document, second: Document) {
 
     @members.put(document, Member { label })
   }
+}
+
+// Takes back a declaration, which splits the group in two unless others still join the pair.
+pub fn Equivalents.take_back(edit self, first: Document, second: Document) {
+  require @is_declared(first, second)
+
+  @declarations.remove((first, second))
+  @declarations.remove((second, first))
+  with_first = @chains_from(first)
+  if with_first.has(second) { return }
+  for document in @group(first) {
+    @members.put(document, Member { label: if with_first.has(document) { first } else { second } })
+  }
+}
+
+// A shortest chain of declarations to each document that they join to this one.
+pub fn Equivalents.chains_from(self, origin: Document) -> Map<Document, List<Document>> {
+  var chains = Map<Document, List<Document>>(), waiting = Deque<Document>()
+  chains[origin] = [origin]
+  waiting.push_back(origin)
+  while waiting.pop_front() is some(document) {
+    for other in @declared_with(document) {
+      if chains.has(other) { continue }
+      chains[other] = chains[document] + [other]
+      waiting.push_back(other)
+    }
+  }
+
+  chains
+}
+
+fn Equivalents.declared_with(self, document: Document) -> List<Document> {
+  @declarations.all().under(document).keys().map(pair => pair.1)
 }

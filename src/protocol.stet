@@ -18,12 +18,17 @@ pub type Command =
   | acknowledge(Int)
   | correct(Correction)
 
-pub type Correction = unlink(Filing, Filing) | uncite(Filing, Document) | reopen(Filing)
+pub type Correction =
+  | unlink(Filing, Filing)
+  | uncite(Filing, Document)
+  | unsame(Document, Document)
+  | reopen(Filing)
 
 // What came of a command that was accepted.
 pub type Outcome =
   | done
-  | unchanged  // There was nothing to take back.
+  | unchanged                   // There was nothing to take back.
+  | still_same(List<Document>)  // A shortest chain of the declarations that still join the two.
 
 pub type Query = status(Filing)
 
@@ -58,11 +63,12 @@ pub fn parse(line: [u8]) -> Request {
     ("ACK", [number]) => :command(:acknowledge(whole_number(number)))
     ("UNLINK", [first, second]) => :command(:correct(:unlink(filing(first), filing(second))))
     ("UNCITE", [case, cited]) => :command(:correct(:uncite(filing(case), document(cited))))
+    ("UNSAME", [first, second]) => :command(:correct(:unsame(document(first), document(second))))
     ("REOPEN", [case]) => :command(:correct(:reopen(filing(case))))
     ("STATUS", [case]) => :query(:status(filing(case)))
     ("LINK" | "CITE" | "SAME" | "SUBSCRIBE" | "UNSUBSCRIBE" | "CLOSE" | "ACK" | "STATUS", _) =>
       fail Refusal.bad_arguments
-    ("UNLINK" | "UNCITE" | "REOPEN", _) => fail Refusal.bad_arguments
+    ("UNLINK" | "UNCITE" | "UNSAME" | "REOPEN", _) => fail Refusal.bad_arguments
     else => fail Refusal.unknown_command
   }
 }
@@ -79,6 +85,7 @@ pub fn reply_line(outcome: Outcome) -> Text {
   match outcome {
     :done => "OK"
     :unchanged => "OK unchanged"
+    :still_same(chain) => "OK still_same {chain.map(each => "{each}").join(" ")}"
   }
 }
 
