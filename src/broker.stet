@@ -3,7 +3,7 @@
 //
 // A command never posts a notice itself, since one link can owe millions of them. It leaves leads,
 // and `follow_leads` turns those into notices, a batch at a time.
-part corrections, coverage, effects, promises
+part corrections, coverage, effects, older_data, promises
 
 import server/saved_state
 import server/store
@@ -28,6 +28,7 @@ pub type Broker {
   holdings: Holdings = Holdings(),
   leads: Leads = Leads(),
   pub readonly mailboxes: Mailboxes = Mailboxes(),
+  pub readonly is_upgraded: Bool = false,
 }
 
 pub Broker is store.Tables

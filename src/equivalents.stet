@@ -85,8 +85,12 @@ pub fn Equivalents.is_declared(self, first: Document, second: Document) -> Bool 
 
 // The pair is recorded even if they were equivalent already, so that it outlasts the other pairs.
 pub fn Equivalents.declare(edit self, first: Document, second: Document) {
-  if first == second or @is_declared(first, second) { return }
   @join(first, second)
+  @record(first, second)
+}
+
+fn Equivalents.record(edit self, first: Document, second: Document) {
+  if first == second or @is_declared(first, second) { return }
   @declarations.put((first, second), Declaration {})
   @declarations.put((second, first), Declaration {})
 }
@@ -154,4 +158,24 @@ pub fn Equivalents.chains_from(self, origin: Document) -> Map<Document, List<Doc
 
 fn Equivalents.declared_with(self, document: Document) -> List<Document> {
   @declarations.all().under(document).keys().map(pair => pair.1)
+}
+
+// ## Older data
+
+// Declares each of the next documents after `last` the same as the least number in its group.
+// Returns the document to go on from, or none if there were no more.
+pub fn Equivalents.declare_groups(edit self, last: Document?, limit: Int) -> Document? {
+  documents = if last is some(done) {
+    @members.all().after(done).limit(limit).keys()
+  } else {
+    @members.all().limit(limit).keys()
+  }
+
+  for document in documents {
+    least = @group(document).min() else panic("a document is in its own group")
+    @record(least, document)
+    @record(least, @label(document))  // The label has no row of its own.
+  }
+
+  documents.last()
 }

@@ -177,3 +177,20 @@ pub fn Holdings.add_told(edit self, case: Filing, document: Document) {
 pub fn Holdings.remove_told(edit self, case: Filing, document: Document) {
   if @get(case, document) is some(:told(_)) { @held.remove((case, document)) }
 }
+
+// ## Older data
+
+// The first keys after this one, or the first of all.
+pub fn Holdings.keys_after(
+  self,
+  last: (Filing, Document)?,
+  limit: Int,
+) -> List<(Filing, Document)> {
+  key = last else return @held.all().limit(limit).keys()
+  @held.all().after(key).limit(limit).keys()
+}
+
+// There a position was how many documents the case had before, and none was ever removed.
+pub fn Holdings.skip_older_positions(edit self) {
+  @next_position = max(@next_position, @held.size())
+}

@@ -14,6 +14,7 @@ import ./broker { database }
 import ./dispatcher
 import ./folding
 import ./talk
+import ./upgrading
 import ./commands
 import ./cases
 import ./mailboxes
@@ -27,6 +28,7 @@ claim never uses saved_state.Database.change except [
   talk.mark_next_write,
   dispatcher.run_batch,
   folding.fold_batch,
+  upgrading.run,
 ]
 
 claim never uses commands.run except [talk.handle_connection]
@@ -68,6 +70,7 @@ fn main() {
   options = cli.read<Options>("citations")
   tokens = config.tokens_from_env("TOKENS")
   with saved_state.Store = database.open() {
+    upgrading.run()
     database.upkeep().run(() => serve(options.listen, tokens))
   }
 }

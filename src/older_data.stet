@@ -1,0 +1,35 @@
+// Bringing the data of a broker that had no corrections up to date. It didn't record which pairs
+// were declared, and its cases still counted as told about notices that were withdrawn.
+//
+// Each batch returns the key to go on from, or none if there were no more. They can all be run
+// again after a crash, so long as no command comes between.
+part of broker
+
+pub fn Broker.upgrade_equivalents(edit self, last: Document?, limit: Int) -> Document? {
+  if @is_upgraded { return none }
+  @equivalents.declare_groups(last, limit)
+}
+
+pub fn Broker.upgrade_holdings(
+  edit self,
+  last: (Filing, Document)?,
+  limit: Int,
+) -> (Filing, Document)? {
+  if @is_upgraded { return none }
+  @holdings.skip_older_positions()
+  keys = @holdings.keys_after(last, limit)
+  for (case, document) in keys {
+    if @may_have_been_withdrawn(case, document) { @holdings.remove_told(case, document) }
+  }
+
+  keys.last()
+}
+
+// That broker had only these reasons to withdraw a notice, and both lasted for good. So any other
+// notice of its is waiting or was acknowledged.
+fn Broker.may_have_been_withdrawn(self, case: Filing, document: Document) -> Bool {
+  @cases.status(case) is :closed
+    or @equivalents.group(document).any(other => @holdings.supersedes(case, other, document))
+}
+
+pub fn Broker.finish_upgrade(edit self) { @is_upgraded = true }
