@@ -653,6 +653,125 @@ test "acknowledging each notice takes few syncs beyond its own" {
   expect time_to_drain(1) < 16s
 }
 
+// ## Corrections
+
+// Unlike `send`, these two don't wait for the server to go quiet.
+fn first_reply(connection: Str, line: Str) -> Text {
+  reply = write_bytes_until(connection, "{line}\n", 5s, heard => heard.bytes().has('\n'))
+  reply.bytes().utf8_lossy()
+}
+
+fn send_briefly(connection: Str, text: Str) -> Text {
+  write_bytes_until(connection, text, 1ms, _ => false).bytes().utf8_lossy()
+}
+
+test "after a crash, a confirmed correction has withdrawn its notice, and brings the one that's due" {
+  with_subscription(() => {
+    close("ann")
+    run("bob", "CITE B D1; CITE B D2; SAME D1 D2")
+    expect send("bob", "UNCITE A D1") == "OK unchanged\n"
+    expect first_reply("bob", "UNCITE B D1") == "OK\n"
+    if each(true, false) { kill() } else { power_loss() }
+    start([])
+    expect log_in("back", "ann") == "OK ann\nNOTICE 3 A D2 VIA A B\n"
+  })
+}
+
+test "whatever fails, a correction is whole, and is never undone once it's confirmed" {
+  set_time_limit(120s)
+  with_subscription(() => {
+    close("ann")
+    run("bob", "LINK A X; CITE X D1; SAME D1 D2; CITE B D2")
+    (line, expected) = each(
+      ("UNLINK A X", "NOTICE 2 A D2 VIA A B\n"),
+      ("UNCITE X D1", "NOTICE 2 A D2 VIA A B\n"),
+      ("UNSAME D1 D2", "NOTICE 1 A D1 VIA A X\nNOTICE 2 A D2 VIA A B\n"),
+    )
+    reply = simulate(() => {
+      answer = send("bob", line)
+      wait(1s)  // The notice is made in this time.
+      answer
+    })
+
+    power_loss()
+    start([])
+    expect log_in("retry", "bob") == "OK bob\n"
+    again = send("retry", line)
+    expect again == "OK unchanged\n" or (reply != "OK\n" and again == "OK\n")
+    expect log_in("back", "ann") == "OK ann\n" + expected
+  })
+}
+
+test "whatever fails, a confirmed reopening is never undone" {
+  with_server(() => {
+    run("bob", "CLOSE A")
+    if simulate(() => send("bob", "REOPEN A")) != "OK\n" { return }
+
+    power_loss()
+    start([])
+    expect log_in("back", "ann") == "OK ann\n"
+    expect send("back", "STATUS A") == "OK unassigned\n"
+  })
+}
+
+test "when two clerks make one correction at once, only one of them changes anything" {
+  with_server(() => {
+    run("bob", "LINK A B; CITE B D1; SAME D1 D2; CLOSE A")
+    line = each("UNLINK A B", "UNCITE B D1", "UNSAME D1 D2", "REOPEN A")
+    replies = simulate(only: [], () => tasks.map(["ann", "bob"], clerk => send(clerk, line)))
+    expect replies.sorted() == ["OK\n", "OK unchanged\n"]
+  })
+}
+
+test "a correction isn't called unchanged until the one that it repeats is on disk" {
+  with_server(() => {
+    run("bob", "LINK A B")
+    set_disk_fault(:slow(200ms))
+    _ = send_briefly("ann", "UNLINK A B\n")
+    expect first_reply("bob", "UNLINK A B") == "OK unchanged\n"
+
+    power_loss()
+    set_disk_fault(:ok)
+    start([])
+    expect log_in("back", "ann") == "OK ann\n"
+    expect send("back", "UNLINK A B") == "OK unchanged\n"
+  })
+}
+
+test "when a link is taken back as a relative is cited, no notice follows the confirmation" {
+  with_subscription(() => {
+    (heard, _) = simulate(only: [], () => {
+      tasks.all(() => send("ann", "UNLINK A B"), () => run("bob", "CITE B D1"))
+    })
+
+    expect heard + receive("ann") is "OK\n" | "NOTICE 1 A D1 VIA A B\nOK\n"
+    expect log_in("again", "ann") == "OK ann\n"
+  })
+}
+
+test "a notice that's withdrawn while it's being marked as sent isn't written afterward" {
+  with_subscription(() => {
+    close("ann")
+    cite(1, 1)
+    set_disk_fault(:slow(20ms))
+    line = each("UNLINK A B", "UNCITE B D1")
+    delay = 5ms * each(0..10)
+    _ = tasks.all(
+      () => {
+        wait(25ms)
+        _ = send_briefly("ann", "LOGIN {token_of("ann")}\n")
+      },
+      () => {
+        wait(delay)
+        expect first_reply("bob", line) == "OK\n"
+      },
+    )
+
+    _ = send_briefly("ann", "")  // This is what was written before the confirmation.
+    expect not receive("ann").contains("NOTICE")
+  })
+}
+
 // ## Data from a broker that had no corrections
 
 // B was cited with D1, D2 and D3, and `SAME D2 D3` withdrew notice 3. Ann acknowledged the others.
