@@ -26,8 +26,7 @@ fn Broker.unlink(edit self, first: Filing, second: Filing) -> Outcome {
 // A case that loses a notice, or has leads that may have counted on the link, starts over. Any
 // other already has all that's within its reach.
 fn Broker.do_without_link(edit self, clerk: Clerk, case: Filing, first: Filing, second: Filing) {
-  broken =
-    @mailboxes.for_case(case).filter(row => row.1.chain.uses_link(first, second)).map(row => row.0)
+  broken = @mailboxes.using_link(case, first, second)
   @withdraw(broken)
   if not broken.is_empty() or @leads.has_any_from(clerk, case) {
     @leads.add(@links, clerk, Lead { chain: Chain.at(case), task: :explore })
@@ -36,9 +35,7 @@ fn Broker.do_without_link(edit self, clerk: Clerk, case: Filing, first: Filing, 
 
 fn Broker.uncite(edit self, filing: Filing, document: Document) -> Outcome {
   if not @holdings.is_cited(filing, document) { return :unchanged }
-  reports =
-    @mailboxes.about([document]).filter(row => row.1.chain.end() == filing).map(row => row.0)
-  @withdraw(reports)
+  @withdraw(@mailboxes.reporting(filing, document))
   @holdings.remove_cited(filing, document)
   @lead_to_document(document)
   :done

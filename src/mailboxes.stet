@@ -166,6 +166,17 @@ pub fn Mailboxes.about(self, documents: [Document]) -> List<(NoticeKey, Notice)>
   found
 }
 
+// These two hold one notice at a time, since a correction has to work when memory is short.
+pub fn Mailboxes.using_link(self, case: Filing, first: Filing, second: Filing) -> List<NoticeKey> {
+  keys = @notices.all_with_key(it => it.case, case).keys()
+  keys.filter(key => @notice(key) is some(notice) and notice.chain.uses_link(first, second))
+}
+
+pub fn Mailboxes.reporting(self, filing: Filing, document: Document) -> List<NoticeKey> {
+  keys = @notices.all_with_key(it => it.document, document).keys()
+  keys.filter(key => @notice(key) is some(notice) and notice.chain.end() == filing)
+}
+
 pub fn Mailboxes.post(edit self, clerk: Clerk, take notice: Notice) {
   number = @last_number(clerk) + 1
   @counters.put(clerk, Counter { last_number: number, last_sent: @last_sent(clerk) })

@@ -69,7 +69,10 @@ fn main() {
   system.private_file_modes()  // so that this machine's other users can't read what it saves
   options = cli.read<Options>("citations")
   tokens = config.tokens_from_env("TOKENS")
-  with saved_state.Store = database.open() {
+
+  // One correction withdraws every notice that relied on its fact, however many there are.
+  with saved_state.Store =
+      database.open(saved_state.Options { max_change_bytes: system.no_limit }) {
     upgrading.run()
     database.upkeep().run(() => serve(options.listen, tokens))
   }

@@ -202,10 +202,11 @@ fn save(clerk: Clerk, command: Command) -> Outcome fails Refusal {
     database.state().mailboxes.check_acknowledgment(clerk, number)
   }
 
-  database.change(
-    rules.no_caller(),
-    (state, _) => commands.run(edit state, clerk, command),
-  ) catch error.Error(failure) {
+  database.change(rules.no_caller(), (state, tx) => {
+    // The memory may be full of the very notices that a correction withdraws.
+    if command is :correct(_) { tx.allow_when_full() }
+    commands.run(edit state, clerk, command)
+  }) catch error.Error(failure) {
     Log.line("can't save a change: {failure}")
     fail Refusal.try_again
   }

@@ -1,6 +1,7 @@
 // A clerk is away while their family grows. The links alone, and the citations alone, each leave
-// more work than fits in the server's memory. It has to keep taking commands, and to tell that
-// clerk everything when they're back. A scene has no memory limit, so this is a script.
+// more work than fits in the server's memory. It has to keep taking commands and corrections, and
+// to tell that clerk everything when they're back. A scene has no memory limit, so this is a
+// script.
 import exec
 import net
 import settings
@@ -84,6 +85,10 @@ fn main() {
       insist(edit feeder, "CITE {relative(index)} {document_of(index)}")
     }
   }
+
+  // This withdraws a full mailbox of the longest notices.
+  insist(edit feeder, "UNLINK {spine(0)} {spine(1)}")
+  insist(edit feeder, "LINK {spine(0)} {spine(1)}")
 
   collect(port)
   if exec.stop(server, :term, 10s) is not :exited(0) { panic("the server didn't stop cleanly") }

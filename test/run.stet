@@ -1,6 +1,6 @@
 // Runs the built server at its largest sizes, over real sockets: a family at its quota of links,
 // with the longest numbers and chains, and a hundred clerks. Then it kills the server, and checks
-// that nothing is lost or told again.
+// that nothing is lost or told again. Last, it takes back mistakes that filled every mailbox.
 //
 // This starts in an empty folder, with the program's path in PROGRAM and a free port in PORT.
 import exec
@@ -76,6 +76,35 @@ fn cite_and_collect(port: net.Port, cited: [Text], owed: [Text], last_number: In
   _ = tasks.map_index(clerk_count, clerk => collect(port, clerk, owed, last_number))
 }
 
+// While the clerks are away, a wrong link fills their mailboxes, and leaves more to come.
+fn make_and_correct_mistakes(port: net.Port) {
+  // Catching up is slow in this family, so each clerk keeps just one case.
+  for clerk in 0..clerk_count {
+    var leaver = log_in(port, clerk)
+    for index in 1..cases_per_clerk { leaver.ask("UNSUBSCRIBE {case(clerk, index)}") }
+  }
+
+  var client = log_in(port, feeder)
+  client.ask("UNLINK {case(0, cases_per_clerk)} {hub(0)}")  // This makes room for one more link.
+  for index in 0..1_100 { client.ask("CITE STRANGER {long("WRONG-{index}")}") }
+  client.ask("SAME {long("WRONG-0")} HIDDEN")
+  client.ask("LINK STRANGER {spine(1)}")
+  _ = tasks.sleep(5s)
+
+  began = Clock.monotonic()
+  client.ask("CITE {spine(0)} HIDDEN")
+  client.ask("UNCITE STRANGER {long("WRONG-1")}")
+  client.ask("UNSAME HIDDEN {long("WRONG-0")}")
+  client.ask("UNLINK STRANGER {spine(1)}")
+  Log.line("the corrections took {Clock.monotonic() - began}")
+
+  _ = tasks.map_index(clerk_count, clerk => {
+    var reader = log_in(port, clerk)
+    line = reader.read_line()
+    if line.words().get(3) != "HIDDEN" { panic("a wrong notice: {line}") }
+  })
+}
+
 fn main() {
   port = settings.port("PORT") else panic("PORT isn't set")
   began = Clock.monotonic()
@@ -92,6 +121,9 @@ fn main() {
   restarted = start_server(port, clerk_count + 1)
   cite_and_collect(port, ["TRANSLATION", "NEW"], ["NEW"], cases_per_clerk * citation_count)
   Log.line("restarted and delivered after {Clock.monotonic() - began}")
+
+  make_and_correct_mistakes(port)
+  Log.line("corrected and delivered after {Clock.monotonic() - began}")
 
   if exec.stop(restarted, :term, 10s) is not :exited(0) { panic("the server didn't stop cleanly") }
 }
