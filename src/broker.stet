@@ -74,19 +74,20 @@ pub fn Broker.link(edit self, first: Filing, second: Filing) {
 // to them. Both walks are from before the link was added.
 fn Broker.lead_across(edit self, near_side: Walk, far_side: Walk) {
   claim identical(self, Broker { ..old self, leads: @leads })
-  claim if @links.is_symmetric()
-      and near_side.follows(@links)
-      and @links.has(near_side.start.start(), far_side.start.end())
-      and (old @leads).are_real(@links) {
-    @leads.are_real(@links)
+  spec is_sound = (old @links).is_symmetric()
+    and near_side.follows(old @links)
+    and (old @links).has(near_side.start.start(), far_side.start.end())
+  claim if is_sound { @leads.builds_on(old @leads, @links) }
+  claim if is_sound {
+    every case, _ in near_side.visits { @is_sent_across(near_side, far_side, case) }
   }
 
-  claim @leads.builds_on(old @leads)
-  claim every case, _ in near_side.visits { @is_sent_across(near_side, far_side, case) }
-
   for case, visit in near_side.visits {
-    invariant every each, _ in near_side.visits {
-      _rest.has(each) or @is_sent_across(near_side, far_side, each)
+    invariant if is_sound { @leads.builds_on(old @leads, @links) }
+    invariant if is_sound {
+      every each, _ in near_side.visits {
+        _rest.has(each) or @is_sent_across(near_side, far_side, each)
+      }
     }
 
     length = visit.length + 1
@@ -105,18 +106,22 @@ pub fn Broker.cite(edit self, filing: Filing, document: Document) {
     mailboxes: @mailboxes,
   })
 
-  claim @holdings.cites_only(old @holdings, filing, document)
+  claim @holdings.sets_only(old @holdings, filing, document, true)
   claim if (old @holdings).is_cited(filing, document) { @has_same_work(old self) }
-  claim if (old self).is_valid() { @keeps_needed_notices(old self) }
+  claim if (old self).is_valid() {
+    @keeps_needed_notices(old self) and @has_same_acknowledged(old self)
+  }
+
   claim @keeps_promises(old self)
   claim @keeps_covering(old self)
 
   if @holdings.is_cited(filing, document) { return }
   @withdraw(@notices_repeating(filing, document))
   index = @holdings.add_cited(filing, document)
+  prove if (old self).is_valid() { @is_valid() and @has_same_acknowledged(old self) }
   @lead_to_citation(filing, index)
   proof if (old self).is_valid() and (old self).misses_nothing() {
-    citation_misses_nothing(old self, self, filing, index)
+    citation_misses_nothing(old self, self, filing, index, document)
   }
 }
 
@@ -135,15 +140,16 @@ fn Broker.notices_repeating(self, case: Filing, document: Document) -> List<Noti
 
 fn Broker.lead_to_citation(edit self, filing: Filing, index: Int) {
   claim identical(self, Broker { ..old self, leads: @leads })
-  claim if @links.is_symmetric() and (old @leads).are_real(@links) { @leads.are_real(@links) }
-  claim if index >= 0 { @leads.builds_on(old @leads) }
-  claim if index >= 0 {
+  spec is_sound = (old @links).is_symmetric() and index >= 0
+  claim if is_sound { @leads.builds_on(old @leads, @links) }
+  claim if is_sound {
     every case: Filing { @is_sent_to_read(case, filing, index) }
   }
 
   family = @links.walk(Chain.at(filing), max_reach)
   for case, visit in family.visits {
-    invariant if index >= 0 {
+    invariant if is_sound { @leads.builds_on(old @leads, @links) }
+    invariant if is_sound {
       every each, _ in family.visits { _rest.has(each) or @is_sent_to_read(each, filing, index) }
     }
 
@@ -163,13 +169,26 @@ pub fn Broker.equate(edit self, first: Document, second: Document) {
   })
 
   claim if succeeds { @equivalents.joins_only(old @equivalents, first, second) }
-  claim if succeeds and (old self).is_valid() { @keeps_needed_notices(old self) }
+  claim if succeeds and (old self).is_valid() {
+    @equivalents.sets_only(old @equivalents, first, second, first != second)
+  }
+
+  claim @holdings.has_same_citations(old @holdings)
+  claim if succeeds and (old self).is_valid() {
+    @keeps_needed_notices(old self) and @has_same_acknowledged(old self)
+  }
+
   claim if succeeds { @keeps_promises(old self) }
   claim if succeeds { @keeps_covering(old self) }
 
   were_same = @equivalents.are_same(first, second)
   @equivalents.declare(first, second)
+  spec joined = self
   if not were_same { @withdraw(@notices_superseded(@equivalents.group(first))) }
+  proof if (old self).is_valid() {
+    one_of_each_group_stays(old self, joined, self, first, second)
+    if (old self).misses_nothing() { covering_new_debts_misses_nothing(old self, self) }
+  }
 }
 
 // The notices about a document in the group, whose case has had another of the group first.
@@ -210,7 +229,7 @@ pub fn Broker.subscribe(edit self, clerk: Clerk, case: Filing, reach: Reach) {
   }
 
   @leads.add(@links, clerk, Lead { chain: Chain.at(case), task: :explore })
-  proof if (old self).misses_nothing() {
+  proof if (old self).is_valid() and (old self).misses_nothing() {
     subscription_misses_nothing(old self, self, clerk, case, reach)
   }
 }
@@ -234,17 +253,38 @@ pub fn Broker.close(edit self, clerk: Clerk, case: Filing) {
   })
 
   claim if succeeds { @cases.sets_only(old @cases, case, :closed) }
-  claim if succeeds { @keeps_needed_notices(old self) }
+  claim @holdings.has_same_citations(old @holdings)
+  claim if succeeds and (old self).is_valid() {
+    @keeps_needed_notices(old self) and @has_same_acknowledged(old self)
+  }
+
   claim if succeeds { @keeps_promises(old self) }
   claim if succeeds { @keeps_covering(old self) }
 
   @cases.set_status(clerk, case, :closed)
   @withdraw(@mailboxes.for_case(case).map(row => row.0))
+  proof if (old self).is_valid() and (old self).misses_nothing() {
+    prove @loses_nothing(old self)
+    covering_new_debts_misses_nothing(old self, self)
+  }
 }
 
 // A withdrawn notice may never have arrived, so its case no longer counts as told.
 fn Broker.withdraw(edit self, keys: [NoticeKey]) {
-  for key in keys {
+  claim identical(self, Broker { ..old self, holdings: @holdings, mailboxes: @mailboxes })
+  claim @mailboxes.removes_only(old @mailboxes, keys)
+  claim @has_forgotten(old self, keys)
+  claim if (old self).is_valid() { @is_valid() }
+  claim if (old @holdings).lists_every_citation() { @holdings.lists_every_citation() }
+  claim if (old @holdings).is_ordered() { @holdings.is_ordered() }
+  claim if (old self).counts_each_notice() {
+    @counts_each_notice() and @has_same_acknowledged(old self)
+  }
+
+  for at, key in keys {
+    invariant identical(self, Broker { ..old self, holdings: @holdings })
+    invariant @has_forgotten(old self, keys[..at])
+
     notice = @mailboxes.notice(key) else panic("only a waiting notice can be withdrawn")
     @holdings.remove_told(notice.chain.start(), notice.document)
   }
@@ -329,23 +369,23 @@ fn Broker.follow_first_lead(edit self, clerk: Clerk, max_steps: Int) -> Int? {
   spec others = @leads
   steps = @follow(clerk, lead, max_steps)
   proof if (old self).is_valid() and (old self).misses_nothing() {
-    following_misses_nothing(old self, others, self, key_of(clerk, lead.chain), lead.task)
+    following_misses_nothing(old self, others, self, key_of(clerk, lead.chain))
   }
 
   steps + 1
 }
 
 fn Broker.follow(edit self, clerk: Clerk, lead: Lead, max_steps: Int) -> Int {
-  claim result >= 0 and @leads.left_to_explore() == (old @leads).left_to_explore()
+  claim result >= 0 and @leads.left_to_explore() <= (old @leads).left_to_explore()
   claim if lead.task is :read(_) and (old self).may_read(clerk, max_steps) {
     @reads_less(old @leads, lead.task)
   }
 
   claim @only_delivers(old self)
-  claim if (old self).is_valid() and @links.is_real(lead.chain) and lead.task.is_valid() {
+  claim if (old self).is_valid() and lead.task.is_valid() {
     @is_valid()
-      and @leads.builds_on(old @leads)
-      and @has_followed(key_of(clerk, lead.chain), lead.task)
+      and @leads.builds_on(old @leads, @links)
+      and (@has_followed(key_of(clerk, lead.chain), lead.task) or not @links.is_real(lead.chain))
   }
 
   // Since the lead was added, its case may have closed, changed hands or narrowed its reach.
@@ -360,21 +400,20 @@ fn Broker.follow(edit self, clerk: Clerk, lead: Lead, max_steps: Int) -> Int {
 
 // Leaves a lead to each relative that has citations, and returns how many filings it visited.
 fn Broker.explore(edit self, clerk: Clerk, start: Chain, reach: Reach) -> Int {
-  claim result >= 0 and @leads.left_to_explore() == (old @leads).left_to_explore()
+  claim result >= 0 and @leads.left_to_explore() <= (old @leads).left_to_explore()
   claim identical(self, Broker { ..old self, leads: @leads })
-  claim if @links.is_real(start) and (old @leads).are_real(@links) { @leads.are_real(@links) }
-  claim @leads.builds_on(old @leads)
+  claim if @links.is_real(start) { @leads.builds_on(old @leads, @links) }
   claim if @is_in_reach(clerk, start)
       and @cases.subscription(start.start())?.reach == reach
-      and @holdings.lists_only_citations()
       and @holdings.lists_every_citation() {
     @has_followed(key_of(clerk, start), :explore)
   }
 
   family = @links.walk(start, reach)
   for relative, _ in family.visits {
-    invariant every each, _ in family.visits {
-      _rest.has(each) or @is_sent_to_visit(clerk, family, each)
+    invariant if @links.is_real(start) { @leads.builds_on(old @leads, @links) }
+    invariant if @links.is_real(start) {
+      every each, _ in family.visits { _rest.has(each) or @is_sent_to_visit(clerk, family, each) }
     }
 
     if relative != start.start() and @holdings.citation_count(relative) > 0 {
@@ -384,7 +423,6 @@ fn Broker.explore(edit self, clerk: Clerk, start: Chain, reach: Reach) -> Int {
 
   proof if @is_in_reach(clerk, start)
       and @cases.subscription(start.start())?.reach == reach
-      and @holdings.lists_only_citations()
       and @holdings.lists_every_citation() {
     walk_follows_lead(self, clerk, family, reach)
   }
@@ -395,12 +433,12 @@ fn Broker.explore(edit self, clerk: Clerk, start: Chain, reach: Reach) -> Int {
 // Returns how many it read. If it has to stop early, it leaves a lead to the rest.
 fn Broker.read_citations(edit self, clerk: Clerk, chain: Chain, first: Int, max_steps: Int) -> Int {
   spec is_sound = (old self).is_valid() and (old self).is_in_reach(clerk, chain) and first >= 0
-  claim result >= 0 and @leads.left_to_explore() == (old @leads).left_to_explore()
+  claim result >= 0 and @leads.left_to_explore() <= (old @leads).left_to_explore()
   claim if (old self).may_read(clerk, max_steps) { @reads_less(old @leads, :read(first)) }
   claim @only_delivers(old self)
   claim if is_sound {
     @is_valid()
-      and @leads.builds_on(old @leads)
+      and @leads.builds_on(old @leads, @links)
       and @has_followed(key_of(clerk, chain), :read(first))
   }
 
@@ -412,7 +450,7 @@ fn Broker.read_citations(edit self, clerk: Clerk, chain: Chain, first: Int, max_
 
     if index - first >= max_steps or not @mailboxes.has_room(clerk) {
       @leads.add(@links, clerk, Lead { chain, task: :read(index) })
-      prove if is_sound { @leads.are_real(@links) and @is_valid() }
+      prove if is_sound { @is_valid() }
       break
     }
 
@@ -427,21 +465,18 @@ fn Broker.read_citations(edit self, clerk: Clerk, chain: Chain, first: Int, max_
 fn Broker.tell_if_new(edit self, clerk: Clerk, chain: Chain, document: Document) {
   claim identical(self, Broker { ..old self, holdings: @holdings, mailboxes: @mailboxes })
   claim @only_delivers(old self)
-  claim not @lacks(chain.start(), document)
+  claim if @holdings.is_cited(chain.end(), document) { not @lacks(chain.start(), document) }
 
-  // The case is told exactly when it lacks the document.
+  // The case is told exactly when it lacks the document, and the citation stands.
   spec key = (clerk, (old @mailboxes).last_number(clerk) + 1)
-  claim if (old self).lacks(chain.start(), document) {
+  claim if (old self).lacks(chain.start(), document)
+      and (old @holdings).is_cited(chain.end(), document) {
     @mailboxes.notice(key) == Notice { document, chain }
   } else {
     identical(self, old self)
   }
 
-  claim if (old self).is_valid()
-      and (old self).is_in_reach(clerk, chain)
-      and (old @holdings).is_cited(chain.end(), document) {
-    @is_valid()
-  }
+  claim if (old self).is_valid() and (old self).is_in_reach(clerk, chain) { @is_valid() }
 
   if @holdings.has_any(chain.start(), @equivalents.group(document)) { return }
   if not @holdings.is_cited(chain.end(), document) { return }  // It was taken back.

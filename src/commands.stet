@@ -19,11 +19,13 @@ pub fn run(edit state: Broker, clerk: Clerk, command: Command) -> Outcome {
   }
 
   claim if succeeds and (old state).is_valid() { state.records_only(old state, clerk, command) }
+  claim if succeeds and (old state).is_valid() { state.is_outcome(old state, command, result) }
 
   // Only news adds to the saved work, so no amount of repeating can hold a notice back.
   claim if succeeds and not (old state).is_news(clerk, command) { state.has_same_work(old state) }
 
-  // No command makes a notice count as sent.
+  // No command makes a notice, or makes one count as sent.
+  claim if succeeds { (old state).mailboxes.has_all_of(state.mailboxes) }
   claim if succeeds { state.mailboxes.has_same_marks((old state).mailboxes) }
 
   // Only its own clerk's acknowledgment ends a notice that's needed.
@@ -31,8 +33,12 @@ pub fn run(edit state: Broker, clerk: Clerk, command: Command) -> Outcome {
     if command is :acknowledge(number) {
       state.mailboxes.acknowledges_only((old state).mailboxes, clerk, number)
     } else {
-      state.keeps_needed_notices(old state)
+      state.keeps_needed_notices(old state) and state.has_same_acknowledged(old state)
     }
+  }
+
+  claim if succeeds and (old state).is_valid() and command is :correct(correction) {
+    state.withdraws_only(old state, correction)
   }
 
   match command {

@@ -2,31 +2,43 @@
 // runs.
 part of broker
 
-// A filing's citation, by its index, and a subscription that may have to hear of it.
-pub data Debt { clerk: Clerk, case: Filing, reach: Reach, filing: Filing, index: Int }
+// A filing's citation, and a subscription that may have to hear of it.
+pub data Debt { clerk: Clerk, case: Filing, reach: Reach, filing: Filing, document: Document }
 
 // Whether the citation is within the reach of an open case that has it under no number.
 spec fn Broker.owes(self, debt: Debt) -> Bool {
   @cases.status(debt.case) == :subscribed(Subscription { clerk: debt.clerk, reach: debt.reach })
     and @links.distance(debt.case, debt.filing) <= debt.reach
-    and @holdings.citation(debt.filing, debt.index) is some(document)
-    and @lacks(debt.case, document)
+    and @holdings.is_cited(debt.filing, debt.document)
+    and @lacks(debt.case, debt.document)
 }
 
-// Whether a lead with this key and task would come to the citation. One that explores never turns
-// back through its own chain, so it can only be counted on along a shortest chain.
-spec fn leads_to(links: Links, key: LeadKey, task: Task, debt: Debt) -> Bool {
+// Whether the filing's citation at this index stands, and is of the document or an equivalent.
+spec fn Broker.lists(self, filing: Filing, index: Int, document: Document) -> Bool {
+  @holdings.citation(filing, index) is some(listed)
+    and @holdings.is_cited(filing, listed)
+    and @equivalents.are_same(listed, document)
+}
+
+spec fn Broker.lists_from(self, filing: Filing, first: Int, document: Document) -> Bool {
+  any index: Int { first <= index and @lists(filing, index, document) }
+}
+
+// Whether a lead with this key and task would come to the citation, or to another that's as good.
+// One that explores never turns back through its own chain, so it can only be counted on along a
+// shortest chain.
+spec fn Broker.leads_to(self, key: LeadKey, task: Task, debt: Debt) -> Bool {
   (clerk, case, length, end) = key
   clerk == debt.clerk and case == debt.case and length <= debt.reach and match task {
-    :read(first) => end == debt.filing and first <= debt.index
-    :explore => end == debt.filing
-      or length + links.distance(end, debt.filing) <= links.distance(case, debt.filing)
+    :read(first) => @lists_from(end, first, debt.document)
+    :explore => @lists_from(end, 0, debt.document)
+      or length + @links.distance(end, debt.filing) <= @links.distance(case, debt.filing)
   }
 }
 
 spec fn Broker.covers(self, debt: Debt) -> Bool {
   any key: LeadKey {
-    @leads.task(key) is some(task) and leads_to(@links, key, task, debt)
+    @leads.task(@links, key) is some(task) and @leads_to(key, task, debt)
   }
 }
 
@@ -50,41 +62,61 @@ pub proof fn no_citation_is_missed(state: Broker, clerk: Clerk, chain: Chain, do
   claim state.leads.has_any_for(clerk) or state.truly_has(chain.start(), document)
 
   links.no_chain_is_shorter(state.links, chain, chain.length())
-  if state.lacks(chain.start(), document) {
-    prove every index: Int, reach: Reach {
-      if state.holdings.citation(chain.end(), index) == document
-          and state.cases.subscription(chain.start())?.reach == reach {
-        state.leads.has_any_for(clerk)
-      }
-    } by {
-      prove state.owes(Debt { clerk, case: chain.start(), reach, filing: chain.end(), index })
+  prove every reach: Reach {
+    if state.lacks(chain.start(), document)
+        and state.cases.subscription(chain.start())?.reach == reach {
+      state.leads.has_any_for(clerk)
     }
-  } else {
-    prove every other: Document {
-      if state.equivalents.are_same(other, document)
-          and state.holdings.get(chain.start(), other) is not none {
-        state.truly_has(chain.start(), document)
-      }
-    } by {
-      one_of_a_group_came_first(state, chain.start(), other)
-    }
+  } by {
+    prove state.owes(Debt { clerk, case: chain.start(), reach, filing: chain.end(), document })
+  }
+}
+
+// Whether each citation of the document or an equivalent still stands, in the same place.
+spec fn Broker.keeps_listing(self, before: Broker, document: Document) -> Bool {
+  every filing: Filing, index: Int {
+    if before.lists(filing, index, document) { @lists(filing, index, document) }
   }
 }
 
 // A debt stays covered as leads are added, and as links are if its citation comes no closer.
 proof fn stays_covered(before: Broker, after: Broker, debt: Debt) {
-  require before.covers(debt), after.leads.builds_on(before.leads)
-  require after.links.has_all_of(before.links)
+  require before.covers(debt), before.leads.are_filed()
+  require after.leads.builds_on(before.leads, after.links)
+  require after.links.has_all_of(before.links), after.keeps_listing(before, debt.document)
   require after.links.distance(debt.case, debt.filing)
     >= before.links.distance(debt.case, debt.filing)
   claim after.covers(debt)
 
-  prove every key: LeadKey {
-    if before.leads.task(key) is some(task) and leads_to(before.links, key, task, debt) {
+  prove every key: LeadKey, task: Task {
+    if before.leads.task(before.links, key) == task and before.leads_to(key, task, debt) {
       after.covers(debt)
     }
   } by {
     links.new_link_lengthens_nothing(before.links, after.links, key.3, debt.filing)
+    prove before.leads.task(after.links, key) == task
+    prove after.leads.has(after.links, key, task)
+    prove after.leads_to(key, task, debt)
+  }
+}
+
+// A change that leaves the links alone only has to cover the debts that are new, or whose document
+// has lost a citation.
+proof fn covering_new_debts_misses_nothing(before: Broker, after: Broker) {
+  require before.misses_nothing(), before.leads.are_filed(), identical(after.links, before.links)
+  require after.leads.builds_on(before.leads, after.links)
+  require every debt: Debt {
+    if after.owes(debt) {
+      after.covers(debt) or (before.owes(debt) and after.keeps_listing(before, debt.document))
+    }
+  }
+
+  claim after.misses_nothing()
+
+  prove every debt: Debt {
+    if after.owes(debt) { after.covers(debt) }
+  } by {
+    if not after.covers(debt) { stays_covered(before, after, debt) }
   }
 }
 
@@ -97,21 +129,33 @@ proof fn subscription_misses_nothing(
   case: Filing,
   reach: Reach,
 ) {
-  require before.misses_nothing(), after.leads.builds_on(before.leads)
+  require before.misses_nothing(), before.leads.are_filed()
+  require after.leads.builds_on(before.leads, after.links)
   require identical(after, Broker { ..before, cases: after.cases, leads: after.leads })
   require after.cases.sets_only(before.cases, case, :subscribed(Subscription { clerk, reach }))
-  require after.leads.has((clerk, case, 0, case), :explore)
+  require after.leads.has(after.links, (clerk, case, 0, case), :explore)
   claim after.misses_nothing()
 
   // Every shortest chain begins at the case itself, so this one lead covers all that it's owed.
   prove every debt: Debt {
     if debt.case == case and after.owes(debt) {
-      leads_to(after.links, (clerk, case, 0, case), :explore, debt)
+      after.leads_to((clerk, case, 0, case), :explore, debt)
     }
   }
+
+  covering_new_debts_misses_nothing(before, after)
 }
 
 // ## A new citation
+
+// Whether each case that isn't closed still has all that it had, under some number.
+spec fn Broker.loses_nothing(self, before: Broker) -> Bool {
+  every case: Filing, document: Document {
+    if @cases.status(case) is not :closed and @lacks(case, document) {
+      before.lacks(case, document)
+    }
+  }
+}
 
 // Whether the case, if the filing is in its reach, has a lead to read it from this index on.
 spec fn Broker.is_sent_to_read(self, case: Filing, filing: Filing, index: Int) -> Bool {
@@ -119,35 +163,43 @@ spec fn Broker.is_sent_to_read(self, case: Filing, filing: Filing, index: Int) -
   if case != filing
       and @cases.status(case) is :subscribed(subscription)
       and length <= subscription.reach {
-    @leads.has((subscription.clerk, case, length, filing), :read(index))
+    @leads.has(@links, (subscription.clerk, case, length, filing), :read(index))
   } else {
     true
   }
 }
 
-proof fn citation_misses_nothing(before: Broker, after: Broker, filing: Filing, index: Int) {
-  require before.misses_nothing(), before.links.is_symmetric()
+proof fn citation_misses_nothing(
+  before: Broker,
+  after: Broker,
+  filing: Filing,
+  index: Int,
+  document: Document,
+) {
+  require before.misses_nothing(), before.links.is_symmetric(), before.leads.are_filed()
   require identical(after.links, before.links), identical(after.cases, before.cases)
-  require identical(after.equivalents, before.equivalents),
-    after.holdings.builds_on(before.holdings)
-  require after.holdings.citation(filing, index) is some(document)
-    and after.holdings.is_cited(filing, document)
+  require identical(after.equivalents, before.equivalents), after.loses_nothing(before)
+  require index >= 0, after.holdings.citation(filing, index) == document
+  require after.holdings.sets_only(before.holdings, filing, document, true)
   require every other: Filing, at: Int {
-    (other, at) == (filing, index)
-      or after.holdings.citation(other, at) == before.holdings.citation(other, at)
+    if before.holdings.citation(other, at) is some(listed) {
+      after.holdings.citation(other, at) == listed
+    }
   }
 
-  require after.leads.builds_on(before.leads)
+  require after.leads.builds_on(before.leads, after.links)
   require every case: Filing { after.is_sent_to_read(case, filing, index) }
   claim after.misses_nothing()
 
   prove every debt: Debt {
     if after.owes(debt) { after.covers(debt) }
   } by {
-    if (debt.filing, debt.index) == (filing, index) {
+    if (debt.filing, debt.document) == (filing, document) {
       links.way_back_is_no_longer(after.links, debt.case, filing)
+      prove after.lists(filing, index, document)
     } else {
       // Any other citation keeps the lead that it had.
+      prove before.owes(debt)
       stays_covered(before, after, debt)
     }
   }
@@ -161,7 +213,7 @@ spec fn Broker.is_sent_across(self, near_side: Walk, far_side: Walk, case: Filin
       and not (far_side.visits.get(case) is some(known) and known.length <= visit.length + 1)
       and @cases.status(case) is :subscribed(subscription)
       and visit.length + 1 <= subscription.reach {
-    @leads.has((subscription.clerk, case, visit.length + 1, far_side.start.end()), :explore)
+    @leads.has(@links, (subscription.clerk, case, visit.length + 1, far_side.start.end()), :explore)
   } else {
     true
   }
@@ -174,7 +226,7 @@ spec fn Broker.explores_across(self, earlier: Links, near: Filing, far: Filing) 
     if @cases.status(case) is :subscribed(subscription)
         and length <= subscription.reach
         and length < earlier.distance(case, far) {
-      @leads.has((subscription.clerk, case, length, far), :explore)
+      @leads.has(@links, (subscription.clerk, case, length, far), :explore)
     }
   }
 }
@@ -192,7 +244,8 @@ proof fn walks_lead_across(
   require earlier.is_symmetric(), near_side.start.length() == 0, far_side.start.length() == 0
   require near_side.finds_shortest(earlier, max_reach), far_side.finds_shortest(earlier, max_reach)
   require every case, _ in near_side.visits { sent.is_sent_across(near_side, far_side, case) }
-  require identical(after.cases, sent.cases), after.leads.builds_on(sent.leads)
+  require identical(after.cases, sent.cases), identical(after.links, sent.links)
+  require after.leads.builds_on(sent.leads, after.links)
 
   claim after.explores_across(earlier, near, far)
 
@@ -207,7 +260,8 @@ proof fn walks_lead_across(
 // A citation that came closer did so across the new link, where a new lead explores. Any other
 // keeps the lead that it had.
 proof fn link_misses_nothing(before: Broker, after: Broker, first: Filing, second: Filing) {
-  require before.misses_nothing(), after.leads.builds_on(before.leads)
+  require before.misses_nothing(), before.leads.are_filed()
+  require after.leads.builds_on(before.leads, after.links)
   require identical(after, Broker { ..before, links: after.links, leads: after.leads })
   require after.links.adds_only(before.links, first, second)
   require after.explores_across(before.links, first, second)
@@ -233,14 +287,15 @@ proof fn link_misses_nothing(before: Broker, after: Broker, first: Filing, secon
 // Whether all that the lead would have come to is either delivered, or covered by other leads.
 spec fn Broker.has_followed(self, key: LeadKey, task: Task) -> Bool {
   every debt: Debt {
-    if @owes(debt) and leads_to(@links, key, task, debt) { @covers(debt) }
+    if @owes(debt) and @leads_to(key, task, debt) { @covers(debt) }
   }
 }
 
 // Whether the chain's case has each citation of its end that has an index in this range.
 spec fn Broker.has_read(self, chain: Chain, first: Int, end: Int) -> Bool {
   every index in first..end {
-    if @holdings.citation(chain.end(), index) is some(document) {
+    if @holdings.citation(chain.end(), index) is some(document)
+        and @holdings.is_cited(chain.end(), document) {
       not @lacks(chain.start(), document)
     }
   }
@@ -250,39 +305,43 @@ spec fn Broker.is_sent_to_visit(self, clerk: Clerk, walk: Walk, relative: Filing
   if walk.visits.get(relative) is some(visit)
       and relative != walk.start.start()
       and @holdings.listed_count(relative) > 0 {
-    @leads.has((clerk, walk.start.start(), visit.length, relative), :read(0))
+    @leads.has(@links, (clerk, walk.start.start(), visit.length, relative), :read(0))
   } else {
     true
   }
 }
 
 proof fn walk_follows_lead(state: Broker, clerk: Clerk, walk: Walk, reach: Reach) {
-  require state.holdings.lists_only_citations(), state.holdings.lists_every_citation()
+  require state.holdings.lists_every_citation()
   require state.cases.subscription(walk.start.start())?.reach == reach
   require walk.finds_shortest(state.links, reach)
   require every relative, _ in walk.visits { state.is_sent_to_visit(clerk, walk, relative) }
   claim state.has_followed(key_of(clerk, walk.start), :explore)
 
   prove every debt: Debt {
-    if state.owes(debt) and leads_to(state.links, key_of(clerk, walk.start), :explore, debt) {
+    if state.owes(debt) and state.leads_to(key_of(clerk, walk.start), :explore, debt) {
       state.covers(debt)
     }
   } by {
-    prove debt.filing != debt.case
-    prove state.is_sent_to_visit(clerk, walk, debt.filing)
+    if state.lists_from(walk.start.end(), 0, debt.document) {
+      prove walk.start.end() != debt.case
+      prove state.is_sent_to_visit(clerk, walk, walk.start.end())
+    } else {
+      prove debt.filing != debt.case
+      prove state.lists_from(debt.filing, 0, debt.document)
+      prove state.is_sent_to_visit(clerk, walk, debt.filing)
+    }
   }
 }
 
-proof fn following_misses_nothing(
-  before: Broker,
-  others: Leads,
-  after: Broker,
-  taken: LeadKey,
-  task: Task,
-) {
-  require before.misses_nothing(), after.only_delivers(before), before.leads.task(taken) == task
-  require every key: LeadKey { key == taken or others.task(key) == before.leads.task(key) }
-  require after.leads.builds_on(others), after.has_followed(taken, task)
+proof fn following_misses_nothing(before: Broker, others: Leads, after: Broker, taken: LeadKey) {
+  require before.misses_nothing(), after.only_delivers(before), others.are_filed()
+  require every key: LeadKey { key == taken or others.lead(key) == before.leads.lead(key) }
+  require after.leads.builds_on(others, after.links)
+  require if before.leads.task(before.links, taken) is some(task) {
+    after.has_followed(taken, task)
+  }
+
   claim after.misses_nothing()
 
   unfold after.only_delivers(before)
@@ -290,22 +349,122 @@ proof fn following_misses_nothing(
     if after.owes(debt) { after.covers(debt) }
   } by {
     prove before.owes(debt)
-    if not leads_to(before.links, taken, task, debt) {
+    prove after.keeps_listing(before, debt.document)
+    if before.leads.task(before.links, taken) is some(task) and before.leads_to(taken, task, debt) {
+      prove after.leads_to(taken, task, debt)
+    } else {
       stays_covered(Broker { ..before, leads: others }, after, debt)
     }
   }
 }
 
+// ## A link that's taken back
+
+// Whether the case's clerk has a lead that explores from the case itself, and so covers all of its
+// debts.
+spec fn Broker.starts_over(self, case: Filing) -> Bool {
+  if @cases.subscription(case) is some(subscription) {
+    @leads.has(@links, (subscription.clerk, case, 0, case), :explore)
+  }
+}
+
+spec fn Broker.has_leads_from(self, case: Filing) -> Bool {
+  any key: LeadKey {
+    key.1 == case and @cases.subscription(case)?.clerk == key.0 and @leads.lead(key) is not none
+  }
+}
+
+// Whether the walk came to a subscribed case within its reach.
+spec fn Broker.is_near(self, around: Walk, case: Filing) -> Bool {
+  around.visits.get(case) is some(visit) and @cases.clerk_within(case, visit.length) is not none
+}
+
+// A case that doesn't start over has lost no notice, so it's owed nothing new. If it's owed
+// anything it has leads, so the link was out of its reach, and they're as good as they were.
+proof fn unlinking_misses_nothing(
+  before: Broker,
+  after: Broker,
+  around: Walk,
+  first: Filing,
+  second: Filing,
+) {
+  require before.misses_nothing(), before.links.is_symmetric(), before.leads.are_filed()
+  require around.start == Chain.at(first), around.finds_shortest(before.links, max_reach)
+  require before.links.adds_only(after.links, first, second)
+  require identical(after.cases, before.cases), identical(after.equivalents, before.equivalents)
+  require after.holdings.has_same_citations(before.holdings)
+  require after.leads.builds_on(before.leads, after.links)
+  require every case: Filing {
+    if before.is_near(around, case) and before.has_leads_from(case) { after.starts_over(case) }
+  }
+
+  require every case: Filing, document: Document {
+    after.starts_over(case)
+      or after.holdings.get(case, document) == before.holdings.get(case, document)
+  }
+
+  claim after.misses_nothing()
+
+  prove every debt: Debt {
+    if after.owes(debt) { after.covers(debt) }
+  } by {
+    if after.starts_over(debt.case) {
+      prove after.leads_to((debt.clerk, debt.case, 0, debt.case), :explore, debt)
+    } else {
+      links.new_link_lengthens_nothing(after.links, before.links, debt.case, debt.filing)
+      links.way_back_is_no_longer(before.links, debt.case, first)
+      prove before.owes(debt)
+      prove after.keeps_listing(before, debt.document)
+      prove every key: LeadKey, lead: Lead {
+        if before.leads.lead(key) == lead
+            and before.links.is_real(lead.chain)
+            and before.leads_to(key, lead.task, debt) {
+          after.covers(debt)
+        }
+      } by {
+        prove before.has_leads_from(debt.case)
+        links.distant_link_is_not_missed(
+          before.links, after.links, first, second, lead.chain, debt.reach,
+        )
+        prove after.leads.has(after.links, key, lead.task)
+        prove after.leads_to(key, lead.task, debt)
+      }
+    }
+  }
+}
+
+// ## A citation or a declaration that's taken back
+
+spec fn Broker.covers_all_of(self, document: Document) -> Bool {
+  every debt: Debt {
+    if @owes(debt) and @equivalents.are_same(debt.document, document) { @covers(debt) }
+  }
+}
+
+// Whether the case, if it's subscribed, in reach and lacks the document, has a lead to a citation
+// of it.
+spec fn Broker.is_sent_to_find(self, case: Filing, length: Int, document: Document) -> Bool {
+  if @cases.clerk_within(case, length) is some(clerk) and @lacks(case, document) {
+    any end: Filing, index: Int {
+      index >= 0
+        and @lists(end, index, document)
+        and @leads.has(@links, (clerk, case, length, end), :read(index))
+    }
+  } else {
+    true
+  }
+}
+
 // ## Why the leads run out
 
-// Whether there's less to explore, or else as much to explore and less to read.
+// Whether there's less to explore, or else no more to explore and less to read.
 spec fn Broker.has_less_work(self, before: Leads) -> Bool {
   @leads.left_to_explore() < before.left_to_explore() or @reads_less(before, none)
 }
 
-// Whether there's as much to explore, and less to read than `before` had along with this task.
+// Whether there's no more to explore, and less to read than `before` had along with this task.
 spec fn Broker.reads_less(self, before: Leads, task: Task?) -> Bool {
-  @leads.left_to_explore() == before.left_to_explore() and every most: Size {
+  @leads.left_to_explore() <= before.left_to_explore() and every most: Size {
     if @holdings.lists_at_most(most) {
       @leads.left_to_read(most) < before.left_to_read(most) + (task?.reads(most) else 0)
     }

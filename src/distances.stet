@@ -221,3 +221,37 @@ pub proof fn closer_only_by_shortcut(
     }
   }
 }
+
+// ## A link that's taken back
+
+// A link that's out of a case's reach matters to no chain that's within it.
+pub proof fn distant_link_is_not_missed(
+  before: Links,
+  after: Links,
+  first: Filing,
+  second: Filing,
+  chain: Chain,
+  reach: Reach,
+) {
+  require before.adds_only(after, first, second), before.is_real(chain)
+  require chain.length() <= reach < before.distance(chain.start(), first)
+  claim not chain.uses_link(first, second) and after.is_real(chain)
+  claim every to: Filing {
+    if chain.length() + before.distance(chain.end(), to) <= reach {
+      after.distance(chain.end(), to) <= before.distance(chain.end(), to)
+    }
+  } by {
+    if after.distance(chain.end(), to) > before.distance(chain.end(), to) {
+      closer_only_by_shortcut(after, before, first, second, chain.end(), to)
+      new_link_lengthens_nothing(after, before, chain.end(), first)
+      new_link_lengthens_nothing(after, before, chain.end(), second)
+      link_adds_at_most_one(before, chain.end(), second, first)
+      triangle(before, chain.start(), chain.end(), first)
+      no_chain_is_shorter(before, chain, chain.length())
+    }
+  }
+
+  prove every i in 0..chain.filings.size { chain.filings[i] != first } by {
+    no_chain_is_shorter(before, chain, i)
+  }
+}

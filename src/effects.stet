@@ -4,18 +4,20 @@ part of broker
 
 // Whether the command's fact was recorded, and every other is as it was.
 pub spec fn Broker.records_only(self, before: Broker, clerk: Clerk, command: Command) -> Bool {
+  if command is :correct(correction) { return @takes_back_only(before, correction) }
   has_links = match command {
     :link(first, second) => @links.adds_only(before.links, first, second)
     else => identical(@links, before.links)
   }
 
   has_holdings = match command {
-    :cite(filing, document) => @holdings.cites_only(before.holdings, filing, document)
-    else => identical(@holdings, before.holdings)
+    :cite(filing, document) => @holdings.sets_only(before.holdings, filing, document, true)
+    else => @holdings.has_same_citations(before.holdings)
   }
 
   has_equivalents = match command {
     :same(first, second) => @equivalents.joins_only(before.equivalents, first, second)
+      and @equivalents.sets_only(before.equivalents, first, second, first != second)
     else => identical(@equivalents, before.equivalents)
   }
 
@@ -30,13 +32,103 @@ pub spec fn Broker.records_only(self, before: Broker, clerk: Clerk, command: Com
   has_links and has_holdings and has_equivalents and has_cases
 }
 
-// Whether the command tells the broker of a link, a citation or a subscription that it didn't have.
-// Nothing else can leave a case owed more than it was.
+// Whether the correction's fact is gone, and every other is as it was.
+pub spec fn Broker.takes_back_only(self, before: Broker, correction: Correction) -> Bool {
+  has_links = match correction {
+    :unlink(first, second) => @links.removes_only(before.links, first, second)
+    else => identical(@links, before.links)
+  }
+
+  has_holdings = match correction {
+    :uncite(filing, document) => @holdings.sets_only(before.holdings, filing, document, false)
+    else => @holdings.has_same_citations(before.holdings)
+  }
+
+  has_equivalents = match correction {
+    :unsame(first, second) => @equivalents.sets_only(before.equivalents, first, second, false)
+    else => identical(@equivalents, before.equivalents)
+  }
+
+  has_cases = match correction {
+    :reopen(case) if before.cases.status(case) is :closed =>
+      @cases.sets_only(before.cases, case, :unassigned)
+    else => identical(@cases, before.cases)
+  }
+
+  has_links and has_holdings and has_equivalents and has_cases
+}
+
+spec fn relies_on(notice: Notice, correction: Correction) -> Bool {
+  match correction {
+    :unlink(first, second) => notice.chain.uses_link(first, second)
+    :uncite(filing, document) => notice.chain.end() == filing and notice.document == document
+    :unsame(_, _) | :reopen(_) => false
+  }
+}
+
+// Whether the notices that relied on the correction's fact are gone, and every other is as it was.
+pub spec fn Broker.withdraws_only(self, before: Broker, correction: Correction) -> Bool {
+  every key: NoticeKey {
+    @mailboxes.notice(key)
+      == if before.mailboxes.notice(key) is some(notice) and relies_on(notice, correction) {
+        none
+      } else {
+        before.mailboxes.notice(key)
+      }
+  }
+}
+
+// Whether the correction has anything to take back.
+spec fn Broker.has_fact_of(self, correction: Correction) -> Bool {
+  match correction {
+    :unlink(first, second) => @links.has(first, second)
+    :uncite(filing, document) => @holdings.is_cited(filing, document)
+    :unsame(first, second) => @equivalents.is_declared(first, second)
+    :reopen(case) => @cases.status(case) is :closed
+  }
+}
+
+pub spec fn Broker.is_outcome(self, before: Broker, command: Command, outcome: Outcome) -> Bool {
+  match command {
+    :correct(:unsame(first, second)) if first != second and @equivalents.are_same(first, second) =>
+      outcome is :still_same(chain) and @equivalents.is_chain(chain, first, second)
+    :correct(correction) if not before.has_fact_of(correction) => outcome is :unchanged
+    else => outcome is :done
+  }
+}
+
+// All that a correction has to do, apart from leaving leads.
+spec fn Broker.is_corrected(
+  self,
+  before: Broker,
+  correction: Correction,
+  outcome: Outcome,
+) -> Bool {
+  before.mailboxes.has_all_of(@mailboxes)
+    and @mailboxes.counts_on_from(before.mailboxes)
+    and @mailboxes.has_same_marks(before.mailboxes)
+    and @is_upgraded == before.is_upgraded
+    and (before.has_fact_of(correction) or @has_same_work(before))
+    and (identical(@cases, before.cases) or @takes_back_only(before, correction))
+    and if before.is_valid() {
+      @is_valid()
+        and @takes_back_only(before, correction)
+        and @withdraws_only(before, correction)
+        and @has_same_acknowledged(before)
+        and @is_outcome(before, :correct(correction), outcome)
+    } else {
+      true
+    }
+}
+
+// Whether the command tells the broker of a link, a citation or a subscription that it didn't have,
+// or takes back a fact that it had. Nothing else can leave a case owed more than it was.
 pub spec fn Broker.is_news(self, clerk: Clerk, command: Command) -> Bool {
   match command {
     :link(first, second) => not @links.has(first, second)
     :cite(filing, document) => not @holdings.is_cited(filing, document)
     :subscribe(case, reach) => @cases.status(case) != :subscribed(Subscription { clerk, reach })
+    :correct(correction) => @has_fact_of(correction)
     else => false
   }
 }

@@ -1,4 +1,6 @@
 // Which documents are known to be the same publication under different numbers.
+part joining
+
 import server/store
 import ./numbers { Document }
 import ./refusal { Refusal }
@@ -83,13 +85,50 @@ pub fn Equivalents.is_declared(self, first: Document, second: Document) -> Bool 
   @declarations.has((first, second))
 }
 
+// Whether these are the declarations of `before`, except that this pair is or isn't one.
+pub spec fn Equivalents.sets_only(
+  self,
+  before: Equivalents,
+  first: Document,
+  second: Document,
+  stands: Bool,
+) -> Bool {
+  every a: Document, b: Document {
+    @is_declared(a, b)
+      == if (a, b) == (first, second) or (b, a) == (first, second) {
+        stands
+      } else {
+        before.is_declared(a, b)
+      }
+  }
+}
+
 // The pair is recorded even if they were equivalent already, so that it outlasts the other pairs.
 pub fn Equivalents.declare(edit self, first: Document, second: Document) {
+  claim if succeeds { @joins_only(old self, first, second) }
+  claim if succeeds and (old self).is_valid() {
+    @is_valid() and @sets_only(old self, first, second, first != second)
+  }
+
+  claim if (old self).are_same(first, second)
+      or (old self).have_at_most(first, second, max_group_size) {
+    succeeds
+  } else {
+    fails :too_many_equivalents
+  }
+
   @join(first, second)
   @record(first, second)
+  proof if (old self).is_valid() { declaring_keeps_valid(old self, self, first, second) }
 }
 
 fn Equivalents.record(edit self, first: Document, second: Document) {
+  claim identical(@members, old @members)
+  claim if (old self).is_symmetric() { @sets_only(old self, first, second, first != second) }
+  claim if (old self).is_valid() and @are_same(first, second) { @is_valid() } by {
+    declaring_keeps_valid(old self, self, first, second)
+  }
+
   if first == second or @is_declared(first, second) { return }
   @declarations.put((first, second), Declaration {})
   @declarations.put((second, first), Declaration {})
@@ -97,6 +136,8 @@ fn Equivalents.record(edit self, first: Document, second: Document) {
 
 // Merges the two documents' groups.
 fn Equivalents.join(edit self, first: Document, second: Document) {
+  claim identical(@declarations, old @declarations)
+  claim if succeeds and (old self).has_own_labels() { @has_own_labels() }
   claim if succeeds { @joins_only(old self, first, second) }
   claim if (old self).are_same(first, second)
       or (old self).have_at_most(first, second, max_group_size) {
@@ -130,23 +171,75 @@ fn Equivalents.join(edit self, first: Document, second: Document) {
 // Takes back a declaration, which splits the group in two unless others still join the pair.
 pub fn Equivalents.take_back(edit self, first: Document, second: Document) {
   require @is_declared(first, second)
+  claim @sets_only(old self, first, second, false)
+  claim if (old self).is_valid() { @is_valid() and @splits_only(old self, first, second) }
 
   @declarations.remove((first, second))
   @declarations.remove((second, first))
   with_first = @chains_from(first)
-  if with_first.has(second) { return }
-  for document in @group(first) {
-    @members.put(document, Member { label: if with_first.has(document) { first } else { second } })
+  spec unsplit = self
+  if not with_first.has(second) { @split(with_first.keys(), first, second) }
+  proof if (old self).is_valid() {
+    taking_back_keeps_valid(
+      old self,
+      unsplit,
+      self,
+      Side { documents: with_first.keys() },
+      first,
+      second,
+    )
+  }
+}
+
+// These documents of `first`'s group stay with it, and the rest go with `second`.
+fn Equivalents.split(edit self, staying: [Document], first: Document, second: Document) {
+  claim identical(@declarations, old @declarations)
+  claim @is_split(old self, staying, first, second)
+
+  group = @group(first)
+  for at, document in group {
+    invariant every each: Document {
+      @label(each)
+        == if not group[..at].has(each) {
+          (old self).label(each)
+        } else if staying.has(each) {
+          first
+        } else {
+          second
+        }
+    }
+
+    @members.put(document, Member { label: if staying.has(document) { first } else { second } })
   }
 }
 
 // A shortest chain of declarations to each document that they join to this one.
 pub fn Equivalents.chains_from(self, origin: Document) -> Map<Document, List<Document>> {
+  claim result.has(origin) and @has_only_chains(origin, result)
+  claim every document, _ in result { @is_followed(result, document) }
+  claim if @is_valid() {
+    every document: Document { result.has(document) == @are_same(origin, document) }
+  } by {
+    chains_find_group(self, origin, result)
+  }
+
   var chains = Map<Document, List<Document>>(), waiting = Deque<Document>()
   chains[origin] = [origin]
   waiting.push_back(origin)
   while waiting.pop_front() is some(document) {
-    for other in @declared_with(document) {
+    invariant chains.has(origin) and @has_only_chains(origin, chains)
+    invariant every each in waiting.items() { chains.has(each) }
+    invariant every each, _ in chains { waiting.items().has(each) or @is_followed(chains, each) }
+
+    others = @declared_with(document)
+    for at, other in others {
+      invariant chains.has(origin) and chains.has(document) and @has_only_chains(origin, chains)
+      invariant every each in waiting.items() { chains.has(each) }
+      invariant every done in others[..at] { chains.has(done) }
+      invariant every each, _ in chains {
+        each == document or waiting.items().has(each) or @is_followed(chains, each)
+      }
+
       if chains.has(other) { continue }
       chains[other] = chains[document] + [other]
       waiting.push_back(other)
@@ -157,6 +250,8 @@ pub fn Equivalents.chains_from(self, origin: Document) -> Map<Document, List<Doc
 }
 
 fn Equivalents.declared_with(self, document: Document) -> List<Document> {
+  claim every other: Document { result.has(other) == @is_declared(document, other) }
+
   @declarations.all().under(document).keys().map(pair => pair.1)
 }
 
@@ -165,6 +260,9 @@ fn Equivalents.declared_with(self, document: Document) -> List<Document> {
 // Declares each of the next documents after `last` the same as the least number in its group.
 // Returns the document to go on from, or none if there were no more.
 pub fn Equivalents.declare_groups(edit self, last: Document?, limit: Int) -> Document? {
+  claim if (old self).is_valid() { @is_valid() and @builds_on(old self) }
+  claim identical(@members, old @members)
+
   documents = if last is some(done) {
     @members.all().after(done).limit(limit).keys()
   } else {
@@ -172,6 +270,9 @@ pub fn Equivalents.declare_groups(edit self, last: Document?, limit: Int) -> Doc
   }
 
   for document in documents {
+    invariant identical(@members, old @members)
+    invariant if (old self).is_valid() { @is_valid() and @builds_on(old self) }
+
     least = @group(document).min() else panic("a document is in its own group")
     @record(least, document)
     @record(least, @label(document))  // The label has no row of its own.

@@ -64,11 +64,33 @@ pub fn Holdings.citation(self, filing: Filing, index: Int) -> Document? {
   @citations.get((filing, index))?.document
 }
 
+pub spec fn Holdings.lists(self, filing: Filing, index: Int, documents: [Document]) -> Bool {
+  @citation(filing, index) is some(document)
+    and documents.has(document)
+    and @is_cited(filing, document)
+}
+
 // Each filing where one of the documents is cited, and the index of such a citation.
 pub fn Holdings.citations_of(self, documents: [Document]) -> Map<Filing, Int> {
+  claim every filing, index in result { @lists(filing, index, documents) }
+  claim every filing: Filing, index: Int {
+    if @lists(filing, index, documents) { result.has(filing) }
+  }
+
   var found = Map<Filing, Int>()
-  for document in documents {
-    for (filing, index) in @citations.all_with_key(it => it.document, document).keys() {
+  for done, document in documents {
+    invariant every filing, index in found { @lists(filing, index, documents) }
+    invariant every filing: Filing, index: Int {
+      if @lists(filing, index, documents[..done]) { found.has(filing) }
+    }
+
+    keys = @citations.all_with_key(it => it.document, document).keys()
+    spec earlier = found
+    for at, (filing, index) in keys {
+      invariant every each, listed in found { @lists(each, listed, documents) }
+      invariant every each, _ in earlier { found.has(each) }
+      invariant every key in keys[..at] { found.has(key.0) or not @is_cited(key.0, document) }
+
       if @is_cited(filing, document) { found[filing] = index }
     }
   }
@@ -76,30 +98,27 @@ pub fn Holdings.citations_of(self, documents: [Document]) -> Map<Filing, Int> {
   found
 }
 
-// The order in which a case was told about its documents has no ties.
-pub spec fn Holdings.is_ordered(self) -> Bool {
-  (every case: Filing, document: Document {
-    if @get(case, document) is some(:told(position)) { position < @next_position }
-  })
-    and every case: Filing, a: Document, b: Document {
-      if a != b and @get(case, a) is some(:told(position)) {
-        @get(case, b) != some(:told(position))
-      }
-    }
-}
-
-// Nothing that was held has changed, except to become a citation.
-pub spec fn Holdings.builds_on(self, before: Holdings) -> Bool {
-  every filing: Filing, document: Document {
-    if before.get(filing, document) is some(holding) {
-      @get(filing, document) == holding or @is_cited(filing, document)
-    }
+pub spec fn Holdings.told_at(self, case: Filing, document: Document) -> Int? {
+  match @get(case, document) {
+    some(:told(position) | :told_then_cited(position)) => position
+    some(:cited) | none => none
   }
 }
 
-pub spec fn Holdings.lists_only_citations(self) -> Bool {
-  every filing: Filing, index: Int {
-    if @citation(filing, index) is some(document) { @is_cited(filing, document) }
+// The order in which a case was told about its documents has no ties.
+pub spec fn Holdings.is_ordered(self) -> Bool {
+  (every case: Filing, document: Document {
+    if @told_at(case, document) is some(position) { position < @next_position }
+  })
+    and every case: Filing, a: Document, b: Document {
+      if a != b and @told_at(case, a) is some(position) { @told_at(case, b) != position }
+    }
+}
+
+// Nothing that was held has changed.
+pub spec fn Holdings.builds_on(self, before: Holdings) -> Bool {
+  every filing: Filing, document: Document {
+    if before.get(filing, document) is some(holding) { @get(filing, document) == holding }
   }
 }
 
@@ -119,16 +138,41 @@ pub spec fn Holdings.lists_at_most(self, most: Int) -> Bool {
   every filing: Filing, index: Int { index < most or @citation(filing, index) is none }
 }
 
-// Whether these are the holdings of `before`, and this one citation.
-pub spec fn Holdings.cites_only(
+// Whether these are the citations of `before`, except that this one does or doesn't stand.
+pub spec fn Holdings.sets_only(
+  self,
+  before: Holdings,
+  filing: Filing,
+  document: Document,
+  stands: Bool,
+) -> Bool {
+  every other: Filing, cited: Document {
+    @is_cited(other, cited)
+      == if (other, cited) == (filing, document) { stands } else { before.is_cited(other, cited) }
+  }
+}
+
+// Whether every other holding is as it was, and so is what this case was told.
+pub spec fn Holdings.changes_only(
   self,
   before: Holdings,
   filing: Filing,
   document: Document,
 ) -> Bool {
-  @is_cited(filing, document) and every other: Filing, held: Document {
-    (other, held) == (filing, document) or @get(other, held) == before.get(other, held)
-  }
+  @told_at(filing, document) == before.told_at(filing, document)
+    and every other: Filing, held: Document {
+      (other, held) == (filing, document) or @get(other, held) == before.get(other, held)
+    }
+}
+
+// Nothing has changed, except that cases may no longer count as told about some documents.
+pub spec fn Holdings.only_forgets(self, before: Holdings) -> Bool {
+  identical(@citations, before.citations)
+    and @next_position >= before.next_position
+    and every filing: Filing, document: Document {
+      @get(filing, document) == before.get(filing, document)
+        or (@get(filing, document) is none and before.get(filing, document) is some(:told(_)))
+    }
 }
 
 pub spec fn Holdings.has_same_citations(self, before: Holdings) -> Bool {
@@ -139,6 +183,7 @@ pub spec fn Holdings.has_same_citations(self, before: Holdings) -> Bool {
 
 // Returns the new citation's index.
 pub fn Holdings.add_cited(edit self, filing: Filing, document: Document) -> Int {
+  claim @sets_only(old self, filing, document, true) and @changes_only(old self, filing, document)
   claim result >= 0 and @citation(filing, result) == document
   claim every other: Filing, index: Int {
     (other, index) == (filing, result)
@@ -160,6 +205,11 @@ pub fn Holdings.add_cited(edit self, filing: Filing, document: Document) -> Int 
 }
 
 pub fn Holdings.remove_cited(edit self, filing: Filing, document: Document) {
+  claim @sets_only(old self, filing, document, false) and @changes_only(old self, filing, document)
+  claim identical(@citations, old @citations)
+  claim if (old self).lists_every_citation() { @lists_every_citation() }
+  claim if (old self).is_ordered() { @is_ordered() }
+
   match @get(filing, document) {
     some(:cited) => @held.remove((filing, document))
     some(:told_then_cited(position)) => @held.put((filing, document), :told(position))

@@ -33,12 +33,6 @@ pub Leads is store.Tables
 
 pub fn Leads.new() -> Leads { Leads {} }
 
-pub spec fn Leads.are_real(self, links: Links) -> Bool {
-  every key: LeadKey {
-    if @waiting.row(key) is some(lead) { links.is_real(lead.chain) }
-  }
-}
-
 pub spec fn key_of(clerk: Clerk, chain: Chain) -> LeadKey {
   (clerk, chain.start(), chain.length(), chain.end())
 }
@@ -52,22 +46,29 @@ pub spec fn Leads.are_filed(self) -> Bool {
   }
 }
 
-pub spec fn Leads.task(self, key: LeadKey) -> Task? { @waiting.row(key)?.task }
+pub spec fn Leads.lead(self, key: LeadKey) -> Lead? { @waiting.row(key) }
+
+// What the lead under this key would do, unless it's broken.
+pub spec fn Leads.task(self, links: Links, key: LeadKey) -> Task? {
+  if @lead(key) is some(lead) and links.is_real(lead.chain) { lead.task } else { none }
+}
 
 pub spec fn Leads.has_any_for(self, clerk: Clerk) -> Bool {
-  any key: LeadKey { key.0 == clerk and @task(key) is not none }
+  any key: LeadKey { key.0 == clerk and @lead(key) is not none }
 }
 
 // Whether the lead under this key would do all of the task.
-pub spec fn Leads.has(self, key: LeadKey, task: Task) -> Bool {
-  @task(key) is some(waiting) and waiting.includes(task)
+pub spec fn Leads.has(self, links: Links, key: LeadKey, task: Task) -> Bool {
+  @task(links, key) is some(waiting) and waiting.includes(task)
 }
 
 // Whether no work of `before` has been lost or misfiled.
-pub spec fn Leads.builds_on(self, before: Leads) -> Bool {
-  (if before.are_filed() { @are_filed() } else { true }) and every key: LeadKey {
-    if before.task(key) is some(task) { @has(key, task) }
-  }
+pub spec fn Leads.builds_on(self, before: Leads, links: Links) -> Bool {
+  (if before.are_filed() { @are_filed() } else { true })
+    and (every key: LeadKey { before.lead(key) is none or @lead(key) is not none })
+    and every key: LeadKey {
+      if before.task(links, key) is some(task) { @has(links, key, task) }
+    }
 }
 
 // The two measures of the work that's left, if no filing has over `most` citations.
@@ -92,10 +93,10 @@ pub proof fn work_is_never_negative(leads: Leads, most: Size) {
 
 // Two leads to the same place are merged, unless the earlier is broken.
 pub fn Leads.add(edit self, links: Links, clerk: Clerk, take lead: Lead) {
-  claim @has(key_of(clerk, lead.chain), lead.task)
-  claim if lead.task.is_valid() { @builds_on(old self) }
+  claim if links.is_real(lead.chain) { @has(links, key_of(clerk, lead.chain), lead.task) }
+  claim if links.is_real(lead.chain) and lead.task.is_valid() { @builds_on(old self, links) }
   claim if lead.task is :read(_) {
-    @left_to_explore() == (old self).left_to_explore() and every most: Size {
+    @left_to_explore() <= (old self).left_to_explore() and every most: Size {
       @left_to_read(most) <= (old self).left_to_read(most) + lead.task.reads(most)
     }
   }
@@ -109,6 +110,10 @@ pub fn Leads.add(edit self, links: Links, clerk: Clerk, take lead: Lead) {
 }
 
 pub fn Leads.has_any_from(self, clerk: Clerk, case: Filing) -> Bool {
+  claim every key: LeadKey {
+    if key.0 == clerk and key.1 == case and @lead(key) is not none { result }
+  }
+
   @waiting.count_under((clerk, case)) > 0
 }
 
@@ -123,11 +128,9 @@ pub fn Leads.take_first(edit self, clerk: Clerk) -> Lead? {
   }
 
   claim if result is some(lead) and (old self).are_filed() {
-    @are_filed()
-      and (old self).task(key_of(clerk, lead.chain)) == lead.task
-      and every key: LeadKey {
-        @task(key) == if key == key_of(clerk, lead.chain) { none } else { (old self).task(key) }
-      }
+    @are_filed() and (old self).lead(key_of(clerk, lead.chain)) == lead and every key: LeadKey {
+      @lead(key) == if key == key_of(clerk, lead.chain) { none } else { (old self).lead(key) }
+    }
   }
 
   (key, lead) = try @waiting.all().under(clerk).limit(1).to_list().first()
@@ -145,12 +148,11 @@ pub fn Leads.keys_after(self, last: LeadKey?, limit: Int) -> List<LeadKey> {
 pub fn Leads.fold(edit self, key: LeadKey) {
   claim if (old self).are_filed() { @are_filed() }
   claim every links: Links {
-    if (old self).are_real(links) { @are_real(links) }
+    if (old self).are_filed() { @has(links, (key.0, key.1, 0, key.1), :explore) }
   }
 
-  claim @has((key.0, key.1, 0, key.1), :explore)
   claim every other: LeadKey {
-    other == key or other == (key.0, key.1, 0, key.1) or @task(other) == (old self).task(other)
+    other == key or other == (key.0, key.1, 0, key.1) or @lead(other) == (old self).lead(other)
   }
 
   (clerk, case, _, _) = key
@@ -168,7 +170,7 @@ pub fn Leads.clerks(self) -> List<Clerk> {
 
   var clerks = List<Clerk>(), next = @waiting.all().limit(1).keys()
   while next is [(clerk, _, _, _)] {
-    invariant every key in next { @task(key) is not none }
+    invariant every key in next { @lead(key) is not none }
 
     clerks.push(clerk)
     next = @waiting.all().after(clerk).limit(1).keys()

@@ -51,6 +51,14 @@ pub spec fn Links.adds_only(self, before: Links, first: Filing, second: Filing) 
   }
 }
 
+// Whether these are the links of `before`, less any between `first` and `second`.
+pub spec fn Links.removes_only(self, before: Links, first: Filing, second: Filing) -> Bool {
+  every from: Filing, to: Filing {
+    @has(from, to)
+      == (before.has(from, to) and (from, to) != (first, second) and (to, from) != (first, second))
+  }
+}
+
 pub spec fn Links.has_no_self_link(self) -> Bool {
   every filing: Filing { not @has(filing, filing) }
 }
@@ -105,6 +113,8 @@ pub fn Links.add(edit self, first: Filing, second: Filing, max_links: Int = max_
 }
 
 pub fn Links.remove(edit self, first: Filing, second: Filing) {
+  claim @removes_only(old self, first, second)
+
   @pairs.remove((first, second))
   @pairs.remove((second, first))
 }

@@ -168,11 +168,25 @@ pub fn Mailboxes.about(self, documents: [Document]) -> List<(NoticeKey, Notice)>
 
 // These two hold one notice at a time, since a correction has to work when memory is short.
 pub fn Mailboxes.using_link(self, case: Filing, first: Filing, second: Filing) -> List<NoticeKey> {
+  claim every key: NoticeKey {
+    result.has(key)
+      == (@notice(key) is some(notice)
+        and notice.chain.start() == case
+        and notice.chain.uses_link(first, second))
+  }
+
   keys = @notices.all_with_key(it => it.case, case).keys()
   keys.filter(key => @notice(key) is some(notice) and notice.chain.uses_link(first, second))
 }
 
 pub fn Mailboxes.reporting(self, filing: Filing, document: Document) -> List<NoticeKey> {
+  claim every key: NoticeKey {
+    result.has(key)
+      == (@notice(key) is some(notice)
+        and notice.chain.end() == filing
+        and notice.document == document)
+  }
+
   keys = @notices.all_with_key(it => it.document, document).keys()
   keys.filter(key => @notice(key) is some(notice) and notice.chain.end() == filing)
 }
@@ -190,11 +204,14 @@ pub fn Mailboxes.mark_sent(edit self, clerk: Clerk, number: Int) {
   @counters.put(clerk, Counter { last_number: @last_number(clerk), last_sent: number })
 }
 
-pub fn Mailboxes.remove(edit self, keys: [NoticeKey]) {
-  claim identical(@counters, old @counters)
-  claim every key: NoticeKey {
-    @notice(key) == if keys.has(key) { none } else { (old self).notice(key) }
+pub spec fn Mailboxes.removes_only(self, before: Mailboxes, keys: [NoticeKey]) -> Bool {
+  identical(@counters, before.counters) and every key: NoticeKey {
+    @notice(key) == if keys.has(key) { none } else { before.notice(key) }
   }
+}
+
+pub fn Mailboxes.remove(edit self, keys: [NoticeKey]) {
+  claim @removes_only(old self, keys)
 
   for key in keys { @notices.remove(key) }
 }

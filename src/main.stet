@@ -41,7 +41,9 @@ claim never uses links.Links.remove except [commands.run]
 claim never uses holdings.Holdings.add_cited except [commands.run]
 claim never uses holdings.Holdings.remove_cited except [commands.run]
 claim never uses equivalents.Equivalents.declare except [commands.run]
+claim never uses equivalents.Equivalents.join except [commands.run]
 claim never uses equivalents.Equivalents.take_back except [commands.run]
+claim never uses equivalents.Equivalents.declare_groups except [upgrading.run]
 
 // Only a connection that's about to write a notice marks it as sent.
 claim never uses mailboxes.Mailboxes.mark_sent except [talk.mark_next_write]

@@ -6,6 +6,9 @@
 part of broker
 
 pub fn Broker.upgrade_equivalents(edit self, last: Document?, limit: Int) -> Document? {
+  claim @keeps_promises(old self)
+  claim @keeps_covering(old self)
+
   if @is_upgraded { return none }
   @equivalents.declare_groups(last, limit)
 }
@@ -15,11 +18,25 @@ pub fn Broker.upgrade_holdings(
   last: (Filing, Document)?,
   limit: Int,
 ) -> (Filing, Document)? {
+  claim @keeps_promises(old self)
+  claim @keeps_covering(old self)
+
+  // No open case comes to lack anything, so this causes no notice.
+  claim @loses_nothing(old self)
+
   if @is_upgraded { return none }
   @holdings.skip_older_positions()
   keys = @holdings.keys_after(last, limit)
   for (case, document) in keys {
+    invariant identical(self, Broker { ..old self, holdings: @holdings })
+    invariant @holdings.only_forgets(old @holdings) and @loses_nothing(old self)
+    invariant if (old self).is_valid() { @is_valid() }
+
     if @may_have_been_withdrawn(case, document) { @holdings.remove_told(case, document) }
+  }
+
+  proof if (old self).is_valid() and (old self).misses_nothing() {
+    covering_new_debts_misses_nothing(old self, self)
   }
 
   keys.last()
@@ -32,4 +49,9 @@ fn Broker.may_have_been_withdrawn(self, case: Filing, document: Document) -> Boo
     or @equivalents.group(document).any(other => @holdings.supersedes(case, other, document))
 }
 
-pub fn Broker.finish_upgrade(edit self) { @is_upgraded = true }
+pub fn Broker.finish_upgrade(edit self) {
+  claim @keeps_promises(old self)
+  claim @keeps_covering(old self)
+
+  @is_upgraded = true
+}

@@ -32,9 +32,8 @@ spec fn is_first_of_its_group(
 pub spec fn Broker.is_valid(self) -> Bool {
   @links.is_symmetric()
     and @links.has_no_self_link()
-    and @leads.are_real(@links)
+    and @equivalents.is_valid()
     and @leads.are_filed()
-    and @holdings.lists_only_citations()
     and @holdings.lists_every_citation()
     and @holdings.is_ordered()
     and @mailboxes.has_no_copies()
@@ -44,24 +43,25 @@ pub spec fn Broker.is_valid(self) -> Bool {
     }
 }
 
-// No link, citation, held document, equivalence or closing is forgotten, and each new notice has a
-// new number, and is about a document that its case had under no number.
-spec fn Broker.builds_on(self, before: Broker) -> Bool {
+// No link, citation, declaration, equivalence or closing is forgotten.
+spec fn Broker.keeps_facts(self, before: Broker) -> Bool {
   @links.has_all_of(before.links)
-    and @holdings.builds_on(before.holdings)
-    and @mailboxes.counts_on_from(before.mailboxes)
-    and (every a: Document, b: Document {
-      if before.equivalents.are_same(a, b) { @equivalents.are_same(a, b) }
+    and @equivalents.builds_on(before.equivalents)
+    and (every filing: Filing, document: Document {
+      if before.holdings.is_cited(filing, document) { @holdings.is_cited(filing, document) }
     })
-    and (every case: Filing {
+    and every case: Filing {
       if before.cases.status(case) is :closed { @cases.status(case) is :closed }
-    })
-    and every key: NoticeKey {
-      if @mailboxes.notice(key) is some(notice) {
-        before.mailboxes.notice(key) == notice
-          or before.lacks(notice.chain.start(), notice.document)
-      }
     }
+}
+
+// Each new notice has a new number, and is about a document that its case had under no number.
+spec fn Broker.tells_only_news(self, before: Broker) -> Bool {
+  @mailboxes.counts_on_from(before.mailboxes) and every key: NoticeKey {
+    if @mailboxes.notice(key) is some(notice) {
+      before.mailboxes.notice(key) == notice or before.lacks(notice.chain.start(), notice.document)
+    }
+  }
 }
 
 // Whether all that the clerks have declared or been sent is as it was, and every notice still
@@ -74,7 +74,9 @@ spec fn Broker.only_delivers(self, before: Broker) -> Bool {
     and @holdings.has_same_citations(before.holdings)
     and @mailboxes.has_all_of(before.mailboxes)
     and @mailboxes.has_same_marks(before.mailboxes)
-    and @builds_on(before)
+    and @is_upgraded == before.is_upgraded
+    and @holdings.builds_on(before.holdings)
+    and @tells_only_news(before)
     and @tells_by_notice(before)
 }
 
@@ -102,27 +104,127 @@ spec fn Broker.tells_by_notice(self, before: Broker) -> Bool {
   }
 }
 
-// Whether the case has the document apart from being told about it: it or an equivalent was cited
-// there, or the case was told about an equivalent sooner.
-spec fn Broker.has_otherwise(self, case: Filing, document: Document) -> Bool {
-  any other: Document {
-    @equivalents.are_same(other, document)
-      and match (@holdings.get(case, other), @holdings.get(case, document)) {
-        (some(:cited), _) => true
-        (some(:told(position)), some(:told(own_position))) => position < own_position
-        else => false
-      }
+// Whether the case counts as told, with no notice waiting. `only_acknowledging_ends_a_notice` shows
+// that this deserves its name.
+spec fn Broker.has_acknowledged(self, case: Filing, document: Document) -> Bool {
+  @holdings.told_at(case, document) is not none and not @mailboxes.has_notice_of(case, document)
+}
+
+pub spec fn Broker.has_same_acknowledged(self, before: Broker) -> Bool {
+  every case: Filing, document: Document {
+    @has_acknowledged(case, document) == before.has_acknowledged(case, document)
   }
 }
 
-// Each notice still waits, unless its case is closed or has no need of it.
+// Whether each waiting notice is the one reason why its case counts as told about its document.
+spec fn Broker.counts_each_notice(self) -> Bool {
+  @mailboxes.has_no_copies() and every key: NoticeKey {
+    if @mailboxes.notice(key) is some(notice) {
+      @holdings.get(notice.chain.start(), notice.document) is some(:told(_))
+    }
+  }
+}
+
+// Whether these are the holdings of `before`, less what its notices under these keys had told.
+spec fn Broker.has_forgotten(self, before: Broker, keys: [NoticeKey]) -> Bool {
+  @holdings.only_forgets(before.holdings) and every case: Filing, document: Document {
+    if before.holdings.get(case, document) is some(:told(_)) {
+      (@holdings.get(case, document) is none) == any key in keys {
+        before.mailboxes.notice(key) is some(notice)
+          and notice.chain.start() == case
+          and notice.document == document
+      }
+    }
+  }
+}
+
+// Whether the case has the document apart from the notice of it that it had in `before`: it or an
+// equivalent is cited there, or the case was told about an equivalent sooner.
+spec fn Broker.has_otherwise(self, before: Broker, case: Filing, document: Document) -> Bool {
+  any other: Document {
+    @equivalents.are_same(other, document)
+      and (@holdings.is_cited(case, other)
+        or (@holdings.told_at(case, other) is some(position)
+          and before.holdings.told_at(case, document) is some(own_position)
+          and position < own_position))
+  }
+}
+
+// Whether a notice of `before` has lost its case, its purpose, its chain or its citation.
+spec fn Broker.may_withdraw(self, before: Broker, notice: Notice) -> Bool {
+  @cases.status(notice.chain.start()) is :closed
+    or @has_otherwise(before, notice.chain.start(), notice.document)
+    or not @links.is_real(notice.chain)
+    or not @holdings.is_cited(notice.chain.end(), notice.document)
+}
+
 pub spec fn Broker.keeps_needed_notices(self, before: Broker) -> Bool {
   every key: NoticeKey {
     if before.mailboxes.notice(key) is some(notice) {
-      @mailboxes.notice(key) == notice
-        or @cases.status(notice.chain.start()) is :closed
-        or @has_otherwise(notice.chain.start(), notice.document)
+      @mailboxes.notice(key) == notice or @may_withdraw(before, notice)
     }
+  }
+}
+
+spec fn Broker.is_first(self, notice: Notice) -> Bool {
+  is_first_of_its_group(@holdings, @equivalents, notice.chain.start(), notice.document)
+}
+
+// Two notices are never both withdrawn, each as a repeat of the other. Each was the first of its
+// own group, so whatever supersedes one is in the other group, and nothing there supersedes that.
+proof fn one_of_each_group_stays(
+  before: Broker,
+  joined: Broker,
+  after: Broker,
+  first: Document,
+  second: Document,
+) {
+  require before.is_valid(), joined.equivalents.is_valid()
+  require identical(joined, Broker { ..before, equivalents: joined.equivalents })
+  require joined.equivalents.joins_only(before.equivalents, first, second)
+  require identical(after, Broker {
+    ..joined,
+    holdings: after.holdings,
+    mailboxes: after.mailboxes,
+  })
+
+  require after.holdings.only_forgets(before.holdings)
+  require after.counts_each_notice(), after.has_same_acknowledged(before)
+  require every key: NoticeKey {
+    after.mailboxes.notice(key)
+      == if before.mailboxes.notice(key) is some(notice) and joined.is_first(notice) {
+        notice
+      } else {
+        none
+      }
+  }
+
+  claim after.keeps_needed_notices(before) and after.loses_nothing(before)
+  claim every key: NoticeKey {
+    if after.mailboxes.notice(key) is some(notice) { after.is_fit(key.0, notice) }
+  }
+
+  // Whatever was forgotten was the first of its old group, and isn't of its new one.
+  prove every case: Filing, document: Document {
+    if after.holdings.get(case, document) != before.holdings.get(case, document) {
+      is_first_of_its_group(before.holdings, before.equivalents, case, document)
+        and not is_first_of_its_group(before.holdings, after.equivalents, case, document)
+    }
+  } by {
+    prove not after.has_acknowledged(case, document)
+      and not after.mailboxes.has_notice_of(case, document)
+    prove before.mailboxes.has_notice_of(case, document)
+  }
+
+  prove every case: Filing, document: Document, other: Document {
+    if is_first_of_its_group(before.holdings, before.equivalents, case, document)
+        and after.equivalents.are_same(other, document)
+        and before.holdings.supersedes(case, other, document) {
+      after.has_otherwise(before, case, document)
+    }
+  } by {
+    prove not before.equivalents.are_same(other, document)
+    prove after.holdings.get(case, other) == before.holdings.get(case, other)
   }
 }
 
@@ -133,11 +235,23 @@ spec fn Broker.only_acknowledges(self, before: Broker) -> Bool {
   }
 }
 
+// Whether the whole change is a batch of the upgrade, forgetting what older data leaves in doubt.
+spec fn Broker.only_upgrades(self, before: Broker) -> Bool {
+  not before.is_upgraded
+    and identical(self, Broker { ..before, holdings: @holdings })
+    and before.holdings.builds_on(@holdings)
+}
+
 spec fn Broker.keeps_promises(self, before: Broker) -> Bool {
-  @builds_on(before)
-    and @tells_by_notice(before)
+  @tells_only_news(before)
+    and (@is_upgraded or not before.is_upgraded)
     and if before.is_valid() {
-      @is_valid() and (@keeps_needed_notices(before) or @only_acknowledges(before))
+      @is_valid()
+        and (@keeps_facts(before)
+          or any correction: Correction { @takes_back_only(before, correction) })
+        and ((@keeps_needed_notices(before) and @has_same_acknowledged(before))
+          or @only_acknowledges(before)
+          or @only_upgrades(before))
     } else {
       true
     }
@@ -150,6 +264,7 @@ pub proof fn new_broker_has_no_facts(filing: Filing, other: Filing, a: Document,
   spec state = Broker {}
   claim not state.links.has(filing, other) and state.holdings.get(filing, a) is none
   claim state.cases.status(filing) is :unassigned and state.equivalents.are_same(a, b) == (a == b)
+  claim not state.equivalents.is_declared(a, b)
 }
 
 // The harm that a clerk would see, in any state that the broker can reach.
@@ -164,6 +279,12 @@ pub proof fn no_notice_does_harm(
   // A closed case has no notice.
   claim if state.mailboxes.notice(key) is some(notice) {
     state.cases.status(notice.chain.start()) is not :closed
+  }
+
+  // No notice relies on a link or a citation that's gone.
+  claim if state.mailboxes.notice(key) is some(notice) {
+    state.links.is_real(notice.chain)
+      and state.holdings.is_cited(notice.chain.end(), notice.document)
   }
 
   // No case has a notice about a document that was cited against it, under any number.
@@ -181,62 +302,54 @@ pub proof fn no_notice_does_harm(
   }
 }
 
-// Whether the case was told about the document, and has it in no other way.
-spec fn Broker.relies_on_notice(self, case: Filing, document: Document) -> Bool {
-  @holdings.get(case, document) is some(:told(_)) and not @has_otherwise(case, document)
-}
-
-// Whether the case has the document or an equivalent, by a citation or by a notice that can't have
-// been withdrawn as a repeat.
+// Whether the case has the document or an equivalent, by a citation or by a notice that's waiting
+// or was acknowledged.
 spec fn Broker.truly_has(self, case: Filing, document: Document) -> Bool {
   any held: Document {
     @equivalents.are_same(held, document)
-      and (@holdings.is_cited(case, held) or @relies_on_notice(case, held))
+      and (@holdings.is_cited(case, held)
+        or @mailboxes.has_notice_of(case, held)
+        or @has_acknowledged(case, held))
   }
 }
 
-// Two notices are never both withdrawn, each as a repeat of the other.
-proof fn one_of_a_group_came_first(state: Broker, case: Filing, document: Document) {
-  require state.holdings.is_ordered(), state.holdings.get(case, document) is not none
-  claim state.truly_has(case, document)
-  decreases if state.holdings.get(case, document) is some(:told(position)) { position } else { 0 }
-
-  if state.holdings.get(case, document) is some(:told(own_position)) {
-    prove every other: Document {
-      if state.equivalents.are_same(other, document)
-          and state.holdings.get(case, other) is some(:told(position))
-          and position < own_position {
-        state.truly_has(case, document)
-      }
-    } by {
-      one_of_a_group_came_first(state, case, other)
-    }
-  }
-}
-
-// If an open case relies on a notice that isn't waiting, then that was so before this change too,
-// or this change is an acknowledgment. So, going back to the start, the notice was acknowledged.
+// If a case counts as told with no notice waiting, then that was so before this change too, or this
+// change acknowledged the notice. So one that was withdrawn counts for nothing.
 pub proof fn only_acknowledging_ends_a_notice(
   before: Broker,
   after: Broker,
   case: Filing,
   document: Document,
 ) {
-  require before.is_valid(), after.keeps_promises(before)
-  require after.cases.status(case) is not :closed, after.relies_on_notice(case, document)
-  require not after.mailboxes.has_notice_of(case, document)
-  claim before.cases.status(case) is not :closed and before.relies_on_notice(case, document)
-  claim not before.mailboxes.has_notice_of(case, document) or after.only_acknowledges(before)
+  require before.is_valid(), after.keeps_promises(before), after.has_acknowledged(case, document)
+  claim before.has_acknowledged(case, document)
+    or (before.mailboxes.has_notice_of(case, document) and after.only_acknowledges(before))
 }
 
-// Whatever the change, a notice that was never sent still waits, unless its case has no need of it.
+// Whatever is taken back, a case still has what it acknowledged, and gets no new notice of it.
+pub proof fn acknowledging_counts_for_good(
+  before: Broker,
+  after: Broker,
+  case: Filing,
+  document: Document,
+  key: NoticeKey,
+) {
+  require before.is_valid(), before.is_upgraded, after.keeps_promises(before)
+  require before.has_acknowledged(case, document)
+  claim after.is_upgraded and after.has_acknowledged(case, document)
+  claim if after.mailboxes.notice(key) is some(notice)
+      and notice.chain.start() == case
+      and before.equivalents.are_same(notice.document, document) {
+    before.mailboxes.notice(key) == notice
+  }
+}
+
+// Whatever the change, a notice that was never sent still waits, unless it may be withdrawn.
 pub proof fn no_unsent_notice_is_lost(before: Broker, after: Broker, clerk: Clerk, number: Int) {
   require before.is_valid(), after.keeps_promises(before)
   require number > before.mailboxes.last_sent(clerk)
   claim if before.mailboxes.notice((clerk, number)) is some(notice) {
-    after.mailboxes.notice((clerk, number)) == notice
-      or after.cases.status(notice.chain.start()) is :closed
-      or after.has_otherwise(notice.chain.start(), notice.document)
+    after.mailboxes.notice((clerk, number)) == notice or after.may_withdraw(before, notice)
   }
 }
 
