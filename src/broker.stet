@@ -411,7 +411,6 @@ fn Broker.explore(edit self, clerk: Clerk, start: Chain, reach: Reach) -> Int {
 
   family = @links.walk(start, reach)
   for relative, _ in family.visits {
-    invariant if @links.is_real(start) { @leads.builds_on(old @leads, @links) }
     invariant if @links.is_real(start) {
       every each, _ in family.visits { _rest.has(each) or @is_sent_to_visit(clerk, family, each) }
     }

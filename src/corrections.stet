@@ -84,18 +84,11 @@ fn Broker.start_over_around(
 
   var broken = List<NoticeKey>()
   for case, visit in around.visits {
-    invariant identical(self, Broker { ..old self, leads: @leads })
     invariant @leads.builds_on(old @leads, @links)
     invariant every each: Filing {
       if @is_near(around, each) and (old self).has_leads_from(each) {
         _rest.has(each) or @starts_over(each)
       }
-    }
-
-    invariant every key in broken {
-      @mailboxes.notice(key) is some(notice)
-        and notice.chain.uses_link(first, second)
-        and @starts_over(notice.chain.start())
     }
 
     invariant every key: NoticeKey {
@@ -153,15 +146,8 @@ fn Broker.unsame(edit self, first: Document, second: Document) -> Outcome {
   if @equivalents.chains_from(first).get(second) is some(chain) { return :still_same(chain) }
   if not was_declared { return :unchanged }
   @lead_to_document(first)
-  spec halfway = self
   @lead_to_document(second)
   proof if (old self).is_valid() and (old self).misses_nothing() {
-    prove every debt: Debt {
-      if halfway.covers(debt) { @covers(debt) }
-    } by {
-      stays_covered(halfway, self, debt)
-    }
-
     covering_new_debts_misses_nothing(old self, self)
   }
 

@@ -94,9 +94,6 @@ proof fn stays_covered(before: Broker, after: Broker, debt: Debt) {
     }
   } by {
     links.new_link_lengthens_nothing(before.links, after.links, key.3, debt.filing)
-    prove before.leads.task(after.links, key) == task
-    prove after.leads.has(after.links, key, task)
-    prove after.leads_to(key, task, debt)
   }
 }
 
@@ -324,11 +321,8 @@ proof fn walk_follows_lead(state: Broker, clerk: Clerk, walk: Walk, reach: Reach
     }
   } by {
     if state.lists_from(walk.start.end(), 0, debt.document) {
-      prove walk.start.end() != debt.case
       prove state.is_sent_to_visit(clerk, walk, walk.start.end())
     } else {
-      prove debt.filing != debt.case
-      prove state.lists_from(debt.filing, 0, debt.document)
       prove state.is_sent_to_visit(clerk, walk, debt.filing)
     }
   }
@@ -344,13 +338,13 @@ proof fn following_misses_nothing(before: Broker, others: Leads, after: Broker, 
 
   claim after.misses_nothing()
 
-  unfold after.only_delivers(before)
   prove every debt: Debt {
     if after.owes(debt) { after.covers(debt) }
   } by {
     prove before.owes(debt)
     prove after.keeps_listing(before, debt.document)
     if before.leads.task(before.links, taken) is some(task) and before.leads_to(taken, task, debt) {
+      // The lead that was followed has left this debt to others.
       prove after.leads_to(taken, task, debt)
     } else {
       stays_covered(Broker { ..before, leads: others }, after, debt)
@@ -408,13 +402,9 @@ proof fn unlinking_misses_nothing(
   prove every debt: Debt {
     if after.owes(debt) { after.covers(debt) }
   } by {
-    if after.starts_over(debt.case) {
-      prove after.leads_to((debt.clerk, debt.case, 0, debt.case), :explore, debt)
-    } else {
+    if not after.starts_over(debt.case) {
       links.new_link_lengthens_nothing(after.links, before.links, debt.case, debt.filing)
       links.way_back_is_no_longer(before.links, debt.case, first)
-      prove before.owes(debt)
-      prove after.keeps_listing(before, debt.document)
       prove every key: LeadKey, lead: Lead {
         if before.leads.lead(key) == lead
             and before.links.is_real(lead.chain)
@@ -422,12 +412,9 @@ proof fn unlinking_misses_nothing(
           after.covers(debt)
         }
       } by {
-        prove before.has_leads_from(debt.case)
         links.distant_link_is_not_missed(
           before.links, after.links, first, second, lead.chain, debt.reach,
         )
-        prove after.leads.has(after.links, key, lead.task)
-        prove after.leads_to(key, lead.task, debt)
       }
     }
   }

@@ -244,7 +244,6 @@ pub proof fn distant_link_is_not_missed(
     if after.distance(chain.end(), to) > before.distance(chain.end(), to) {
       closer_only_by_shortcut(after, before, first, second, chain.end(), to)
       new_link_lengthens_nothing(after, before, chain.end(), first)
-      new_link_lengthens_nothing(after, before, chain.end(), second)
       link_adds_at_most_one(before, chain.end(), second, first)
       triangle(before, chain.start(), chain.end(), first)
       no_chain_is_shorter(before, chain, chain.length())

@@ -125,9 +125,7 @@ pub fn Equivalents.declare(edit self, first: Document, second: Document) {
 fn Equivalents.record(edit self, first: Document, second: Document) {
   claim identical(@members, old @members)
   claim if (old self).is_symmetric() { @sets_only(old self, first, second, first != second) }
-  claim if (old self).is_valid() and @are_same(first, second) { @is_valid() } by {
-    declaring_keeps_valid(old self, self, first, second)
-  }
+  claim if (old self).is_valid() and @are_same(first, second) { @is_valid() }
 
   if first == second or @is_declared(first, second) { return }
   @declarations.put((first, second), Declaration {})
@@ -227,14 +225,12 @@ pub fn Equivalents.chains_from(self, origin: Document) -> Map<Document, List<Doc
   chains[origin] = [origin]
   waiting.push_back(origin)
   while waiting.pop_front() is some(document) {
-    invariant chains.has(origin) and @has_only_chains(origin, chains)
     invariant every each in waiting.items() { chains.has(each) }
     invariant every each, _ in chains { waiting.items().has(each) or @is_followed(chains, each) }
 
     others = @declared_with(document)
     for at, other in others {
       invariant chains.has(origin) and chains.has(document) and @has_only_chains(origin, chains)
-      invariant every each in waiting.items() { chains.has(each) }
       invariant every done in others[..at] { chains.has(done) }
       invariant every each, _ in chains {
         each == document or waiting.items().has(each) or @is_followed(chains, each)
@@ -270,7 +266,6 @@ pub fn Equivalents.declare_groups(edit self, last: Document?, limit: Int) -> Doc
   }
 
   for document in documents {
-    invariant identical(@members, old @members)
     invariant if (old self).is_valid() { @is_valid() and @builds_on(old self) }
 
     least = @group(document).min() else panic("a document is in its own group")

@@ -134,9 +134,6 @@ proof fn declaring_keeps_valid(
 
   prove every side: Side {
     if after.is_closed(side) { after.has_whole_groups(side) }
-  } by {
-    prove before.is_closed(side)
-    prove side.documents.has(first) == side.documents.has(second)
   }
 }
 

@@ -213,7 +213,6 @@ proof fn one_of_each_group_stays(
   } by {
     prove not after.has_acknowledged(case, document)
       and not after.mailboxes.has_notice_of(case, document)
-    prove before.mailboxes.has_notice_of(case, document)
   }
 
   prove every case: Filing, document: Document, other: Document {
@@ -222,9 +221,6 @@ proof fn one_of_each_group_stays(
         and before.holdings.supersedes(case, other, document) {
       after.has_otherwise(before, case, document)
     }
-  } by {
-    prove not before.equivalents.are_same(other, document)
-    prove after.holdings.get(case, other) == before.holdings.get(case, other)
   }
 }
 
