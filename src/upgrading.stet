@@ -1,10 +1,10 @@
-// Upgrades the data at the first start, before any command is run. It works in batches, since all
-// of a firm's rows may be more than one change can write.
+// Upgrades the data at the first start, before any command is run. It works in small batches, since
+// the data may leave little memory to spare.
 import server/rules
 import ./broker { database }
 import ./numbers { Document, Filing }
 
-const rows_per_batch = 10_000
+const rows_per_batch = 1_000
 
 pub fn run() {
   if database.state().is_upgraded { return }
