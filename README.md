@@ -9,7 +9,7 @@ A TCP broker that spreads a newly cited document to the clerks of related patent
 
 TOKENS names each clerk and their token. Use random ones of 16 bytes or more. The data goes in the folder that DATA names, or else in ./data. There's no TLS, so keep the broker on a trusted network or behind a tunnel.
 
-All of the data is in memory too, which STET_MEMORY can limit, as in `STET_MEMORY=2G`. If backlogs take it to 70% full, the broker shrinks them to one entry for each case. That loses nothing, but those cases catch up more slowly, and commands may get `ERR try_again` meanwhile.
+All of the data is in memory too, which STET_MEMORY can limit, as in `STET_MEMORY=2G`. If backlogs take it to 70% full, the broker shrinks them to one entry for each case. That loses nothing, but those cases catch up more slowly, and commands may get `ERR try_again` meanwhile. Waiting notices can't be shrunk, and a correction needs up to about 1 KB of spare memory for each one that it withdraws. If it runs out, it changes nothing and its connection ends, so raise the limit and send it again.
 
 Connect with a line client, such as `nc 127.0.0.1 7400`, and type the lines that are marked `>`:
 
@@ -43,7 +43,13 @@ A restore forgets everything since the backup, including what was sent and ackno
 
 **After a restore, an old number may come again with another document.** Acknowledging it gets `ERR not_sent`, but only until the new notice has been sent to any of that clerk's connections. So tell the clerks of a restore: each should forget their last number, log in without one, and record every notice that comes, even under a number that they've seen.
 
-Data from a broker that kept no record of what it sent still opens, but that broker can't read it afterward, so back it up first.
+### Older data
+
+Data from an earlier broker still opens, and that causes no notice. The first start upgrades it before taking any connection, so it needs a disk that can be written. The earlier broker can't read it afterward, so back it up first.
+
+A broker that had no corrections left two things unrecorded:
+- **Which pairs were declared.** Each number of a group counts as declared the same as the group's first in ASCII order. So `UNSAME` of that one and another splits the other off, and `still_same` shows which it is. To split off the first itself, join the others by `SAME`, and then take back each of its pairs.
+- **Whether a notice was acknowledged or withdrawn.** One that's no longer waiting counts as withdrawn if, at the upgrade, its case is closed, is cited with that document or an equivalent, or was told about an equivalent sooner. Any other was acknowledged.
 
 ## The protocol
 
@@ -57,9 +63,13 @@ Each request is one line of up to 1,024 bytes, and gets one reply, in order: `OK
 | `SAME document document` | They're equivalent publications, and so are their other equivalents. |
 | `SUBSCRIBE case reach` | Hear of all citations, past and future, up to `reach` links away (1 to 32). A parent is 1 link away, and a sibling 2. Send it again to change the reach. |
 | `UNSUBSCRIBE case` | Give the case up, so that another clerk can subscribe. |
-| `CLOSE case` | The case receives nothing more, ever. Its links and citations still count. |
+| `CLOSE case` | The case receives nothing more, unless it's reopened. Its links and citations still count. |
 | `ACK number` | You've recorded your notices up to and including this one. A number above your last gets `ERR no_such_notice`. |
 | `STATUS case` | Replies `OK unassigned`, `OK subscribed reach clerk` or `OK closed`. |
+| `UNLINK filing filing` | Take back that link, named in either order. |
+| `UNCITE filing document` | Take back that citation, under that exact number. |
+| `UNSAME document document` | Take back the `SAME` of that pair, named in either order. Documents are equivalent just when the remaining declarations join them. |
+| `REOPEN case` | Make a closed case unassigned. It catches up once it has a clerk. |
 
 A filing or a document is a number of up to 64 letters, digits, hyphens and dots. Letter case, commas and slashes are ignored. So add the kind code to a patent's number, as in US10,123,456B2, or it's taken for the application US10/123,456.
 
@@ -73,19 +83,31 @@ A client that closes just its sending side, as `nc -N` does, gets its replies an
 
 A family may have 10,000 links, and a document 250 numbers. A clerk gets 1,000 notices ahead of their acknowledgments, and the rest wait.
 
+### Corrections
+
+Any clerk may send the last four requests. The reply is `OK`, or `OK unchanged` if there was nothing to take back. But whenever `UNSAME` leaves two different numbers equivalent, it's `OK still_same first … second`, with a shortest chain of the declarations that join them. A fact that was taken back counts toward no quota, and may be declared again.
+
+- A waiting notice, sent or not, is withdrawn if its chain uses the link, or if it reports the citation. Its number is never used again, and other notices stay as they are.
+- Each subscribed case is then told, under new numbers, of every citation within its reach that it now has under no number. A case *has* a document only while it's cited there, or a notice of it is waiting or was acknowledged.
+- An acknowledged notice counts for good, and nothing is sent to retract it.
+- **You may be told about a document twice.** A notice that was withdrawn, for any reason, counts for nothing, even if you got it or acknowledge its number later. It may never have arrived, and seeing it twice is better than missing it.
+- A write that began before the correction can't be called back. So if you're slow to read, a withdrawn notice may still reach you after another connection has got its `OK`.
+
 ## What's proved
 
 These hold after every change, whatever commands are run and in whatever order (src/promises.stet and src/coverage.stet). The numbers are those of the rules in NOTES.md.
-- **No repeats (1).** When a notice is made, its case has never been told about or cited with that document or a known equivalent. No case has two waiting notices about equivalent documents, or one about an equivalent of its own citation.
-- **Real chains (2, 3).** A waiting notice's chain is made of real links, and ends at a filing where the document was cited. Its case is open, its clerk is that case's subscriber, and the chain is within the current reach.
-- **Nothing is missed (3, 4).** For each citation within an open case's reach, even through closed cases, the case has that document or an equivalent, or else its clerk has saved work that leads to it. To *have* a document, it was cited there, or a notice about it is waiting or was acknowledged. Each batch of that work leaves less to do, provided that the clerk's mailbox has room. Shrinking a backlog misses nothing either, but starts its cases' work over.
-- **Nothing is lost (5).** No link, citation, equivalence or closing is forgotten. A notice is never altered, and its number is never used again. It waits until it's acknowledged, unless its case closes, or turns out to have an equivalent that was cited there or told sooner.
+- **No repeats (1).** When a notice is made, its case has neither that document nor a known equivalent. No case has two waiting notices about equivalent documents, or one about an equivalent of its own citation. Once the data is upgraded, what a case has acknowledged counts for good.
+- **Real chains (2, 3, 9).** A waiting notice's chain is made of links that stand, and ends at a filing whose citation of the document stands. Its case is open, its clerk is that case's subscriber, and the chain is within the current reach.
+- **Nothing is missed (3, 4).** For each citation within an open case's reach, even through closed cases, the case has that document or an equivalent, or else its clerk has saved work that leads to one of them. A notice that was withdrawn doesn't count. Each batch of that work leaves less to do, provided that the clerk's mailbox has room. Shrinking a backlog misses nothing either, but starts its cases' work over.
+- **Nothing is lost (5, 10).** No link, citation, declaration or closing is forgotten, except by a change that takes back that one fact and no other. A notice is never altered, and its number is never used again. It waits until it's acknowledged, unless its case closes, turns out to have an equivalent that was cited there or told sooner, or its citation or a link of its chain is taken back.
+- **Equivalence follows the declarations.** Two documents are equivalent just when a chain of declarations joins them (src/joining.stet).
 - **Only what was sent is acknowledged (7, 8).** No acknowledgment ends a notice that isn't marked as sent. A mark is never lost, and no acknowledgment up to it is refused. No command marks a notice, and nor does making one.
 
-These hold of `commands.run`, which is the only way to change a link, a citation, an equivalence or a case's status, or to acknowledge a notice (src/commands.stet and src/effects.stet):
-- An accepted command records its own fact, and no other. `ACK` removes just that clerk's notices, up to that number.
-- Only a new link, a new citation or a changed subscription adds to the saved work. A command that's sent again adds none.
-- A command is refused exactly when `Broker.refusal` gives a reason, and with that reason. So a valid one is accepted, right up to the quotas.
+These hold of `commands.run`, which apart from the upgrade is the only way to change a link, a citation, an equivalence or a case's status, or to acknowledge a notice (src/commands.stet and src/effects.stet):
+- An accepted command records or takes back its own fact, and no other (10). `ACK` removes just that clerk's notices, up to that number.
+- A correction withdraws just the notices that relied on its fact, and has the outcome that's described above, except that a `still_same` chain is only proved to be real.
+- Only a new link, a new citation, a changed subscription or a correction that takes something back adds to the saved work. A command that's sent again adds none.
+- A command is refused exactly when `Broker.refusal` gives a reason, and with that reason. So a valid one is accepted, right up to the quotas, and so is every correction.
 - **Nobody can close another clerk's case, change their subscription, or subscribe someone else (6).** Neither a refusal nor the reply to `STATUS` depends on another clerk's notices.
 
 And these hold of a connection (src/talk.stet):
@@ -95,28 +117,34 @@ And these hold of a connection (src/talk.stet):
 - A command's reply is only `OK` once the store has confirmed its change.
 
 ### Where the proofs stop
-- They take every clerk's word. Any clerk can cite a document against your case, or declare it equivalent to one that your case has, and then you aren't told about it.
+- They take every clerk's word. Any clerk can cite a document against your case, or declare it equivalent to one that your case has, and then you aren't told about it. They can also take back a fact that was right.
 - They take the store's word for how its tables behave, that a confirmed change is on disk, and that a refused one is discarded. They take the library's word for whose token it is.
-- They start from an empty broker. Nothing checks these rules at run time, so they aren't checked of data that's edited by other means. They don't hold across a restore, which gives out the later notice numbers again.
+- They start from an empty broker. Nothing checks these rules at run time, so they aren't checked of an earlier broker's data, or of data that's edited by other means. They don't hold across a restore, which gives out the later notice numbers again.
 - They cover calls that return. A change that panics saves nothing, and a valid command can still get `ERR try_again` if the store fails or memory is short.
 - They say nothing of time, so a clerk might tell from a slow reply, or from `ERR try_again`, that another has a backlog.
 
 ## What's only tested
 
 - **That the saved work gets done.** Finding every clerk who has some is in src/leads.tests, and running their batches in the background is in src/main.tests.
-- Turning each line into the right command and each notice into the right line, keeping a connection's place in its mailbox, and waking it for a new notice (src/main.tests). Sending what's waiting once a client has closed its side is in test/piping.stet.
+- Turning each line into the right command and each outcome and notice into the right line, keeping a connection's place in its mailbox, and waking it for a new notice (src/main.tests). Sending what's waiting once a client has closed its side is in test/piping.stet.
 - **That the marks match what's written:** a connection marks just the notices of its next write, the mark is on disk first, and another connection's acknowledgment doesn't overtake the write. So are restores, older data, and that marking takes few syncs (src/main.tests). It takes one for each write of about 110 KB, which is a full mailbox of ordinary notices, or 50 of the longest.
+- **That no withdrawn notice is written once its correction is confirmed (9),** since a connection reads its notices just before it writes them (src/main.tests).
+- That a `still_same` chain is a shortest one (src/commands.tests).
+- Both rules for older data, and that upgrading it causes no notice, on data that the earlier broker really wrote (src/main.tests).
+- The speed of corrections (test/corrections.stet). Among 5,000 cases in families of 50, one and its notices take under 0.3 s, even if it concerns every family.
 - That shrinking the backlogs frees memory, so that a clerk who's away can't lock the others out (test/memory.stet).
 - Surviving crashes and a failing disk (src/main.tests).
 - That a case hears from nearer relatives first (src/broker.tests).
-- The largest family, with a hundred clerks, on the built server (test/run.stet). There a citation takes about 0.1 s. Catching up is the slow case, since each case goes through all of its relatives' citations. Subscribing to a family of 1,000 cases with 20 citations each took 20 s, and merging 9,900 subscribed cases into one family took three to five minutes. That clerk's other notices can wait as long, but other clerks' don't.
+- The largest family, with a hundred clerks, on the built server (test/run.stet). There a citation takes about 0.1 s. Catching up is the slow case, since each case goes through all of its relatives' citations. Subscribing to a family of 1,000 cases with 20 citations each took 20 s, and merging 9,900 subscribed cases into one family took three to five minutes. That clerk's other notices can wait as long, but other clerks' don't. After an `UNLINK`, each case that lost a notice or had a backlog catches up in the same way, and withdrawing a hundred full mailboxes holds up other changes for a second or two.
 
-The rules are also compared with a slow model on random commands, both in crowded families of 8 filings and in sprawling ones of 48, with any reach (src/commands.tests).
+The rules are also compared with a slow model on random commands and corrections, both in crowded families of 8 filings and in sprawling ones of 48, with any reach (src/commands.tests).
 
 ## How it's built
 
 - **talk.stet** handles a connection, **protocol.stet** parses its lines, and **commands.stet** runs them.
 - **broker.stet** is the saved state, whose parts are **links**, **cases**, **equivalents**, **holdings**, **leads** and **mailboxes**. A command saves a fact, and *leads* for the cases that it may concern.
+- **corrections.stet** takes a fact back, and **nearest.stet** finds each case's nearest citation of a document that it may now lack.
 - **dispatcher.stet** follows the leads in the background, which makes the notices.
 - **folding.stet** replaces each case's leads by one, when memory is short.
-- **promises**, **effects**, **coverage** and **distances** are there for the proofs, and do nothing at run time.
+- **upgrading.stet** brings older data up to date, by the rules in **older_data.stet**.
+- **promises**, **effects**, **coverage**, **distances** and **joining** are there for the proofs, and do nothing at run time.
