@@ -285,7 +285,7 @@ fn Broker.withdraw(edit self, keys: [NoticeKey]) {
     invariant identical(self, Broker { ..old self, holdings: @holdings })
     invariant @has_forgotten(old self, keys[..at])
 
-    notice = @mailboxes.notice(key) else panic("only a waiting notice can be withdrawn")
+    notice = @mailboxes.get(key) else panic("only a waiting notice can be withdrawn")
     @holdings.remove_told(notice.chain.start(), notice.document)
   }
 

@@ -42,7 +42,7 @@ pub Mailboxes is store.Tables
 
 pub fn Mailboxes.new() -> Mailboxes { Mailboxes {} }
 
-pub fn Mailboxes.notice(self, key: NoticeKey) -> Notice? { @notices.get(key) }
+pub spec fn Mailboxes.notice(self, key: NoticeKey) -> Notice? { @notices.row(key) }
 
 // No two notices tell one case about one document.
 pub spec fn Mailboxes.has_no_copies(self) -> Bool {
@@ -108,6 +108,8 @@ pub spec fn Mailboxes.has_unsent(self, clerk: Clerk, number: Int) -> Bool {
 }
 
 pub spec fn Mailboxes.count(self, clerk: Clerk) -> Int { @notices.count_in(:under(clerk)) }
+
+pub fn Mailboxes.get(self, key: NoticeKey) -> Notice? { @notices.get(key) }
 
 pub fn Mailboxes.last_number(self, clerk: Clerk) -> Int { @counters.get(clerk)?.last_number else 0 }
 
@@ -176,7 +178,7 @@ pub fn Mailboxes.using_link(self, case: Filing, first: Filing, second: Filing) -
   }
 
   keys = @notices.all_with_key(it => it.case, case).keys()
-  keys.filter(key => @notice(key) is some(notice) and notice.chain.uses_link(first, second))
+  keys.filter(key => @get(key) is some(notice) and notice.chain.uses_link(first, second))
 }
 
 pub fn Mailboxes.reporting(self, filing: Filing, document: Document) -> List<NoticeKey> {
@@ -188,7 +190,7 @@ pub fn Mailboxes.reporting(self, filing: Filing, document: Document) -> List<Not
   }
 
   keys = @notices.all_with_key(it => it.document, document).keys()
-  keys.filter(key => @notice(key) is some(notice) and notice.chain.end() == filing)
+  keys.filter(key => @get(key) is some(notice) and notice.chain.end() == filing)
 }
 
 pub fn Mailboxes.post(edit self, clerk: Clerk, take notice: Notice) {
