@@ -18,7 +18,7 @@ None.
 ## Other rules
 - A case has one clerk at a time, and its next clerk isn't told what the last one was.
 - Equivalence is declared, and never guessed, not even that EP1000000A1 is EP1000000B1.
-- Any clerk may take back any link, citation, declaration or closing, whoever made it. Nobody's waiting notices can get that refused.
+- Nobody's waiting notices can get a correction refused, so long as there's the memory to withdraw them.
 - `UNLINK` or `UNSAME` of a number and itself gets `OK unchanged`.
 - A reopened case has no clerk, not even its last one.
 - Filings and documents needn't be registered, so a mistyped number is just another filing or document.
@@ -26,8 +26,6 @@ None.
 - A case isn't told about its own citations.
 - A case hears from its nearer relatives first, among those that it has yet to hear from. A clerk's backlog is worked through in the order of their cases' numbers.
 - A notice that's waiting is withdrawn, leaving a gap in the numbers, if its case closes or turns out to have had the document already, or if its citation or a link of its chain is taken back. Of two waiting notices that turn out to be equivalent, the earlier stays. A line that was already written to a connection can't be called back.
-- A withdrawn notice counts for nothing, even if it was sent. An acknowledged one counts for good.
-- In data from a broker that had no corrections, each number of a group counts as declared the same as the group's first in ASCII order, and a notice that may have been withdrawn counts as withdrawn.
 - In data from a broker that kept no record of what it sent, every waiting notice counts as not yet sent.
 - If a client's requests come within 2 ms of the last reply, or before it, a new notice may wait behind 16 of them.
 - While nothing can be saved, a notice that has never been sent waits, and is tried again every 2 seconds. Requests are still answered, and notices that were sent before still go to a new connection.
