@@ -264,6 +264,11 @@ pub fn Broker.close(edit self, clerk: Clerk, case: Filing) {
   @cases.set_status(clerk, case, :closed)
   @withdraw(@mailboxes.for_case(case).map(row => row.0))
   proof if (old self).is_valid() and (old self).misses_nothing() {
+    // Only the closed case has lost anything.
+    prove every other: Filing, document: Document {
+      other == case or @holdings.get(other, document) == (old @holdings).get(other, document)
+    }
+
     prove @loses_nothing(old self)
     covering_new_debts_misses_nothing(old self, self)
   }
