@@ -263,14 +263,14 @@ pub fn Broker.close(edit self, clerk: Clerk, case: Filing) {
 
   @cases.set_status(clerk, case, :closed)
   @withdraw(@mailboxes.for_case(case).map(row => row.0))
-  proof if (old self).is_valid() and (old self).misses_nothing() {
+  proof if (old self).is_valid() {
     // Only the closed case has lost anything.
     prove every other: Filing, document: Document {
       other == case or @holdings.get(other, document) == (old @holdings).get(other, document)
     }
 
-    prove @loses_nothing(old self)
-    covering_new_debts_misses_nothing(old self, self)
+    prove @loses_nothing(old self) and @is_valid()
+    if (old self).misses_nothing() { covering_new_debts_misses_nothing(old self, self) }
   }
 }
 
