@@ -244,6 +244,18 @@ pub fn Broker.unsubscribe(edit self, clerk: Clerk, case: Filing) {
   if not @mailboxes.for_case(case).is_empty() { fail Refusal.unacknowledged }
 }
 
+// The clerk may never read the case's waiting notices now, so they're withdrawn, and the colleague
+// catches up on them along with any backlog. That way a full mailbox can't refuse a handover.
+pub fn Broker.hand(edit self, clerk: Clerk, case: Filing, colleague: Clerk) -> Outcome {
+  if @cases.status(case) is :closed { fail Refusal.case_closed }
+  current = @cases.subscription(case) else fail Refusal.not_your_case
+  if current.clerk == colleague { return :unchanged }
+  @cases.set_status(clerk, case, :subscribed(Subscription { ..current, clerk: colleague }))
+  @withdraw(@mailboxes.for_case(case).map(row => row.0))
+  @leads.add(@links, colleague, Lead { chain: Chain.at(case), task: :explore })
+  :done
+}
+
 pub fn Broker.close(edit self, clerk: Clerk, case: Filing) {
   claim identical(self, Broker {
     ..old self,

@@ -165,6 +165,132 @@ test "the longest reach is exactly 32 links" {
   expect office.notices("ann") == ["NOTICE 1 F0 NEAR VIA {route}"]
 }
 
+// ## Handing over
+
+// Ann's case A is at one end of a line, and her reach stops short of the other.
+fn line_of_four() -> Office {
+  var office = Office {}
+  office.run("ann", "LINK A B; LINK B C; LINK C E; SUBSCRIBE A 2")
+  office.make_notices()
+  office
+}
+
+test "a case that's handed over keeps its reach, and its notices go to the new clerk" {
+  var office = line_of_four()
+  office.run("ann", "HAND A bob")
+  expect office.ask("ann", "STATUS A") == "OK subscribed 2 bob"
+  expect office.notices("bob") == []
+  office.run("ann", "CITE C D1; CITE E D2")
+  expect office.notices("bob") == ["NOTICE 1 A D1 VIA A B C"]
+  expect office.notices("ann") == []
+}
+
+test "a handover repeats nothing that was acknowledged" {
+  var office = line_of_four()
+  office.run("ann", "CITE B D1")
+  expect office.notices("ann") == ["NOTICE 1 A D1 VIA A B"]
+  for line in ["ACK 1", "hand a bob", "SAME D1 D2", "CITE C D2"] {
+    office.run("ann", line)
+    expect office.notices("ann") + office.notices("bob") == []
+  }
+
+  office.run("ann", "CITE C D3")
+  expect office.notices("bob") == ["NOTICE 1 A D3 VIA A B C"]
+}
+
+test "a handed case's notices are numbered among the new clerk's own" {
+  var office = line_of_four()
+  office.run("bob", "SUBSCRIBE E 1")
+  office.run("ann", "CITE C D1")
+  expect office.notices("ann") == ["NOTICE 1 A D1 VIA A B C"]
+  expect office.notices("bob") == ["NOTICE 1 E D1 VIA E C"]
+  office.run("bob", "ACK 1")
+  office.run("ann", "ACK 1; HAND A bob; CITE B D2")
+  expect office.notices("bob") == ["NOTICE 2 A D2 VIA A B"]
+  expect office.notices("ann") == []
+}
+
+test "a handed case is the new clerk's alone, and anyone may repeat the request" {
+  var office = line_of_four()
+  office.run("ann", "HAND A bob")
+  for clerk in ["ann", "bob", "cy"] { expect office.ask(clerk, "HAND A bob") == "OK unchanged" }
+  for line in ["HAND A cy", "HAND A ann", "UNSUBSCRIBE A", "CLOSE A", "SUBSCRIBE A 1"] {
+    expect office.ask("ann", line) == "ERR not_your_case"
+  }
+
+  (lines, status) = each(
+    ("SUBSCRIBE A 3; HAND A ann", "OK subscribed 3 ann"),
+    ("UNSUBSCRIBE A", "OK unassigned"),
+    ("CLOSE A", "OK closed"),
+  )
+  office.run("bob", lines)
+  expect office.ask("ann", "STATUS A") == status
+}
+
+test "a handover's checks come in order, and change nothing" {
+  var office = line_of_four()
+  office.run("ann", "CLOSE C; CITE B D1")
+  office.make_notices()
+  (line, reply) = each(
+    ("HAND A", "ERR bad_arguments"),
+    ("HAND A bob cy", "ERR bad_arguments"),
+    ("HAND A? dee", "ERR bad_arguments"),
+    ("HAND A dee", "ERR no_such_clerk"),
+    ("HAND A Bob", "ERR no_such_clerk"),
+    ("HAND B dee", "ERR no_such_clerk"),
+    ("HAND C dee", "ERR no_such_clerk"),
+    ("HAND C bob", "ERR case_closed"),
+    ("HAND A ann", "OK unchanged"),
+    ("HAND B bob", "ERR not_your_case"),
+    ("HAND B ann", "ERR not_your_case"),
+  )
+  expect office.ask("ann", line) == reply
+  expect office.ask("ann", "STATUS A") == "OK subscribed 2 ann"
+  expect office.notices("ann") == ["NOTICE 1 A D1 VIA A B"]
+}
+
+test "the new clerk gets what was sent, waiting or yet to be made, for the handed case alone" {
+  var office = line_of_four()
+  office.run("ann", "SUBSCRIBE E 1; CITE C D1")
+  expect office.notices("ann") == ["NOTICE 1 A D1 VIA A B C", "NOTICE 2 E D1 VIA E C"]
+  office.run("ann", "CITE B D2")
+  office.make_notices()
+  office.run("ann", "CITE B D3; HAND A bob")
+
+  // She can still acknowledge what she got, but it's too late to spare Bob.
+  office.run("ann", "ACK 1")
+  expect office.notices("ann") == ["NOTICE 2 E D1 VIA E C"]
+  expect office.notices("bob")
+    == ["NOTICE 1 A D2 VIA A B", "NOTICE 2 A D3 VIA A B", "NOTICE 3 A D1 VIA A B C"]
+}
+
+test "a waiting notice follows its case as it's handed on or back" {
+  var office = line_of_four()
+  office.run("ann", "CITE B D1")
+  expect office.notices("ann").size == 1
+  office.run("ann", "HAND A bob")
+  if each(true, false) { expect office.notices("bob").size == 1 }
+
+  (next, number) = each(("ann", 2), ("cy", 1))
+  office.run("bob", "HAND A {next}")
+  expect office.notices(next) == ["NOTICE {number} A D1 VIA A B"]
+  expect office.notices("bob") == []
+}
+
+test "a handover between full mailboxes frees one, and waits for room in the other" {
+  var office = line_of_four()
+  office.run("bob", "SUBSCRIBE E 1")
+  for i in 1..=1_000 { office.run("ann", "CITE C D{i}") }
+  expect office.notices("ann").size == 1_000 and office.notices("bob").size == 1_000
+
+  office.run("ann", "SUBSCRIBE X 1; LINK X Y; CITE Y D1; HAND A bob")
+  expect office.notices("ann") == ["NOTICE 1001 X D1 VIA X Y"]
+  expect office.notices("bob").size == 1_000
+  office.run("bob", "ACK 1000")
+  expect office.notices("bob")
+    == List.filled_by(1_000, i => "NOTICE {1_001 + i} A D{i + 1} VIA A B C")
+}
+
 // ## Equivalent documents
 
 test "a case that has a document under another number is skipped" {

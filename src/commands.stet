@@ -3,9 +3,10 @@ import ./broker { Broker }
 import ./cases { Clerk }
 import ./numbers { Filing }
 import ./protocol { Command, Outcome, Query }
+import ./refusal { Refusal }
 
-// If this fails, discard the draft. Every command is safe to repeat.
-pub fn run(edit state: Broker, clerk: Clerk, command: Command) -> Outcome {
+// `staff` names every clerk. If this fails, discard the draft. Every command is safe to repeat.
+pub fn run(edit state: Broker, clerk: Clerk, command: Command, staff: [Clerk]) -> Outcome {
   claim if (old state).is_valid() {
     if (old state).refusal(clerk, command) is some(reason) { fails reason } else { succeeds }
   }
@@ -47,6 +48,10 @@ pub fn run(edit state: Broker, clerk: Clerk, command: Command) -> Outcome {
     :same(first, second) => state.equate(first, second)
     :subscribe(case, reach) => state.subscribe(clerk, case, reach)
     :unsubscribe(case) => state.unsubscribe(clerk, case)
+    :hand(case, colleague) => {
+      if not staff.has(colleague) { fail Refusal.no_such_clerk }
+      return state.hand(clerk, case, colleague)
+    }
     :close(case) => state.close(clerk, case)
     :acknowledge(number) => state.acknowledge(clerk, number)
     :correct(correction) => return state.correct(correction)

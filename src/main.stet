@@ -53,12 +53,13 @@ data Options is cli.Cli {
 }
 
 fn serve(address: net.Address, tokens: config.Tokens) {
+  staff = tokens.names()
   has_listened = listener.serve(
     address.host,
     address.port,
     talk.options,
     port => Console.line("listening on {address.line_with_port(port)}"),
-    connection => talk.handle_connection(edit connection, tokens),
+    connection => talk.handle_connection(edit connection, tokens, staff),
     talk.send_goodbye,
     background: () => { _ = tasks.all(dispatcher.run, folding.run) },
   )

@@ -5,6 +5,8 @@ import ./commands
 import ./leads { LeadKey }
 import ./protocol
 
+const staff: List<Text> = ["ann", "bob", "cy"]
+
 pub data Office { state: Broker = Broker() }
 
 // Saves a draft as the store would, once it has passed the rules.
@@ -22,7 +24,10 @@ pub fn Office.ask(edit self, clerk: Str, line: Str) -> Text {
     :query(query) => "OK {commands.answer(@state, query)}"
     :command(command) => {
       var draft = copy @state
-      outcome = commands.run(edit draft, clerk, command) catch reason { return "ERR {reason.name}" }
+      outcome = commands.run(edit draft, clerk, command, staff) catch reason {
+        return "ERR {reason.name}"
+      }
+
       @save(draft)
       protocol.reply_line(outcome)
     }

@@ -1,4 +1,5 @@
 // The lines that clients send, and the replies and notices that they get. README.md describes them.
+import ./cases { Clerk }
 import ./chain { Reach }
 import ./mailboxes { Notice }
 import ./numbers { Document, Filing }
@@ -14,6 +15,7 @@ pub type Command =
   | same(Document, Document)
   | subscribe(Filing, Reach)
   | unsubscribe(Filing)
+  | hand(Filing, Clerk)
   | close(Filing)
   | acknowledge(Int)
   | correct(Correction)
@@ -27,7 +29,7 @@ pub type Correction =
 // What came of a command that was accepted.
 pub type Outcome =
   | done
-  | unchanged                   // There was nothing to take back.
+  | unchanged                   // There was nothing to take back or hand over.
   | still_same(List<Document>)  // A shortest chain of the declarations that still join the two.
 
 pub type Query = status(Filing)
@@ -59,6 +61,7 @@ pub fn parse(line: [u8]) -> Request {
     ("SAME", [first, second]) => :command(:same(document(first), document(second)))
     ("SUBSCRIBE", [case, links]) => :command(:subscribe(filing(case), reach(links)))
     ("UNSUBSCRIBE", [case]) => :command(:unsubscribe(filing(case)))
+    ("HAND", [case, colleague]) => :command(:hand(filing(case), colleague))
     ("CLOSE", [case]) => :command(:close(filing(case)))
     ("ACK", [number]) => :command(:acknowledge(whole_number(number)))
     ("UNLINK", [first, second]) => :command(:correct(:unlink(filing(first), filing(second))))
@@ -68,7 +71,7 @@ pub fn parse(line: [u8]) -> Request {
     ("STATUS", [case]) => :query(:status(filing(case)))
     ("LINK" | "CITE" | "SAME" | "SUBSCRIBE" | "UNSUBSCRIBE" | "CLOSE" | "ACK" | "STATUS", _) =>
       fail Refusal.bad_arguments
-    ("UNLINK" | "UNCITE" | "UNSAME" | "REOPEN", _) => fail Refusal.bad_arguments
+    ("HAND" | "UNLINK" | "UNCITE" | "UNSAME" | "REOPEN", _) => fail Refusal.bad_arguments
     else => fail Refusal.unknown_command
   }
 }

@@ -8,7 +8,8 @@ pub type Refusal =
   | bad_arguments  // An argument is missing, extra, malformed or out of range.
   | self_link  // A filing can't be linked to itself.
   | family_too_large  // The link would put a family over its quota.
-  | not_your_case  // Another clerk subscribes to the case.
+  | no_such_clerk  // TOKENS has no clerk of exactly that name.
+  | not_your_case  // Another clerk subscribes to the case, or it has no clerk to hand it over.
   | case_closed  // The case is closed, and has to be reopened first.
   | no_such_notice  // The clerk has had no notice with so high a number.
   | not_sent  // The number would acknowledge a waiting notice that the clerk was never sent.

@@ -33,30 +33,35 @@ pub const options: listener.Options = listener.Options {
   shutdown_timeout: 4s,
 }
 
-pub fn handle_connection(edit connection: listener.Connection, tokens: config.Tokens) {
+// `staff` is the names in `tokens`, which all connections share.
+pub fn handle_connection(
+  edit connection: listener.Connection,
+  tokens: config.Tokens,
+  staff: [Clerk],
+) {
   // Commands are run, and notices are sent, only for the clerk whose token was given.
-  claim before commands.run(_, who, _) { has_given_token(who) }
+  claim before commands.run(_, who, _, _) { has_given_token(who) }
   claim before Broker.mark_sent(_, who, _) { has_given_token(who) }
   claim before send_notices(_, who, _) { has_given_token(who) }
   claim never uses protocol.notice_line except [send_notices]
 
   connection.mark_idle()  // A shutdown doesn't wait for a connection that is between requests.
   line = connection.read_line(max_line_size)
-  clerk = log_in(connection.socket, line, tokens) catch reason {
+  clerk = log_in(connection.socket, line, tokens, staff) catch reason {
     return connection.send("ERR {reason.name}\n")
   }
 
   connection.send("OK {clerk}\n")
   connection.read_timeout = 30s
   connection.idle_timeout = forever  // A clerk may only listen. TCP keepalive drops a dead one.
-  serve_clerk(edit connection, clerk)
+  serve_clerk(edit connection, clerk, staff)
 }
 
 spec fn has_given_token(clerk: Clerk) -> Bool {
   any auth_throttle.verify_token_text(_, _, _) returned :valid(name) { name == clerk }
 }
 
-fn log_in(socket: net.Conn, line: [u8], tokens: config.Tokens) -> Clerk {
+fn log_in(socket: net.Conn, line: [u8], tokens: config.Tokens, staff: [Clerk]) -> Clerk {
   login = protocol.parse_login(line)
   clerk = match auth_throttle.verify_token_text(socket, login.token, tokens) {
     :valid(name) => name
@@ -64,11 +69,11 @@ fn log_in(socket: net.Conn, line: [u8], tokens: config.Tokens) -> Clerk {
     :try_later => fail Refusal.try_again
   }
 
-  if login.last_seen is some(number) { _ = save(clerk, :acknowledge(number)) }
+  if login.last_seen is some(number) { _ = save(clerk, :acknowledge(number), staff) }
   clerk
 }
 
-fn serve_clerk(edit connection: listener.Connection, clerk: Clerk) {
+fn serve_clerk(edit connection: listener.Connection, clerk: Clerk, staff: [Clerk]) {
   var place = 0  // The number of the last notice that was written to this connection.
   var burst_size = 0
   loop {
@@ -89,7 +94,7 @@ fn serve_clerk(edit connection: listener.Connection, clerk: Clerk) {
 
     burst_size = if next is none { 0 } else { burst_size + 1 }
     line = next else continue
-    reply = respond(clerk, line) catch reason {
+    reply = respond(clerk, line, staff) catch reason {
       // The client may be speaking another protocol, so its later lines mustn't run as commands.
       if reason is :unknown_command { return connection.send("ERR {reason.name}\n") }
       "ERR {reason.name}"
@@ -181,21 +186,21 @@ fn read_line_or_news(
   connection.read_line_or(max_line_size, news.key, () => news.is_due())
 }
 
-fn respond(clerk: Clerk, line: [u8]) -> Text {
+fn respond(clerk: Clerk, line: [u8], staff: [Clerk]) -> Text {
   // A command only gets "OK" once it's saved.
   claim if succeeds {
-    after protocol.parse(_) returned :command(command) { save(clerk, command) returned _ }
+    after protocol.parse(_) returned :command(command) { save(clerk, command, _) returned _ }
   }
 
   match protocol.parse(line) {
     :query(query) => "OK {commands.answer(database.state(), query)}"
-    :command(command) => protocol.reply_line(save(clerk, command))
+    :command(command) => protocol.reply_line(save(clerk, command, staff))
   }
 }
 
-fn save(clerk: Clerk, command: Command) -> Outcome fails Refusal {
+fn save(clerk: Clerk, command: Command, staff: [Clerk]) -> Outcome fails Refusal {
   claim if succeeds { saved_state.Database.change returned _ }
-  claim if succeeds { commands.run(_, clerk, command) returned _ }
+  claim if succeeds { commands.run(_, clerk, command, _) returned _ }
 
   // A change also sees marks that aren't on disk yet, though their notices can't have been written.
   if command is :acknowledge(number) {
@@ -205,7 +210,7 @@ fn save(clerk: Clerk, command: Command) -> Outcome fails Refusal {
   database.change(rules.no_caller(), (state, tx) => {
     // The memory may be full of the very notices that a correction withdraws.
     if command is :correct(_) { tx.allow_when_full() }
-    commands.run(edit state, clerk, command)
+    commands.run(edit state, clerk, command, staff)
   }) catch error.Error(failure) {
     Log.line("can't save a change: {failure}")
     fail Refusal.try_again
