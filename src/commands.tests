@@ -21,6 +21,7 @@ type Step =
   | same(DocumentId, DocumentId)
   | subscribe(ClerkId, FilingId, Reach)
   | unsubscribe(ClerkId, FilingId)
+  | hand(ClerkId, FilingId, ClerkId)
   | close(ClerkId, FilingId)
   | unlink(FilingId, FilingId)
   | uncite(FilingId, DocumentId)
@@ -40,6 +41,7 @@ fn Step.crowded(self) -> Step {
     :same(a, b) => :same(a % 8, b % 8)
     :subscribe(clerk, case, reach) => :subscribe(clerk, case % 8, (reach - 1) % 4 + 1)
     :unsubscribe(clerk, case) => :unsubscribe(clerk, case % 8)
+    :hand(clerk, case, colleague) => :hand(clerk, case % 8, colleague)
     :close(clerk, case) => :close(clerk, case % 8)
     :unlink(a, b) => :unlink(a % 8, b % 8)
     :uncite(filing, document) => :uncite(filing % 8, document % 8)
@@ -158,6 +160,15 @@ fn Model.reply_to_change(self, clerk: Int, case: Int, reach: Int) -> Text {
   if is_left_behind { "ERR unacknowledged" } else { "OK" }
 }
 
+fn Model.reply_to_handover(self, clerk: Int, case: Int, colleague: Int) -> Text {
+  if @closed.has(case) { return "ERR case_closed" }
+  match @subscriptions.get(case) {
+    some((owner, _)) if owner == colleague => "OK unchanged"
+    some((owner, _)) if owner == clerk => "OK"
+    else => "ERR not_your_case"
+  }
+}
+
 // Returns whether it was there, in either order.
 fn remove_pair(edit pairs: List<(Int, Int)>, a: Int, b: Int) -> Bool {
   size = pairs.size
@@ -200,6 +211,14 @@ fn Model.take_step(edit self, edit office: Office, step: Step) {
       reply = @reply_to_change(clerk, case, 0)
       expect office.ask(clerk_names[clerk], "UNSUBSCRIBE F{case}") == reply
       if reply == "OK" { _ = @subscriptions.swap_remove(case) }
+    }
+    :hand(clerk, case, colleague) => {
+      reply = @reply_to_handover(clerk, case, colleague)
+      expect office.ask(clerk_names[clerk], "HAND F{case} {clerk_names[colleague]}") == reply
+      if reply == "OK" {
+        @subscriptions[case].0 = colleague
+        @waiting.retain(notice => notice.route[0] != case)
+      }
     }
     :close(clerk, case) => {
       is_allowed = @reply_to_change(clerk, case, 0) != "ERR not_your_case"
@@ -325,6 +344,17 @@ test "a long day's mistakes and corrections keep the rules" {
   set_time_limit(120s)
   var rng = random.new(each(0..500)), steps = List<Step>()
   for _ in 0..120 { steps.push(likely_step(edit rng).crowded()) }
+  _ = expect_rules_hold(with_corrections(edit rng, steps))
+}
+
+test "cases that keep changing hands keep the rules" {
+  set_time_limit(120s)
+  var rng = random.new(each(0..200)), steps = List<Step>()
+  for _ in 0..120 {
+    steps.push(likely_step(edit rng).crowded())
+    if rng.below(2) == 0 { steps.push(:hand(rng.below(2), rng.below(8), rng.below(2))) }
+  }
+
   _ = expect_rules_hold(with_corrections(edit rng, steps))
 }
 
