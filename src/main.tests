@@ -10,9 +10,9 @@ with scenarios
 
 fn token_of(clerk: Str) -> Text { "{clerk}-0123456789abcdef" }
 
-// Starts the server, and logs Ann and Bob in on connections of their names.
+// Starts the server, and logs Ann and Bob in on connections of their names. Cy is away.
 fn with_server(scenario: fn()) {
-  tokens = "TOKENS=ann:{token_of("ann")},bob:{token_of("bob")}"
+  tokens = "TOKENS=ann:{token_of("ann")},bob:{token_of("bob")},cy:{token_of("cy")}"
   scenarios.run(main, settings: ["--listen", "127.0.0.1:8090", tokens], () => {
     for clerk in ["ann", "bob"] { expect log_in(clerk, clerk) == "OK {clerk}\n" }
     scenario()
@@ -772,6 +772,95 @@ test "a notice that's withdrawn while it's being marked as sent isn't written af
   })
 }
 
+// ## Handing over
+
+test "a case can only be handed to a name in TOKENS" {
+  with_subscription(() => {
+    for name in ["dee", "Bob", "bo", "bob,", token_of("bob")] {
+      expect send("ann", "HAND A {name}") == "ERR no_such_clerk\n"
+    }
+
+    expect send("ann", "STATUS A") == "OK subscribed 1 ann\n"
+  })
+}
+
+test "a handover to a clerk who has never logged in outlasts a crash, and moves just its case" {
+  with_server(() => {
+    run("ann", "LINK A B; LINK B C; LINK C E; SUBSCRIBE A 2; SUBSCRIBE B 1")
+    expect first_reply("ann", "HAND A cy") == "OK\n"
+    if each(true, false) { kill() } else { power_loss() }
+    start([])
+    expect log_in("back", "ann") == "OK ann\n"
+    expect send("back", "STATUS A") == "OK subscribed 2 cy\n"
+    expect send("back", "STATUS B") == "OK subscribed 1 ann\n"
+    expect send("back", "CITE C D1") == "OK\nNOTICE 1 B D1 VIA B C\n"
+    expect log_in("cy", "cy") == "OK cy\nNOTICE 1 A D1 VIA A B C\n"
+  })
+}
+
+test "whatever fails in a handover, one clerk has the case, at its reach and with its notice" {
+  set_time_limit(120s)
+  with_subscription(() => {
+    cite(1, 1)
+    expect receive("ann") == notices(1, 1)
+    reply = simulate(() => {
+      answer = send("ann", "HAND A cy")
+      wait(1s)  // The notice is made in this time.
+      answer
+    })
+
+    power_loss()
+    start([])
+    expect log_in("check", "bob") == "OK bob\n"
+    status = send("check", "STATUS A")
+    is_handed = reply == "OK\n" or status.contains("cy")
+    (owner, other) = if is_handed { ("cy", "ann") } else { ("ann", "cy") }
+    expect status == "OK subscribed 1 {owner}\n"
+    expect log_in("{owner}-back", owner) == "OK {owner}\n" + notices(1, 1)
+    expect log_in("{other}-back", other) == "OK {other}\n"
+    expect send("ann-back", "HAND A cy") == if is_handed { "OK unchanged\n" } else { "OK\n" }
+  })
+}
+
+test "when a case is handed to two clerks at once, only one gets it" {
+  with_subscription(() => {
+    expect log_in("desk", "ann") == "OK ann\n"
+    (to_bob, to_cy) = simulate(only: [], () => {
+      tasks.all(() => send("ann", "HAND A bob"), () => send("desk", "HAND A cy"))
+    })
+
+    expect [to_bob, to_cy].sorted() == ["ERR not_your_case\n", "OK\n"]
+    winner = if to_bob == "OK\n" { "bob" } else { "cy" }
+    expect send("ann", "STATUS A") == "OK subscribed 1 {winner}\n"
+  })
+}
+
+test "when a case is handed over as a relative is cited, the notice ends up with the new clerk" {
+  with_subscription(() => {
+    (heard, _) = simulate(only: [], () => {
+      tasks.all(() => send("ann", "HAND A cy"), () => run("bob", "CITE B D1"))
+    })
+
+    expect heard + receive("ann") is "OK\n" | "NOTICE 1 A D1 VIA A B\nOK\n"
+    expect log_in("again", "ann") == "OK ann\n"
+    expect log_in("cy", "cy") == "OK cy\n" + notices(1, 1)
+  })
+}
+
+test "a handover isn't called unchanged until the one that it repeats is on disk" {
+  with_subscription(() => {
+    set_disk_fault(:slow(200ms))
+    _ = send_briefly("ann", "HAND A cy\n")
+    expect first_reply("bob", "HAND A cy") == "OK unchanged\n"
+
+    power_loss()
+    set_disk_fault(:ok)
+    start([])
+    expect log_in("back", "ann") == "OK ann\n"
+    expect send("back", "STATUS A") == "OK subscribed 1 cy\n"
+  })
+}
+
 // ## Data from a broker that had no corrections
 
 // B was cited with D1, D2 and D3, and `SAME D2 D3` withdrew notice 3. Ann acknowledged the others.
@@ -844,6 +933,13 @@ test "an older notice that's waiting comes before a new one, and can be withdraw
     expect log_in("again", "ann") == "OK ann\nNOTICE 5 A D4 VIA A B\n"
     run("fix", "UNLINK A B; UNCITE B D5; LINK A B")
     expect log_in("later", "ann") == "OK ann\nNOTICE 7 A D4 VIA A B\n"
+  })
+}
+
+test "an older notice that's waiting follows its case to a new clerk" {
+  with_mixed_data(() => {
+    run("back", "HAND A bob")
+    expect receive("fix") == "NOTICE 1 A D4 VIA A B\n"
   })
 }
 
