@@ -247,12 +247,27 @@ pub fn Broker.unsubscribe(edit self, clerk: Clerk, case: Filing) {
 // The clerk may never read the case's waiting notices now, so they're withdrawn, and the colleague
 // catches up on them along with any backlog. That way a full mailbox can't refuse a handover.
 pub fn Broker.hand(edit self, clerk: Clerk, case: Filing, colleague: Clerk) -> Outcome {
+  claim if succeeds {
+    @records_only(old self, clerk, :hand(case, colleague)) and @withdraws_only_handed(old self)
+  }
+
+  claim if succeeds and (old self).is_valid() {
+    @keeps_needed_notices(old self) and @has_same_acknowledged(old self)
+  }
+
+  claim if succeeds { @keeps_promises(old self) }
+  claim if succeeds { @keeps_covering(old self) }
+
   if @cases.status(case) is :closed { fail Refusal.case_closed }
   current = @cases.subscription(case) else fail Refusal.not_your_case
   if current.clerk == colleague { return :unchanged }
   @cases.set_status(clerk, case, :subscribed(Subscription { ..current, clerk: colleague }))
   @withdraw(@mailboxes.for_case(case).map(row => row.0))
   @leads.add(@links, colleague, Lead { chain: Chain.at(case), task: :explore })
+  proof if (old self).is_valid() and (old self).misses_nothing() {
+    subscription_misses_nothing(old self, self, colleague, case, current.reach)
+  }
+
   :done
 }
 

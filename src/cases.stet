@@ -38,6 +38,14 @@ pub spec fn Cases.sets_only(self, before: Cases, case: Filing, status: Status) -
     and every other: Filing { other == case or @status(other) == before.status(other) }
 }
 
+// Whether the case has gone straight from one clerk to another, at the same reach.
+pub spec fn Cases.is_handed_over(self, before: Cases, case: Filing) -> Bool {
+  before.status(case) is :subscribed(was)
+    and @status(case) is :subscribed(now)
+    and now.clerk != was.clerk
+    and now.reach == was.reach
+}
+
 // Returns false if the case wasn't closed.
 pub fn Cases.reopen(edit self, case: Filing) -> Bool {
   if @status(case) is not :closed { return false }

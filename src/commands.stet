@@ -8,14 +8,26 @@ import ./refusal { Refusal }
 // `staff` names every clerk. If this fails, discard the draft. Every command is safe to repeat.
 pub fn run(edit state: Broker, clerk: Clerk, command: Command, staff: [Clerk]) -> Outcome {
   claim if (old state).is_valid() {
-    if (old state).refusal(clerk, command) is some(reason) { fails reason } else { succeeds }
+    if (old state).refusal(clerk, command, staff) is some(reason) { fails reason } else { succeeds }
   }
 
-  // Another clerk's case stays as it is, and no case is given to another clerk.
+  // Another clerk's case stays as it is.
   claim every case: Filing {
-    if (old state).cases.status(case).is_another_clerks(clerk)
-        or state.cases.status(case).is_another_clerks(clerk) {
+    if (old state).cases.status(case).is_another_clerks(clerk) {
       state.cases.status(case) == (old state).cases.status(case)
+    }
+  }
+
+  // Another clerk only gets a case if they exist, and its own clerk hands it to them.
+  claim every case: Filing {
+    if state.cases.status(case).is_another_clerks(clerk)
+        and state.cases.status(case) != (old state).cases.status(case) {
+      (old state).cases.subscription(case) is some(was)
+        and state.cases.subscription(case) is some(now)
+        and command == :hand(case, now.clerk)
+        and was.clerk == clerk
+        and staff.has(now.clerk)
+        and now.reach == was.reach
     }
   }
 
@@ -41,6 +53,8 @@ pub fn run(edit state: Broker, clerk: Clerk, command: Command, staff: [Clerk]) -
   claim if succeeds and (old state).is_valid() and command is :correct(correction) {
     state.withdraws_only(old state, correction)
   }
+
+  claim if succeeds and command is :hand(_, _) { state.withdraws_only_handed(old state) }
 
   match command {
     :link(first, second) => state.link(first, second)

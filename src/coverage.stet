@@ -72,6 +72,28 @@ pub proof fn no_citation_is_missed(state: Broker, clerk: Clerk, chain: Chain, do
   }
 }
 
+// The harm that a handover could do. A notice that was waiting doesn't stay with the old clerk or
+// pass for acknowledged, and once the new clerk's leads run out, the case has its document again.
+pub proof fn no_notice_falls_between_clerks(
+  before: Broker,
+  after: Broker,
+  key: NoticeKey,
+  notice: Notice,
+  colleague: Clerk,
+) {
+  spec case = notice.chain.start()
+
+  require before.is_valid(), before.misses_nothing()
+  require after.keeps_promises(before), after.keeps_covering(before)
+  require before.mailboxes.notice(key) == notice, colleague != key.0
+  require after.records_only(before, key.0, :hand(case, colleague))
+
+  claim after.mailboxes.notice(key) is none and not after.has_acknowledged(case, notice.document)
+  claim after.leads.has_any_for(colleague) or after.truly_has(case, notice.document)
+
+  no_citation_is_missed(after, colleague, notice.chain, notice.document)
+}
+
 // Whether each citation of the document or an equivalent still stands, in the same place.
 spec fn Broker.keeps_listing(self, before: Broker, document: Document) -> Bool {
   every filing: Filing, index: Int {
@@ -117,7 +139,7 @@ proof fn covering_new_debts_misses_nothing(before: Broker, after: Broker) {
   }
 }
 
-// ## A new subscription
+// ## A subscription that's new, or was handed over
 
 proof fn subscription_misses_nothing(
   before: Broker,
@@ -128,7 +150,12 @@ proof fn subscription_misses_nothing(
 ) {
   require before.misses_nothing(), before.leads.are_filed()
   require after.leads.builds_on(before.leads, after.links)
-  require identical(after, Broker { ..before, cases: after.cases, leads: after.leads })
+  require identical(after.links, before.links), identical(after.equivalents, before.equivalents)
+  require after.holdings.has_same_citations(before.holdings)
+  require every other: Filing, document: Document {
+    other == case or after.holdings.get(other, document) == before.holdings.get(other, document)
+  }
+
   require after.cases.sets_only(before.cases, case, :subscribed(Subscription { clerk, reach }))
   require after.leads.has(after.links, (clerk, case, 0, case), :explore)
   claim after.misses_nothing()

@@ -25,6 +25,11 @@ pub spec fn Broker.records_only(self, before: Broker, clerk: Clerk, command: Com
     :subscribe(case, reach) =>
       @cases.sets_only(before.cases, case, :subscribed(Subscription { clerk, reach }))
     :unsubscribe(case) => @cases.sets_only(before.cases, case, :unassigned)
+    :hand(case, colleague) => before.cases.subscription(case) is some(was)
+      and @cases.sets_only(before.cases, case, :subscribed(Subscription {
+        clerk: colleague,
+        reach: was.reach,
+      }))
     :close(case) => @cases.sets_only(before.cases, case, :closed)
     else => identical(@cases, before.cases)
   }
@@ -78,6 +83,15 @@ pub spec fn Broker.withdraws_only(self, before: Broker, correction: Correction) 
   }
 }
 
+// Whether the notices of a case that was handed over are gone, and every other is as it was.
+pub spec fn Broker.withdraws_only_handed(self, before: Broker) -> Bool {
+  every key: NoticeKey {
+    is_handed = before.mailboxes.notice(key) is some(notice)
+      and @cases.is_handed_over(before.cases, notice.chain.start())
+    @mailboxes.notice(key) == if is_handed { none } else { before.mailboxes.notice(key) }
+  }
+}
+
 // Whether the correction has anything to take back.
 spec fn Broker.has_fact_of(self, correction: Correction) -> Bool {
   match correction {
@@ -93,6 +107,8 @@ pub spec fn Broker.is_outcome(self, before: Broker, command: Command, outcome: O
     :correct(:unsame(first, second)) if first != second and @equivalents.are_same(first, second) =>
       outcome is :still_same(chain) and @equivalents.is_chain(chain, first, second)
     :correct(correction) if not before.has_fact_of(correction) => outcome is :unchanged
+    :hand(case, colleague) if before.cases.subscription(case)?.clerk == colleague =>
+      outcome is :unchanged
     else => outcome is :done
   }
 }
@@ -128,6 +144,7 @@ pub spec fn Broker.is_news(self, clerk: Clerk, command: Command) -> Bool {
     :link(first, second) => not @links.has(first, second)
     :cite(filing, document) => not @holdings.is_cited(filing, document)
     :subscribe(case, reach) => @cases.status(case) != :subscribed(Subscription { clerk, reach })
+    :hand(case, colleague) => @cases.subscription(case)?.clerk != colleague
     :correct(correction) => @has_fact_of(correction)
     else => false
   }
@@ -137,7 +154,7 @@ pub spec fn Broker.has_same_work(self, before: Broker) -> Bool { identical(@lead
 
 // Why the command has to be refused, or none if it has to be accepted. The quotas are README.md's,
 // and are written out so that a slip in the code's constants can't change them.
-pub spec fn Broker.refusal(self, clerk: Clerk, command: Command) -> Refusal? {
+pub spec fn Broker.refusal(self, clerk: Clerk, command: Command, staff: [Clerk]) -> Refusal? {
   match command {
     :link(first, second) if first == second => :self_link
     :link(first, second) if @links.has(first, second) => none
@@ -150,6 +167,10 @@ pub spec fn Broker.refusal(self, clerk: Clerk, command: Command) -> Refusal? {
     :subscribe(case, _) | :unsubscribe(case) if @cases.status(case) is :closed => :case_closed
     :subscribe(case, reach) if @mailboxes.has_notice_beyond(case, reach) => :unacknowledged
     :unsubscribe(case) if @mailboxes.has_notice_for(case) => :unacknowledged
+    :hand(_, colleague) if not staff.has(colleague) => :no_such_clerk
+    :hand(case, _) if @cases.status(case) is :closed => :case_closed
+    :hand(case, colleague) if @cases.subscription(case)?.clerk == colleague => none
+    :hand(case, _) if @cases.subscription(case)?.clerk != clerk => :not_your_case
     :acknowledge(number) if number > @mailboxes.last_number(clerk) => :no_such_notice
     :acknowledge(number) if @mailboxes.has_unsent(clerk, number) => :not_sent
     else => none
@@ -162,6 +183,7 @@ pub proof fn refusal_ignores_other_clerks(
   other: Broker,
   clerk: Clerk,
   command: Command,
+  staff: [Clerk],
 ) {
   require one.is_valid(), other.is_valid()
   require identical(one.links, other.links), identical(one.cases, other.cases)
@@ -172,5 +194,5 @@ pub proof fn refusal_ignores_other_clerks(
     key.0 != clerk or one.mailboxes.notice(key) == other.mailboxes.notice(key)
   }
 
-  claim one.refusal(clerk, command) == other.refusal(clerk, command)
+  claim one.refusal(clerk, command, staff) == other.refusal(clerk, command, staff)
 }

@@ -53,6 +53,9 @@ data Options is cli.Cli {
 }
 
 fn serve(address: net.Address, tokens: config.Tokens) {
+  // The clerks who can be handed a case are those who have a token.
+  claim before talk.handle_connection(_, _, names) { names == tokens.names() }
+
   staff = tokens.names()
   has_listened = listener.serve(
     address.host,

@@ -150,9 +150,11 @@ spec fn Broker.has_otherwise(self, before: Broker, case: Filing, document: Docum
   }
 }
 
-// Whether a notice of `before` has lost its case, its purpose, its chain or its citation.
+// Whether a notice of `before` has lost its case, its clerk, its purpose, its chain or its
+// citation.
 spec fn Broker.may_withdraw(self, before: Broker, notice: Notice) -> Bool {
   @cases.status(notice.chain.start()) is :closed
+    or @cases.is_handed_over(before.cases, notice.chain.start())
     or @has_otherwise(before, notice.chain.start(), notice.document)
     or not @links.is_real(notice.chain)
     or not @holdings.is_cited(notice.chain.end(), notice.document)
@@ -355,9 +357,10 @@ pub proof fn what_was_sent_can_be_acknowledged(
   after: Broker,
   clerk: Clerk,
   number: Int,
+  staff: [Clerk],
 ) {
   require before.is_valid(), after.keeps_promises(before)
   require number <= before.mailboxes.last_sent(clerk)
   claim number <= after.mailboxes.last_sent(clerk)
-  claim after.refusal(clerk, :acknowledge(number)) is none
+  claim after.refusal(clerk, :acknowledge(number), staff) is none
 }

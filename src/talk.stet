@@ -33,7 +33,7 @@ pub const options: listener.Options = listener.Options {
   shutdown_timeout: 4s,
 }
 
-// `staff` is the names in `tokens`, which all connections share.
+// `staff` lists the names in `tokens`. It's passed in so that all connections share one list.
 pub fn handle_connection(
   edit connection: listener.Connection,
   tokens: config.Tokens,
@@ -44,6 +44,9 @@ pub fn handle_connection(
   claim before Broker.mark_sent(_, who, _) { has_given_token(who) }
   claim before send_notices(_, who, _) { has_given_token(who) }
   claim never uses protocol.notice_line except [send_notices]
+
+  // A handover is checked against that list, and no other.
+  claim before commands.run(_, _, _, names) { names == staff }
 
   connection.mark_idle()  // A shutdown doesn't wait for a connection that is between requests.
   line = connection.read_line(max_line_size)
