@@ -187,6 +187,8 @@ pub fn Broker.equate(edit self, first: Document, second: Document) {
   if not were_same { @withdraw(@notices_superseded(@equivalents.group(first))) }
   proof if (old self).is_valid() {
     one_of_each_group_stays(old self, joined, self, first, second)
+
+    // No case has lost a document, so none is owed anything new.
     if (old self).misses_nothing() { covering_new_debts_misses_nothing(old self, self) }
   }
 }
@@ -314,7 +316,6 @@ fn Broker.withdraw(edit self, keys: [NoticeKey]) {
   }
 
   for at, key in keys {
-    invariant identical(self, Broker { ..old self, holdings: @holdings })
     invariant @has_forgotten(old self, keys[..at])
 
     notice = @mailboxes.get(key) else panic("only a waiting notice can be withdrawn")

@@ -368,8 +368,6 @@ proof fn following_misses_nothing(before: Broker, others: Leads, after: Broker, 
   prove every debt: Debt {
     if after.owes(debt) { after.covers(debt) }
   } by {
-    prove before.owes(debt)
-    prove after.keeps_listing(before, debt.document)
     if before.leads.task(before.links, taken) is some(task) and before.leads_to(taken, task, debt) {
       // The lead that was followed has left this debt to others.
       prove after.leads_to(taken, task, debt)
