@@ -63,6 +63,7 @@ Each request is one line of up to 1,024 bytes, and gets one reply, in order: `OK
 | `SAME document document` | They're equivalent publications, and so are their other equivalents. |
 | `SUBSCRIBE case reach` | Hear of all citations, past and future, up to `reach` links away (1 to 32). A parent is 1 link away, and a sibling 2. Send it again to change the reach. |
 | `UNSUBSCRIBE case` | Give the case up, so that another clerk can subscribe. |
+| `HAND case clerk` | Make that clerk the case's subscriber in your place, at the same reach. |
 | `CLOSE case` | The case receives nothing more, unless it's reopened. Its links and citations still count. |
 | `ACK number` | You've recorded your notices up to and including this one. A number above your last gets `ERR no_such_notice`. |
 | `STATUS case` | Replies `OK unassigned`, `OK subscribed reach clerk` or `OK closed`. |
@@ -83,6 +84,20 @@ A client that closes just its sending side, as `nc -N` does, gets its replies an
 
 A family may have 10,000 links, and a document 250 numbers. A clerk gets 1,000 notices ahead of their acknowledgments, and the rest wait.
 
+### Handing a case over
+
+After `HAND`, the case is the other clerk's alone, and its notices are numbered among theirs. They needn't be connected, and send nothing to accept it. These are checked first, in order, and none of them changes anything:
+
+| If | The reply is |
+|-|-|
+| An argument is missing or extra, or the case's number is malformed | `ERR bad_arguments` |
+| The name isn't exactly one of those in TOKENS, letter case included | `ERR no_such_clerk` |
+| The case is closed | `ERR case_closed` |
+| The case is already that clerk's, whoever asks | `OK unchanged` |
+| The case isn't yours, even if it's unassigned | `ERR not_your_case` |
+
+**What you haven't acknowledged goes with the case.** Its waiting notices, sent or not, are withdrawn from you, as by a correction and with the same limits. The new clerk is then told of all that the case lacks. So acknowledge what you've recorded before you hand over, or they'll hear of it too.
+
 ### Corrections
 
 Any clerk may send the last four requests. The reply is `OK`, or `OK unchanged` if there was nothing to take back. But whenever `UNSAME` leaves two different numbers equivalent, it's `OK still_same first … second`, with a shortest chain of the declarations that join them. A fact that was taken back counts toward no quota, and may be declared again.
@@ -99,16 +114,18 @@ These hold after every change, whatever commands are run and in whatever order (
 - **No repeats (1).** When a notice is made, its case has neither that document nor a known equivalent. No case has two waiting notices about equivalent documents, or one about an equivalent of its own citation. Once the data is upgraded, what a case has acknowledged counts for good.
 - **Real chains (2, 3, 9).** A waiting notice's chain is made of links that stand, and ends at a filing whose citation of the document stands. Its case is open, its clerk is that case's subscriber, and the chain is within the current reach.
 - **Nothing is missed (3, 4).** For each citation within an open case's reach, even through closed cases, the case has that document or an equivalent, or else its clerk has saved work that leads to one of them. A notice that was withdrawn doesn't count. Each batch of that work leaves less to do, provided that the clerk's mailbox has room. Shrinking a backlog misses nothing either, but starts its cases' work over.
-- **Nothing is lost (5, 10).** No link, citation, declaration or closing is forgotten, except by a change that takes back that one fact and no other. A notice is never altered, and its number is never used again. It waits until it's acknowledged, unless its case closes, turns out to have an equivalent that was cited there or told sooner, or its citation or a link of its chain is taken back.
+- **Nothing is lost (5, 10).** No link, citation, declaration or closing is forgotten, except by a change that takes back that one fact and no other. A notice is never altered, and its number is never used again. It waits until it's acknowledged, unless its case closes, is handed over, turns out to have an equivalent that was cited there or told sooner, or its citation or a link of its chain is taken back.
+- **No notice falls between two clerks (4, 6).** One that's waiting at a handover neither stays with the old clerk nor counts as acknowledged. By the time the new clerk has no saved work, the case has its document again.
 - **Equivalence follows the declarations.** Two documents are equivalent just when a chain of declarations joins them (src/joining.stet).
 - **Only what was sent is acknowledged (7, 8).** No acknowledgment ends a notice that isn't marked as sent. A mark is never lost, and no acknowledgment up to it is refused. No command marks a notice, and nor does making one.
 
 These hold of `commands.run`, which apart from the upgrade is the only way to change a link, a citation, an equivalence or a case's status, or to acknowledge a notice (src/commands.stet and src/effects.stet):
 - An accepted command records or takes back its own fact, and no other (10). `ACK` removes just that clerk's notices, up to that number.
 - A correction withdraws just the notices that relied on its fact, and has the outcome that's described above, except that a `still_same` chain is only proved to be real.
-- Only a new link, a new citation, a changed subscription or a correction that takes something back adds to the saved work. A command that's sent again adds none.
+- Only a new link, a new citation, a changed subscription, a handover or a correction that takes something back adds to the saved work. A command that's sent again adds none.
 - A command is refused exactly when `Broker.refusal` gives a reason, and with that reason. So a valid one is accepted, right up to the quotas, and so is every correction.
-- **Nobody can close another clerk's case, change their subscription, or subscribe someone else (6).** Neither a refusal nor the reply to `STATUS` depends on another clerk's notices.
+- **Nobody can close another clerk's case, change their subscription or hand it over (6).** Neither a refusal nor the reply to `STATUS` depends on another clerk's notices.
+- **Nobody can subscribe someone else, except by handing their own case to a clerk who's in TOKENS (11, 12).** That's one change, which keeps the reach, and withdraws just that case's notices.
 
 And these hold of a connection (src/talk.stet):
 - It runs commands, and reads notices to send, only for the clerk whose token was accepted (6).
@@ -118,7 +135,7 @@ And these hold of a connection (src/talk.stet):
 
 ### Where the proofs stop
 - They take every clerk's word. Any clerk can cite a document against your case, or declare it equivalent to one that your case has, and then you aren't told about it. They can also take back a fact that was right.
-- They take the store's word for how its tables behave, that a confirmed change is on disk, and that a refused one is discarded. They take the library's word for whose token it is.
+- They take the store's word for how its tables behave, that a confirmed change is on disk, and that a refused one is discarded. They take the library's word for whose token it is, and for the names in TOKENS.
 - They start from an empty broker. Nothing checks these rules at run time, so they aren't checked of an earlier broker's data, or of data that's edited by other means. They don't hold across a restore, which gives out the later notice numbers again.
 - They cover calls that return. A change that panics saves nothing, and a valid command can still get `ERR try_again` if the store fails or memory is short.
 - They say nothing of time, so a clerk might tell from a slow reply, or from `ERR try_again`, that another has a backlog.
@@ -129,13 +146,14 @@ And these hold of a connection (src/talk.stet):
 - Turning each line into the right command and each outcome and notice into the right line, keeping a connection's place in its mailbox, and waking it for a new notice (src/main.tests). Sending what's waiting once a client has closed its side is in test/piping.stet.
 - **That the marks match what's written:** a connection marks just the notices of its next write, the mark is on disk first, and another connection's acknowledgment doesn't overtake the write. So are restores, older data, and that marking takes few syncs (src/main.tests). It takes one for each write of about 110 KB, which is a full mailbox of ordinary notices, or 50 of the longest.
 - **That no withdrawn notice is written once its correction is confirmed (9),** since a connection reads its notices just before it writes them (src/main.tests).
+- That a handover is whole or not made at all through a crash (12), and that the old clerk is written none of the case's notices after its `OK` (src/main.tests). Handing over a full mailbox of the longest notices is in test/handover.stet.
 - That a `still_same` chain is a shortest one (src/commands.tests).
 - Both rules for older data, and that upgrading it causes no notice, on data that the earlier broker really wrote (src/main.tests).
 - The speed of corrections (test/corrections.stet). Among 5,000 cases in families of 50, one and its notices take under 0.3 s, even if it concerns every family.
 - That shrinking the backlogs frees memory, so that a clerk who's away can't lock the others out (test/memory.stet).
 - Surviving crashes and a failing disk (src/main.tests).
 - That a case hears from nearer relatives first (src/broker.tests).
-- The largest family, with a hundred clerks, on the built server (test/run.stet). There a citation takes about 0.1 s. Catching up is the slow case, since each case goes through all of its relatives' citations. Subscribing to a family of 1,000 cases with 20 citations each took 20 s, and merging 9,900 subscribed cases into one family took three to five minutes. That clerk's other notices can wait as long, but other clerks' don't. After an `UNLINK`, each case that lost a notice or had a backlog catches up in the same way, and withdrawing a hundred full mailboxes holds up other changes for a second or two.
+- The largest family, with a hundred clerks, on the built server (test/run.stet). There a citation takes about 0.1 s. Catching up is the slow case, since each case goes through all of its relatives' citations. Subscribing to a family of 1,000 cases with 20 citations each took 20 s, and merging 9,900 subscribed cases into one family took three to five minutes. That clerk's other notices can wait as long, but other clerks' don't. A case that's handed over catches up as a new subscription does. After an `UNLINK`, each case that lost a notice or had a backlog catches up in the same way, and withdrawing a hundred full mailboxes holds up other changes for a second or two.
 
 The rules are also compared with a slow model on random commands and corrections, both in crowded families of 8 filings and in sprawling ones of 48, with any reach (src/commands.tests).
 
