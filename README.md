@@ -115,7 +115,7 @@ These hold after every change, whatever commands are run and in whatever order (
 - **Real chains (2, 3, 9).** A waiting notice's chain is made of links that stand, and ends at a filing whose citation of the document stands. Its case is open, its clerk is that case's subscriber, and the chain is within the current reach.
 - **Nothing is missed (3, 4).** For each citation within an open case's reach, even through closed cases, the case has that document or an equivalent, or else its clerk has saved work that leads to one of them. A notice that was withdrawn doesn't count. Each batch of that work leaves less to do, provided that the clerk's mailbox has room. Shrinking a backlog misses nothing either, but starts its cases' work over.
 - **Nothing is lost (5, 10).** No link, citation, declaration or closing is forgotten, except by a change that takes back that one fact and no other. A notice is never altered, and its number is never used again. It waits until it's acknowledged, unless its case closes, is handed over, turns out to have an equivalent that was cited there or told sooner, or its citation or a link of its chain is taken back.
-- **No notice falls between two clerks (4, 6).** One that's waiting at a handover neither stays with the old clerk nor counts as acknowledged. By the time the new clerk has no saved work, the case has its document again.
+- **No notice falls between two clerks (4, 6).** One that's waiting at a handover neither stays with the old clerk nor counts as acknowledged. If the case then lacks its document, the new clerk has saved work that leads to it or an equivalent.
 - **Equivalence follows the declarations.** Two documents are equivalent just when a chain of declarations joins them (src/joining.stet).
 - **Only what was sent is acknowledged (7, 8).** No acknowledgment ends a notice that isn't marked as sent. A mark is never lost, and no acknowledgment up to it is refused. No command marks a notice, and nor does making one.
 
