@@ -110,34 +110,37 @@ Any clerk may send the last four requests. The reply is `OK`, or `OK unchanged` 
 
 ## What's proved
 
-These hold after every change, whatever commands are run and in whatever order (src/promises.stet and src/coverage.stet). The numbers are those of the rules in NOTES.md.
-- **No repeats (1).** When a notice is made, its case has neither that document nor a known equivalent. No case has two waiting notices about equivalent documents, or one about an equivalent of its own citation. Once the data is upgraded, what a case has acknowledged counts for good.
+These hold after every change, whatever commands are run and in whatever order (src/promises.stet and src/coverage.stet). The numbers are those of the rules in NOTES.md. As above, a case *has* a document while it's cited there, or a notice of it is waiting or was acknowledged.
+- **No repeats (1).** When a notice is made, its case has neither that document nor a known equivalent. No case has two waiting notices about equivalent documents, or one about an equivalent of its own citation. An acknowledged notice counts for good, but a withdrawn one may come again.
 - **Real chains (2, 3, 9).** A waiting notice's chain is made of links that stand, and ends at a filing whose citation of the document stands. Its case is open, its clerk is that case's subscriber, and the chain is within the current reach.
-- **Nothing is missed (3, 4).** For each citation within an open case's reach, even through closed cases, the case has that document or an equivalent, or else its clerk has saved work that leads to one of them. A notice that was withdrawn doesn't count. Each batch of that work leaves less to do, provided that the clerk's mailbox has room. Shrinking a backlog misses nothing either, but starts its cases' work over.
-- **Nothing is lost (5, 10).** No link, citation, declaration or closing is forgotten, except by a change that takes back that one fact and no other. A notice is never altered, and its number is never used again. It waits until it's acknowledged, unless its case closes, is handed over, turns out to have an equivalent that was cited there or told sooner, or its citation or a link of its chain is taken back.
-- **No notice falls between two clerks (4, 6).** One that's waiting at a handover neither stays with the old clerk nor counts as acknowledged. If the case then lacks its document, the new clerk has saved work that leads to it or an equivalent.
+- **Nothing is missed (3, 4).** For each citation within a subscribed case's reach, even through closed cases, the case has that document or an equivalent, or else the work of telling it is saved. Shrinking a backlog keeps that true, but starts its cases' work over. It isn't proved that the work gets done, only that each batch of it that's saved leaves less to do, if the clerk's mailbox has room.
+- **Nothing is lost (5, 10).** No link, citation, declaration or closing is forgotten, except by a change that takes back that one fact and no other. A notice is never altered, and its number is never used again. It waits until it's acknowledged, unless:
+  - its case is closed or handed over,
+  - its citation, or a link of its chain, is taken back, or
+  - its case turns out to have the document or an equivalent, by a citation or an earlier notice.
+- **No notice falls between two clerks (4, 6).** One that's waiting at a handover neither stays with the old clerk nor counts as acknowledged. If the case then lacks its document, the work of telling the new clerk is saved.
 - **Equivalence follows the declarations.** Two documents are equivalent just when a chain of declarations joins them (src/joining.stet).
-- **Only what was sent is acknowledged (7, 8).** No acknowledgment ends a notice that isn't marked as sent. A mark is never lost, and no acknowledgment up to it is refused. No command marks a notice, and nor does making one.
+- **Only what's marked as sent is acknowledged (7, 8).** The broker saves a mark of how far it has sent each clerk's notices. No acknowledgment ends a notice beyond the mark, and none up to the mark is refused. The mark never goes back, and neither a command nor a new notice moves it.
 
-These hold of `commands.run`, which apart from the upgrade is the only way to change a link, a citation, an equivalence or a case's status, or to acknowledge a notice (src/commands.stet and src/effects.stet):
+These hold of each command once its line has been parsed (`commands.run`, in src/commands.stet and src/effects.stet). Apart from the upgrade, nothing else changes a link, a citation, an equivalence or a case's status, or acknowledges a notice.
 - An accepted command records or takes back its own fact, and no other (10). `ACK` removes just that clerk's notices, up to that number.
-- A correction withdraws just the notices that relied on its fact, and has the outcome that's described above, except that a `still_same` chain is only proved to be real.
+- A correction withdraws just the notices that relied on its fact. It rightly chooses among `OK`, `OK unchanged` and `OK still_same`, and a `still_same` chain is real.
 - Only a new link, a new citation, a changed subscription, a handover or a correction that takes something back adds to the saved work. A command that's sent again adds none.
-- A command is refused exactly when `Broker.refusal` gives a reason, and with that reason. So a valid one is accepted, right up to the quotas, and so is every correction.
+- A command is refused just for the reasons that `Broker.refusal` lists, in that order. So a valid one is accepted, right up to the quotas, and so is every correction.
 - **Nobody can close another clerk's case, change their subscription or hand it over (6).** Neither a refusal nor the reply to `STATUS` depends on another clerk's notices.
 - **Nobody can subscribe someone else, except by handing their own case to a clerk who's in TOKENS (11, 12).** That's one change, which keeps the reach, and withdraws just that case's notices.
 
 And these hold of a connection (src/talk.stet):
-- It runs commands, and reads notices to send, only for the clerk whose token was accepted (6).
-- Each read of a mailbox gives that clerk's next notices in order, and skips none.
-- It marks only that clerk's notices as sent, and writes no notice beyond the mark that it has read for them (8).
-- A command's reply is only `OK` once the store has confirmed its change.
+- It makes changes, and reads notices to send, only for the clerk whose token was accepted (6). That a stranger can't ask a case's `STATUS` isn't proved.
+- It reads that clerk's next notices in order, and skips none. That it writes each one that it reads is only tested.
+- It moves only that clerk's mark, and writes no notice beyond the mark (8).
+- A command's reply is only `OK` once the store has confirmed its change. That doesn't cover the number in a `LOGIN`, which is only tested.
 
 ### Where the proofs stop
 - They take every clerk's word. Any clerk can cite a document against your case, or declare it equivalent to one that your case has, and then you aren't told about it. They can also take back a fact that was right.
 - They take the store's word for how its tables behave, that a confirmed change is on disk, and that a refused one is discarded. They take the library's word for whose token it is, and for the names in TOKENS.
 - They start from an empty broker. Nothing checks these rules at run time, so they aren't checked of an earlier broker's data, or of data that's edited by other means. They don't hold across a restore, which gives out the later notice numbers again.
-- They cover calls that return. A change that panics saves nothing, and a valid command can still get `ERR try_again` if the store fails or memory is short.
+- They don't cover running out of memory, a failing disk or a panic. A valid command can then get `ERR try_again`, or no reply. And while a batch of a clerk's saved work doesn't fit in memory, their notices stop, and only the log says so (REVIEWS.md).
 - They say nothing of time, so a clerk might tell from a slow reply, or from `ERR try_again`, that another has a backlog.
 
 ## What's only tested
