@@ -1,7 +1,10 @@
 // Helpers for the scripts, which start the built server and talk to it over real sockets.
 import exec
 import net
+import tasks
 import server/listener
+
+const feeder_count = 48
 
 pub unique type Client { socket: net.Conn, pub connection: listener.Connection }
 
@@ -54,4 +57,64 @@ pub fn Client.ask(edit self, line: Str, reply: Str = "OK") {
   @connection.send("{line}\n")
   answer = @read_line()
   if answer != reply { panic("expected {reply}, but got {answer}") }
+}
+
+// Returns false if the reply is `ERR try_again`.
+pub fn Client.try_to_ask(edit self, line: Str) -> Bool {
+  @connection.send("{line}\n")
+  reply = @read_line()
+  if reply is not "OK" | "ERR try_again" { panic("{line} got {reply}") }
+  reply == "OK"
+}
+
+// Reads and acknowledges this many notices, and returns them without their numbers.
+pub fn Client.take_notices(edit self, count: Int) -> List<Text> {
+  var notices = List<Text>(), replies_due = 0
+  while notices.size < count or replies_due > 0 {
+    line = tasks.limit_waits(1m, () => @read_line()) catch _ {
+      panic("only {notices.size} of {count} notices came")
+    }
+
+    if line == "OK" {
+      replies_due -= 1
+      continue
+    }
+
+    words = line.words().list()
+    ["NOTICE", number, ..] = words else panic("unexpected: {line}")
+    if notices.size == count { panic("a notice that wasn't owed: {line}") }
+    notices.push(words[2..].join(" "))
+    if notices.size % 200 == 0 or notices.size == count {
+      @connection.send("ACK {number}\n")
+      replies_due += 1
+    }
+  }
+
+  notices
+}
+
+// Sends the lines on many connections, which share their syncs. Returns how many got
+// `ERR try_again`.
+pub fn try_to_feed(port: net.Port, clerk: Int, lines: [Text]) -> Int {
+  refusals = tasks.map_index(feeder_count, first => {
+    var client = log_in(port, clerk), count = 0
+    for at in first..lines.size by feeder_count {
+      if not client.try_to_ask(lines[at]) { count += 1 }
+    }
+
+    count
+  })
+
+  refusals.sum()
+}
+
+pub fn feed(port: net.Port, clerk: Int, lines: [Text]) {
+  if try_to_feed(port, clerk, lines) > 0 { panic("a request got ERR try_again") }
+}
+
+// Citations that concern no case, and stand for the rest of a firm's work.
+pub fn other_work(first: Int, count: Size) -> List<Text> {
+  List.filled_by(count, i => {
+    "CITE US{15_000_000 + (first + i) / 20} US{6_000_000 + first + i}B2"
+  })
 }

@@ -4,7 +4,7 @@ import exec
 import net
 import settings
 import tasks
-import ./clients { Client, log_in, long, start_server }
+import ./clients { Client, feed, log_in, long, start_server }
 
 const ann = 0
 const bob = 1
@@ -16,14 +16,6 @@ const max_group_size = 250
 const time_limit = 3s
 
 fn case(family: Int, index: Int) -> Text { "CASE-{family}-{index}" }
-
-// Bob sends the lines on several connections, which share their syncs.
-fn feed(port: net.Port, lines: [Text]) {
-  _ = tasks.map_index(20, first => {
-    var client = log_in(port, bob)
-    for at in first..lines.size by 20 { client.ask(lines[at]) }
-  })
-}
 
 // Reads and acknowledges this many notices, whose documents all have to begin with `prefix`.
 fn collect(edit client: Client, count: Int, prefix: Str) {
@@ -69,7 +61,7 @@ fn build_firm(port: net.Port) {
     }
   }
 
-  feed(port, facts)
+  feed(port, bob, facts)
   collect(edit client, family_count * family_size / 10 * (family_size - 1), "D")
 }
 
@@ -90,11 +82,15 @@ fn take_back_link(port: net.Port) {
 fn take_back_equivalence_and_citation(port: net.Port) {
   var fixer = log_in(port, bob), client = log_in(port, ann)
   fixer.ask("SAME FIRST SECOND")
-  feed(port, List.filled_by(family_count, family => "CITE {case(family, 0)} FIRST"))
+  feed(port, bob, List.filled_by(family_count, family => "CITE {case(family, 0)} FIRST"))
   collect(edit client, family_count * (family_size - 1), "FIRST")
 
   half = family_count * family_size / 2
-  feed(port, List.filled_by(half, i => "CITE {case(i % family_count, i / family_count)} SECOND"))
+  feed(
+    port,
+    bob,
+    List.filled_by(half, i => "CITE {case(i % family_count, i / family_count)} SECOND"),
+  )
   timed("UNSAME", () => {
     fixer.ask("UNSAME FIRST SECOND")
     collect(edit client, half, "SECOND")
@@ -114,7 +110,7 @@ fn take_back_from_largest_group(port: net.Port) {
     for other in numbers[..index] { lines.push("SAME {number} {other}") }
   }
 
-  feed(port, lines)
+  feed(port, bob, lines)
   timed("UNSAME in the largest group", () => {
     var fixer = log_in(port, bob)
     fixer.connection.send("UNSAME {numbers[0]} {numbers[1]}\n")
