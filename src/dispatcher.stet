@@ -7,19 +7,22 @@ import ./cases { Clerk }
 
 const pause_after_failure = 2s
 
-pub fn run() {
+pub fn run() { dispatch(clerk => run_batch(clerk)) }
+
+// `try_batch` returns whether the clerk's next batch was saved.
+fn dispatch(try_batch: concurrent fn(Clerk) -> Bool) {
   while not tasks.is_canceled() {
     // A batch that isn't saved leaves its leads where they were, for the next round.
-    if not run_round() { _ = tasks.sleep(pause_after_failure) }
+    if not run_round(try_batch) { _ = tasks.sleep(pause_after_failure) }
   }
 }
 
 // Waits for work, and returns whether all of it was saved.
-fn run_round() -> Bool {
+fn run_round(try_batch: concurrent fn(Clerk) -> Bool) -> Bool {
   news = database.watch(state => not state.clerks_with_work().is_empty()) catch _ { return false }
   _ = news.key.wait_until(() => news.is_due())
   clerks = database.state().clerks_with_work()
-  not tasks.map(clerks, max_tasks: 8, clerk => run_batch(clerk)).has(false)
+  not tasks.map(clerks, max_tasks: 8, clerk => try_batch(clerk)).has(false)
 }
 
 // It's isolated so that a panic over one clerk's lead doesn't end the server.
