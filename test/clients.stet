@@ -96,7 +96,7 @@ pub fn Client.take_notices(edit self, count: Int) -> List<Text> {
 // Sends the lines on many connections, which share their syncs. Returns how many got
 // `ERR try_again`.
 pub fn try_to_feed(port: net.Port, clerk: Int, lines: [Text]) -> Int {
-  refusals = tasks.map_index(feeder_count, first => {
+  refusals = tasks.map_index(min(feeder_count, lines.size), first => {
     var client = log_in(port, clerk), count = 0
     for at in first..lines.size by feeder_count {
       if not client.try_to_ask(lines[at]) { count += 1 }

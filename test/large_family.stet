@@ -1,15 +1,25 @@
-// Subscribes in the largest families, on a server with little memory.
+// Subscribes in the largest families, on a server with little memory, and again as that fills up.
 import exec
 import net
 import settings
-import ./clients { feed, log_in, other_work, start_server }
+import ./clients { feed, log_in, long, other_work, start_server, try_to_feed }
 
 const ann = 0
 const bob = 1
 const cy = 2
 const tree_size = 9_900
+const spine_length = 30  // With a hub and a relative after it, that's the longest reach.
+const hub_count = 98     // Each has this many relatives too.
+const round_count = 20
+const work_per_round = 25_000
 
-// Each filing of a binary tree has the same citation, and US17000000 is linked to its last leaf.
+fn tree_case(round: Int) -> Text { "US{17_000_000 + round}" }
+
+fn spine_case(round: Int) -> Text { long("CASE-{round}") }
+
+fn spine(index: Int) -> Text { long("SPINE-{index}") }
+
+// Each filing of a binary tree has the same citation, and the cases are linked to its last leaf.
 fn build_tree(port: net.Port) {
   feed(port, bob, List.filled_by(tree_size, i => "CITE US{16_000_000 + i} US7000000B2"))
 
@@ -19,7 +29,45 @@ fn build_tree(port: net.Port) {
     client.ask("LINK US{16_000_000 + i} US{16_000_000 + (i - 1) / 2}")
   }
 
-  client.ask("LINK US17000000 US16009899")
+  for round in 0..=round_count { client.ask("LINK {tree_case(round)} US16009899") }
+}
+
+// The numbers are the longest, and the relatives are all as far from the cases as they can be.
+fn build_spine(port: net.Port) {
+  relatives = List.filled_by(hub_count * hub_count, i => long("RELATIVE-{i}"))
+  hubs = List.filled_by(hub_count, i => long("HUB-{i}"))
+  feed(port, bob, relatives.map(relative => "CITE {relative} {long("D")}"))
+  feed(port, bob, List.filled_by(relatives.size, i => "LINK {relatives[i]} {hubs[i % hub_count]}"))
+  feed(port, bob, List.filled_by(round_count, round => "LINK {spine_case(round)} {spine(1)}"))
+  feed(port, bob, List.filled_by(spine_length - 1, i => "LINK {spine(i + 1)} {spine(i + 2)}"))
+  feed(port, bob, hubs.map(hub => "LINK {hub} {spine(spine_length)}"))
+}
+
+// Ann takes a case in each family, and then one in a family of two, which has to wait its turn.
+// Returns false if the server was too full for her requests.
+fn catch_up(port: net.Port, round: Int) -> Bool {
+  lines = [
+    "SUBSCRIBE {spine_case(round)} 32",
+    "SUBSCRIBE {tree_case(round)} 32",
+    "LINK WO{round} WO",
+    "SUBSCRIBE WO{round} 1",
+    "CITE WO D1",
+  ]
+  for line in lines {
+    if try_to_feed(port, ann, [line]) > 0 { return false }
+  }
+
+  route = List.filled_by(spine_length, i => spine(i + 1)).join(" ")
+  began = Clock.monotonic()
+  notices = log_in(port, ann).take_notices(3)
+  Log.line("round {round} took {Clock.monotonic() - began}")
+  if not notices[0].starts_with("{spine_case(round)} {long("D")} VIA {spine_case(round)} {route} ")
+      or notices[1] != "{tree_case(round)} US7000000B2 VIA {tree_case(round)} US16009899"
+      or notices[2] != "WO{round} D1 VIA WO{round} WO" {
+    panic("wrong notices: {notices}")
+  }
+
+  true
 }
 
 fn time_to_catch_up(port: net.Port, case: Str) -> Duration {
@@ -33,17 +81,28 @@ fn time_to_catch_up(port: net.Port, case: Str) -> Duration {
 fn check_that_others_dont_wait(port: net.Port) {
   feed(port, bob, List.filled_by(20_000, i => "CITE Q E{i}") + ["LINK P1 Q", "LINK P2 Q"])
   alone = time_to_catch_up(port, "P1")
-  log_in(port, ann).ask("SUBSCRIBE US17000000 32")
+  log_in(port, ann).ask("SUBSCRIBE {tree_case(round_count)} 32")
   beside_ann = time_to_catch_up(port, "P2")
   Log.line("Cy's notices took {alone} alone, and {beside_ann} beside Ann's")
   if beside_ann > alone + 8s { panic("Cy waited for Ann") }
+  _ = log_in(port, ann).take_notices(1)
 }
 
 fn main() {
   port = settings.port("PORT") else panic("PORT isn't set")
   server = start_server(port, 3, memory_limit: "64M")
   build_tree(port)
+  build_spine(port)
   feed(port, bob, other_work(0, 200_000))
   check_that_others_dont_wait(port)
+
+  var round = 0
+  while catch_up(port, round) {
+    work = other_work(200_000 + round * work_per_round, work_per_round)
+    if try_to_feed(port, bob, work) > 0 { break }
+    round += 1
+  }
+
+  if round == 0 { panic("the memory was full too soon") }
   if exec.stop(server, :term, 10s) is not :exited(0) { panic("the server didn't stop cleanly") }
 }
