@@ -365,6 +365,9 @@ pub fn Broker.follow_leads(edit self, clerk: Clerk, max_steps: Int = steps_per_b
   claim @keeps_promises(old self)
   claim @keeps_covering(old self)
 
+  // However large the family, what a batch adds depends only on what it's allowed.
+  claim @backlog_bytes() <= (old self).backlog_bytes() + max(max_steps, 0) * 12_000
+
   // A batch always gets somewhere, so the leads run out if the clerk keeps acknowledging.
   claim if max_steps > 0
       and (old @leads).has_any_for(clerk)

@@ -18,6 +18,9 @@ pub fn Chain.end(self) -> Filing { @filings[@filings.size - 1] }
 // The number of links.
 pub fn Chain.length(self) -> Size { @filings.size - 1 }
 
+// About the most memory that a lead or a notice with this chain can take, with its keys.
+pub fn Chain.bytes(self) -> Int { 100 * (@length() + 6) }
+
 // Whether it crosses the link between these two, in either direction.
 pub fn Chain.uses_link(self, first: Filing, second: Filing) -> Bool {
   any i in 1..@filings.size {

@@ -486,3 +486,7 @@ spec fn Broker.reads_less(self, before: Leads, task: Task?) -> Bool {
 spec fn Broker.may_read(self, clerk: Clerk, max_steps: Int) -> Bool {
   max_steps > 0 and @mailboxes.count(clerk) < max_unacknowledged
 }
+
+// ## Why a batch fits in memory
+
+spec fn Broker.backlog_bytes(self) -> Int { @leads.bytes() + @mailboxes.bytes() }

@@ -71,6 +71,8 @@ pub spec fn Leads.builds_on(self, before: Leads, links: Links) -> Bool {
     }
 }
 
+pub spec fn Leads.bytes(self) -> Int { @waiting.sum(lead => lead.chain.bytes()) }
+
 // The two measures of the work that's left, if no filing has over `most` citations.
 pub spec fn Leads.left_to_explore(self) -> Int { @waiting.sum(lead => lead.task.explorations()) }
 

@@ -109,6 +109,8 @@ pub spec fn Mailboxes.has_unsent(self, clerk: Clerk, number: Int) -> Bool {
 
 pub spec fn Mailboxes.count(self, clerk: Clerk) -> Int { @notices.count_in(:under(clerk)) }
 
+pub spec fn Mailboxes.bytes(self) -> Int { @notices.sum(notice => notice.chain.bytes()) }
+
 pub fn Mailboxes.get(self, key: NoticeKey) -> Notice? { @notices.get(key) }
 
 pub fn Mailboxes.last_number(self, clerk: Clerk) -> Int { @counters.get(clerk)?.last_number else 0 }
