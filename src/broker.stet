@@ -8,7 +8,7 @@ part corrections, coverage, effects, older_data, promises
 import server/saved_state
 import server/store
 import ./cases { Cases, Clerk, Subscription }
-import ./chain { Chain, Reach, max_reach }
+import ./chain { Chain, Place, Reach, max_reach }
 import ./equivalents { Equivalents }
 import ./holdings { Holdings }
 import ./leads { Lead, LeadKey, Leads, Task, key_of }
@@ -20,6 +20,11 @@ import ./refusal { Refusal }
 
 // About how many rows one batch looks at, while other changes wait.
 const steps_per_batch = 2_000
+
+// What a batch may still spend. It ends once either has run out.
+data Budget { steps: Int, bytes: Int }
+
+fn Budget.has_more(self) -> Bool { @steps > 0 and @bytes > 0 }
 
 pub type Broker {
   links: Links = Links(),
@@ -360,63 +365,70 @@ pub fn Broker.clerks_with_work(self) -> List<Clerk> {
   @leads.clerks().filter(clerk => @mailboxes.has_room(clerk))
 }
 
-pub fn Broker.follow_leads(edit self, clerk: Clerk, max_steps: Int = steps_per_batch) {
+pub fn Broker.follow_leads(
+  edit self,
+  clerk: Clerk,
+  max_bytes: Int,
+  max_steps: Int = steps_per_batch,
+) {
   claim @only_delivers(old self)
   claim @keeps_promises(old self)
   claim @keeps_covering(old self)
 
-  // However large the family, what a batch adds depends only on what it's allowed.
-  claim @backlog_bytes() <= (old self).backlog_bytes() + max(max_steps, 0) * 12_000
+  // However large the family, a batch adds what it's allowed, and two of the longest rows at most.
+  claim @backlog_bytes() <= (old self).backlog_bytes() + max(max_bytes, 0) + max_overrun
 
   // A batch always gets somewhere, so the leads run out if the clerk keeps acknowledging.
   claim if max_steps > 0
+      and max_bytes > 0
       and (old @leads).has_any_for(clerk)
       and (old @mailboxes).count(clerk) < 1_000 {
-    @has_less_work(old @leads)
+    @has_less_work(old @leads, none)
   }
 
-  var steps = 0
-  while steps < max_steps and @mailboxes.has_room(clerk) {
+  var budget = Budget { steps: max_steps, bytes: max_bytes }
+  while budget.has_more() and @mailboxes.has_room(clerk) {
     invariant if (old self).is_valid() { @is_valid() }
     invariant @keeps_covering(old self)
-    invariant if steps == 0 {
-      identical(self, old self)
+    invariant @has_paid(old self, Budget { steps: max_steps, bytes: max_bytes }, budget)
+    invariant if budget.steps == max_steps {
+      identical(self, old self) and budget.bytes == max_bytes
     } else {
-      steps > 0 and @has_less_work(old @leads)
+      budget.steps < max_steps and @has_less_work(old @leads, none)
     }
 
-    steps += @follow_first_lead(clerk, max_steps) else return
+    if not @follow_first_lead(clerk, edit budget) { return }
+    budget.steps -= 1
   }
 }
 
-// Returns how many steps it took, or none if the clerk has no leads.
-fn Broker.follow_first_lead(edit self, clerk: Clerk, max_steps: Int) -> Int? {
+// Returns false if the clerk has no leads.
+fn Broker.follow_first_lead(edit self, clerk: Clerk, edit budget: Budget) -> Bool {
+  require budget.has_more()
   claim @only_delivers(old self)
   claim if (old self).is_valid() { @is_valid() }
   claim @keeps_covering(old self)
-  claim if result is some(steps) {
-    steps > 0
-      and if (old self).may_read(clerk, max_steps) { @has_less_work(old @leads) } else { true }
+  claim @has_paid(old self, old budget, budget)
+  claim if result {
+    if (old @mailboxes).count(clerk) < max_unacknowledged { @has_less_work(old @leads, none) }
   } else {
     identical(self, old self) and not @leads.has_any_for(clerk)
   }
 
-  lead = try @leads.take_first(clerk)
+  lead = @leads.take_first(clerk) else return false
   spec others = @leads
-  steps = @follow(clerk, lead, max_steps)
+  @follow(clerk, lead, edit budget)
   proof if (old self).is_valid() and (old self).misses_nothing() {
     following_misses_nothing(old self, others, self, key_of(clerk, lead.chain))
   }
 
-  steps + 1
+  true
 }
 
-fn Broker.follow(edit self, clerk: Clerk, lead: Lead, max_steps: Int) -> Int {
-  claim result >= 0 and @leads.left_to_explore() <= (old @leads).left_to_explore()
-  claim if lead.task is :read(_) and (old self).may_read(clerk, max_steps) {
-    @reads_less(old @leads, lead.task)
-  }
-
+fn Broker.follow(edit self, clerk: Clerk, lead: Lead, edit budget: Budget) {
+  require budget.has_more()
+  claim @has_paid(old self, old budget, budget)
+  claim if (old @mailboxes).count(clerk) < max_unacknowledged { @has_less_work(old @leads, lead) }
   claim @only_delivers(old self)
   claim if (old self).is_valid() and lead.task.is_valid() {
     @is_valid()
@@ -425,51 +437,107 @@ fn Broker.follow(edit self, clerk: Clerk, lead: Lead, max_steps: Int) -> Int {
   }
 
   // Since the lead was added, its case may have closed, changed hands or narrowed its reach.
-  subscription = @cases.subscription(lead.chain.start()) else return 0
-  if subscription.clerk != clerk or lead.chain.length() > subscription.reach { return 0 }
-  if not @links.has_chain(lead.chain) { return 0 }
+  subscription = @cases.subscription(lead.chain.start()) else return
+  if subscription.clerk != clerk or lead.chain.length() > subscription.reach { return }
+  if not @links.has_chain(lead.chain) { return }
   match lead.task {
-    :read(first) => @read_citations(clerk, lead.chain, first, max_steps)
-    :explore => @explore(clerk, lead.chain, subscription.reach)
+    :read(first) => @read_citations(clerk, lead.chain, first, edit budget)
+    :explore | :sweep => @explore(clerk, lead, subscription.reach, edit budget)
   }
 }
 
-// Leaves a lead to each relative that has citations, and returns how many filings it visited.
-fn Broker.explore(edit self, clerk: Clerk, start: Chain, reach: Reach) -> Int {
-  claim result >= 0 and @leads.left_to_explore() <= (old @leads).left_to_explore()
+// Leaves a lead to each relative that has citations, in order. If it has to stop early, it leaves
+// one that sweeps the rest.
+fn Broker.explore(edit self, clerk: Clerk, lead: Lead, reach: Reach, edit budget: Budget) {
+  require budget.has_more(), lead.task is not :read(_), lead.chain.length() <= reach
+  spec is_sound = (old self).is_in_reach(clerk, lead.chain)
+    and (old @cases).subscription(lead.chain.start())?.reach == reach
+    and (old @holdings).lists_every_citation()
   claim identical(self, Broker { ..old self, leads: @leads })
-  claim if @links.is_real(start) { @leads.builds_on(old @leads, @links) }
-  claim if @is_in_reach(clerk, start)
-      and @cases.subscription(start.start())?.reach == reach
-      and @holdings.lists_every_citation() {
-    @has_followed(key_of(clerk, start), :explore)
+  claim @has_paid(old self, old budget, budget) and @has_less_work(old @leads, lead)
+  claim if is_sound {
+    @leads.builds_on(old @leads, @links) and @has_followed(key_of(clerk, lead.chain), lead.task)
   }
 
-  family = @links.walk(start, reach)
-  for relative, _ in family.visits {
-    invariant if @links.is_real(start) {
-      every each, _ in family.visits { _rest.has(each) or @is_sent_to_visit(clerk, family, each) }
+  case = lead.chain.start()
+  family = @links.walk(if lead.task is :sweep { Chain.at(case) } else { lead.chain }, reach)
+  budget.steps -= family.visits.size
+  if @is_worth_reading(case, lead.chain.end()) {
+    @leave_lead(clerk, Lead { chain: lead.chain, task: :read(0) }, edit budget)
+  }
+
+  spec begun = @leads
+  places = @places_to_read(family, lead.chain.place())
+  for at, (length, relative) in places {
+    invariant identical(self, Broker { ..old self, leads: @leads })
+    invariant @has_paid(old self, old budget, budget) and budget.bytes > -max_overrun / 2
+    invariant every all: List<Place> {
+      @leads.left_to_explore(all) <= (old @leads).left_to_explore(all)
     }
 
-    if relative != start.start() and @holdings.citation_count(relative) > 0 {
-      @leads.add(@links, clerk, Lead { chain: family.chain_to(relative), task: :read(0) })
+    invariant if is_sound {
+      @leads.builds_on(old @leads, @links)
+        and @leads.builds_on(begun, @links)
+        and every i in 0..at {
+          @leads.has(@links, (clerk, case, places[i].0, places[i].1), :read(0))
+        }
     }
+
+    chain = family.chain_to(relative)
+    if budget.bytes <= 0 {
+      @leave_lead(clerk, Lead { chain, task: :sweep }, edit budget)
+      prove @has_less_work(old @leads, lead) by {
+        sweeping_leaves_less(old self, self, lead, (length, relative))
+      }
+
+      break
+    }
+
+    @leave_lead(clerk, Lead { chain, task: :read(0) }, edit budget)
   }
 
-  proof if @is_in_reach(clerk, start)
-      and @cases.subscription(start.start())?.reach == reach
-      and @holdings.lists_every_citation() {
-    walk_follows_lead(self, clerk, family, reach)
-  }
-
-  family.visits.size
+  proof if is_sound { walk_follows_lead(self, clerk, lead, family, reach) }
 }
 
-// Returns how many it read. If it has to stop early, it leaves a lead to the rest.
-fn Broker.read_citations(edit self, clerk: Clerk, chain: Chain, first: Int, max_steps: Int) -> Int {
+fn Broker.is_worth_reading(self, case: Filing, relative: Filing) -> Bool {
+  claim result == @has_reading_for(case, relative)
+
+  relative != case and @holdings.citation_count(relative) > 0
+}
+
+// Where the walk found citations, after the place that's given.
+fn Broker.places_to_read(self, family: Walk, last: Place) -> List<Place> {
+  claim every i in 0..result.size, j in i..result.size { not (result[j] < result[i]) }
+  claim every place: Place { result.has(place) == @is_left_to_read(family, last, place) }
+
+  var places = List<Place>()
+  for relative, visit in family.visits {
+    invariant every each: Place {
+      places.has(each) == (@is_left_to_read(family, last, each) and not _rest.has(each.1))
+    }
+
+    place: Place = (visit.length, relative)
+    if last < place and @is_worth_reading(family.start.start(), relative) { places.push(place) }
+  }
+
+  places.sort()
+  places
+}
+
+fn Broker.leave_lead(edit self, clerk: Clerk, take lead: Lead, edit budget: Budget) {
+  budget.bytes -= lead.chain.bytes()
+  @leads.add(@links, clerk, lead)
+}
+
+// If it has to stop early, it leaves a lead to the rest.
+fn Broker.read_citations(edit self, clerk: Clerk, chain: Chain, first: Int, edit budget: Budget) {
+  require budget.has_more(), chain.length() <= max_reach
   spec is_sound = (old self).is_valid() and (old self).is_in_reach(clerk, chain) and first >= 0
-  claim result >= 0 and @leads.left_to_explore() <= (old @leads).left_to_explore()
-  claim if (old self).may_read(clerk, max_steps) { @reads_less(old @leads, :read(first)) }
+  claim @has_paid(old self, old budget, budget)
+  claim if (old @mailboxes).count(clerk) < max_unacknowledged {
+    @has_less_work(old @leads, Lead { chain, task: :read(first) })
+  }
+
   claim @only_delivers(old self)
   claim if is_sound {
     @is_valid()
@@ -480,24 +548,25 @@ fn Broker.read_citations(edit self, clerk: Clerk, chain: Chain, first: Int, max_
   var index = first
   while @holdings.citation(chain.end(), index) is some(document) {
     invariant if is_sound { @is_valid() and @is_in_reach(clerk, chain) }
-    invariant index > first or identical(self, old self)
+    invariant index > first or (identical(self, old self) and budget == old budget)
+    invariant @has_paid(old self, old budget, budget) and budget.bytes > -chain.bytes()
     invariant @has_read(chain, first, index)
 
-    if index - first >= max_steps or not @mailboxes.has_room(clerk) {
-      @leads.add(@links, clerk, Lead { chain, task: :read(index) })
+    if not budget.has_more() or not @mailboxes.has_room(clerk) {
+      @leave_lead(clerk, Lead { chain, task: :read(index) }, edit budget)
       prove if is_sound { @is_valid() }
       break
     }
 
-    @tell_if_new(clerk, chain, document)
+    if @tell_if_new(clerk, chain, document) { budget.bytes -= chain.bytes() }
+    budget.steps -= 1
     index += 1
   }
-
-  index - first
 }
 
-// This is the only place where a notice is made.
-fn Broker.tell_if_new(edit self, clerk: Clerk, chain: Chain, document: Document) {
+// This is the only place where a notice is made. Returns whether it made one.
+fn Broker.tell_if_new(edit self, clerk: Clerk, chain: Chain, document: Document) -> Bool {
+  claim @mailboxes.bytes() == (old @mailboxes).bytes() + if result { chain.bytes() } else { 0 }
   claim identical(self, Broker { ..old self, holdings: @holdings, mailboxes: @mailboxes })
   claim @only_delivers(old self)
   claim if @holdings.is_cited(chain.end(), document) { not @lacks(chain.start(), document) }
@@ -513,10 +582,11 @@ fn Broker.tell_if_new(edit self, clerk: Clerk, chain: Chain, document: Document)
 
   claim if (old self).is_valid() and (old self).is_in_reach(clerk, chain) { @is_valid() }
 
-  if @holdings.has_any(chain.start(), @equivalents.group(document)) { return }
-  if not @holdings.is_cited(chain.end(), document) { return }  // It was taken back.
+  if @holdings.has_any(chain.start(), @equivalents.group(document)) { return false }
+  if not @holdings.is_cited(chain.end(), document) { return false }  // It was taken back.
   @holdings.add_told(chain.start(), document)
   @mailboxes.post(clerk, Notice { document, chain })
+  true
 }
 
 // ## Freeing memory

@@ -328,6 +328,25 @@ test "a document can have 250 numbers" {
 
 // ## Freeing memory
 
+test "a catch-up brings the same notices in the same order, however little memory it's given" {
+  var office = Office {}
+  for i in 1..40 {
+    office.run("bob", "LINK F{i} F{i / 3}; CITE F{i} D{i % 25}; CITE F{i} E{i % 7}")
+  }
+
+  office.run("ann", each("SUBSCRIBE F20 32", "SUBSCRIBE F0 2", "SUBSCRIBE A 4; LINK A B"))
+  office.make_notices()
+  office.run("ann", "LINK A F30; LINK B F5; SUBSCRIBE F7 3")
+
+  var ample = copy office
+  max_bytes = each(1, 2_000, 10_000)
+  while not office.state.clerks_with_work().is_empty() {
+    office.follow_leads("ann", 100, max_bytes)
+  }
+
+  expect office.waiting("ann") == ample.notices("ann")
+}
+
 test "folding leaves each case one lead, which brings it all that it was owed" {
   var office = family()
   office.run("ann", "SUBSCRIBE US1 2; SUBSCRIBE US3 2; SUBSCRIBE OTHER 1")

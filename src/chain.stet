@@ -9,6 +9,9 @@ pub type Reach = Int where 1 <= it <= max_reach
 // Filings in a row, each linked to the next.
 pub data Chain { filings: List<Filing> } where filings.size >= 1
 
+// A chain's length and its end. A case hears from its relatives in this order, so the nearer first.
+pub type Place = (Int, Filing)
+
 pub fn Chain.at(filing: Filing) -> Chain { Chain { filings: [filing] } }
 
 pub fn Chain.start(self) -> Filing { @filings[0] }
@@ -17,6 +20,8 @@ pub fn Chain.end(self) -> Filing { @filings[@filings.size - 1] }
 
 // The number of links.
 pub fn Chain.length(self) -> Size { @filings.size - 1 }
+
+pub fn Chain.place(self) -> Place { (@length(), @end()) }
 
 // About the most memory that a lead or a notice with this chain can take, with its keys.
 pub fn Chain.bytes(self) -> Int { 100 * (@length() + 6) }

@@ -30,6 +30,7 @@ type Step =
   | send(ClerkId, Small)
   | acknowledge(ClerkId, Small)
   | follow_leads(ClerkId, Small)
+  | follow_with_little_memory(ClerkId, Small)
   | fold_leads(Small)
   | settle
 
@@ -47,7 +48,8 @@ fn Step.crowded(self) -> Step {
     :uncite(filing, document) => :uncite(filing % 8, document % 8)
     :unsame(a, b) => :unsame(a % 8, b % 8)
     :reopen(case) => :reopen(case % 8)
-    :send(_, _) | :acknowledge(_, _) | :follow_leads(_, _) | :fold_leads(_) | :settle => self
+    :send(_, _) | :acknowledge(_, _) | :fold_leads(_) | :settle => self
+    :follow_leads(_, _) | :follow_with_little_memory(_, _) => self
   }
 }
 
@@ -264,6 +266,8 @@ fn Model.take_step(edit self, edit office: Office, step: Step) {
       if were_sent { @acknowledged.extend(first) }
     }
     :follow_leads(clerk, max_steps) => office.follow_leads(clerk_names[clerk], max_steps)
+    :follow_with_little_memory(clerk, rows) =>
+      office.follow_leads(clerk_names[clerk], 100, max_bytes: (rows - 1) * 800 + 1)
     :fold_leads(limit) => @last_folded = office.fold_leads(@last_folded, limit)
     :settle => {
       _ = office.notices("ann")
@@ -302,7 +306,8 @@ fn likely_step(edit rng: random.Rng) -> Step {
     22..=23 => :unsubscribe(clerk, filing)
     24 => :close(clerk, filing)
     25..=27 => :acknowledge(clerk, small)
-    28..=36 => :follow_leads(clerk, small)
+    28..=32 => :follow_leads(clerk, small)
+    33..=36 => :follow_with_little_memory(clerk, small)
     37..=38 => :fold_leads(small)
     39..=41 => :send(clerk, small)
     else => :settle

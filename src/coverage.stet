@@ -29,10 +29,12 @@ spec fn Broker.lists_from(self, filing: Filing, first: Int, document: Document) 
 // shortest chain.
 spec fn Broker.leads_to(self, key: LeadKey, task: Task, debt: Debt) -> Bool {
   (clerk, case, length, end) = key
+  distance = @links.distance(case, debt.filing)
   clerk == debt.clerk and case == debt.case and length <= debt.reach and match task {
     :read(first) => @lists_from(end, first, debt.document)
-    :explore => @lists_from(end, 0, debt.document)
-      or length + @links.distance(end, debt.filing) <= @links.distance(case, debt.filing)
+    :explore | :sweep => @lists_from(end, 0, debt.document)
+      or length + @links.distance(end, debt.filing) <= distance
+      or (task is :sweep and (length, end) < (distance, debt.filing))
   }
 }
 
@@ -325,32 +327,52 @@ spec fn Broker.has_read(self, chain: Chain, first: Int, end: Int) -> Bool {
   }
 }
 
-spec fn Broker.is_sent_to_visit(self, clerk: Clerk, walk: Walk, relative: Filing) -> Bool {
-  if walk.visits.get(relative) is some(visit)
-      and relative != walk.start.start()
-      and @holdings.listed_count(relative) > 0 {
-    @leads.has(@links, (clerk, walk.start.start(), visit.length, relative), :read(0))
-  } else {
-    true
+spec fn Broker.has_reading_for(self, case: Filing, relative: Filing) -> Bool {
+  relative != case and @holdings.listed_count(relative) > 0
+}
+
+spec fn Broker.is_left_to_read(self, family: Walk, last: Place, place: Place) -> Bool {
+  last < place
+    and family.visits.get(place.1)?.length == place.0
+    and @has_reading_for(family.start.start(), place.1)
+}
+
+// Whether the case has a lead to read this place's citations, or to sweep from an earlier place.
+spec fn Broker.is_sent_to_visit(self, clerk: Clerk, case: Filing, place: Place) -> Bool {
+  @leads.has(@links, (clerk, case, place.0, place.1), :read(0)) or any earlier: Place {
+    earlier < place and @leads.has(@links, (clerk, case, earlier.0, earlier.1), :sweep)
   }
 }
 
-proof fn walk_follows_lead(state: Broker, clerk: Clerk, walk: Walk, reach: Reach) {
-  require state.holdings.lists_every_citation()
-  require state.cases.subscription(walk.start.start())?.reach == reach
+proof fn walk_follows_lead(state: Broker, clerk: Clerk, lead: Lead, walk: Walk, reach: Reach) {
+  spec case = lead.chain.start()
+  spec key = key_of(clerk, lead.chain)
+
+  require state.holdings.lists_every_citation(), lead.task is not :read(_)
+  require state.cases.subscription(case)?.reach == reach
+  require walk.start == if lead.task is :sweep { Chain.at(case) } else { lead.chain }
   require walk.finds_shortest(state.links, reach)
-  require every relative, _ in walk.visits { state.is_sent_to_visit(clerk, walk, relative) }
-  claim state.has_followed(key_of(clerk, walk.start), :explore)
+  require if state.has_reading_for(case, lead.chain.end()) {
+    state.leads.has(state.links, key, :read(0))
+  }
+
+  require every relative, visit in walk.visits {
+    if lead.chain.place() < (visit.length, relative) and state.has_reading_for(case, relative) {
+      state.is_sent_to_visit(clerk, case, (visit.length, relative))
+    }
+  }
+
+  claim state.has_followed(key, lead.task)
 
   prove every debt: Debt {
-    if state.owes(debt) and state.leads_to(key_of(clerk, walk.start), :explore, debt) {
-      state.covers(debt)
-    }
+    if state.owes(debt) and state.leads_to(key, lead.task, debt) { state.covers(debt) }
   } by {
-    if state.lists_from(walk.start.end(), 0, debt.document) {
-      prove state.is_sent_to_visit(clerk, walk, walk.start.end())
-    } else {
-      prove state.is_sent_to_visit(clerk, walk, debt.filing)
+    if not state.lists_from(lead.chain.end(), 0, debt.document) {
+      prove state.is_sent_to_visit(
+        clerk,
+        case,
+        (state.links.distance(case, debt.filing), debt.filing),
+      )
     }
   }
 }
@@ -469,24 +491,48 @@ spec fn Broker.is_sent_to_find(self, case: Filing, length: Int, document: Docume
 
 // ## Why the leads run out
 
-// Whether there's less to explore, or else no more to explore and less to read.
-spec fn Broker.has_less_work(self, before: Leads) -> Bool {
-  @leads.left_to_explore() < before.left_to_explore() or @reads_less(before, none)
-}
-
-// Whether there's no more to explore, and less to read than `before` had along with this task.
-spec fn Broker.reads_less(self, before: Leads, task: Task?) -> Bool {
-  @leads.left_to_explore() <= before.left_to_explore() and every most: Size {
-    if @holdings.lists_at_most(most) {
-      @leads.left_to_read(most) < before.left_to_read(most) + (task?.reads(most) else 0)
+// Whether there's less to explore than `before` had along with the lead, or else no more to explore
+// and less to read.
+spec fn Broker.has_less_work(self, before: Leads, lead: Lead?) -> Bool {
+  every places: List<Place>, most: Size {
+    to_explore = before.left_to_explore(places) + (lead?.explorations(places) else 0)
+    to_read = before.left_to_read(most) + (lead?.task.reads(most) else 0)
+    if @holdings.lists_at_most(most) and @holdings.lists_only_in(places) {
+      @leads.left_to_explore(places) < to_explore
+        or (@leads.left_to_explore(places) == to_explore and @leads.left_to_read(most) < to_read)
     }
   }
 }
 
-spec fn Broker.may_read(self, clerk: Clerk, max_steps: Int) -> Bool {
-  max_steps > 0 and @mailboxes.count(clerk) < max_unacknowledged
+// A lead may be replaced by any number that read, and one that sweeps from a later place.
+proof fn sweeping_leaves_less(before: Broker, after: Broker, lead: Lead, next: Place) {
+  require lead.task is not :read(_), lead.chain.place() < next
+  require 0 <= next.0 <= max_reach, after.holdings.listed_count(next.1) > 0
+  require every places: List<Place> {
+    after.leads.left_to_explore(places)
+      <= before.leads.left_to_explore(places) + 1 + leads.count_after(places, next)
+  }
+
+  claim after.has_less_work(before.leads, lead)
+
+  prove every places: List<Place> {
+    if after.holdings.lists_only_in(places) {
+      leads.count_after(places, next) < leads.count_after(places, lead.chain.place())
+    }
+  } by {
+    leads.fewer_come_later(places, lead.chain.place(), next)
+  }
 }
 
 // ## Why a batch fits in memory
 
+const max_overrun = 7_600
+
 spec fn Broker.backlog_bytes(self) -> Int { @leads.bytes() + @mailboxes.bytes() }
+
+// Whether all that was added since `before` came out of the budget.
+spec fn Broker.has_paid(self, before: Broker, given: Budget, left: Budget) -> Bool {
+  @backlog_bytes() - before.backlog_bytes() <= given.bytes - left.bytes
+    and left.bytes >= min(given.bytes, -max_overrun)
+    and left.steps <= given.steps
+}

@@ -1,6 +1,7 @@
 // The documents that each filing has: those cited against it, and those that it was told about
 // by a notice that's waiting or was acknowledged.
 import server/store
+import ./chain { Place, max_reach }
 import ./numbers { Document, Filing }
 
 // Of two documents that a case was told about, the earlier has the lower `position`.
@@ -136,6 +137,13 @@ pub spec fn Holdings.lists_every_citation(self) -> Bool {
 
 pub spec fn Holdings.lists_at_most(self, most: Int) -> Bool {
   every filing: Filing, index: Int { index < most or @citation(filing, index) is none }
+}
+
+// Whether these are all the places where a case could find a citation.
+pub spec fn Holdings.lists_only_in(self, places: [Place]) -> Bool {
+  every length in 0..=max_reach, filing: Filing {
+    if @listed_count(filing) > 0 { places.has((length, filing)) }
+  }
 }
 
 // Whether these are the citations of `before`, except that this one does or doesn't stand.

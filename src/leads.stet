@@ -5,7 +5,7 @@
 // they stay here, counting for nothing, until their turn comes.
 import server/store
 import ./cases { Clerk }
-import ./chain { Chain }
+import ./chain { Chain, Place }
 import ./links { Links }
 import ./numbers { Filing }
 
@@ -13,19 +13,20 @@ import ./numbers { Filing }
 pub type Task =
   | read(first: Int)  // Read that filing's citations, from this one on.
   | explore           // Read all of its citations, and those of the relatives beyond it.
+  | sweep             // Read all of its citations, and those of every relative in a later place.
 
 // The chain starts at the case that may be told something.
 pub data Lead { chain: Chain, task: Task }
 
 pub fn Task.includes(self, other: Task) -> Bool {
   match (self, other) {
-    (:explore, _) => true
-    (:read(_), :explore) => false
+    (:sweep, _) | (:explore, :explore | :read(_)) => true
+    (_, :sweep) | (:read(_), :explore) => false
     (:read(first), :read(other_first)) => first <= other_first
   }
 }
 
-// The clerk, the case, the chain's length and its end. So a case hears from nearer relatives first.
+// The clerk, the case and the chain's place.
 pub type LeadKey = (Clerk, Filing, Int, Filing)
 
 pub type Leads { waiting: store.Table<LeadKey, Lead> = store.Table() }
@@ -73,15 +74,29 @@ pub spec fn Leads.builds_on(self, before: Leads, links: Links) -> Bool {
 
 pub spec fn Leads.bytes(self) -> Int { @waiting.sum(lead => lead.chain.bytes()) }
 
-// The two measures of the work that's left, if no filing has over `most` citations.
-pub spec fn Leads.left_to_explore(self) -> Int { @waiting.sum(lead => lead.task.explorations()) }
+// The two measures of the work that's left, if there are citations only in these places, and no
+// filing has over `most` of them.
+pub spec fn Leads.left_to_explore(self, places: [Place]) -> Int {
+  @waiting.sum(lead => lead.explorations(places))
+}
 
 pub spec fn Leads.left_to_read(self, most: Size) -> Int {
   @waiting.sum(lead => lead.task.reads(most))
 }
 
-pub spec fn Task.explorations(self) -> Int {
-  if self is :explore { 1 } else { 0 }
+pub spec fn Lead.explorations(self, places: [Place]) -> Int {
+  if @task is :read(_) { 0 } else { 1 + count_after(places, @chain.place()) }
+}
+
+pub spec fn count_after(places: [Place], last: Place) -> Int {
+  claim result >= 0
+
+  places.count(place => last < place)
+}
+
+pub proof fn fewer_come_later(places: [Place], last: Place, next: Place) {
+  require last < next
+  claim count_after(places, next) + Int(places.has(next)) <= count_after(places, last)
 }
 
 pub spec fn Task.reads(self, most: Int) -> Int {
@@ -89,18 +104,21 @@ pub spec fn Task.reads(self, most: Int) -> Int {
 }
 
 // Neither measure can go down forever.
-pub proof fn work_is_never_negative(leads: Leads, most: Size) {
-  claim leads.left_to_explore() >= 0 and leads.left_to_read(most) >= 0
+pub proof fn work_is_never_negative(leads: Leads, places: [Place], most: Size) {
+  claim leads.left_to_explore(places) >= 0 and leads.left_to_read(most) >= 0
 }
 
 // Two leads to the same place are merged, unless the earlier is broken.
 pub fn Leads.add(edit self, links: Links, clerk: Clerk, take lead: Lead) {
   claim if links.is_real(lead.chain) { @has(links, key_of(clerk, lead.chain), lead.task) }
   claim if links.is_real(lead.chain) and lead.task.is_valid() { @builds_on(old self, links) }
-  claim if lead.task is :read(_) {
-    @left_to_explore() <= (old self).left_to_explore() and every most: Size {
-      @left_to_read(most) <= (old self).left_to_read(most) + lead.task.reads(most)
-    }
+  claim @bytes() <= (old self).bytes() + lead.chain.bytes()
+  claim every places: List<Place> {
+    @left_to_explore(places) <= (old self).left_to_explore(places) + lead.explorations(places)
+  }
+
+  claim every most: Size {
+    @left_to_read(most) <= (old self).left_to_read(most) + lead.task.reads(most)
   }
 
   key: LeadKey = (clerk, lead.chain.start(), lead.chain.length(), lead.chain.end())
@@ -123,7 +141,10 @@ pub fn Leads.take_first(edit self, clerk: Clerk) -> Lead? {
   claim if result is none { identical(self, old self) }
   claim (result is not none) == (old self).has_any_for(clerk)
   claim if result is some(lead) {
-    @left_to_explore() == (old self).left_to_explore() - lead.task.explorations()
+    @bytes() <= (old self).bytes()
+      and (every places: List<Place> {
+        @left_to_explore(places) == (old self).left_to_explore(places) - lead.explorations(places)
+      })
       and every most: Size {
         @left_to_read(most) == (old self).left_to_read(most) - lead.task.reads(most)
       }

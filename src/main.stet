@@ -26,7 +26,7 @@ import ./equivalents
 claim never uses saved_state.Database.change except [
   talk.save,
   talk.mark_next_write,
-  dispatcher.run_batch,
+  dispatcher.save_batch,
   folding.fold_batch,
   upgrading.run,
 ]

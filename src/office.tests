@@ -6,6 +6,7 @@ import ./leads { LeadKey }
 import ./protocol
 
 const staff: List<Text> = ["ann", "bob", "cy"]
+const ample_bytes = 1 << 30
 
 pub data Office { state: Broker = Broker() }
 
@@ -39,9 +40,9 @@ pub fn Office.run(edit self, clerk: Str, lines: Str) {
   for line in lines.split(';') { expect @ask(clerk, line) == "OK" }
 }
 
-pub fn Office.follow_leads(edit self, clerk: Str, max_steps: Int) {
+pub fn Office.follow_leads(edit self, clerk: Str, max_steps: Int, max_bytes: Int = ample_bytes) {
   var draft = copy @state
-  draft.follow_leads(clerk, max_steps)
+  draft.follow_leads(clerk, max_bytes, max_steps)
   @save(draft)
 }
 

@@ -59,10 +59,11 @@ pub fn Client.ask(edit self, line: Str, reply: Str = "OK") {
   if answer != reply { panic("expected {reply}, but got {answer}") }
 }
 
-// Returns false if the reply is `ERR try_again`.
+// Returns false if the reply is `ERR try_again`. Any notices before it are left waiting.
 pub fn Client.try_to_ask(edit self, line: Str) -> Bool {
   @connection.send("{line}\n")
-  reply = @read_line()
+  var reply = @read_line()
+  while reply.starts_with("NOTICE") { reply = @read_line() }
   if reply is not "OK" | "ERR try_again" { panic("{line} got {reply}") }
   reply == "OK"
 }
