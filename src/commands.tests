@@ -363,6 +363,29 @@ test "cases that keep changing hands keep the rules" {
   _ = expect_rules_hold(with_corrections(edit rng, steps))
 }
 
+test "however often memory is freed, every notice that's owed comes" {
+  set_time_limit(120s)
+  var rng = random.new(each(0..100)), steps = List<Step>(), office = Office {}, model = Model {}
+  while steps.size < 50 {
+    step = likely_step(edit rng).crowded()
+    if step is not :settle { steps.push(step) }
+  }
+
+  for step in with_corrections(edit rng, steps) { model.take_step(edit office, step) }
+
+  // There are at most 8 cases, with 7 relatives each, and those have 8 citations each.
+  for _ in 0..8 * 7 * 8 {
+    if office.state.clerks_with_work().is_empty() { break }
+    _ = office.fold_leads(none, Int.max_value())
+    for clerk in 0..2 {
+      model.take_step(edit office, :follow_with_little_memory(clerk, 1))
+    }
+  }
+
+  expect office.state.clerks_with_work() == []
+  model.expect_nothing_missed()
+}
+
 // Those have few equivalences, which seldom form a cycle.
 test "tangled equivalences keep the rules" {
   set_time_limit(120s)
