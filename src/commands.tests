@@ -4,6 +4,7 @@
 import random
 import ./chain { Reach }
 import ./leads { LeadKey }
+import ./memory { Shortage }
 import ./office { Office }
 
 const filing_count = 48
@@ -268,7 +269,7 @@ fn Model.take_step(edit self, edit office: Office, step: Step) {
     :follow_leads(clerk, max_steps) => office.follow_leads(clerk_names[clerk], max_steps)
     :follow_with_little_memory(clerk, rows) =>
       office.follow_leads(clerk_names[clerk], 100, max_bytes: (rows - 1) * 800 + 1)
-    :fold_leads(limit) => @last_folded = office.fold_leads(@last_folded, limit)
+    :fold_leads(limit) => @last_folded = office.fold_leads(:total, @last_folded, limit)
     :settle => {
       _ = office.notices("ann")
       @sent.append(read_notices(office, 0))
@@ -373,10 +374,12 @@ test "however often memory is freed, every notice that's owed comes" {
 
   for step in with_corrections(edit rng, steps) { model.take_step(edit office, step) }
 
+  shortage: Shortage = each(:slight, :severe)  // In a total one, the notices may wait.
+
   // There are at most 8 cases, with 7 relatives each, and those have 8 citations each.
   for _ in 0..8 * 7 * 8 {
     if office.state.clerks_with_work().is_empty() { break }
-    _ = office.fold_leads(none, Int.max_value())
+    _ = office.fold_leads(shortage, none, Int.max_value())
     for clerk in 0..2 {
       model.take_step(edit office, :follow_with_little_memory(clerk, 1))
     }

@@ -504,6 +504,13 @@ spec fn Broker.has_less_work(self, before: Leads, lead: Lead?) -> Bool {
   }
 }
 
+// Whether each clerk whose mailbox has room has just the leads that they had.
+spec fn Broker.spares_work_in_progress(self, before: Broker) -> Bool {
+  every key: LeadKey {
+    if before.mailboxes.count(key.0) < 1_000 { @leads.lead(key) == before.leads.lead(key) }
+  }
+}
+
 // A lead may be replaced by any number that read, and one that sweeps from a later place.
 proof fn sweeping_leaves_less(before: Broker, after: Broker, lead: Lead, next: Place) {
   require lead.task is not :read(_), lead.chain.place() < next

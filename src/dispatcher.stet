@@ -1,29 +1,56 @@
 // The background task that turns leads into notices. It works in rounds, with one batch for each
-// clerk, so that one clerk's large backlog doesn't hold up another's notice.
+// clerk, so that one clerk's large backlog doesn't hold up another's notice. While memory is
+// short, the rounds take turns with freeing it.
+import random
 import tasks
 import server/rules
 import ./broker { Broker, database }
 import ./cases { Clerk }
-import ./memory
+import ./folding
+import ./memory { Allowance }
 
+const check_interval = 1s
 const pause_after_failure = 2s
 
-pub fn run() { dispatch((clerk, max_bytes) => run_batch(clerk, max_bytes)) }
+pub fn run() { dispatch(run_batch) }
 
 // `try_batch` returns whether the clerk's next batch was saved. One that wasn't leaves its leads
-// where they were, and that clerk rests while the others go on.
-fn dispatch(try_batch: concurrent fn(Clerk, Int) -> Bool) {
-  var resting = Set<Clerk>(), rest_ends = Clock.monotonic()
+// where they were, and that clerk rests until the next check of memory, while the others go on.
+fn dispatch(try_batch: concurrent fn(Clerk, Allowance) -> Bool) {
+  var resting = Set<Clerk>(), next_check = Clock.monotonic() + check_interval
+  var pass: folding.Pass? = none, rng = random.new(0)
   while not tasks.is_canceled() {
-    if Clock.monotonic() >= rest_ends { resting.clear() }
-    timeout = if resting.is_empty() { forever } else { rest_ends - Clock.monotonic() }
-    clerks = wait_for_work(resting, timeout)
-    were_saved = tasks.map(clerks, max_tasks: 8, clerk => try_batch(clerk, share(clerks.size)))
-    if resting.is_empty() { rest_ends = Clock.monotonic() + pause_after_failure }
-    for at, clerk in clerks {
-      if not were_saved[at] { resting.add(clerk) }
+    if Clock.monotonic() >= next_check {
+      if pass is none {
+        pass = memory.shortage(not resting.is_empty()).map(folding.Pass.new)
+      }
+
+      resting.clear()
+      next_check = Clock.monotonic() + check_interval
     }
+
+    var clerks =
+      wait_for_work(resting, if pass is none { next_check - Clock.monotonic() } else { 0s })
+    rng.shuffle(edit clerks)  // If there's room for just a few batches, everyone gets a chance.
+    failed = run_round(clerks, try_batch)
+    if resting.is_empty() and not failed.is_empty() {
+      next_check = Clock.monotonic() + pause_after_failure
+    }
+
+    resting.extend(failed)
+    pass = pass?.advance(max(clerks.size, 1))
   }
+}
+
+// Returns the clerks whose batches weren't saved.
+fn run_round(clerks: [Clerk], try_batch: concurrent fn(Clerk, Allowance) -> Bool) -> List<Clerk> {
+  if clerks.is_empty() { return [] }
+  allowance = memory.allowance(clerks.size)
+  outcomes = tasks.map(clerks, max_tasks: allowance.batches_at_once, clerk => {
+    if try_batch(clerk, allowance) { none } else { some(copy clerk) }
+  })
+
+  outcomes.filter_map(clerk => clerk)
 }
 
 fn wait_for_work(resting: Set<Clerk>, timeout: Duration) -> List<Clerk> {
@@ -40,22 +67,8 @@ fn clerks_to_serve(state: Broker, resting: Set<Clerk>) -> List<Clerk> {
   state.clerks_with_work().filter(clerk => not resting.has(clerk))
 }
 
-// The memory that a batch may take. A whole round leaves most of the room that it found, so that
-// batches shrink before they fill it. Even the smallest gets somewhere.
-fn share(clerk_count: Int) -> Int { max(memory.room_for_notices() / 4 / clerk_count, 1) }
-
-// It's isolated so that a panic over one clerk's lead doesn't end the server. But once memory is
-// about 70% full, isolated work gets too little to walk through a large family. The quota on links
-// keeps that to a few MB, so a batch that's stopped for memory is run again here, where it can't
-// be.
-fn run_batch(clerk: Clerk, max_bytes: Int) -> Bool {
-  {
-    tasks.isolated(
-      () => save_batch(clerk, max_bytes)
-    ) catch tasks.StopReport { reason: :memory, .. } {
-      save_batch(clerk, max_bytes)
-    }
-  } catch e {
+fn run_batch(clerk: Clerk, allowance: Allowance) -> Bool {
+  save_guarded_batch(clerk, allowance) catch e {
     if not tasks.is_canceled() { Log.line("can't make notices for {clerk}: {e}") }
     return false
   }
@@ -63,10 +76,19 @@ fn run_batch(clerk: Clerk, max_bytes: Int) -> Bool {
   true
 }
 
-fn save_batch(clerk: Clerk, max_bytes: Int) {
-  has_room = memory.room_for_notices() > 0
+// It's isolated so that a panic over one clerk's lead doesn't end the server. But once memory is
+// about 70% full, isolated work gets too little to walk through a large family. The quota on links
+// keeps that to a few MB, so a batch that was stopped for memory is run again with no such limit.
+fn save_guarded_batch(clerk: Clerk, allowance: Allowance) {
+  tasks.isolated(() => save_batch(clerk, allowance)) catch tasks.StopReport(report) {
+    if report.reason is not :memory { fail report }
+    save_batch(clerk, allowance)
+  }
+}
+
+fn save_batch(clerk: Clerk, allowance: Allowance) {
   database.change(rules.no_caller(), (state, tx) => {
-    if has_room { tx.allow_when_full() }
-    state.follow_leads(clerk, max_bytes)
+    if allowance.may_use_reserve { tx.allow_when_full() }
+    state.follow_leads(clerk, allowance.bytes_per_batch)
   })
 }

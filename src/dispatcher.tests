@@ -17,10 +17,10 @@ fn save(clerk: Str, line: Str) {
 }
 
 // A batch that makes one notice at most.
-fn run_small_batch(clerk: Clerk, max_bytes: Int) -> Bool {
+fn run_small_batch(clerk: Clerk, allowance: Allowance) -> Bool {
   database.change(
     rules.no_caller(),
-    (state, _) => state.follow_leads(clerk, max_bytes, 1),
+    (state, _) => state.follow_leads(clerk, allowance.bytes_per_batch, 1),
   ) catch _ {
     return false
   }
@@ -46,9 +46,9 @@ test "a clerk's notices wait only for their own trouble, and then go on" {
         _ = tasks.sleep(1s + if trouble > 0s { trouble + pause_after_failure } else { 0s })
         expect database.state().mailboxes.last_number(staff[at]) == citation_count
       }),
-      () => dispatch((clerk, max_bytes) => {
+      () => dispatch((clerk, allowance) => {
         _ = tasks.sleep(batch_time)
-        Clock.monotonic() - began >= troubles[clerk] and run_small_batch(clerk, max_bytes)
+        Clock.monotonic() - began >= troubles[clerk] and run_small_batch(clerk, allowance)
       }),
     )
   }

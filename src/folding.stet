@@ -1,43 +1,42 @@
-// The background task that frees memory when it runs short. While a clerk is away, each of their
+// Frees memory when it runs short. While a clerk is away, each of their
 // cases gathers a lead for each relative that's cited or linked, which in a large family comes to
-// millions. If those filled memory, the store would refuse everyone's commands, and even the
-// batches that would work them off.
+// millions. If those filled memory, the store would refuse everyone's commands.
 import tasks
-import server/config
 import server/rules
 import ./broker { database }
 import ./leads { LeadKey }
+import ./memory { Shortage }
 
-const check_interval = 1s
 const max_leads_per_batch = 2_000
 
-pub fn run() {
-  while tasks.sleep(check_interval) is :woke {
-    if not config.has_memory_for_growth() { fold_all() }
-  }
-}
+// One pass through all of the leads.
+pub type Pass { shortage: Shortage, last: LeadKey? = none, limit: Int = max_leads_per_batch }
 
-fn fold_all() {
-  var last: LeadKey? = none, limit = max_leads_per_batch
-  while not tasks.is_canceled() {
-    next = fold_batch(last, limit) catch e {
+pub fn Pass.new(shortage: Shortage) -> Pass { Pass { shortage } }
+
+// Returns none if the pass is over.
+pub fn Pass.advance(take self, batch_count: Int) -> Pass? {
+  for _ in 0..batch_count {
+    next = fold_batch(@shortage, @last, @limit) catch e {
       // A batch needs memory too, and leads with long chains are large, so try a smaller one.
-      limit /= 4
-      if limit > 0 { continue }
-      return Log.line("can't free memory: {e}")
+      @limit /= 4
+      if @limit > 0 { continue }
+      if not tasks.is_canceled() { Log.line("can't free memory: {e}") }
+      return none
     }
 
-    if next is none { return }
-    last = next
+    @last = try next
   }
+
+  self
 }
 
 // It's isolated so that running out of memory doesn't end the server.
-fn fold_batch(last: LeadKey?, limit: Int) -> LeadKey? {
+fn fold_batch(shortage: Shortage, last: LeadKey?, limit: Int) -> LeadKey? {
   tasks.isolated(() => {
     database.change(rules.no_caller(), (state, tx) => {
       tx.allow_when_full()
-      state.fold_leads(last, limit)
+      state.fold_leads(shortage, last, limit)
     })
   })
 }

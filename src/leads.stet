@@ -137,6 +137,12 @@ pub fn Leads.has_any_from(self, clerk: Clerk, case: Filing) -> Bool {
   @waiting.count_under((clerk, case)) > 0
 }
 
+// The case whose turn it is.
+pub fn Leads.first_case(self, clerk: Clerk) -> Filing? {
+  (_, case, _, _) = try @waiting.all().under(clerk).limit(1).keys().first()
+  case
+}
+
 pub fn Leads.take_first(edit self, clerk: Clerk) -> Lead? {
   claim if result is none { identical(self, old self) }
   claim (result is not none) == (old self).has_any_for(clerk)

@@ -64,7 +64,7 @@ fn serve(address: net.Address, tokens: config.Tokens) {
     port => Console.line("listening on {address.line_with_port(port)}"),
     connection => talk.handle_connection(edit connection, tokens, staff),
     talk.send_goodbye,
-    background: () => { _ = tasks.all(dispatcher.run, folding.run) },
+    background: dispatcher.run,
   )
   if not has_listened { tasks.quit(1) }
 }

@@ -1,13 +1,43 @@
-// How full the memory is, going by the data that outlasts a request.
+// How full the memory is, going by the data that outlasts a request. What the dispatcher's own task
+// holds during a batch counts too, so only ask between its rounds.
 import runtime
 
-// The store refuses new facts from 75% of the limit, and even the changes that may use its reserve
-// from 77%. Making notices stops between the two, so that it never waits while citations are
-// accepted, and the notices that it has made can still be sent.
+const percent_for_backlogs = 70
+
+// The store refuses new facts from here on, and takes just the smallest changes into its reserve.
+const percent_for_facts = 75
+
+// The reserve ends at 77%. The rest of it is left for sending the notices that have been made.
 const percent_for_notices = 76
 
-// How many more bytes the notices and their leads may take. It's negative if they have to wait.
-pub fn room_for_notices() -> Int { bytes_below(percent_for_notices) }
+// Batches that run at once share a sync, but each holds about this much until then.
+const bytes_per_change = 100_000
+const max_batches_at_once = 8
+
+pub type Shortage =
+  | slight  // Everything still works.
+  | severe  // New facts are refused.
+  | total   // Some clerk's notices can't be made either.
+
+pub fn shortage(is_anyone_stuck: Bool) -> Shortage? {
+  if bytes_below(percent_for_backlogs) > 0 { return none }
+  if bytes_below(percent_for_facts) > 0 { return :slight }
+  if is_anyone_stuck { :total } else { :severe }
+}
+
+// What a round of batches may take. The reserve keeps notices coming for as long as any fact fits.
+pub data Allowance { bytes_per_batch: Int, batches_at_once: Int, may_use_reserve: Bool }
+
+// A round leaves most of the room that it found, so that batches shrink before they fill it. Even
+// the smallest gets somewhere.
+pub fn allowance(batch_count: Int) -> Allowance {
+  room = bytes_below(percent_for_facts) / 4
+  Allowance {
+    bytes_per_batch: max(room / batch_count, 1),
+    batches_at_once: (room / bytes_per_change).clamp(1, max_batches_at_once),
+    may_use_reserve: bytes_below(percent_for_notices) > 0,
+  }
+}
 
 fn bytes_below(percent: Int) -> Int {
   limit = runtime.read(:memory_limit) else return Int.max_value()

@@ -3,6 +3,7 @@ import server/saved_state
 import ./broker { Broker }
 import ./commands
 import ./leads { LeadKey }
+import ./memory { Shortage }
 import ./protocol
 
 const staff: List<Text> = ["ann", "bob", "cy"]
@@ -46,9 +47,9 @@ pub fn Office.follow_leads(edit self, clerk: Str, max_steps: Int, max_bytes: Int
   @save(draft)
 }
 
-pub fn Office.fold_leads(edit self, last: LeadKey?, limit: Int) -> LeadKey? {
+pub fn Office.fold_leads(edit self, shortage: Shortage, last: LeadKey?, limit: Int) -> LeadKey? {
   var draft = copy @state
-  next = draft.fold_leads(last, limit)
+  next = draft.fold_leads(shortage, last, limit)
   @save(draft)
   next
 }
