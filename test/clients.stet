@@ -113,9 +113,8 @@ pub fn feed(port: net.Port, clerk: Int, lines: [Text]) {
   if try_to_feed(port, clerk, lines) > 0 { panic("a request got ERR try_again") }
 }
 
-// Citations that concern no case, and stand for the rest of a firm's work.
+// Citations that concern no case, and stand for the rest of a firm's work. Each takes about 500
+// bytes, since long numbers fill the memory with the fewest syncs.
 pub fn other_work(first: Int, count: Size) -> List<Text> {
-  List.filled_by(count, i => {
-    "CITE US{15_000_000 + (first + i) / 20} US{6_000_000 + first + i}B2"
-  })
+  List.filled_by(count, i => "CITE {long("F{(first + i) / 20}")} {long("D{first + i}")}")
 }

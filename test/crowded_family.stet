@@ -11,8 +11,8 @@ const bob = clerk_count
 const case_count = 50
 const shared_citations = 2_000
 const stream_size = 50
-const first_work = 365_000
-const work_per_round = 10_000
+const first_work = 62_000
+const work_per_round = 1_500
 
 fn case(index: Int) -> Text { "US{16_000_000 + index}" }
 

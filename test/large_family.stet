@@ -11,7 +11,8 @@ const tree_size = 9_900
 const spine_length = 30  // With a hub and a relative after it, that's the longest reach.
 const hub_count = 98     // Each has this many relatives too.
 const round_count = 20
-const work_per_round = 25_000
+const first_work = 32_000
+const work_per_round = 4_000
 
 fn tree_case(round: Int) -> Text { "US{17_000_000 + round}" }
 
@@ -93,12 +94,12 @@ fn main() {
   server = start_server(port, 3, memory_limit: "64M")
   build_tree(port)
   build_spine(port)
-  feed(port, bob, other_work(0, 200_000))
+  feed(port, bob, other_work(0, first_work))
   check_that_others_dont_wait(port)
 
   var round = 0
   while catch_up(port, round) {
-    work = other_work(200_000 + round * work_per_round, work_per_round)
+    work = other_work(first_work + round * work_per_round, work_per_round)
     if try_to_feed(port, bob, work) > 0 { break }
     round += 1
   }
