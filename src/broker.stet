@@ -44,6 +44,7 @@ pub Broker is saved_state.Stored {
     if not tx.skips_proof {
       proved require after.keeps_promises(before)
       proved require after.keeps_covering(before)
+      proved require after.leaves_nothing_over(before)
     }
   }
 }

@@ -26,6 +26,11 @@ pub fn Cases.subscription(self, case: Filing) -> Subscription? {
   if @status(case) is :subscribed(subscription) { subscription } else { none }
 }
 
+// Whether each case that has a row is subscribed to or closed.
+pub spec fn Cases.has_no_leftovers(self) -> Bool {
+  every case: Filing { @statuses.row(case) is not some(:unassigned) }
+}
+
 // The case's clerk, if their reach covers a relative that's this many links away.
 pub fn Cases.clerk_within(self, case: Filing, distance: Int) -> Clerk? {
   subscription = try @subscription(case)
@@ -69,6 +74,7 @@ pub fn Cases.set_status(edit self, clerk: Clerk, case: Filing, take status: Stat
   }
 
   claim every other: Filing { other == case or @status(other) == (old self).status(other) }
+  claim if (old self).has_no_leftovers() { @has_no_leftovers() }
 
   match @status(case) {
     :unassigned => {}

@@ -34,6 +34,8 @@ pub fn run(edit state: Broker, clerk: Clerk, command: Command, staff: [Clerk]) -
   claim if succeeds and (old state).is_valid() { state.records_only(old state, clerk, command) }
   claim if succeeds and (old state).is_valid() { state.is_outcome(old state, command, result) }
 
+  claim if succeeds { state.leaves_nothing_over(old state) }
+
   // Only news adds to the saved work, so no amount of repeating can hold a notice back.
   claim if succeeds and not (old state).is_news(clerk, command) { state.has_same_work(old state) }
 

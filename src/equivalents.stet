@@ -37,6 +37,13 @@ pub fn Equivalents.are_same(self, first: Document, second: Document) -> Bool {
   @label(first) == @label(second)
 }
 
+// Whether each document that has a row is equivalent to some other.
+pub spec fn Equivalents.has_no_leftovers(self) -> Bool {
+  every document: Document {
+    if @members.row(document) is some(member) { member.label != document }
+  }
+}
+
 // The document and all of its equivalents.
 pub fn Equivalents.group(self, document: Document) -> List<Document> {
   claim result.all_distinct(other => other)
@@ -170,6 +177,7 @@ fn Equivalents.join(edit self, first: Document, second: Document) {
 pub fn Equivalents.take_back(edit self, first: Document, second: Document) {
   require @is_declared(first, second)
   claim @sets_only(old self, first, second, false)
+  claim if (old self).has_no_leftovers() { @has_no_leftovers() }
   claim if (old self).is_valid() { @is_valid() and @splits_only(old self, first, second) }
 
   @declarations.remove((first, second))

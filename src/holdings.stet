@@ -135,6 +135,13 @@ pub spec fn Holdings.lists_every_citation(self) -> Bool {
     }
 }
 
+// Whether each citation that's listed still stands.
+pub spec fn Holdings.has_no_leftovers(self) -> Bool {
+  every filing: Filing, index: Int {
+    if @citation(filing, index) is some(document) { @is_cited(filing, document) }
+  }
+}
+
 pub spec fn Holdings.lists_at_most(self, most: Int) -> Bool {
   every filing: Filing, index: Int { index < most or @citation(filing, index) is none }
 }
@@ -215,6 +222,7 @@ pub fn Holdings.add_cited(edit self, filing: Filing, document: Document) -> Int 
 pub fn Holdings.remove_cited(edit self, filing: Filing, document: Document) {
   claim @sets_only(old self, filing, document, false) and @changes_only(old self, filing, document)
   claim identical(@citations, old @citations)
+  claim if (old self).has_no_leftovers() { @has_no_leftovers() }
   claim if (old self).lists_every_citation() { @lists_every_citation() }
   claim if (old self).is_ordered() { @is_ordered() }
 

@@ -255,7 +255,17 @@ spec fn Broker.keeps_promises(self, before: Broker) -> Bool {
     }
 }
 
-pub proof fn new_broker_is_valid() { claim Broker {}.is_valid() }
+// Whether no row is left of a fact that was taken back, or of a subscription that has ended. It's
+// apart from `is_valid`, since an earlier broker's data may have such rows.
+spec fn Broker.has_no_leftovers(self) -> Bool {
+  @holdings.has_no_leftovers() and @equivalents.has_no_leftovers() and @cases.has_no_leftovers()
+}
+
+pub spec fn Broker.leaves_nothing_over(self, before: Broker) -> Bool {
+  if before.is_valid() and before.has_no_leftovers() { @has_no_leftovers() } else { true }
+}
+
+pub proof fn new_broker_is_valid() { claim Broker {}.is_valid() and Broker {}.has_no_leftovers() }
 
 // A new broker knows nothing, so each fact that it has later came from a command.
 pub proof fn new_broker_has_no_facts(filing: Filing, other: Filing, a: Document, b: Document) {
