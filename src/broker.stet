@@ -548,7 +548,7 @@ fn Broker.read_citations(edit self, clerk: Clerk, chain: Chain, first: Int, edit
   }
 
   var index = first
-  while @holdings.citation(chain.end(), index) is some(document) {
+  while @holdings.citation_from(chain.end(), index) is some((found, document)) {
     invariant if is_sound { @is_valid() and @is_in_reach(clerk, chain) }
     invariant index > first or (identical(self, old self) and budget == old budget)
     invariant @has_paid(old self, old budget, budget) and budget.bytes > -chain.bytes()
@@ -562,7 +562,7 @@ fn Broker.read_citations(edit self, clerk: Clerk, chain: Chain, first: Int, edit
 
     if @tell_if_new(clerk, chain, document) { budget.bytes -= chain.bytes() }
     budget.steps -= 1
-    index += 1
+    index = found + 1
   }
 }
 

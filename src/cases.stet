@@ -82,5 +82,5 @@ pub fn Cases.set_status(edit self, clerk: Clerk, case: Filing, take status: Stat
     :closed => if status is not :closed { fail Refusal.case_closed }
   }
 
-  @statuses.put(case, status)
+  if status is :unassigned { @statuses.remove(case) } else { @statuses.put(case, status) }
 }

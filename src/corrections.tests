@@ -121,6 +121,14 @@ test "a backlog skips a citation that was taken back, and keeps the others in or
   expect office.brings("CITE B D2") == ["NOTICE 4 A D2 VIA A B"]
 }
 
+test "a backlog misses no citation that takes the place of those that were taken back" {
+  var office = subscribed_office()
+  office.run("bob", "CITE B D1; CITE B D2; CITE B D3; CITE B D4")
+  office.follow_leads("ann", 3)
+  office.run("ann", "UNCITE B D2; UNCITE B D3; UNCITE B D4; CITE B D5")
+  expect office.notices("ann") == ["NOTICE 1 A D1 VIA A B", "NOTICE 4 A D5 VIA A B"]
+}
+
 test "a citation takes another's place from exactly 32 links away" {
   var office = Office {}
   for i in 0..33 { office.run("ann", "LINK F{i} F{i + 1}") }

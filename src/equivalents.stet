@@ -33,6 +33,14 @@ fn Equivalents.label(self, document: Document) -> Document {
   @members.get(document)?.label else document
 }
 
+fn Equivalents.set_label(edit self, document: Document, label: Document) {
+  if label == document {
+    @members.remove(document)
+  } else {
+    @members.put(document, Member { label })
+  }
+}
+
 pub fn Equivalents.are_same(self, first: Document, second: Document) -> Bool {
   @label(first) == @label(second)
 }
@@ -113,6 +121,7 @@ pub spec fn Equivalents.sets_only(
 // The pair is recorded even if they were equivalent already, so that it outlasts the other pairs.
 pub fn Equivalents.declare(edit self, first: Document, second: Document) {
   claim if succeeds { @joins_only(old self, first, second) }
+  claim if (old self).has_no_leftovers() { @has_no_leftovers() }
   claim if succeeds and (old self).is_valid() {
     @is_valid() and @sets_only(old self, first, second, first != second)
   }
@@ -142,6 +151,7 @@ fn Equivalents.record(edit self, first: Document, second: Document) {
 // Merges the two documents' groups.
 fn Equivalents.join(edit self, first: Document, second: Document) {
   claim identical(@declarations, old @declarations)
+  claim if (old self).has_no_leftovers() { @has_no_leftovers() }
   claim if succeeds and (old self).has_own_labels() { @has_own_labels() }
   claim if succeeds { @joins_only(old self, first, second) }
   claim if (old self).are_same(first, second)
@@ -169,7 +179,7 @@ fn Equivalents.join(edit self, first: Document, second: Document) {
       @label(each) == if joining[..at].has(each) { label } else { (old self).label(each) }
     }
 
-    @members.put(document, Member { label })
+    @set_label(document, label)
   }
 }
 
@@ -215,7 +225,7 @@ fn Equivalents.split(edit self, staying: [Document], first: Document, second: Do
         }
     }
 
-    @members.put(document, Member { label: if staying.has(document) { first } else { second } })
+    @set_label(document, if staying.has(document) { first } else { second })
   }
 }
 

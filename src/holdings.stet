@@ -22,8 +22,9 @@ CitationIndexes is store.Indexes<(Filing, Int), Citation> {
 
 pub type Holdings {
   held: store.Table<(Filing, Document), Holding> = store.Table(),
-  // Each filing's citations again, counted from 0, so that a reader can resume where it stopped.
-  // One that's taken back keeps its place here, so only `held` says whether it stands.
+  // Each filing's citations again, in order, so that a reader can resume where it stopped. One
+  // that's taken back leaves a gap. In older data it may still be here, so only `held` says whether
+  // it stands.
   citations: store.Table<(Filing, Int), Citation, store.InMemory, CitationIndexes> = store.Table(),
   next_position: Int = 0,
 }
@@ -63,6 +64,25 @@ pub spec fn Holdings.listed_count(self, filing: Filing) -> Int {
 
 pub fn Holdings.citation(self, filing: Filing, index: Int) -> Document? {
   @citations.get((filing, index))?.document
+}
+
+// The filing's first citation at this index or a later one.
+pub fn Holdings.citation_from(self, filing: Filing, first: Int) -> (Int, Document)? {
+  claim if result is some((index, document)) {
+    index >= first and @citation(filing, index) == document
+  }
+
+  claim every skipped: Int {
+    if first <= skipped and @citation(filing, skipped) is not none {
+      result is some((index, _)) and index <= skipped
+    }
+  }
+
+  // There's seldom a gap, and this is quicker than a walk.
+  if @citation(filing, first) is some(document) { return (first, document) }
+  ((_, index), citation) =
+    try @citations.all().under(filing).after((filing, first)).limit(1).to_list().first()
+  (index, citation.document)
 }
 
 pub spec fn Holdings.lists(self, filing: Filing, index: Int, documents: [Document]) -> Bool {
@@ -123,10 +143,10 @@ pub spec fn Holdings.builds_on(self, before: Holdings) -> Bool {
   }
 }
 
-// Each filing's citations are all listed, from 0 and with no gaps.
+// Each filing's citations are all listed, from 0 on.
 pub spec fn Holdings.lists_every_citation(self) -> Bool {
   (every filing: Filing, index: Int {
-    (@citation(filing, index) is not none) == (0 <= index < @listed_count(filing))
+    if @citation(filing, index) is not none { index >= 0 and @listed_count(filing) > 0 }
   })
     and every filing: Filing, document: Document {
       if @is_cited(filing, document) {
@@ -196,7 +216,8 @@ pub spec fn Holdings.has_same_citations(self, before: Holdings) -> Bool {
   }
 }
 
-// Returns the new citation's index.
+// Returns the new citation's index. That may be one that was taken back, which a reader has passed,
+// so it needs a lead of its own.
 pub fn Holdings.add_cited(edit self, filing: Filing, document: Document) -> Int {
   claim @sets_only(old self, filing, document, true) and @changes_only(old self, filing, document)
   claim result >= 0 and @citation(filing, result) == document
@@ -207,8 +228,10 @@ pub fn Holdings.add_cited(edit self, filing: Filing, document: Document) -> Int 
 
   claim if (old self).lists_every_citation() { @lists_every_citation() }
   claim if (old self).is_ordered() { @is_ordered() }
+  claim if (old self).has_no_leftovers() { @has_no_leftovers() }
 
-  index = @citation_count(filing)
+  last = @citations.all().under(filing).reversed().limit(1).keys().first()
+  index: Size = if last is some((_, taken)) { taken + 1 } else { 0 }
   @citations.insert((filing, index), Citation { document })
   match @get(filing, document) {
     none => @held.put((filing, document), :cited)
@@ -221,10 +244,27 @@ pub fn Holdings.add_cited(edit self, filing: Filing, document: Document) -> Int 
 
 pub fn Holdings.remove_cited(edit self, filing: Filing, document: Document) {
   claim @sets_only(old self, filing, document, false) and @changes_only(old self, filing, document)
-  claim identical(@citations, old @citations)
+  claim every other: Filing, index: Int {
+    listed = (old self).citation(other, index)
+    @citation(other, index) == if other == filing and listed == document { none } else { listed }
+  }
+
   claim if (old self).has_no_leftovers() { @has_no_leftovers() }
   claim if (old self).lists_every_citation() { @lists_every_citation() }
   claim if (old self).is_ordered() { @is_ordered() }
+
+  keys = @citations.all_with_key(it => it.document, document).keys().filter(key => key.0 == filing)
+  prove every other: Filing, index: Int {
+    keys.has((other, index)) == (other == filing and @citation(other, index) == document)
+  }
+
+  for at, key in keys {
+    invariant every each: (Filing, Int) {
+      @citations.row(each) == if keys[..at].has(each) { none } else { (old @citations).row(each) }
+    }
+
+    @citations.remove(key)
+  }
 
   match @get(filing, document) {
     some(:cited) => @held.remove((filing, document))

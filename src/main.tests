@@ -677,6 +677,35 @@ test "after a crash, a confirmed correction has withdrawn its notice, and brings
   })
 }
 
+test "a backlog that's half taken back outlasts a restart, and misses and repeats nothing" {
+  set_time_limit(120s)
+  with_subscription(() => {
+    close("ann")
+    for first in 0..3_000 by 1_000 { cite(first, first + 999) }
+    expect log_in("ann", "ann").count("NOTICE") == 1_000
+    close("ann")
+    changes =
+      List.filled_by(1_500, i => "UNCITE B D{2 * i}") + List.filled_by(100, i => "CITE B F{i}")
+    for part in changes.chunks(800) { expect send("bob", part.join("\n")) == "OK\n".repeat(800) }
+    send_sigterm()
+    start([])
+
+    var heard = log_in("back", "ann"), documents = List<Text>(), last = 0
+    while heard.contains("NOTICE") {
+      lines = heard.lines()[1..].map(line => line.words().list())
+      documents.append(lines.map(words => "{words[3]}"))
+      last = lines[lines.size - 1][1].to_int() else panic("a notice has no number")
+      heard = send("back", "ACK {last}")
+    }
+
+    expect documents
+      == List.filled_by(1_500, i => "D{2 * i + 1}") + List.filled_by(100, i => "F{i}")
+    expect send("back", "CITE B D0") == "OK\nNOTICE {last + 1} A D0 VIA A B\n"
+    run("back", "UNCITE B D1; CITE B D1")
+    expect receive("back") == ""
+  })
+}
+
 test "whatever fails, a correction is whole, and is never undone once it's confirmed" {
   set_time_limit(120s)
   with_subscription(() => {
