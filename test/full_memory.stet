@@ -1,0 +1,72 @@
+// Sends requests that need much memory, to a server that has none to spare. Each has to get a
+// reply, on a connection that stays open.
+import exec
+import net
+import settings
+import ./clients { Client, feed, log_in, long, other_work, start_server, try_to_feed }
+
+const clerk_count = 3
+const bob = clerk_count
+const reach = 32
+const mailbox_size = 1_000
+const work_per_step = 500
+
+fn case(clerk: Int) -> Text { long("CASE-{clerk}") }
+
+fn spine(index: Int) -> Text { long("SPINE-{index}") }
+
+// Each clerk gets a full mailbox of the longest notices.
+fn fill_mailboxes(port: net.Port) {
+  feed(port, bob, List.filled_by(reach - 1, i => "LINK {spine(i + 1)} {spine(i + 2)}"))
+  feed(port, bob, List.filled_by(mailbox_size, i => "CITE {spine(reach)} {long("DOCUMENT-{i}")}"))
+  for clerk in 0..clerk_count {
+    feed(port, clerk, ["LINK {case(clerk)} {spine(1)}", "SUBSCRIBE {case(clerk)} {reach}"])
+    _ = read_mailbox(port, clerk)
+  }
+}
+
+fn read_mailbox(port: net.Port, clerk: Int) -> Client {
+  var client = log_in(port, clerk)
+  for number in 1..=mailbox_size {
+    line = client.read_line()
+    if not line.starts_with("NOTICE {number} ") { panic("unexpected: {line}") }
+  }
+
+  client
+}
+
+fn fill_memory(port: net.Port, edit work_done: Int) {
+  loop {
+    work = other_work(work_done, work_per_step)
+    work_done += work_per_step
+    if try_to_feed(port, bob, work) > 0 { return }
+  }
+}
+
+// The request is made whole or not at all, and acknowledging makes room for it.
+fn withdraw_mailbox(port: net.Port, clerk: Int, request: Str, status: Str) {
+  var client = read_mailbox(port, clerk)
+  if not client.try_to_ask(request) {
+    client.ask("STATUS {case(clerk)}", "OK subscribed {reach} clerk{clerk}")
+    _ = read_mailbox(port, clerk)
+    client.ask("ACK {mailbox_size}")
+    client.ask(request)
+  }
+
+  client.ask("STATUS {case(clerk)}", "OK {status}")
+}
+
+fn main() {
+  port = settings.port("PORT") else panic("PORT isn't set")
+  server = start_server(port, clerk_count + 1, memory_limit: "64M")
+  fill_mailboxes(port)
+
+  var work_done = 0
+  fill_memory(port, edit work_done)
+  withdraw_mailbox(port, 0, "CLOSE {case(0)}", "closed")
+  fill_memory(port, edit work_done)
+  withdraw_mailbox(port, 1, "UNLINK {case(1)} {spine(1)}", "subscribed {reach} clerk1")
+  fill_memory(port, edit work_done)
+  withdraw_mailbox(port, 2, "HAND {case(2)} clerk0", "subscribed {reach} clerk0")
+  if exec.stop(server, :term, 10s) is not :exited(0) { panic("the server didn't stop cleanly") }
+}
