@@ -43,6 +43,29 @@ fn fill_memory(port: net.Port, edit work_done: Int) {
   }
 }
 
+// Each of the other requests, about a case with a full mailbox. None of them withdraws a notice.
+fn send_other_requests(port: net.Port, clerk: Int) {
+  own = case(clerk)
+  requests = [
+    ("CITE {own} D1", "OK"),
+    ("SUBSCRIBE {own} 1", "ERR unacknowledged"),
+    ("UNSUBSCRIBE {own}", "ERR unacknowledged"),
+    ("LINK {own} P", "OK"),
+    ("SAME {long("DOCUMENT-0")} D2", "OK"),
+    ("UNSAME {long("DOCUMENT-0")} D3", "OK unchanged"),
+    ("UNCITE {own} D3", "OK unchanged"),
+    ("REOPEN {own}", "OK unchanged"),
+    ("ACK 0", "OK"),
+  ]
+
+  var client = read_mailbox(port, clerk)
+  for (request, due) in requests {
+    client.connection.send("{request}\n")
+    reply = client.read_line() catch _ { panic("{request} ended the connection") }
+    if reply != due and reply != "ERR try_again" { panic("{request} got {reply}") }
+  }
+}
+
 // The request is made whole or not at all, and acknowledging makes room for it.
 fn withdraw_mailbox(port: net.Port, clerk: Int, request: Str, status: Str) {
   var client = read_mailbox(port, clerk)
@@ -63,6 +86,7 @@ fn main() {
 
   var work_done = 0
   fill_memory(port, edit work_done)
+  send_other_requests(port, 0)
   withdraw_mailbox(port, 0, "CLOSE {case(0)}", "closed")
   fill_memory(port, edit work_done)
   withdraw_mailbox(port, 1, "UNLINK {case(1)} {spine(1)}", "subscribed {reach} clerk1")
