@@ -210,12 +210,18 @@ fn save(clerk: Clerk, command: Command, staff: [Clerk]) -> Outcome fails Refusal
     database.state().mailboxes.check_acknowledgment(clerk, number)
   }
 
-  database.change(rules.no_caller(), (state, tx) => {
-    // The memory may be full of the very notices that a correction withdraws.
-    if command is :correct(_) { tx.allow_when_full() }
-    commands.run(edit state, clerk, command, staff)
-  }) catch error.Error(failure) {
-    Log.line("can't save a change: {failure}")
+  tasks.isolated(() => {
+    database.change(rules.no_caller(), (state, tx) => {
+      // The memory may be full of the very notices that a correction withdraws.
+      if command is :correct(_) { tx.allow_when_full() }
+      commands.run(edit state, clerk, command, staff)
+    })
+  }) catch e {
+    match e {
+      Refusal(reason) => fail reason
+      error.Error(_) | tasks.StopReport(_) => Log.line("can't save a change: {e}")
+    }
+
     fail Refusal.try_again
   }
 }
