@@ -19,7 +19,11 @@ pub fn start_server(port: net.Port, clerk_count: Size, memory_limit: Str? = none
   tokens = List.filled_by(clerk_count, clerk => "clerk{clerk}:{token(clerk)}").join(",")
   command = exec.any_program(program, ["--listen", "127.0.0.1:{port}"])
   var variables: List<exec.Variable> = [exec.Variable { name: "TOKENS", value: tokens }]
-  if memory_limit is some(value) { variables.push(exec.Variable { name: "STET_MEMORY", value }) }
+  if memory_limit is some(value) {
+    variables.push(exec.Variable { name: "STET_MEMORY", value })
+    variables.push(exec.Variable { name: "DATA", value: "data-{value}" })
+  }
+
   how = exec.Start { output: :pipe, error: :inherit, env: variables }
   :started(server) = exec.start(command, how) else panic("the server didn't start")
   if Exec.stream(server, :output)?.next() is none { panic("the server didn't start") }

@@ -79,9 +79,8 @@ fn withdraw_mailbox(port: net.Port, clerk: Int, request: Str, status: Str) {
   client.ask("STATUS {case(clerk)}", "OK {status}")
 }
 
-fn main() {
-  port = settings.port("PORT") else panic("PORT isn't set")
-  server = start_server(port, clerk_count + 1, memory_limit: "64M")
+fn check_full_server(port: net.Port, memory_limit: Str) {
+  server = start_server(port, clerk_count + 1, memory_limit)
   fill_mailboxes(port)
 
   var work_done = 0
@@ -93,4 +92,10 @@ fn main() {
   fill_memory(port, edit work_done)
   withdraw_mailbox(port, 2, "HAND {case(2)} clerk0", "subscribed {reach} clerk0")
   if exec.stop(server, :term, 10s) is not :exited(0) { panic("the server didn't stop cleanly") }
+}
+
+// The lower the limit, the less a connection may use.
+fn main() {
+  port = settings.port("PORT") else panic("PORT isn't set")
+  for memory_limit in ["64M", "32M"] { check_full_server(port, memory_limit) }
 }
