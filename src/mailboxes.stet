@@ -152,6 +152,13 @@ pub fn Mailboxes.count_to_fill(self, clerk: Clerk, number: Int, bytes: Int) -> I
   count
 }
 
+// The number that would acknowledge this many of the clerk's notices, unless that's all of them.
+pub fn Mailboxes.number_of_first(self, clerk: Clerk, count: Int) -> Int? {
+  if @notices.count_under(clerk) <= count { return none }
+  (_, number) = try @notices.all().under(clerk).limit(count).keys().last()
+  number
+}
+
 pub fn Mailboxes.for_case(self, case: Filing) -> List<(NoticeKey, Notice)> {
   @notices.all_with_key(it => it.case, case).to_list()
 }

@@ -1,6 +1,7 @@
 // How full the memory is, going by the data that outlasts a request. What the dispatcher's own task
 // holds during a batch counts too, so only ask between its rounds.
 import runtime
+import serving
 
 const percent_for_backlogs = 70
 
@@ -37,6 +38,13 @@ pub fn allowance(batch_count: Int) -> Allowance {
     batches_at_once: (room / bytes_per_change).clamp(1, max_batches_at_once),
     may_use_reserve: bytes_below(percent_for_notices) > 0,
   }
+}
+
+// How much a connection may hold before the runtime stops it. It's negative if memory is very full.
+pub fn room_for_connection() -> Int {
+  limit = runtime.read(:memory_limit) else return Int.max_value()
+  used = runtime.read(:memory) else panic("the runtime has a limit, but no measure")
+  serving.may_hold(used, limit)
 }
 
 fn bytes_below(percent: Int) -> Int {

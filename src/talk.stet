@@ -13,12 +13,17 @@ import ./broker { Broker, database }
 import ./cases { Clerk }
 import ./commands
 import ./mailboxes { Mailboxes, Notice, NoticeKey }
+import ./memory
 import ./protocol { Command, Outcome, max_line_size }
 import ./refusal { Refusal }
 
 // A write of new notices costs a sync. This is a full mailbox of ordinary ones, or 50 of the
 // longest.
 const bytes_per_write = 114_000
+
+// A notice that has been read takes up to this many times the memory of its line.
+const memory_per_byte_written = 16
+const memory_per_notice_acknowledged = 8_000
 
 // In a burst of requests, new notices share a sync, or they'd double the time that it takes.
 const requests_per_mark = 16
@@ -42,7 +47,7 @@ pub fn handle_connection(
   // Commands are run, and notices are sent, only for the clerk whose token was given.
   claim before commands.run(_, who, _, _) { has_given_token(who) }
   claim before Broker.mark_sent(_, who, _) { has_given_token(who) }
-  claim before send_notices(_, who, _) { has_given_token(who) }
+  claim before send_notices(_, who, _, _) { has_given_token(who) }
   claim never uses protocol.notice_line except [send_notices]
 
   // A handover is checked against that list, and no other.
@@ -72,7 +77,7 @@ fn log_in(socket: net.Conn, line: [u8], tokens: config.Tokens, staff: [Clerk]) -
     :try_later => fail Refusal.try_again
   }
 
-  if login.last_seen is some(number) { _ = save(clerk, :acknowledge(number), staff) }
+  if login.last_seen is some(number) { _ = carry_out(clerk, :acknowledge(number), staff) }
   clerk
 }
 
@@ -80,15 +85,16 @@ fn serve_clerk(edit connection: listener.Connection, clerk: Clerk, staff: [Clerk
   var place = 0  // The number of the last notice that was written to this connection.
   var burst_size = 0
   loop {
+    size = write_size()
     pause = if burst_size % requests_per_mark != 0 {
       max_gap_in_burst
-    } else if mark_next_write(clerk, place) {
+    } else if mark_next_write(clerk, place, size) {
       0s
     } else {
       pause_after_failure
     }
 
-    place = send_notices(edit connection, clerk, place)
+    place = send_notices(edit connection, clerk, place, size)
     next = read_line_or_news(edit connection, clerk, place, pause) catch :closed {
       // The client has no more to send, but may still be reading.
       send_remaining_notices(edit connection, clerk, place)
@@ -107,15 +113,20 @@ fn serve_clerk(edit connection: listener.Connection, clerk: Clerk, staff: [Clerk
   }
 }
 
-fn next_write(clerk: Clerk, place: Int) -> List<(NoticeKey, Notice)> {
+// Writes shrink as memory runs short, down to one notice, or they'd get the connection stopped.
+fn write_size() -> Int {
+  (memory.room_for_connection() / memory_per_byte_written).clamp(1, bytes_per_write)
+}
+
+fn next_write(clerk: Clerk, place: Int, size: Int) -> List<(NoticeKey, Notice)> {
   state = database.state()
-  state.mailboxes.after(clerk, place, state.mailboxes.count_to_fill(clerk, place, bytes_per_write))
+  state.mailboxes.after(clerk, place, state.mailboxes.count_to_fill(clerk, place, size))
 }
 
 // Marks as sent just the notices of the next write, which has to follow at once. Returns false if
 // that couldn't be saved.
-fn mark_next_write(clerk: Clerk, place: Int) -> Bool {
-  ((_, end), _) = next_write(clerk, place).last() else return true
+fn mark_next_write(clerk: Clerk, place: Int, size: Int) -> Bool {
+  ((_, end), _) = next_write(clerk, place, size).last() else return true
   if end <= database.state().mailboxes.last_sent(clerk) { return true }
 
   database.change(rules.no_caller(), (state, tx) => {
@@ -131,7 +142,7 @@ fn mark_next_write(clerk: Clerk, place: Int) -> Bool {
 
 // Sends the next notices that are marked, and returns the new place. They're read just before
 // they're written, with no wait between, so that none has been withdrawn.
-fn send_notices(edit connection: listener.Connection, clerk: Clerk, place: Int) -> Int {
+fn send_notices(edit connection: listener.Connection, clerk: Clerk, place: Int, size: Int) -> Int {
   claim before Mailboxes.after(_, who, number, _) { who == clerk and number == place }
   claim before protocol.notice_line(number, _) {
     any Mailboxes.last_sent(_, who) returned mark { who == clerk and number <= mark }
@@ -139,7 +150,7 @@ fn send_notices(edit connection: listener.Connection, clerk: Clerk, place: Int) 
 
   last_sent = database.state().mailboxes.last_sent(clerk)
   var lines = "", last = place
-  for ((_, number), notice) in next_write(clerk, place) {
+  for ((_, number), notice) in next_write(clerk, place, size) {
     if number > last_sent { break }
     lines.add("{protocol.notice_line(number, notice)}\n")
     last = number
@@ -153,8 +164,9 @@ fn send_notices(edit connection: listener.Connection, clerk: Clerk, place: Int) 
 fn send_remaining_notices(edit connection: listener.Connection, clerk: Clerk, place: Int) {
   var last = place
   while has_notices_after(database.state(), clerk, last) {
-    is_marked = mark_next_write(clerk, last)
-    last = send_notices(edit connection, clerk, last)
+    size = write_size()
+    is_marked = mark_next_write(clerk, last, size)
+    last = send_notices(edit connection, clerk, last, size)
     if not is_marked {
       // The client may be long gone by the time the store works, so don't wait for that.
       connection.send("BYE try_again\n")
@@ -197,18 +209,31 @@ fn respond(clerk: Clerk, line: [u8], staff: [Clerk]) -> Text {
 
   match protocol.parse(line) {
     :query(query) => "OK {commands.answer(database.state(), query)}"
-    :command(command) => protocol.reply_line(save(clerk, command, staff))
+    :command(command) => protocol.reply_line(carry_out(clerk, command, staff))
   }
+}
+
+fn carry_out(clerk: Clerk, command: Command, staff: [Clerk]) -> Outcome fails Refusal {
+  if command is :acknowledge(number) {
+    // A change also sees marks that aren't on disk yet, though their notices can't have been
+    // written.
+    database.state().mailboxes.check_acknowledgment(clerk, number)
+
+    // Acknowledging is how memory gets freed, so if that's short, it's done in steps that fit.
+    loop {
+      count = max(memory.room_for_connection() / memory_per_notice_acknowledged, 1)
+      step = database.state().mailboxes.number_of_first(clerk, count) else break
+      if step >= number { break }
+      _ = save(clerk, :acknowledge(step), staff)
+    }
+  }
+
+  save(clerk, command, staff)
 }
 
 fn save(clerk: Clerk, command: Command, staff: [Clerk]) -> Outcome fails Refusal {
   claim if succeeds { saved_state.Database.change returned _ }
   claim if succeeds { commands.run(_, clerk, command, _) returned _ }
-
-  // A change also sees marks that aren't on disk yet, though their notices can't have been written.
-  if command is :acknowledge(number) {
-    database.state().mailboxes.check_acknowledgment(clerk, number)
-  }
 
   tasks.isolated(() => {
     database.change(rules.no_caller(), (state, tx) => {
