@@ -1,5 +1,6 @@
 // These tests run the real main on a simulated network, disk and clock.
 import random
+import runtime
 import tasks
 import server/scenarios {
   close, kill, main_host, power_loss, send_sigterm, set_disk_fault, start, wait, write_bytes,
@@ -980,5 +981,46 @@ test "each number of an older group counts as declared the same as its least" {
     expect log_in("again", "bob") == "OK bob\n"
     expect send("again", "UNSAME G1 G3") == "OK still_same G1 G4 G3\n"
     expect send("again", "UNSAME G2 G4") == "OK unchanged\n"
+  })
+}
+
+// ## Data from a broker that kept the rows of what was taken back
+
+// Ann sent all of these:
+//
+//     LINK A B; CITE B D1; CITE B D2; CITE B D3; UNCITE B D1; UNCITE B D2; CITE B D2
+//     SAME D3 D4; UNSAME D3 D4
+const corrected_data = embed "fixtures/layout-4-corrected/"
+
+test "what older data holds of facts that were taken back counts for nothing" {
+  with_server(() => {
+    put_back(corrected_data)
+    start([])
+    expect log_in("back", "ann") == "OK ann\n"
+    expect send("back", "SUBSCRIBE A 1") == "OK\nNOTICE 1 A D2 VIA A B\nNOTICE 2 A D3 VIA A B\n"
+    run("back", "UNCITE B D2; SAME D4 D3; CITE B D4")
+    expect send("back", "CITE B D1") == "OK\nNOTICE 3 A D1 VIA A B\n"
+    expect send("back", "UNSAME D3 D4") == "OK\nNOTICE 4 A D4 VIA A B\n"
+    expect send("back", "CITE B D2") == "OK\nNOTICE 5 A D2 VIA A B\n"
+  })
+}
+
+// ## Memory
+
+test "while memory is full, the log says that notices wait, and they go on once there's room" {
+  with_subscription(() => {
+    cite(1, 1_200)
+    expect receive("ann") == notices(1, 1_000)
+    since = scenarios.checkpoint()
+    runtime.simulate_memory_shortage(true)
+    expect send("bob", "CITE B E1") == "ERR try_again\n"
+    run("ann", "ACK 1000")
+    wait(10s)
+    expect receive("ann") == ""
+    expect since.was_logged("can't make notices for ann: memory is full")
+
+    runtime.simulate_memory_shortage(false)
+    wait(3s)
+    expect receive("ann") == notices(1_001, 1_200)
   })
 }

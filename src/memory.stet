@@ -1,7 +1,10 @@
-// How full the memory is, going by the data that outlasts a request. What the dispatcher's own task
-// holds during a batch counts too, so only ask between its rounds.
+// How full the memory is. What the dispatcher's own task holds during a batch counts as data, so
+// only ask for a shortage or an allowance between its rounds.
 import runtime
 import serving
+
+// The room where the runtime knows of no limit or has no measure, as in a scene.
+const unlimited = Int.max_value()
 
 const percent_for_backlogs = 70
 
@@ -42,13 +45,13 @@ pub fn allowance(batch_count: Int) -> Allowance {
 
 // How much a connection may hold before the runtime stops it. It's negative if memory is very full.
 pub fn room_for_connection() -> Int {
-  limit = runtime.read(:memory_limit) else return Int.max_value()
-  used = runtime.read(:memory) else panic("the runtime has a limit, but no measure")
+  limit = runtime.read(:memory_limit) else return unlimited
+  used = runtime.read(:memory) else return unlimited
   serving.may_hold(used, limit)
 }
 
 fn bytes_below(percent: Int) -> Int {
-  limit = runtime.read(:memory_limit) else return Int.max_value()
-  used = runtime.read(:memory_long_lived) else panic("the runtime has a limit, but no measure")
+  limit = runtime.read(:memory_limit) else return unlimited
+  used = runtime.read(:memory_long_lived) else return unlimited
   limit / 100 * percent - used
 }
