@@ -10,9 +10,9 @@ const cy = 2
 const tree_size = 9_900
 const spine_length = 30  // With a hub and a relative after it, that's the longest reach.
 const hub_count = 98     // Each has this many relatives too.
-const round_count = 20
-const first_work = 32_000
-const work_per_round = 4_000
+const round_count = 40
+const first_work = 44_000
+const work_per_round = 1_000
 
 fn tree_case(round: Int) -> Text { "US{17_000_000 + round}" }
 
@@ -45,7 +45,7 @@ fn build_spine(port: net.Port) {
 }
 
 // Ann takes a case in each family, and then one in a family of two, which has to wait its turn.
-// Returns false if the server was too full for her requests.
+// Bob goes on citing meanwhile. Returns false if a request was refused.
 fn catch_up(port: net.Port, round: Int) -> Bool {
   lines = [
     "SUBSCRIBE {spine_case(round)} 32",
@@ -57,6 +57,8 @@ fn catch_up(port: net.Port, round: Int) -> Bool {
   for line in lines {
     if try_to_feed(port, ann, [line]) > 0 { return false }
   }
+
+  if try_to_feed(port, bob, List.filled_by(500, i => "CITE X{round} D{i}")) > 0 { return false }
 
   route = List.filled_by(spine_length, i => spine(i + 1)).join(" ")
   began = Clock.monotonic()
@@ -105,5 +107,9 @@ fn main() {
   }
 
   if round == 0 { panic("the memory was full too soon") }
+  if try_to_feed(port, bob, other_work(1_000_000, 3_500)) == 0 {
+    panic("a request was refused, though there was room for thousands more")
+  }
+
   if exec.stop(server, :term, 10s) is not :exited(0) { panic("the server didn't stop cleanly") }
 }
