@@ -80,9 +80,12 @@ fn run_batch(clerk: Clerk, allowance: Allowance) -> Bool {
 // about 70% full, isolated work gets too little to walk through a large family. The quota on links
 // keeps that to a few MB, so a batch that was stopped for memory is run again with no such limit.
 fn save_guarded_batch(clerk: Clerk, allowance: Allowance) {
-  tasks.isolated(() => save_batch(clerk, allowance)) catch tasks.StopReport(report) {
-    if report.reason is not :memory { fail report }
+  tasks.isolated(() => {
+    memory.wait_until_repaid()
     save_batch(clerk, allowance)
+  }) catch tasks.StopReport(report) {
+    if report.reason is not :memory { fail report }
+    memory.borrow(() => save_batch(clerk, allowance))
   }
 }
 

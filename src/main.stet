@@ -5,6 +5,7 @@
 
 import cli
 import net
+import semaphore
 import system
 import tasks
 import server/config
@@ -13,6 +14,7 @@ import server/saved_state
 import ./broker { database }
 import ./dispatcher
 import ./folding
+import ./memory
 import ./talk
 import ./upgrading
 import ./commands
@@ -80,6 +82,8 @@ fn main() {
   with saved_state.Store =
       database.open(saved_state.Options { max_change_bytes: system.no_limit }) {
     upgrading.run()
-    database.upkeep().run(() => serve(options.listen, tokens))
+    with memory.Borrowing = semaphore.Semaphore.new(1) {
+      database.upkeep().run(() => serve(options.listen, tokens))
+    }
   }
 }

@@ -1,7 +1,9 @@
 // How full the memory is. What the dispatcher's own task holds during a batch counts as data, so
 // only ask for a shortage or an allowance between its rounds.
 import runtime
+import semaphore
 import serving
+import tasks
 
 // The room where the runtime knows of no limit or has no measure, as in a scene.
 const unlimited = Int.max_value()
@@ -41,6 +43,19 @@ pub fn allowance(batch_count: Int) -> Allowance {
     batches_at_once: (room / bytes_per_change).clamp(1, max_batches_at_once),
     may_use_reserve: bytes_below(percent_for_notices) > 0,
   }
+}
+
+// It has a single permit.
+pub shared port Borrowing = semaphore.Semaphore
+
+// Runs work that isn't isolated, and holds much memory for a moment.
+pub fn borrow<E>(work: fn() fails E) { semaphore.with_permit(Borrowing, work) }
+
+// Call this just before a change. The store looks at the memory as a change arrives, and would take
+// what's borrowed for data.
+pub fn wait_until_repaid() {
+  // The change fails too.
+  semaphore.with_permit(Borrowing, () => {}) catch tasks.CancelReason(_) {}
 }
 
 // How much a connection may hold before the runtime stops it. It's negative if memory is very full.

@@ -129,6 +129,7 @@ fn mark_next_write(clerk: Clerk, place: Int, size: Int) -> Bool {
   ((_, end), _) = next_write(clerk, place, size).last() else return true
   if end <= database.state().mailboxes.last_sent(clerk) { return true }
 
+  memory.wait_until_repaid()
   database.change(rules.no_caller(), (state, tx) => {
     tx.allow_when_full()  // Sending is how a backlog's memory gets freed.
     state.mark_sent(clerk, end)
@@ -236,6 +237,7 @@ fn save(clerk: Clerk, command: Command, staff: [Clerk]) -> Outcome fails Refusal
   claim if succeeds { commands.run(_, clerk, command, _) returned _ }
 
   tasks.isolated(() => {
+    memory.wait_until_repaid()
     database.change(rules.no_caller(), (state, tx) => {
       // The memory may be full of the very notices that a correction withdraws.
       if command is :correct(_) { tx.allow_when_full() }
