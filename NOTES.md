@@ -1,7 +1,7 @@
 # Notes
 
 ## Open questions
-- Who should get the notices that are still waiting when their case is handed over? The ticket doesn't say. Today they're withdrawn from the old clerk and the new one is told, so both may see a document, but neither misses it. The other choice is to refuse with `ERR unacknowledged`, as `UNSUBSCRIBE` does, but the ticket asks for one step and lists no such refusal.
+None.
 
 ## Rules that must always hold
 1. Whatever is taken back, my case is never told about a document that it has, under that number or one known to be equivalent. It *has* a document only while that's cited there, or a notice of it is waiting or was acknowledged.
@@ -16,6 +16,9 @@
 10. A correction takes back its own fact, and no other.
 11. A case is only handed to a clerk who exists.
 12. A handover never leaves the case without a clerk or changes its reach, even through a crash.
+13. So long as the broker accepts new citations, and I acknowledge what I get, every notice that I'm owed reaches me.
+14. A failure to make one clerk's notices doesn't hold up another's.
+15. Freeing memory never makes my case miss a citation, or hear again of one that I acknowledged.
 
 ## Other rules
 - A case has one clerk at a time, and its next clerk is told all that the case lacks, but nothing that the last one acknowledged.
@@ -26,11 +29,12 @@
 - Filings and documents needn't be registered, so a mistyped number is just another filing or document.
 - Any clerk may link, cite, declare an equivalence, ask a case's status, or close a case that has no clerk.
 - A case isn't told about its own citations.
-- A case hears from its nearer relatives first, among those that it has yet to hear from. A clerk's backlog is worked through in the order of their cases' numbers.
+- A case hears from its nearer relatives first, among those that it has yet to hear from. A citation that's taken back and made again counts as its filing's latest. A clerk's backlog is worked through in the order of their cases' numbers.
 - A notice that's waiting is withdrawn, leaving a gap in the numbers, if its case closes, is handed over or turns out to have had the document already, or if its citation or a link of its chain is taken back. Of two waiting notices that turn out to be equivalent, the earlier stays. A line that was already written to a connection can't be called back.
 - In data from a broker that kept no record of what it sent, every waiting notice counts as not yet sent.
 - If a client's requests come within 2 ms of the last reply, or before it, a new notice may wait behind 16 of them.
 - While nothing can be saved, a notice that has never been sent waits, and is tried again every 2 seconds. Requests are still answered, and notices that were sent before still go to a new connection.
+- If a clerk's notices can't be made, they're tried again within about 2 seconds, and each failure is logged.
 - A clerk can't unsubscribe from a case, or narrow its reach, if that would leave out a notice that they haven't acknowledged. They get `ERR unacknowledged`.
 - To hand over the cases of a clerk who has left, log in with a token for their name and send `HAND`.
 - A clerk whose name in TOKENS has a space in it can't be named in `HAND`.

@@ -9,8 +9,6 @@ A TCP broker that spreads a newly cited document to the clerks of related patent
 
 TOKENS names each clerk and their token. Use random ones of 16 bytes or more. The data goes in the folder that DATA names, or else in ./data. There's no TLS, so keep the broker on a trusted network or behind a tunnel.
 
-All of the data is in memory too, which STET_MEMORY can limit, as in `STET_MEMORY=2G`. If backlogs take it to 70% full, the broker shrinks them to one entry for each case. That loses nothing, but those cases catch up more slowly, and commands may get `ERR try_again` meanwhile. Waiting notices can't be shrunk, and a correction needs up to about 1 KB of spare memory for each one that it withdraws. If it runs out, it changes nothing and its connection ends, so raise the limit and send it again.
-
 Connect with a line client, such as `nc 127.0.0.1 7400`, and type the lines that are marked `>`:
 
     > LOGIN ann-0123456789abcdef
@@ -35,6 +33,21 @@ Connect with a line client, such as `nc 127.0.0.1 7400`, and type the lines that
 
 The last link shows that the European case shares an earlier filing with Ann's. She hears of its Japanese citation, but not of EP1500000A1, which her case has as a US patent.
 
+### Memory
+
+All of the data is in memory too, which STET_MEMORY can limit, as in `STET_MEMORY=2G`. Give it 64M or more. Below that, the program's own code takes much of the room that's kept spare, and at 24M or less connections are cut off before the data is full.
+
+| The data fills | What happens |
+|-|-|
+| 70% | The backlogs of clerks whose mailboxes are full are shrunk, to one entry for each case. That loses nothing, but those cases catch up more slowly. |
+| 75% | New facts get `ERR try_again`. The other backlogs are shrunk too, but the case that each clerk is on only if notices are stuck. Notices may have to wait, and then the log says `can't make notices for ann: memory is full`. They go on by themselves once there's room. |
+
+**Notices keep coming for as long as new citations are accepted,** if you acknowledge them. They're made and written in smaller batches as memory fills, so in the last percent they can be much slower. The store's working memory counts too, so there a request may be refused at one moment and accepted the next.
+
+A link, a citation or a declaration that's taken back takes no memory for good. What a case acknowledged does, and waiting notices can't be shrunk.
+
+`CLOSE`, `HAND` and a correction need up to a few KB of spare memory for each notice that they withdraw. So do `CITE`, `SUBSCRIBE` and `UNSUBSCRIBE`, for the notices that their case has waiting, and any command that goes through a large family needs a few MB. From about 70% full, a request gets only about a seventieth of the limit. **One that lacks memory gets `ERR try_again`,** leaves no change half made, and keeps its connection. Acknowledge the notices or raise the limit, and send it again. `ACK` itself is saved in steps that fit, so after `ERR try_again` it may have acknowledged the first few.
+
 ### Backing up and restoring
 
 To back up, stop the broker with SIGTERM, wait for it to exit, copy the whole data folder (`cp -a data backup`), and start it again. To restore, stop it, move the data folder aside, copy the backup in its place (`cp -a backup data`), and start it. Don't mix the files of the two.
@@ -45,7 +58,7 @@ A restore forgets everything since the backup, including what was sent and ackno
 
 ### Older data
 
-Data from an earlier broker still opens, and that causes no notice. The first start upgrades it before taking any connection, so it needs a disk that can be written. The earlier broker can't read it afterward, so back it up first.
+Data from an earlier broker still opens, and that causes no notice. The first start upgrades it before taking any connection, so it needs a disk that can be written. The earlier broker can't read it afterward, so back it up first. **Upgrading may need a higher memory limit than the earlier broker did.** If it runs out partway, neither broker opens the data, so start this one again with a higher limit. What older data holds of facts that were already taken back still takes memory.
 
 A broker that had no corrections left two things unrecorded:
 - **Which pairs were declared.** Each number of a group counts as declared the same as the group's first in ASCII order. So `UNSAME` of that one and another splits the other off, and `still_same` shows which it is. To split off the first itself, join the others by `SAME`, and then take back each of its pairs.
@@ -113,7 +126,10 @@ Any clerk may send the last four requests. The reply is `OK`, or `OK unchanged` 
 These hold after every change, whatever commands are run and in whatever order (src/promises.stet and src/coverage.stet). The numbers are those of the rules in NOTES.md. As above, a case *has* a document while it's cited there, or a notice of it is waiting or was acknowledged.
 - **No repeats (1).** When a notice is made, its case has neither that document nor a known equivalent. No case has two waiting notices about equivalent documents, or one about an equivalent of its own citation. An acknowledged notice counts for good, but a withdrawn one may come again.
 - **Real chains (2, 3, 9).** A waiting notice's chain is made of links that stand, and ends at a filing whose citation of the document stands. Its case is open, its clerk is that case's subscriber, and the chain is within the current reach.
-- **Nothing is missed (3, 4).** For each citation within a subscribed case's reach, even through closed cases, the case has that document or an equivalent, or else the work of telling it is saved. Shrinking a backlog keeps that true, but starts its cases' work over. It isn't proved that the work gets done, only that each batch of it that's saved leaves less to do, if the clerk's mailbox has room.
+- **Nothing is missed (3, 4).** For each citation within a subscribed case's reach, even through closed cases, the case has that document or an equivalent, or else the work of telling it is saved. It isn't proved that the work gets done, only that each batch of it that's saved leaves less to do, if the clerk's mailbox has room.
+- **Freeing memory does no harm (15).** Shrinking a backlog keeps all of these true, but starts its cases' work over. In a slight shortage, it leaves alone every clerk whose mailbox has room. That a shortage counts as slight while citations are accepted is only tested.
+- **A batch of notices stays within the memory that it's allowed,** give or take two entries, however large the family. That goes by an estimate of each entry's size, and leaves out what the batch holds only while it runs.
+- **What's taken back leaves no row behind,** and nor does a subscription that has ended. The saved work that it caused stays until its turn comes.
 - **Nothing is lost (5, 10).** No link, citation, declaration or closing is forgotten, except by a change that takes back that one fact and no other. A notice is never altered, and its number is never used again. It waits until it's acknowledged, unless:
   - its case is closed or handed over,
   - its citation, or a link of its chain, is taken back, or
@@ -140,14 +156,16 @@ And these hold of a connection (src/talk.stet):
 - They take every clerk's word. Any clerk can cite a document against your case, or declare it equivalent to one that your case has, and then you aren't told about it. They can also take back a fact that was right.
 - They take the store's word for how its tables behave, that a confirmed change is on disk, and that a refused one is discarded. They take the library's word for whose token it is, and for the names in TOKENS.
 - They start from an empty broker. Nothing checks these rules at run time, so they aren't checked of an earlier broker's data, or of data that's edited by other means. They don't hold across a restore, which gives out the later notice numbers again.
-- They don't cover running out of memory, a failing disk or a panic. A valid command can then get `ERR try_again`, or no reply. And while a batch of a clerk's saved work doesn't fit in memory, their notices stop, and only the log says so (REVIEWS.md).
+- They don't cover running out of memory, a failing disk or a panic. A valid command can then get `ERR try_again`, or no reply.
 - They say nothing of time, so a clerk might tell from a slow reply, or from `ERR try_again`, that another has a backlog.
 
 ## What's only tested
 
-- **That the saved work gets done.** Finding every clerk who has some is in src/leads.tests, and running their batches in the background is in src/main.tests.
+- **That the saved work gets done (13).** Finding every clerk who has some is in src/leads.tests, and running their batches in the background is in src/main.tests. That it ends however often memory is freed is in src/commands.tests. Catching up as the built server's memory fills, until citations are refused, is in test/crowded_family.stet and test/large_family.stet.
+- **That one clerk's failures don't hold up another (14),** in src/dispatcher.tests. That notices which wait for memory are logged, and go on once there's room, is in src/main.tests.
+- That every command gets a reply once memory is full (test/full_memory.stet), and that taking back an import really frees memory (test/taking_back.stet).
 - Turning each line into the right command and each outcome and notice into the right line, keeping a connection's place in its mailbox, and waking it for a new notice (src/main.tests). Sending what's waiting once a client has closed its side is in test/piping.stet.
-- **That the marks match what's written:** a connection marks just the notices of its next write, the mark is on disk first, and another connection's acknowledgment doesn't overtake the write. So are restores, older data, and that marking takes few syncs (src/main.tests). It takes one for each write of about 110 KB, which is a full mailbox of ordinary notices, or 50 of the longest.
+- **That the marks match what's written:** a connection marks just the notices of its next write, the mark is on disk first, and another connection's acknowledgment doesn't overtake the write. So are restores, older data, and that marking takes few syncs (src/main.tests). It takes one for each write of about 110 KB, which is a full mailbox of ordinary notices, or 50 of the longest, and more often when memory is short.
 - **That no withdrawn notice is written once its correction is confirmed (9),** since a connection reads its notices just before it writes them (src/main.tests).
 - That a handover is whole or not made at all through a crash (12), and that the old clerk is written none of the case's notices after its `OK` (src/main.tests). Handing over a full mailbox of the longest notices is in test/handover.stet.
 - That a `still_same` chain is a shortest one (src/commands.tests).
@@ -166,6 +184,6 @@ The rules are also compared with a slow model on random commands and corrections
 - **broker.stet** is the saved state, whose parts are **links**, **cases**, **equivalents**, **holdings**, **leads** and **mailboxes**. A command saves a fact, and *leads* for the cases that it may concern.
 - **corrections.stet** takes a fact back, and **nearest.stet** finds each case's nearest citation of a document that it may now lack.
 - **dispatcher.stet** follows the leads in the background, which makes the notices.
-- **folding.stet** replaces each case's leads by one, when memory is short.
+- **folding.stet** replaces each case's leads by one, when memory is short, and **memory.stet** says how short it is.
 - **upgrading.stet** brings older data up to date, by the rules in **older_data.stet**.
 - **promises**, **effects**, **coverage**, **distances** and **joining** are there for the proofs, and do nothing at run time.

@@ -585,7 +585,7 @@ fn Broker.tell_if_new(edit self, clerk: Clerk, chain: Chain, document: Document)
   claim if (old self).is_valid() and (old self).is_in_reach(clerk, chain) { @is_valid() }
 
   if @holdings.has_any(chain.start(), @equivalents.group(document)) { return false }
-  if not @holdings.is_cited(chain.end(), document) { return false }  // It was taken back.
+  if not @holdings.is_cited(chain.end(), document) { return false }  // Older data still lists it.
   @holdings.add_told(chain.start(), document)
   @mailboxes.post(clerk, Notice { document, chain })
   true

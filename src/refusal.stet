@@ -3,7 +3,7 @@
 pub type Refusal =
   | login_first  // A connection has to begin with LOGIN.
   | bad_token  // No clerk has that token.
-  | try_again  // The store failed, or the address has sent too many wrong tokens.
+  | try_again  // The store failed, memory is short, or the address has sent too many wrong tokens.
   | unknown_command  // The line isn't a command.
   | bad_arguments  // An argument is missing, extra, malformed or out of range.
   | self_link  // A filing can't be linked to itself.
