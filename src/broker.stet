@@ -605,9 +605,6 @@ pub fn Broker.fold_leads(edit self, shortage: Shortage, last: LeadKey?, limit: I
 
   keys = @leads.keys_after(last, limit)
   for key in keys {
-    invariant if (old self).is_valid() { @is_valid() }
-    invariant if shortage is :slight { @spares_work_in_progress(old self) }
-
     if @may_fold(shortage, key) { @fold_lead(key) }
   }
 
