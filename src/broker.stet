@@ -557,6 +557,14 @@ fn Broker.read_citations(edit self, clerk: Clerk, chain: Chain, first: Int, edit
     if not budget.has_more() or not @mailboxes.has_room(clerk) {
       @leave_lead(clerk, Lead { chain, task: :read(index) }, edit budget)
       prove if is_sound { @is_valid() }
+
+      // What's still owed comes later in the list, where the new lead begins.
+      prove every debt: Debt {
+        if is_sound and @owes(debt) and @leads_to(key_of(clerk, chain), :read(first), debt) {
+          @leads_to(key_of(clerk, chain), :read(index), debt)
+        }
+      }
+
       break
     }
 

@@ -221,6 +221,7 @@ pub spec fn Holdings.has_same_citations(self, before: Holdings) -> Bool {
 pub fn Holdings.add_cited(edit self, filing: Filing, document: Document) -> Int {
   claim @sets_only(old self, filing, document, true) and @changes_only(old self, filing, document)
   claim result >= 0 and @citation(filing, result) == document
+  claim (old self).citation(filing, result) is none
   claim every other: Filing, index: Int {
     (other, index) == (filing, result)
       or @citation(other, index) == (old self).citation(other, index)
