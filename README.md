@@ -83,15 +83,17 @@ Each request is one line of up to 1,024 bytes, and gets one reply, in order: `OK
 | `UNLINK filing filing` | Take back that link, named in either order. |
 | `UNCITE filing document` | Take back that citation, under that exact number. |
 | `UNSAME document document` | Take back the `SAME` of that pair, named in either order. Documents are equivalent just when the remaining declarations join them. |
-| `REOPEN case` | Make a closed case unassigned. It catches up once it has a clerk. |
+| `REOPEN case` | Make a closed case unassigned, even if it had a clerk. It catches up once it has a clerk. |
 
-A filing or a document is a number of up to 64 letters, digits, hyphens and dots. Letter case, commas and slashes are ignored. So add the kind code to a patent's number, as in US10,123,456B2, or it's taken for the application US10/123,456.
+A filing or a document is a number of up to 64 letters, digits, hyphens and dots. Letter case, commas and slashes are ignored. So add the kind code to a patent's number, as in US10,123,456B2, or it's taken for the application US10/123,456. Equivalence is declared, and never guessed, not even that EP1000000A1 is EP1000000B1.
 
 Two kinds of line can arrive between replies, so a client has to keep reading:
 - `NOTICE number case document VIA case … source` gives the chain of links from your case to the one where the document was cited. Your notices are numbered from 1. Until you acknowledge one, each of your connections gets it once, under the same number. To see none twice, log in with the last number that you recorded.
 - `BYE reason` comes just before the broker closes the connection.
 
 `ACK` and `LOGIN` get `ERR not_sent`, and acknowledge nothing, if their number would acknowledge a waiting notice that the broker has never sent you. **On `ERR not_sent`, log in without a number,** and record every notice that comes. A notice counts as sent once the broker has set out to write it to any of your connections, even if a crash or a lost connection then keeps it from arriving. So acknowledge only what you've recorded.
+
+A waiting notice is *withdrawn*, leaving a gap in the numbers, if its case closes, is handed over or turns out to have had the document already, or if its citation or a link of its chain is taken back. Of two waiting notices that turn out to be equivalent, the earlier stays. A line that was already written to a connection can't be called back.
 
 A client that closes just its sending side, as `nc -N` does, gets its replies and the notices that are waiting, and then the connection ends. Notices that are still being made wait for its next connection. If a failing disk holds any back, it gets `BYE try_again`.
 
@@ -111,9 +113,11 @@ After `HAND`, the case is the other clerk's alone, and its notices are numbered 
 
 **What you haven't acknowledged goes with the case.** Its waiting notices, sent or not, are withdrawn from you, as by a correction and with the same limits. The new clerk is then told of all that the case lacks. So acknowledge what you've recorded before you hand over, or they'll hear of it too.
 
+To hand over the cases of a clerk who has left, log in with a token for their name and send `HAND`.
+
 ### Corrections
 
-Any clerk may send the last four requests. The reply is `OK`, or `OK unchanged` if there was nothing to take back. But whenever `UNSAME` leaves two different numbers equivalent, it's `OK still_same first … second`, with a shortest chain of the declarations that join them. A fact that was taken back counts toward no quota, and may be declared again.
+Any clerk may send the last four requests. The reply is `OK`, or `OK unchanged` if there was nothing to take back. But whenever `UNSAME` leaves two different numbers equivalent, it's `OK still_same first … second`, with a shortest chain of the declarations that join them. A fact that was taken back counts toward no quota, and may be declared again. Nobody's waiting notices can get a correction refused, so long as there's the memory to withdraw them.
 
 - A waiting notice, sent or not, is withdrawn if its chain uses the link, or if it reports the citation. Its number is never used again, and other notices stay as they are.
 - Each subscribed case is then told, under new numbers, of every citation within its reach that it now has under no number. A case *has* a document only while it's cited there, or a notice of it is waiting or was acknowledged.
@@ -125,31 +129,31 @@ Any clerk may send the last four requests. The reply is `OK`, or `OK unchanged` 
 
 These hold after every change, whatever commands are run and in whatever order (src/promises.stet and src/coverage.stet). The numbers are those of the rules in NOTES.md. As above, a case *has* a document while it's cited there, or a notice of it is waiting or was acknowledged.
 - **No repeats (1).** When a notice is made, its case has neither that document nor a known equivalent. No case has two waiting notices about equivalent documents, or one about an equivalent of its own citation. An acknowledged notice counts for good, but a withdrawn one may come again.
-- **Real chains (2, 3, 9).** A waiting notice's chain is made of links that stand, and ends at a filing whose citation of the document stands. Its case is open, its clerk is that case's subscriber, and the chain is within the current reach.
+- **Real chains (2, 3, 8).** A waiting notice's chain is made of links that stand, and ends at a filing whose citation of the document stands. Its case is open, its clerk is that case's subscriber, and the chain is within the current reach.
 - **Nothing is missed (3, 4).** For each citation within a subscribed case's reach, even through closed cases, the case has that document or an equivalent, or else the work of telling it is saved. It isn't proved that the work gets done, only that each batch of it that's saved leaves less to do, if the clerk's mailbox has room.
-- **Freeing memory does no harm (15).** Shrinking a backlog keeps all of these true, but starts its cases' work over. In a slight shortage, it leaves alone every clerk whose mailbox has room. That a shortage counts as slight while citations are accepted is only tested.
+- **Freeing memory does no harm (1, 4).** Shrinking a backlog keeps all of these true, but starts its cases' work over. In a slight shortage, it leaves alone every clerk whose mailbox has room. That a shortage counts as slight while citations are accepted is only tested.
 - **A batch of notices stays within the memory that it's allowed,** give or take two entries, however large the family. That goes by an estimate of each entry's size, and leaves out what the batch holds only while it runs.
 - **What's taken back leaves no row behind,** and nor does a subscription that has ended. The saved work that it caused stays until its turn comes.
-- **Nothing is lost (5, 10).** No link, citation, declaration or closing is forgotten, except by a change that takes back that one fact and no other. A notice is never altered, and its number is never used again. It waits until it's acknowledged, unless:
+- **Nothing is lost (5, 9).** No link, citation, declaration or closing is forgotten, except by a change that takes back that one fact and no other. A notice is never altered, and its number is never used again. It waits until it's acknowledged, unless:
   - its case is closed or handed over,
   - its citation, or a link of its chain, is taken back, or
   - its case turns out to have the document or an equivalent, by a citation or an earlier notice.
 - **No notice falls between two clerks (4, 6).** One that's waiting at a handover neither stays with the old clerk nor counts as acknowledged. If the case then lacks its document, the work of telling the new clerk is saved.
 - **Equivalence follows the declarations.** Two documents are equivalent just when a chain of declarations joins them (src/joining.stet).
-- **Only what's marked as sent is acknowledged (7, 8).** The broker saves a mark of how far it has sent each clerk's notices. No acknowledgment ends a notice beyond the mark, and none up to the mark is refused. The mark never goes back, and neither a command nor a new notice moves it.
+- **Only what's marked as sent is acknowledged (5, 7).** The broker saves a mark of how far it has sent each clerk's notices. No acknowledgment ends a notice beyond the mark, and none up to the mark is refused. The mark never goes back, and neither a command nor a new notice moves it.
 
 These hold of each command once its line has been parsed (`commands.run`, in src/commands.stet and src/effects.stet). Apart from the upgrade, nothing else changes a link, a citation, an equivalence or a case's status, or acknowledges a notice.
-- An accepted command records or takes back its own fact, and no other (10). `ACK` removes just that clerk's notices, up to that number.
+- An accepted command records or takes back its own fact, and no other (9). `ACK` removes just that clerk's notices, up to that number.
 - A correction withdraws just the notices that relied on its fact. It rightly chooses among `OK`, `OK unchanged` and `OK still_same`, and a `still_same` chain is real.
 - Only a new link, a new citation, a changed subscription, a handover or a correction that takes something back adds to the saved work. A command that's sent again adds none.
 - A command is refused just for the reasons that `Broker.refusal` lists, in that order. So a valid one is accepted, right up to the quotas, and so is every correction.
 - **Nobody can close another clerk's case, change their subscription or hand it over (6).** Neither a refusal nor the reply to `STATUS` depends on another clerk's notices.
-- **Nobody can subscribe someone else, except by handing their own case to a clerk who's in TOKENS (11, 12).** That's one change, which keeps the reach, and withdraws just that case's notices.
+- **Nobody can subscribe someone else, except by handing their own case to a clerk who's in TOKENS (10, 11).** That's one change, which keeps the reach, and withdraws just that case's notices.
 
 And these hold of a connection (src/talk.stet):
 - It makes changes, and reads notices to send, only for the clerk whose token was accepted (6). That a stranger can't ask a case's `STATUS` isn't proved.
 - It reads that clerk's next notices in order, and skips none. That it writes each one that it reads is only tested.
-- It moves only that clerk's mark, and writes no notice beyond the mark (8).
+- It moves only that clerk's mark, and writes no notice beyond the mark (7).
 - A command's reply is only `OK` once the store has confirmed its change. That doesn't cover the number in a `LOGIN`, which is only tested.
 
 ### Where the proofs stop
@@ -161,13 +165,13 @@ And these hold of a connection (src/talk.stet):
 
 ## What's only tested
 
-- **That the saved work gets done (13).** Finding every clerk who has some is in src/leads.tests, and running their batches in the background is in src/main.tests. That it ends however often memory is freed is in src/commands.tests. Catching up as the built server's memory fills, until citations are refused, is in test/crowded_family.stet and test/large_family.stet.
-- **That one clerk's failures don't hold up another (14),** in src/dispatcher.tests. That notices which wait for memory are logged, and go on once there's room, is in src/main.tests.
+- **That the saved work gets done (4).** Finding every clerk who has some is in src/leads.tests, and running their batches in the background is in src/main.tests. That it ends however often memory is freed is in src/commands.tests. Catching up as the built server's memory fills, until citations are refused, is in test/crowded_family.stet and test/large_family.stet.
+- **That one clerk's failures don't hold up another (12),** in src/dispatcher.tests. That notices which wait for memory are logged, and go on once there's room, is in src/main.tests.
 - That every command gets a reply once memory is full (test/full_memory.stet), and that taking back an import really frees memory (test/taking_back.stet).
 - Turning each line into the right command and each outcome and notice into the right line, keeping a connection's place in its mailbox, and waking it for a new notice (src/main.tests). Sending what's waiting once a client has closed its side is in test/piping.stet.
 - **That the marks match what's written:** a connection marks just the notices of its next write, the mark is on disk first, and another connection's acknowledgment doesn't overtake the write. So are restores, older data, and that marking takes few syncs (src/main.tests). It takes one for each write of about 110 KB, which is a full mailbox of ordinary notices, or 50 of the longest, and more often when memory is short.
-- **That no withdrawn notice is written once its correction is confirmed (9),** since a connection reads its notices just before it writes them (src/main.tests).
-- That a handover is whole or not made at all through a crash (12), and that the old clerk is written none of the case's notices after its `OK` (src/main.tests). Handing over a full mailbox of the longest notices is in test/handover.stet.
+- **That no withdrawn notice is written once its correction is confirmed (8),** since a connection reads its notices just before it writes them (src/main.tests).
+- That a handover is whole or not made at all through a crash (11), and that the old clerk is written none of the case's notices after its `OK` (src/main.tests). Handing over a full mailbox of the longest notices is in test/handover.stet.
 - That a `still_same` chain is a shortest one (src/commands.tests).
 - Both rules for older data, and that upgrading it causes no notice, on data that the earlier broker really wrote (src/main.tests).
 - The speed of corrections (test/corrections.stet). Among 5,000 cases in families of 50, one and its notices take under 0.3 s, even if it concerns every family.
