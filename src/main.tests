@@ -6,33 +6,12 @@ import server/scenarios {
   close, kill, main_host, power_loss, send_sigterm, set_disk_fault, start, wait, write_bytes,
   write_bytes_until,
 }
+import ./scenes/helpers {
+  any_crash, cite, come_back_after, first_reply, join, log_in, notices, put_back, receive, resume,
+  run, send, send_briefly, stop_by, token_of, with_server, with_subscription, Stop,
+}
 
 with scenarios
-
-fn token_of(clerk: Str) -> Text { "{clerk}-0123456789abcdef" }
-
-// Starts the server, and logs Ann and Bob in on connections of their names. Cy is away.
-fn with_server(scenario: fn()) {
-  tokens = "TOKENS=ann:{token_of("ann")},bob:{token_of("bob")},cy:{token_of("cy")}"
-  scenarios.run(main, settings: ["--listen", "127.0.0.1:8090", tokens], () => {
-    for clerk in ["ann", "bob"] { expect log_in(clerk, clerk) == "OK {clerk}\n" }
-    scenario()
-  })
-}
-
-fn log_in(connection: Str, clerk: Str) -> Text { send(connection, "LOGIN {token_of(clerk)}") }
-
-// Sends a line on the named connection, which stays open, and returns what arrives.
-fn send(connection: Str, line: Str) -> Text {
-  write_bytes(connection, "{line}\n", 5s).bytes().utf8_lossy()
-}
-
-// Sends commands that have to succeed, and bring this connection no notice.
-fn run(connection: Str, lines: Str) {
-  for line in lines.split(';') { expect send(connection, line) == "OK\n" }
-}
-
-fn receive(connection: Str) -> Text { write_bytes(connection, "", 1s).bytes().utf8_lossy() }
 
 test "nothing runs without a good token" {
   with_server(() => {
@@ -158,9 +137,8 @@ test "a notice waits until it's acknowledged, and keeps its number" {
     close("ann")
     run("bob", "CITE P D3")
 
-    power_loss()
-    start([])
-    expect log_in("back", "ann") == "OK ann\nNOTICE 2 US1 D2 VIA US1 P\nNOTICE 3 US1 D3 VIA US1 P\n"
+    expect come_back_after(:power_loss, "ann")
+      == "NOTICE 2 US1 D2 VIA US1 P\nNOTICE 3 US1 D3 VIA US1 P\n"
     expect send("again", "LOGIN {token_of("ann")} 2") == "OK ann\nNOTICE 3 US1 D3 VIA US1 P\n"
     expect send("ahead", "LOGIN {token_of("ann")} 4") == "ERR no_such_notice\n"
   })
@@ -168,7 +146,7 @@ test "a notice waits until it's acknowledged, and keeps its number" {
 
 test "when two clerks cite one document at once, a relative hears of it once" {
   with_server(() => {
-    expect log_in("feed", "bob") == "OK bob\n"
+    join("feed", "bob")
     run("ann", "LINK US1 A; LINK US1 B; SUBSCRIBE US1 1")
     simulate(only: [], () => {
       _ = tasks.all(() => run("bob", "CITE A D1"), () => run("feed", "CITE B D1"))
@@ -205,7 +183,7 @@ test "whatever fails, a confirmed citation gives exactly one notice" {
     })
 
     if reply != "OK\n" {
-      expect log_in("retry", "bob") == "OK bob\n"
+      join("retry", "bob")
       run("retry", "CITE P D1")
     }
 
@@ -226,9 +204,7 @@ test "whatever fails, a confirmed command is never undone" {
     )
     if simulate(() => send("ann", line)) != "OK\n" { return }
 
-    power_loss()
-    start([])
-    expect log_in("back", "ann") == "OK ann\n"
+    expect come_back_after(:power_loss, "ann") == ""
     expect send("back", check) + receive("back") == expected
   })
 }
@@ -253,7 +229,7 @@ test "when a case closes as a relative is cited, no notice follows the confirmat
     })
 
     expect heard + receive("ann") is "OK\n" | "NOTICE 1 US1 D1 VIA US1 P\nOK\n"
-    expect log_in("again", "ann") == "OK ann\n"
+    join("again", "ann")
   })
 }
 
@@ -274,9 +250,7 @@ test "whatever fails, a new link catches up both sides, and repeats nothing that
     }
 
     wait(5s)
-    power_loss()
-    start([])
-    expect log_in("bob-back", "bob") == "OK bob\nNOTICE 1 EP2 D1 VIA EP2 US1\n"
+    expect come_back_after(:power_loss, "bob") == "NOTICE 1 EP2 D1 VIA EP2 US1\n"
 
     // An acknowledgment that got no reply may have been saved too.
     heard = log_in("ann-back", "ann")
@@ -289,33 +263,6 @@ test "whatever fails, a new link catches up both sides, and repeats nothing that
 
 // ## Acknowledging only what was sent
 
-// Ann's case A hears of what's cited against B.
-fn with_subscription(scenario: fn()) {
-  with_server(() => {
-    run("ann", "LINK A B; SUBSCRIBE A 1")
-    scenario()
-  })
-}
-
-// Bob cites these documents against B.
-fn cite(first: Int, last: Int) {
-  citations = List.filled_by(last - first + 1, i => "CITE B D{first + i}")
-  expect send("bob", citations.join("\n")) == "OK\n".repeat(citations.size)
-}
-
-// Ann's notices, where each has the number of its document.
-fn notices(first: Int, last: Int) -> Text {
-  List.filled_by(last - first + 1, i => "NOTICE {first + i} A D{first + i} VIA A B\n").join("")
-}
-
-// Ann logs in with the last number that she says she saw.
-fn resume(connection: Str, number: Int) -> Text {
-  reply = write_bytes(connection, "LOGIN {token_of("ann")} {number}\n", 5s)
-  expect reply.is_closed() == reply.bytes().starts_with("ERR")
-  if reply.is_closed() { close(connection) }
-  reply.bytes().utf8_lossy()
-}
-
 test "after a restore, an old number doesn't acknowledge the new notices" {
   with_subscription(() => {
     cite(1, 1)
@@ -326,7 +273,7 @@ test "after a restore, an old number doesn't acknowledge the new notices" {
     start([])
     for clerk in ["ann", "bob"] {
       close(clerk)
-      expect log_in(clerk, clerk) == "OK {clerk}\n"
+      join(clerk, clerk)
     }
 
     cite(2, 3)
@@ -336,7 +283,7 @@ test "after a restore, an old number doesn't acknowledge the new notices" {
     main_host().edit_disk(disk => { disk.files = backup })
     start([])
     close("bob")
-    expect log_in("bob", "bob") == "OK bob\n"
+    join("bob", "bob")
     cite(4, 6)
     for _ in 0..2 { expect resume("back", 3) == "ERR not_sent\n" }
     expect log_in("back", "ann")
@@ -365,7 +312,7 @@ test "a notice that I got can be acknowledged after a crash" {
   with_subscription(() => {
     cite(1, 2)
     expect receive("ann") == notices(1, 2)
-    if each(true, false) { kill() } else { power_loss() }
+    stop_by(any_crash())
     start([])
     expect resume("back", 2) == "OK ann\n"
   })
@@ -428,7 +375,7 @@ test "a notice doesn't count as sent if I left while the disk was failing" {
     close("ann")
     cite(1, 1)
     set_disk_fault(:full)
-    expect log_in("ann", "ann") == "OK ann\n"
+    join("ann", "ann")
     close("ann")
     wait(1s)
 
@@ -488,15 +435,6 @@ test "a connection that ends partway through a backlog leaves the rest unsent" {
 // A broker that kept no record of what it sent wrote this. Ann had got the notices of D1 and D2,
 // and acknowledged the first.
 const older_data = embed "fixtures/layout-2/"
-
-// Stops the server, and replaces its data.
-fn put_back(files: [(Str, [u8])]) {
-  send_sigterm()
-  main_host().edit_disk(disk => {
-    disk.files.clear()
-    for (name, bytes) in files { disk.files["data/{name}"] = bytes }
-  })
-}
 
 test "older data opens, and its waiting notices count as not sent" {
   with_server(() => {
@@ -592,12 +530,7 @@ test "through crashes and restores, I can acknowledge exactly what I got" {
     for _ in 0..5 {
       ledger.work_a_shift(edit rng)
       close("bob")
-      match rng.below(3) {
-        0 => kill()
-        1 => power_loss()
-        else => send_sigterm()
-      }
-
+      stop_by(Stop.all[rng.below(3)])
       backups.push((ledger, main_host().edit_disk(disk => copy disk.files)))
       if rng.below(2) == 0 {
         (earlier, files) = backups[rng.below(backups.size)]
@@ -606,7 +539,7 @@ test "through crashes and restores, I can acknowledge exactly what I got" {
       }
 
       start([])
-      expect log_in("bob", "bob") == "OK bob\n"
+      join("bob", "bob")
     }
 
     still_waiting = ledger.waiting.map(number => notices(number, number)).join("")
@@ -656,25 +589,13 @@ test "acknowledging each notice takes few syncs beyond its own" {
 
 // ## Corrections
 
-// Unlike `send`, these two don't wait for the server to go quiet.
-fn first_reply(connection: Str, line: Str) -> Text {
-  reply = write_bytes_until(connection, "{line}\n", 5s, heard => heard.bytes().has('\n'))
-  reply.bytes().utf8_lossy()
-}
-
-fn send_briefly(connection: Str, text: Str) -> Text {
-  write_bytes_until(connection, text, 1ms, _ => false).bytes().utf8_lossy()
-}
-
 test "after a crash, a confirmed correction has withdrawn its notice, and brings the one that's due" {
   with_subscription(() => {
     close("ann")
     run("bob", "CITE B D1; CITE B D2; SAME D1 D2")
     expect send("bob", "UNCITE A D1") == "OK unchanged\n"
     expect first_reply("bob", "UNCITE B D1") == "OK\n"
-    if each(true, false) { kill() } else { power_loss() }
-    start([])
-    expect log_in("back", "ann") == "OK ann\nNOTICE 3 A D2 VIA A B\n"
+    expect come_back_after(any_crash(), "ann") == "NOTICE 3 A D2 VIA A B\n"
   })
 }
 
@@ -688,15 +609,13 @@ test "a backlog that's half taken back outlasts a restart, and misses and repeat
     changes =
       List.filled_by(1_500, i => "UNCITE B D{2 * i}") + List.filled_by(100, i => "CITE B F{i}")
     for part in changes.chunks(800) { expect send("bob", part.join("\n")) == "OK\n".repeat(800) }
-    send_sigterm()
-    start([])
 
-    var heard = log_in("back", "ann"), documents = List<Text>(), last = 0
+    var heard = come_back_after(:sigterm, "ann"), documents = List<Text>(), last = 0
     while heard.contains("NOTICE") {
-      lines = heard.lines()[1..].map(line => line.words().list())
+      lines = heard.lines().map(line => line.words().list())
       documents.append(lines.map(words => "{words[3]}"))
       last = lines[lines.size - 1][1].to_int() else panic("a notice has no number")
-      heard = send("back", "ACK {last}")
+      heard = send("back", "ACK {last}").strip_prefix("OK\n") else panic("the ACK was refused")
     }
 
     expect documents
@@ -723,12 +642,10 @@ test "whatever fails, a correction is whole, and is never undone once it's confi
       answer
     })
 
-    power_loss()
-    start([])
-    expect log_in("retry", "bob") == "OK bob\n"
-    again = send("retry", line)
+    expect come_back_after(:power_loss, "bob") == ""
+    again = send("back", line)
     expect again == "OK unchanged\n" or (reply != "OK\n" and again == "OK\n")
-    expect log_in("back", "ann") == "OK ann\n" + expected
+    expect log_in("ann-back", "ann") == "OK ann\n" + expected
   })
 }
 
@@ -737,9 +654,7 @@ test "whatever fails, a confirmed reopening is never undone" {
     run("bob", "CLOSE A")
     if simulate(() => send("bob", "REOPEN A")) != "OK\n" { return }
 
-    power_loss()
-    start([])
-    expect log_in("back", "ann") == "OK ann\n"
+    expect come_back_after(:power_loss, "ann") == ""
     expect send("back", "STATUS A") == "OK unassigned\n"
   })
 }
@@ -760,10 +675,7 @@ test "a correction isn't called unchanged until the one that it repeats is on di
     _ = send_briefly("ann", "UNLINK A B\n")
     expect first_reply("bob", "UNLINK A B") == "OK unchanged\n"
 
-    power_loss()
-    set_disk_fault(:ok)
-    start([])
-    expect log_in("back", "ann") == "OK ann\n"
+    expect come_back_after(:power_loss, "ann") == ""
     expect send("back", "UNLINK A B") == "OK unchanged\n"
   })
 }
@@ -775,7 +687,7 @@ test "when a link is taken back as a relative is cited, no notice follows the co
     })
 
     expect heard + receive("ann") is "OK\n" | "NOTICE 1 A D1 VIA A B\nOK\n"
-    expect log_in("again", "ann") == "OK ann\n"
+    join("again", "ann")
   })
 }
 
@@ -818,9 +730,7 @@ test "a handover to a clerk who has never logged in outlasts a crash, and moves 
   with_server(() => {
     run("ann", "LINK A B; LINK B C; LINK C E; SUBSCRIBE A 2; SUBSCRIBE B 1")
     expect first_reply("ann", "HAND A cy") == "OK\n"
-    if each(true, false) { kill() } else { power_loss() }
-    start([])
-    expect log_in("back", "ann") == "OK ann\n"
+    expect come_back_after(any_crash(), "ann") == ""
     expect send("back", "STATUS A") == "OK subscribed 2 cy\n"
     expect send("back", "STATUS B") == "OK subscribed 1 ann\n"
     expect send("back", "CITE C D1") == "OK\nNOTICE 1 B D1 VIA B C\n"
@@ -839,10 +749,8 @@ test "whatever fails in a handover, one clerk has the case, at its reach and wit
       answer
     })
 
-    power_loss()
-    start([])
-    expect log_in("check", "bob") == "OK bob\n"
-    status = send("check", "STATUS A")
+    expect come_back_after(:power_loss, "bob") == ""
+    status = send("back", "STATUS A")
     is_handed = reply == "OK\n" or status.contains("cy")
     (owner, other) = if is_handed { ("cy", "ann") } else { ("ann", "cy") }
     expect status == "OK subscribed 1 {owner}\n"
@@ -854,7 +762,7 @@ test "whatever fails in a handover, one clerk has the case, at its reach and wit
 
 test "when a case is handed to two clerks at once, only one gets it" {
   with_subscription(() => {
-    expect log_in("desk", "ann") == "OK ann\n"
+    join("desk", "ann")
     (to_bob, to_cy) = simulate(only: [], () => {
       tasks.all(() => send("ann", "HAND A bob"), () => send("desk", "HAND A cy"))
     })
@@ -872,7 +780,7 @@ test "when a case is handed over as a relative is cited, the notice ends up with
     })
 
     expect heard + receive("ann") is "OK\n" | "NOTICE 1 A D1 VIA A B\nOK\n"
-    expect log_in("again", "ann") == "OK ann\n"
+    join("again", "ann")
     expect log_in("cy", "cy") == "OK cy\n" + notices(1, 1)
   })
 }
@@ -883,10 +791,7 @@ test "a handover isn't called unchanged until the one that it repeats is on disk
     _ = send_briefly("ann", "HAND A cy\n")
     expect first_reply("bob", "HAND A cy") == "OK unchanged\n"
 
-    power_loss()
-    set_disk_fault(:ok)
-    start([])
-    expect log_in("back", "ann") == "OK ann\n"
+    expect come_back_after(:power_loss, "ann") == ""
     expect send("back", "STATUS A") == "OK subscribed 1 cy\n"
   })
 }
@@ -909,8 +814,8 @@ test "whatever fails as it's upgraded, older data brings no notice until a group
   with_server(() => {
     put_back(equated_data)
     simulate(() => start([]))
-    expect log_in("back", "ann") == "OK ann\n"
-    expect log_in("fix", "bob") == "OK bob\n"
+    join("back", "ann")
+    join("fix", "bob")
     expect receive("back") == ""
     run("fix", "UNSAME D2 D3")
     expect receive("back") == "NOTICE 4 A D3 VIA A B\n"
@@ -923,7 +828,7 @@ fn with_mixed_data(scenario: fn()) {
     put_back(mixed_data)
     start([])
     expect log_in("back", "ann") == "OK ann\nNOTICE 5 A D4 VIA A B\n"
-    expect log_in("fix", "bob") == "OK bob\n"
+    join("fix", "bob")
     scenario()
   })
 }
@@ -950,8 +855,7 @@ test "an older notice that was surely acknowledged counts for good, even after a
       ("SAME D1 D2", "UNSAME D1 D2"),
     )
     run("back", "ACK 5; {mistake}")
-    start([])
-    expect log_in("again", "ann") == "OK ann\n"
+    expect come_back_after(:sigterm, "ann", connection: "again") == ""
     run("again", correction)
     expect receive("again") == ""
   })
@@ -977,8 +881,7 @@ test "each number of an older group counts as declared the same as its least" {
   with_mixed_data(() => {
     expect send("fix", "UNSAME G2 G3") == "OK still_same G2 G1 G3\n"
     run("fix", "UNSAME G2 G1; UNSAME G1 G3; SAME G3 G4")
-    start([])
-    expect log_in("again", "bob") == "OK bob\n"
+    expect come_back_after(:sigterm, "bob", connection: "again") == ""
     expect send("again", "UNSAME G1 G3") == "OK still_same G1 G4 G3\n"
     expect send("again", "UNSAME G2 G4") == "OK unchanged\n"
   })
@@ -996,7 +899,7 @@ test "what older data holds of facts that were taken back counts for nothing" {
   with_server(() => {
     put_back(corrected_data)
     start([])
-    expect log_in("back", "ann") == "OK ann\n"
+    join("back", "ann")
     expect send("back", "SUBSCRIBE A 1") == "OK\nNOTICE 1 A D2 VIA A B\nNOTICE 2 A D3 VIA A B\n"
     run("back", "UNCITE B D2; SAME D4 D3; CITE B D4")
     expect send("back", "CITE B D1") == "OK\nNOTICE 3 A D1 VIA A B\n"
