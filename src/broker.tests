@@ -53,6 +53,14 @@ test "a case isn't told about a document twice, or about one that was cited agai
   expect office.notices("ann") == []
 }
 
+test "a number may have 64 characters, apart from its commas" {
+  var office = Office {}
+  office.run("ann", "LINK A B; SUBSCRIBE A 1")
+  office.run("bob", "CITE B {"x,".repeat(64)}; CITE B {"X".repeat(64)}")
+  expect office.notices("ann") == ["NOTICE 1 A {"X".repeat(64)} VIA A B"]
+  expect office.ask("bob", "CITE B {"X,".repeat(65)}") == "ERR bad_arguments"
+}
+
 test "a closed case loses its waiting notices, but still connects and informs its relatives" {
   var office = family()
   office.run("ann", "SUBSCRIBE US1 3; SUBSCRIBE US3 3; CITE EP2 D1")
@@ -301,6 +309,14 @@ test "a case that has a document under another number is skipped" {
   // US900 and JP900 are only equivalent through the other two.
   office.run("ann", "ACK 1; SAME US900 EP900; SAME JP900 WO900; SAME WO900 EP900; CITE EP2 JP900")
   expect office.notices("ann") == []
+}
+
+test "another kind code makes another document, but a slash in place of a comma doesn't" {
+  var office = Office {}
+  office.run("ann", "LINK A B; SUBSCRIBE A 1; CITE B EP1000000A1; CITE B EP1000000B1")
+  office.run("ann", "CITE A US10/123,456; CITE B US10,123,456")
+  expect office.notices("ann")
+    == ["NOTICE 1 A EP1000000A1 VIA A B", "NOTICE 2 A EP1000000B1 VIA A B"]
 }
 
 test "a new equivalence withdraws the later of two waiting notices" {

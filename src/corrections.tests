@@ -121,6 +121,14 @@ test "a backlog skips a citation that was taken back, and keeps the others in or
   expect office.brings("CITE B D2") == ["NOTICE 4 A D2 VIA A B"]
 }
 
+test "a citation that's taken back and made again counts as its filing's latest" {
+  var office = Office {}
+  office.run("ann", "LINK A B; CITE B D1; CITE B D2; UNCITE B D1; CITE B D1")
+  office.run("ann", "LINK A C; CITE C D3; SUBSCRIBE A 1")
+  expect office.notices("ann")
+    == ["NOTICE 1 A D2 VIA A B", "NOTICE 2 A D1 VIA A B", "NOTICE 3 A D3 VIA A C"]
+}
+
 test "a backlog misses no citation that takes the place of those that were taken back" {
   var office = subscribed_office()
   office.run("bob", "CITE B D1; CITE B D2; CITE B D3; CITE B D4")

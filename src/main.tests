@@ -1,7 +1,7 @@
 // Scenes about logging in, and about how a connection ends. A scene runs the real main on a
 // simulated network, disk and clock. Those on other subjects are in scenes/.
 import server/scenarios { send_sigterm, wait, write_bytes }
-import ./scenes/helpers { receive, send, with_server }
+import ./scenes/helpers { receive, send, token_of, with_server }
 
 with scenarios
 
@@ -42,6 +42,25 @@ test "a line that isn't a command closes the connection, and the lines after it 
   with_server(() => {
     reply = write_bytes("ann", "HELLO\nLINK US1 P1\n", 1s)
     expect reply.bytes() == "ERR unknown_command\n"
+    expect reply.is_closed()
+  })
+}
+
+test "a second login, an empty line or one that isn't UTF-8 is no command either" {
+  with_server(() => {
+    line: List<u8> = each(concat(["LOGIN {token_of("bob")}"]), [], concat(["CITE A ", [0xFF]]))
+    reply = write_bytes("ann", concat([line, "\nCLOSE A\n"]), 1s)
+    expect reply.bytes() == "ERR unknown_command\n"
+    expect reply.is_closed()
+    expect send("bob", "STATUS A") == "OK unassigned\n"
+  })
+}
+
+test "a line may have 1,024 bytes, and no more" {
+  with_server(() => {
+    expect send("ann", "STATUS A".pad_end(1_024)) == "OK unassigned\n"
+    reply = write_bytes("ann", "STATUS A".pad_end(1_025) + "\n", 1s)
+    expect reply.bytes() == "BYE line_too_long\n"
     expect reply.is_closed()
   })
 }

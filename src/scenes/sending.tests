@@ -1,6 +1,8 @@
 // Scenes about marking notices as sent, which decides what a clerk can acknowledge.
+import net
 import random
 import tasks
+import server/listener
 import server/scenarios {
   close, main_host, power_loss, send_sigterm, set_disk_fault, start, wait, write_bytes,
   write_bytes_until,
@@ -133,6 +135,40 @@ test "a notice doesn't count as sent if I left while the disk was failing" {
     set_disk_fault(:ok)
     wait(5s)
     expect resume("back", 1) == "ERR not_sent\n"
+  })
+}
+
+// Sends the text, closes the sending side as `nc -N` does, and returns all that arrives until the
+// server ends the connection. A named connection can't be half closed, so this opens its own.
+fn pipe_through(text: Str) -> Text {
+  socket = net.connect("127.0.0.1", scenarios.port)
+  var connection = listener.wrap_outgoing(socket.id(), 5s), heard = ""
+  connection.send(text)
+  connection.flush()
+  Net.shutdown(socket.id())
+  loop {
+    line = connection.read_line(4_096) catch :closed {
+      return heard + connection.buffered().utf8_lossy()
+    }
+
+    heard.add("{line.utf8_lossy()}\n")
+  }
+}
+
+test "a client that has no more to send is told if a failing disk holds a notice back" {
+  with_subscription(() => {
+    cite(1, 1)
+    expect receive("ann") == notices(1, 1)
+    close("ann")
+    cite(2, 2)
+    wait(1s)  // The notice is made in this time.
+    set_disk_fault(:full)
+    expect pipe_through("LOGIN {token_of("ann")}\n")
+      == "OK ann\n" + notices(1, 1) + "BYE try_again\n"
+
+    set_disk_fault(:ok)
+    expect resume("back", 2) == "ERR not_sent\n"
+    expect resume("back", 1) == "OK ann\n" + notices(2, 2)
   })
 }
 
