@@ -5,8 +5,11 @@ import tasks
 import server/listener
 
 const feeder_count = 48
+const notices_per_acknowledgment = 200
 
 pub unique type Client { socket: net.Conn, pub connection: listener.Connection }
+
+pub data Notice { line: Str, case: Str, document: Str }
 
 fn token(clerk: Int) -> Text { "secret-token-number-{clerk}" }
 
@@ -72,12 +75,12 @@ pub fn Client.try_to_ask(edit self, line: Str) -> Bool {
   reply == "OK"
 }
 
-// Reads and acknowledges this many notices, and returns them without their numbers.
-pub fn Client.take_notices(edit self, count: Int) -> List<Text> {
-  var notices = List<Text>(), replies_due = 0
-  while notices.size < count or replies_due > 0 {
+// Reads this many notices, passes each to `check`, and acknowledges them.
+pub fn Client.read_notices(edit self, count: Int, check: fn(Notice)) {
+  var read_count = 0, replies_due = 0
+  while read_count < count or replies_due > 0 {
     line = tasks.limit_waits(1m, () => @read_line()) catch _ {
-      panic("only {notices.size} of {count} notices came")
+      panic("only {read_count} of {count} notices came")
     }
 
     if line == "OK" {
@@ -85,17 +88,38 @@ pub fn Client.take_notices(edit self, count: Int) -> List<Text> {
       continue
     }
 
-    words = line.words().list()
-    ["NOTICE", number, ..] = words else panic("unexpected: {line}")
-    if notices.size == count { panic("a notice that wasn't owed: {line}") }
-    notices.push(words[2..].join(" "))
-    if notices.size % 200 == 0 or notices.size == count {
+    ["NOTICE", number, case, document, ..] = line.words().list() else panic("unexpected: {line}")
+    if read_count == count { panic("a notice that wasn't owed: {line}") }
+    check(Notice { line, case, document })
+    read_count += 1
+    if read_count % notices_per_acknowledgment == 0 or read_count == count {
       @connection.send("ACK {number}\n")
       replies_due += 1
     }
   }
+}
 
+// Returns the notices without their numbers.
+pub fn Client.take_notices(edit self, count: Int) -> List<Text> {
+  var notices = List<Text>()
+  @read_notices(count, notice => notices.push(notice.line.words().list()[2..].join(" ")))
   notices
+}
+
+// Reads notices until each of the cases has had each of the documents once.
+pub fn Client.expect_each_once(edit self, cases: [Text], documents: [Text], check: fn(Notice)) {
+  var owed = Set<(Text, Text)>()
+  for case in cases {
+    for document in documents { owed.add((case, document)) }
+  }
+
+  @read_notices(owed.size, notice => {
+    if not owed.swap_remove((notice.case, notice.document)) {
+      panic("a notice that wasn't owed: {notice.line}")
+    }
+
+    check(notice)
+  })
 }
 
 // Sends the lines on many connections, which share their syncs. Returns how many got

@@ -17,26 +17,14 @@ const time_limit = 3s
 
 fn case(family: Int, index: Int) -> Text { "CASE-{family}-{index}" }
 
-// Reads and acknowledges this many notices, whose documents all have to begin with `prefix`.
-fn collect(edit client: Client, count: Int, prefix: Str) {
-  var seen = Set<(Text, Text)>(), replies_due = 0
-  while seen.size < count or replies_due > 0 {
-    line = client.read_line()
-    if line == "OK" {
-      replies_due -= 1
-      continue
+// No two of the notices may be alike, and their documents all have to begin with `prefix`.
+fn expect_notices(edit client: Client, count: Int, prefix: Str) {
+  var seen = Set<(Text, Text)>()
+  client.read_notices(count, notice => {
+    if not notice.document.starts_with(prefix) or not seen.add((notice.case, notice.document)) {
+      panic("a notice that wasn't owed: {notice.line}")
     }
-
-    ["NOTICE", number, told, document, ..] = line.words().list() else panic("unexpected: {line}")
-    if seen.size == count or not document.starts_with(prefix) or not seen.add((told, document)) {
-      panic("a notice that wasn't owed: {line}")
-    }
-
-    if seen.size % 500 == 0 or seen.size == count {
-      client.connection.send("ACK {number}\n")
-      replies_due += 1
-    }
-  }
+  })
 }
 
 fn timed<E>(name: Str, work: fn() fails E) {
@@ -62,7 +50,7 @@ fn build_firm(port: net.Port) {
   }
 
   feed(port, bob, facts)
-  collect(edit client, family_count * family_size / 10 * (family_size - 1), "D")
+  expect_notices(edit client, family_count * family_size / 10 * (family_size - 1), "D")
 }
 
 // Ann is away while a wrong link joins two families, and hears only of the next citation.
@@ -74,7 +62,7 @@ fn take_back_link(port: net.Port) {
   timed("UNLINK", () => {
     fixer.ask("UNLINK {case(0, 0)} {case(1, 0)}")
     var client = log_in(port, ann)
-    collect(edit client, family_size - 1, "NEW")
+    expect_notices(edit client, family_size - 1, "NEW")
   })
 }
 
@@ -83,7 +71,7 @@ fn take_back_equivalence_and_citation(port: net.Port) {
   var fixer = log_in(port, bob), client = log_in(port, ann)
   fixer.ask("SAME FIRST SECOND")
   feed(port, bob, List.filled_by(family_count, family => "CITE {case(family, 0)} FIRST"))
-  collect(edit client, family_count * (family_size - 1), "FIRST")
+  expect_notices(edit client, family_count * (family_size - 1), "FIRST")
 
   half = family_count * family_size / 2
   feed(
@@ -93,12 +81,12 @@ fn take_back_equivalence_and_citation(port: net.Port) {
   )
   timed("UNSAME", () => {
     fixer.ask("UNSAME FIRST SECOND")
-    collect(edit client, half, "SECOND")
+    expect_notices(edit client, half, "SECOND")
   })
 
   timed("UNCITE", () => {
     fixer.ask("UNCITE {case(7, 7)} SECOND")
-    collect(edit client, 1, "SECOND")
+    expect_notices(edit client, 1, "SECOND")
   })
 }
 

@@ -29,11 +29,8 @@ fn document_of(relative_index: Int) -> Text {
 // Sends a command until it's accepted, since the server may be short of memory for a moment.
 fn insist(edit client: Client, line: Str) {
   deadline = Clock.monotonic() + 30s
-  loop {
-    client.connection.send("{line}\n")
-    reply = client.read_line()
-    if reply == "OK" { return }
-    if reply != "ERR try_again" or Clock.monotonic() > deadline { panic("{line} got {reply}") }
+  while not client.try_to_ask(line) {
+    if Clock.monotonic() > deadline { panic("{line} kept getting ERR try_again") }
     _ = tasks.sleep(200ms)
   }
 }
@@ -45,24 +42,6 @@ fn build_family(port: net.Port) {
   for index in 0..case_count {
     client.ask("LINK {case(index)} {spine(0)}")
     client.ask("SUBSCRIBE {case(index)} 32")
-  }
-}
-
-// Reads notices until each case has had each document once.
-fn collect(port: net.Port) {
-  var owed = Set<(Text, Text)>()
-  for case_index in 0..case_count {
-    for index in 0..relative_count { owed.add((case(case_index), document_of(index))) }
-  }
-
-  var client = log_in(port, ann), count = 0
-  while not owed.is_empty() {
-    line = client.read_line()
-    if line == "OK" { continue }
-    ["NOTICE", number, told, document, ..] = line.words().list() else panic("unexpected: {line}")
-    if not owed.swap_remove((told, document)) { panic("a notice that wasn't owed: {line}") }
-    count += 1
-    if count % 200 == 0 { client.connection.send("ACK {number}\n") }
   }
 }
 
@@ -90,6 +69,10 @@ fn main() {
   insist(edit feeder, "UNLINK {spine(0)} {spine(1)}")
   insist(edit feeder, "LINK {spine(0)} {spine(1)}")
 
-  collect(port)
+  // A notice that had gone to Bob would come before this reply.
+  log_in(port, bob).ask("STATUS {case(0)}", "OK subscribed 32 clerk{ann}")
+
+  cases = List.filled_by(case_count, case)
+  log_in(port, ann).expect_each_once(cases, List.filled_by(relative_count, document_of), _ => {})
   if exec.stop(server, :term, 10s) is not :exited(0) { panic("the server didn't stop cleanly") }
 }

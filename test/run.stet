@@ -40,40 +40,24 @@ fn build_family(port: net.Port) {
   client.ask("LINK ONE-MORE {spine(0)}", "ERR family_too_large")
 }
 
-// Reads notices until each of the clerk's cases has had each document once, and acknowledges them.
-fn collect(port: net.Port, clerk: Int, documents: [Text], last_number: Int) {
+// Each of the clerk's cases has to hear of each document once, by its whole chain.
+fn expect_notices(port: net.Port, clerk: Int, documents: [Text], last_number: Int) {
   spine_route = List.filled_by(spine_length + 1, index => spine(spine_length - index)).join(" ")
-  var owed = Set<(Text, Text)>()
-  for index in 0..cases_per_clerk {
-    for document in documents { owed.add((case(clerk, index), document)) }
-  }
-
-  var client = log_in(port, clerk), number = last_number, replies_due = 0
-  while not owed.is_empty() or replies_due > 0 {
-    line = client.read_line()
-    if line == "OK" {
-      replies_due -= 1
-      continue
-    }
-
+  cases = List.filled_by(cases_per_clerk, index => case(clerk, index))
+  var number = last_number
+  log_in(port, clerk).expect_each_once(cases, documents, notice => {
     number += 1
-    ["NOTICE", _, told, document, ..] = line.words().list() else panic("unexpected: {line}")
-    if line != "NOTICE {number} {told} {document} VIA {told} {hub(clerk)} {spine_route}" {
-      panic("a wrong notice: {line}")
+    route = "{notice.case} {hub(clerk)} {spine_route}"
+    if notice.line != "NOTICE {number} {notice.case} {notice.document} VIA {route}" {
+      panic("a wrong notice: {notice.line}")
     }
-
-    if not owed.swap_remove((told, document)) { panic("a notice that wasn't owed: {line}") }
-    if number % 200 == 0 or owed.is_empty() {
-      client.connection.send("ACK {number}\n")
-      replies_due += 1
-    }
-  }
+  })
 }
 
 fn cite_and_collect(port: net.Port, cited: [Text], owed: [Text], last_number: Int) {
   var client = log_in(port, feeder)
   for document in cited { client.connection.send("CITE {spine(0)} {document}\n") }
-  _ = tasks.map_index(clerk_count, clerk => collect(port, clerk, owed, last_number))
+  _ = tasks.map_index(clerk_count, clerk => expect_notices(port, clerk, owed, last_number))
 }
 
 // While the clerks are away, a wrong link fills their mailboxes, and leaves more to come.
