@@ -1,10 +1,10 @@
 // Helpers for the scripts, which start the built server and talk to it over real sockets.
 import exec
 import net
+import settings
 import tasks
 import server/listener
 
-const feeder_count = 48
 const notices_per_acknowledgment = 200
 
 pub unique type Client { socket: net.Conn, pub connection: listener.Connection }
@@ -13,8 +13,8 @@ pub data Notice { line: Str, case: Str, document: Str }
 
 fn token(clerk: Int) -> Text { "secret-token-number-{clerk}" }
 
-// The name as a number of the greatest length.
-pub fn long(name: Str) -> Text { name.pad_end(64, '.') }
+// A script starts in an empty folder, with a free port in PORT and the program's path in PROGRAM.
+pub fn free_port() -> net.Port { settings.port("PORT") else panic("PORT isn't set") }
 
 // Its clerks are numbered from 0.
 pub fn start_server(port: net.Port, clerk_count: Size, memory_limit: Str? = none) -> exec.Child {
@@ -31,6 +31,10 @@ pub fn start_server(port: net.Port, clerk_count: Size, memory_limit: Str? = none
   :started(server) = exec.start(command, how) else panic("the server didn't start")
   if Exec.stream(server, :output)?.next() is none { panic("the server didn't start") }
   server
+}
+
+pub fn stop_server(take server: exec.Child) {
+  if exec.stop(server, :term, 10s) is not :exited(0) { panic("the server didn't stop cleanly") }
 }
 
 fn connect(port: net.Port) -> Client {
@@ -120,29 +124,4 @@ pub fn Client.expect_each_once(edit self, cases: [Text], documents: [Text], chec
 
     check(notice)
   })
-}
-
-// Sends the lines on many connections, which share their syncs. Returns how many got
-// `ERR try_again`.
-pub fn try_to_feed(port: net.Port, clerk: Int, lines: [Text]) -> Int {
-  refusals = tasks.map_index(min(feeder_count, lines.size), first => {
-    var client = log_in(port, clerk), count = 0
-    for at in first..lines.size by feeder_count {
-      if not client.try_to_ask(lines[at]) { count += 1 }
-    }
-
-    count
-  })
-
-  refusals.sum()
-}
-
-pub fn feed(port: net.Port, clerk: Int, lines: [Text]) {
-  if try_to_feed(port, clerk, lines) > 0 { panic("a request got ERR try_again") }
-}
-
-// Citations that concern no case, and stand for the rest of a firm's work. Each takes about 500
-// bytes, since long numbers fill the memory with the fewest syncs.
-pub fn other_work(first: Int, count: Size) -> List<Text> {
-  List.filled_by(count, i => "CITE {long("F{(first + i) / 20}")} {long("D{first + i}")}")
 }

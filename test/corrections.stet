@@ -1,10 +1,9 @@
 // Times each correction and its notices in a firm of 5,000 cases, and in the largest group of
 // equivalents. test/run.stet has corrections in the largest family.
-import exec
 import net
-import settings
 import tasks
-import ./clients { Client, feed, log_in, long, start_server }
+import ./clients { Client, free_port, log_in, start_server, stop_server }
+import ./loads { feed, long }
 
 const ann = 0
 const bob = 1
@@ -108,11 +107,11 @@ fn take_back_from_largest_group(port: net.Port) {
 }
 
 fn main() {
-  port = settings.port("PORT") else panic("PORT isn't set")
+  port = free_port()
   server = start_server(port, 2)
   build_firm(port)
   take_back_link(port)
   take_back_equivalence_and_citation(port)
   take_back_from_largest_group(port)
-  if exec.stop(server, :term, 10s) is not :exited(0) { panic("the server didn't stop cleanly") }
+  stop_server(server)
 }

@@ -1,10 +1,9 @@
 // Thirty clerks catch up in one family, on a server with little memory, and again as that fills up.
 // That takes over a second, so the server tries to free memory meanwhile.
-import exec
 import net
-import settings
 import tasks
-import ./clients { feed, log_in, other_work, start_server, try_to_feed }
+import ./clients { free_port, log_in, start_server, stop_server }
+import ./loads { feed, other_work, repeat_as_memory_fills }
 
 const clerk_count = 30
 const bob = clerk_count
@@ -63,18 +62,10 @@ fn catch_up(port: net.Port, round: Int) -> Bool {
 }
 
 fn main() {
-  port = settings.port("PORT") else panic("PORT isn't set")
+  port = free_port()
   server = start_server(port, clerk_count + 1, memory_limit: "64M")
   build_family(port)
   feed(port, bob, other_work(0, first_work))
-
-  var round = 0
-  while catch_up(port, round) {
-    work = other_work(first_work + round * work_per_round, work_per_round)
-    if try_to_feed(port, bob, work) > 0 { break }
-    round += 1
-  }
-
-  if round == 0 { panic("the memory was full too soon") }
-  if exec.stop(server, :term, 10s) is not :exited(0) { panic("the server didn't stop cleanly") }
+  repeat_as_memory_fills(port, bob, first_work, work_per_round, round => catch_up(port, round))
+  stop_server(server)
 }

@@ -1,9 +1,8 @@
 // Sends requests that need much memory, to a server that has none to spare. Each has to get a
 // reply, on a connection that stays open.
-import exec
 import net
-import settings
-import ./clients { Client, feed, log_in, long, other_work, start_server, try_to_feed }
+import ./clients { Client, free_port, log_in, start_server, stop_server }
+import ./loads { feed, link_spine, long, other_work, spine, try_to_feed }
 
 const clerk_count = 3
 const bob = clerk_count
@@ -13,11 +12,9 @@ const work_per_step = 500
 
 fn case(clerk: Int) -> Text { long("CASE-{clerk}") }
 
-fn spine(index: Int) -> Text { long("SPINE-{index}") }
-
 // Each clerk gets a full mailbox of the longest notices.
 fn fill_mailboxes(port: net.Port) {
-  feed(port, bob, List.filled_by(reach - 1, i => "LINK {spine(i + 1)} {spine(i + 2)}"))
+  link_spine(port, bob, 1, reach)
   feed(port, bob, List.filled_by(mailbox_size, i => "CITE {spine(reach)} {long("DOCUMENT-{i}")}"))
   for clerk in 0..clerk_count {
     feed(port, clerk, ["LINK {case(clerk)} {spine(1)}", "SUBSCRIBE {case(clerk)} {reach}"])
@@ -91,11 +88,11 @@ fn check_full_server(port: net.Port, memory_limit: Str) {
   withdraw_mailbox(port, 1, "UNLINK {case(1)} {spine(1)}", "subscribed {reach} clerk1")
   fill_memory(port, edit work_done)
   withdraw_mailbox(port, 2, "HAND {case(2)} clerk0", "subscribed {reach} clerk0")
-  if exec.stop(server, :term, 10s) is not :exited(0) { panic("the server didn't stop cleanly") }
+  stop_server(server)
 }
 
 // The lower the limit, the less a connection may use.
 fn main() {
-  port = settings.port("PORT") else panic("PORT isn't set")
+  port = free_port()
   for memory_limit in ["64M", "32M"] { check_full_server(port, memory_limit) }
 }

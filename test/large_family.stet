@@ -1,8 +1,9 @@
 // Subscribes in the largest families, on a server with little memory, and again as that fills up.
-import exec
 import net
-import settings
-import ./clients { feed, log_in, long, other_work, start_server, try_to_feed }
+import ./clients { free_port, log_in, start_server, stop_server }
+import ./loads {
+  feed, link_spine, long, other_work, repeat_as_memory_fills, spine, spine_route, try_to_feed,
+}
 
 const ann = 0
 const bob = 1
@@ -17,8 +18,6 @@ const work_per_round = 1_000
 fn tree_case(round: Int) -> Text { "US{17_000_000 + round}" }
 
 fn spine_case(round: Int) -> Text { long("CASE-{round}") }
-
-fn spine(index: Int) -> Text { long("SPINE-{index}") }
 
 // Each filing of a binary tree has the same citation, and the cases are linked to its last leaf.
 fn build_tree(port: net.Port) {
@@ -40,7 +39,7 @@ fn build_spine(port: net.Port) {
   feed(port, bob, relatives.map(relative => "CITE {relative} {long("D")}"))
   feed(port, bob, List.filled_by(relatives.size, i => "LINK {relatives[i]} {hubs[i % hub_count]}"))
   feed(port, bob, List.filled_by(round_count, round => "LINK {spine_case(round)} {spine(1)}"))
-  feed(port, bob, List.filled_by(spine_length - 1, i => "LINK {spine(i + 1)} {spine(i + 2)}"))
+  link_spine(port, bob, 1, spine_length)
   feed(port, bob, hubs.map(hub => "LINK {hub} {spine(spine_length)}"))
 }
 
@@ -60,7 +59,7 @@ fn catch_up(port: net.Port, round: Int) -> Bool {
 
   if try_to_feed(port, bob, List.filled_by(500, i => "CITE X{round} D{i}")) > 0 { return false }
 
-  route = List.filled_by(spine_length, i => spine(i + 1)).join(" ")
+  route = spine_route(1, spine_length)
   began = Clock.monotonic()
   notices = log_in(port, ann).take_notices(3)
   Log.line("round {round} took {Clock.monotonic() - began}")
@@ -92,24 +91,16 @@ fn check_that_others_dont_wait(port: net.Port) {
 }
 
 fn main() {
-  port = settings.port("PORT") else panic("PORT isn't set")
+  port = free_port()
   server = start_server(port, 3, memory_limit: "64M")
   build_tree(port)
   build_spine(port)
   feed(port, bob, other_work(0, first_work))
   check_that_others_dont_wait(port)
-
-  var round = 0
-  while catch_up(port, round) {
-    work = other_work(first_work + round * work_per_round, work_per_round)
-    if try_to_feed(port, bob, work) > 0 { break }
-    round += 1
-  }
-
-  if round == 0 { panic("the memory was full too soon") }
+  repeat_as_memory_fills(port, bob, first_work, work_per_round, round => catch_up(port, round))
   if try_to_feed(port, bob, other_work(1_000_000, 3_500)) == 0 {
     panic("a request was refused, though there was room for thousands more")
   }
 
-  if exec.stop(server, :term, 10s) is not :exited(0) { panic("the server didn't stop cleanly") }
+  stop_server(server)
 }

@@ -2,11 +2,10 @@
 // more work than fits in the server's memory. It has to keep taking commands and corrections, and
 // to tell that clerk everything when they're back. A scene has no memory limit, so this is a
 // script.
-import exec
 import net
-import settings
 import tasks
-import ./clients { Client, log_in, long, start_server }
+import ./clients { Client, free_port, log_in, start_server, stop_server }
+import ./loads { link_spine, long, spine }
 
 const ann = 0
 const bob = 1
@@ -14,8 +13,6 @@ const case_count = 300
 const relative_count = 300
 const relatives_per_document = 10
 const spine_length = 30  // Long chains make each lead large, so that few of them fill the memory.
-
-fn spine(index: Int) -> Text { long("SPINE-{index}") }
 
 fn case(index: Int) -> Text { long("CASE-{index}") }
 
@@ -37,8 +34,8 @@ fn insist(edit client: Client, line: Str) {
 
 // Ann's cases are at one end of a spine, and their relatives will be at the other.
 fn build_family(port: net.Port) {
+  link_spine(port, ann, 0, spine_length)
   var client = log_in(port, ann)
-  for index in 0..spine_length { client.ask("LINK {spine(index)} {spine(index + 1)}") }
   for index in 0..case_count {
     client.ask("LINK {case(index)} {spine(0)}")
     client.ask("SUBSCRIBE {case(index)} 32")
@@ -46,7 +43,7 @@ fn build_family(port: net.Port) {
 }
 
 fn main() {
-  port = settings.port("PORT") else panic("PORT isn't set")
+  port = free_port()
   server = start_server(port, 2, memory_limit: "64M")
   build_family(port)
 
@@ -74,5 +71,5 @@ fn main() {
 
   cases = List.filled_by(case_count, case)
   log_in(port, ann).expect_each_once(cases, List.filled_by(relative_count, document_of), _ => {})
-  if exec.stop(server, :term, 10s) is not :exited(0) { panic("the server didn't stop cleanly") }
+  stop_server(server)
 }

@@ -1,10 +1,8 @@
 // A client that has no more to send, as when a script is piped into `nc -N`, still gets every reply
-// and every notice that's waiting. A scene can't close one side of a connection, so this is a
-// script.
-import exec
+// and every notice that's waiting. This tries it on real sockets, with every size of backlog.
 import net
-import settings
-import ./clients { log_in, long, pipe_through, start_server }
+import ./clients { free_port, log_in, pipe_through, start_server, stop_server }
+import ./loads { link_spine, long, spine }
 
 const ann = 0
 const bob = 1
@@ -13,13 +11,11 @@ const reach = 32  // With the longest chains and numbers, a write has 50 notices
 // From none to a full mailbox, and around the size of one write.
 const backlogs = [0, 1, 49, 50, 51, 100, 101, 537, 1_000]
 
-fn filing(index: Int) -> Text { long("F{index}") }
-
 // However many commands it sends, and whether or not its last line is cut short.
 fn expect_everything(port: net.Port, notices: [Text]) {
   for command_count in [0, 1, 3, 30] {
-    for command in ["STATUS {filing(0)}\n", "ACK 0\n", "CITE ELSEWHERE D1\n", "ACK 1001\n"] {
-      for ending in ["", "CLOSE {filing(0)}"] {
+    for command in ["STATUS {spine(0)}\n", "ACK 0\n", "CITE ELSEWHERE D1\n", "ACK 1001\n"] {
+      for ending in ["", "CLOSE {spine(0)}"] {
         lines = pipe_through(port, ann, command.repeat(command_count) + ending)
         heard = lines.filter(line => line.starts_with("NOTICE"))
         if heard != notices { panic("got {heard.size} of {notices.size} notices") }
@@ -32,19 +28,19 @@ fn expect_everything(port: net.Port, notices: [Text]) {
 }
 
 fn main() {
-  port = settings.port("PORT") else panic("PORT isn't set")
+  port = free_port()
   server = start_server(port, 2)
+  link_spine(port, ann, 0, reach)
   var watcher = log_in(port, ann), feeder = log_in(port, bob), notices = List<Text>()
-  for index in 0..reach { watcher.ask("LINK {filing(index)} {filing(index + 1)}") }
-  watcher.ask("SUBSCRIBE {filing(0)} {reach}")
+  watcher.ask("SUBSCRIBE {spine(0)} {reach}")
   for backlog in backlogs {
     while notices.size < backlog {
-      feeder.ask("CITE {filing(reach)} {long("D{notices.size}")}")
+      feeder.ask("CITE {spine(reach)} {long("D{notices.size}")}")
       notices.push(watcher.read_line())
     }
 
     expect_everything(port, notices)
   }
 
-  if exec.stop(server, :term, 10s) is not :exited(0) { panic("the server didn't stop cleanly") }
+  stop_server(server)
 }

@@ -1,13 +1,11 @@
 // Runs the built server at its largest sizes, over real sockets: a family at its quota of links,
 // with the longest numbers and chains, and a hundred clerks. Then it kills the server, and checks
 // that nothing is lost or told again. Last, it takes back mistakes that filled every mailbox.
-//
-// This starts in an empty folder, with the program's path in PROGRAM and a free port in PORT.
 import exec
 import net
-import settings
 import tasks
-import ./clients { log_in, long, start_server }
+import ./clients { free_port, log_in, start_server, stop_server }
+import ./loads { link_spine, long, spine, spine_route }
 
 const clerk_count = 100
 const feeder = clerk_count  // One more login, with no cases, so it gets no notices.
@@ -15,8 +13,6 @@ const cases_per_clerk = 5
 const spine_length = 30  // With a hub and a case after it, that's the longest reach.
 const max_links = 10_000
 const citation_count = 250  // So each clerk is owed more than a mailbox holds.
-
-fn spine(index: Int) -> Text { long("SPINE-{index}") }
 
 fn hub(clerk: Int) -> Text { long("HUB-{clerk}") }
 
@@ -34,20 +30,20 @@ fn build_family(port: net.Port) {
     for index in 0..cases_per_clerk { client.ask("SUBSCRIBE {case(clerk, index)} 32") }
   })
 
+  link_spine(port, feeder, 0, spine_length)
   var client = log_in(port, feeder)
-  for index in 0..spine_length { client.ask("LINK {spine(index)} {spine(index + 1)}") }
   for clerk in 0..clerk_count { client.ask("LINK {hub(clerk)} {spine(spine_length)}") }
   client.ask("LINK ONE-MORE {spine(0)}", "ERR family_too_large")
 }
 
 // Each of the clerk's cases has to hear of each document once, by its whole chain.
 fn expect_notices(port: net.Port, clerk: Int, documents: [Text], last_number: Int) {
-  spine_route = List.filled_by(spine_length + 1, index => spine(spine_length - index)).join(" ")
+  along_spine = spine_route(spine_length, 0)
   cases = List.filled_by(cases_per_clerk, index => case(clerk, index))
   var number = last_number
   log_in(port, clerk).expect_each_once(cases, documents, notice => {
     number += 1
-    route = "{notice.case} {hub(clerk)} {spine_route}"
+    route = "{notice.case} {hub(clerk)} {along_spine}"
     if notice.line != "NOTICE {number} {notice.case} {notice.document} VIA {route}" {
       panic("a wrong notice: {notice.line}")
     }
@@ -90,7 +86,7 @@ fn make_and_correct_mistakes(port: net.Port) {
 }
 
 fn main() {
-  port = settings.port("PORT") else panic("PORT isn't set")
+  port = free_port()
   began = Clock.monotonic()
   server = start_server(port, clerk_count + 1)
   build_family(port)
@@ -109,5 +105,5 @@ fn main() {
   make_and_correct_mistakes(port)
   Log.line("corrected and delivered after {Clock.monotonic() - began}")
 
-  if exec.stop(restarted, :term, 10s) is not :exited(0) { panic("the server didn't stop cleanly") }
+  stop_server(restarted)
 }

@@ -1,8 +1,7 @@
 // Makes a wrong import and takes it back, over and over, on a server with little memory.
-import exec
 import net
-import settings
-import ./clients { feed, long, other_work, start_server }
+import ./clients { free_port, start_server, stop_server }
+import ./loads { feed, long, other_work }
 
 const bob = 0
 const round_count = 4
@@ -18,7 +17,7 @@ fn import_and_take_back(port: net.Port, lines: [Text]) {
 }
 
 fn main() {
-  port = settings.port("PORT") else panic("PORT isn't set")
+  port = free_port()
   server = start_server(port, 1, memory_limit: "32M")
   for _ in 0..round_count { import_and_take_back(port, other_work(0, import_size)) }
   for round in 1..=round_count {
@@ -26,5 +25,5 @@ fn main() {
     import_and_take_back(port, wrong_declarations(round * import_size))
   }
 
-  if exec.stop(server, :term, 10s) is not :exited(0) { panic("the server didn't stop cleanly") }
+  stop_server(server)
 }
