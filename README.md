@@ -167,7 +167,7 @@ And these hold of a connection (src/talk.stet):
 
 - **That the saved work gets done (4).** Finding every clerk who has some is in src/leads.tests, and running their batches in the background is in src/scenes/. That it ends however often memory is freed is in src/commands.tests. Catching up as the built server's memory fills, until citations are refused, is in test/crowded_family.stet and test/large_family.stet.
 - **That one clerk's failures don't hold up another (12),** in src/dispatcher.tests. That notices which wait for memory are logged, and go on once there's room, is in src/scenes/.
-- That every command gets a reply once memory is full (test/full_memory.stet), and that taking back an import really frees memory (test/taking_back.stet).
+- That every command gets a reply once memory is full (test/replies_when_full.stet), and that taking back an import really frees memory (test/taking_back.stet).
 - Turning each line into the right command and each outcome and notice into the right line, keeping a connection's place in its mailbox, and waking it for a new notice (src/scenes/). Sending what's waiting once a client has closed its side is in test/piping.stet.
 - **That the marks match what's written:** a connection marks just the notices of its next write, the mark is on disk first, and another connection's acknowledgment doesn't overtake the write. So are restores, older data, and that marking takes few syncs (src/scenes/). It takes one for each write of about 110 KB, which is a full mailbox of ordinary notices, or 50 of the longest, and more often when memory is short.
 - **That no withdrawn notice is written once its correction is confirmed (8),** since a connection reads its notices just before it writes them (src/scenes/).
@@ -175,10 +175,10 @@ And these hold of a connection (src/talk.stet):
 - That a `still_same` chain is a shortest one (src/commands.tests).
 - Both rules for older data, and that upgrading it causes no notice, on data that the earlier broker really wrote (src/scenes/).
 - The speed of corrections (test/corrections.stet). Among 5,000 cases in families of 50, one and its notices take under 0.3 s, even if it concerns every family.
-- That shrinking the backlogs frees memory, so that a clerk who's away can't lock the others out (test/memory.stet).
+- That shrinking the backlogs frees memory, so that a clerk who's away can't lock the others out (test/absent_clerk.stet).
 - Surviving crashes and a failing disk (src/scenes/).
 - That a case hears from nearer relatives first (src/broker.tests).
-- The largest family, with a hundred clerks, on the built server (test/run.stet). There a citation takes about 0.1 s. Catching up is the slow case, since each case goes through all of its relatives' citations. Subscribing to a family of 1,000 cases with 20 citations each took 20 s, and merging 9,900 subscribed cases into one family took three to five minutes. That clerk's other notices can wait as long, but other clerks' don't. A case that's handed over catches up as a new subscription does. After an `UNLINK`, each case that lost a notice or had a backlog catches up in the same way, and withdrawing a hundred full mailboxes holds up other changes for a second or two.
+- The largest family, with a hundred clerks, on the built server (test/largest_sizes.stet). There a citation takes about 0.1 s. Catching up is the slow case, since each case goes through all of its relatives' citations. Subscribing to a family of 1,000 cases with 20 citations each took 20 s, and merging 9,900 subscribed cases into one family took three to five minutes. That clerk's other notices can wait as long, but other clerks' don't. A case that's handed over catches up as a new subscription does. After an `UNLINK`, each case that lost a notice or had a backlog catches up in the same way, and withdrawing a hundred full mailboxes holds up other changes for a second or two.
 
 The rules are also compared with a slow model on random commands and corrections, both in crowded families of 8 filings and in sprawling ones of 48, with any reach (src/commands.tests).
 

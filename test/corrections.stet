@@ -1,5 +1,5 @@
 // Times each correction and its notices in a firm of 5,000 cases, and in the largest group of
-// equivalents. test/run.stet has corrections in the largest family.
+// equivalents. test/largest_sizes.stet has corrections in the largest family.
 import net
 import tasks
 import ./clients { Client, free_port, log_in, start_server, stop_server }
