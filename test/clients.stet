@@ -16,12 +16,17 @@ fn token(clerk: Int) -> Text { "secret-token-number-{clerk}" }
 // A script starts in an empty folder, with a free port in PORT and the program's path in PROGRAM.
 pub fn free_port() -> net.Port { settings.port("PORT") else panic("PORT isn't set") }
 
-// Its clerks are numbered from 0.
+pub fn program() -> Setting { Env.get("PROGRAM") else panic("PROGRAM isn't set") }
+
+// The clerks are numbered from 0.
+pub fn tokens_for(clerk_count: Size) -> exec.Variable {
+  value = List.filled_by(clerk_count, clerk => "clerk{clerk}:{token(clerk)}").join(",")
+  exec.Variable { name: "TOKENS", value }
+}
+
 pub fn start_server(port: net.Port, clerk_count: Size, memory_limit: Str? = none) -> exec.Child {
-  program = Env.get("PROGRAM") else panic("PROGRAM isn't set")
-  tokens = List.filled_by(clerk_count, clerk => "clerk{clerk}:{token(clerk)}").join(",")
-  command = exec.any_program(program, ["--listen", "127.0.0.1:{port}"])
-  var variables: List<exec.Variable> = [exec.Variable { name: "TOKENS", value: tokens }]
+  command = exec.any_program(program(), ["--listen", "127.0.0.1:{port}"])
+  var variables: List<exec.Variable> = [tokens_for(clerk_count)]
   if memory_limit is some(value) {
     variables.push(exec.Variable { name: "STET_MEMORY", value })
     variables.push(exec.Variable { name: "DATA", value: "data-{value}" })
