@@ -20,6 +20,14 @@ const percent_for_notices = 76
 const bytes_per_change = 100_000
 const max_batches_at_once = 8
 
+// A notice that has been read takes up to this many times the memory of its line.
+const memory_per_byte_written = 16
+
+// A change holds what it removes until it's saved. This estimate is about twice the 3,800 bytes
+// that `Chain.bytes` gives the longest notice, and test/replies_when_full.stet checks that it's
+// enough.
+const memory_per_notice_acknowledged = 8_000
+
 pub type Shortage =
   | slight  // Everything still works.
   | severe  // New facts are refused.
@@ -58,8 +66,16 @@ pub fn wait_until_repaid() {
   semaphore.with_permit(Borrowing, () => {}) catch tasks.CancelReason(_) {}
 }
 
+// How many bytes of notices a connection has the memory to write at once.
+pub fn bytes_to_write() -> Int { max(room_for_connection() / memory_per_byte_written, 1) }
+
+// How many notices a connection has the memory to acknowledge in one change.
+pub fn notices_to_acknowledge() -> Int {
+  max(room_for_connection() / memory_per_notice_acknowledged, 1)
+}
+
 // How much a connection may hold before the runtime stops it. It's negative if memory is very full.
-pub fn room_for_connection() -> Int {
+fn room_for_connection() -> Int {
   limit = runtime.read(:memory_limit) else return unlimited
   used = runtime.read(:memory) else return unlimited
   serving.may_hold(used, limit)

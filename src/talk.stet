@@ -21,15 +21,16 @@ import ./refusal { Refusal }
 // longest.
 const bytes_per_write = 114_000
 
-// A notice that has been read takes up to this many times the memory of its line.
-const memory_per_byte_written = 16
-const memory_per_notice_acknowledged = 8_000
-
 // In a burst of requests, new notices share a sync, or they'd double the time that it takes.
 const requests_per_mark = 16
-const max_gap_in_burst = 2ms
 
-const pause_after_failure = 2s
+// What came of marking the next write's notices as sent, and how long to wait for a request before
+// marking again.
+table Marking | pause: Duration {
+  done        | 0s
+  put_off     | 2ms  // A burst is over once no request has come for this long.
+  failed      | 2s
+}
 
 pub const options: listener.Options = listener.Options {
   files_per_connection: 0,
@@ -77,7 +78,7 @@ fn log_in(socket: net.Conn, line: [u8], tokens: config.Tokens, staff: [Clerk]) -
     :try_later => fail Refusal.try_again
   }
 
-  if login.last_seen is some(number) { _ = carry_out(clerk, :acknowledge(number), staff) }
+  if login.last_seen is some(number) { _ = acknowledge(clerk, number, staff) }
   clerk
 }
 
@@ -86,16 +87,10 @@ fn serve_clerk(edit connection: listener.Connection, clerk: Clerk, staff: [Clerk
   var burst_size = 0
   loop {
     size = write_size()
-    pause = if burst_size % requests_per_mark != 0 {
-      max_gap_in_burst
-    } else if mark_next_write(clerk, place, size) {
-      0s
-    } else {
-      pause_after_failure
-    }
-
+    var marking = Marking.put_off
+    if burst_size % requests_per_mark == 0 { marking = mark_next_write(clerk, place, size) }
     place = send_notices(edit connection, clerk, place, size)
-    next = read_line_or_news(edit connection, clerk, place, pause) catch :closed {
+    next = read_line_or_news(edit connection, clerk, place, marking.pause) catch :closed {
       // The client has no more to send, but may still be reading.
       send_remaining_notices(edit connection, clerk, place)
       fail listener.EndReason.closed
@@ -114,20 +109,17 @@ fn serve_clerk(edit connection: listener.Connection, clerk: Clerk, staff: [Clerk
 }
 
 // Writes shrink as memory runs short, down to one notice, or they'd get the connection stopped.
-fn write_size() -> Int {
-  (memory.room_for_connection() / memory_per_byte_written).clamp(1, bytes_per_write)
-}
+fn write_size() -> Int { min(memory.bytes_to_write(), bytes_per_write) }
 
 fn next_write(clerk: Clerk, place: Int, size: Int) -> List<(NoticeKey, Notice)> {
   state = database.state()
   state.mailboxes.after(clerk, place, state.mailboxes.count_to_fill(clerk, place, size))
 }
 
-// Marks as sent just the notices of the next write, which has to follow at once. Returns false if
-// that couldn't be saved.
-fn mark_next_write(clerk: Clerk, place: Int, size: Int) -> Bool {
-  ((_, end), _) = next_write(clerk, place, size).last() else return true
-  if end <= database.state().mailboxes.last_sent(clerk) { return true }
+// Marks as sent just the notices of the next write, which has to follow at once.
+fn mark_next_write(clerk: Clerk, place: Int, size: Int) -> Marking {
+  ((_, end), _) = next_write(clerk, place, size).last() else return :done
+  if end <= database.state().mailboxes.last_sent(clerk) { return :done }
 
   memory.wait_until_repaid()
   database.change(rules.no_caller(), (state, tx) => {
@@ -135,10 +127,10 @@ fn mark_next_write(clerk: Clerk, place: Int, size: Int) -> Bool {
     state.mark_sent(clerk, end)
   }) catch e {
     if not tasks.is_canceled() { Log.line("can't mark notices as sent to {clerk}: {e}") }
-    return false
+    return :failed
   }
 
-  true
+  :done
 }
 
 // Sends the next notices that are marked, and returns the new place. They're read just before
@@ -166,9 +158,9 @@ fn send_remaining_notices(edit connection: listener.Connection, clerk: Clerk, pl
   var last = place
   while has_notices_after(database.state(), clerk, last) {
     size = write_size()
-    is_marked = mark_next_write(clerk, last, size)
+    marking = mark_next_write(clerk, last, size)
     last = send_notices(edit connection, clerk, last, size)
-    if not is_marked {
+    if marking is :failed {
       // The client may be long gone by the time the store works, so don't wait for that.
       connection.send("BYE try_again\n")
       connection.flush()
@@ -210,26 +202,27 @@ fn respond(clerk: Clerk, line: [u8], staff: [Clerk]) -> Text {
 
   match protocol.parse(line) {
     :query(query) => "OK {commands.answer(database.state(), query)}"
-    :command(command) => protocol.reply_line(carry_out(clerk, command, staff))
+    :command(:acknowledge(number)) => protocol.reply_line(acknowledge(clerk, number, staff))
+    :command(command) => protocol.reply_line(save(clerk, command, staff))
   }
 }
 
-fn carry_out(clerk: Clerk, command: Command, staff: [Clerk]) -> Outcome fails Refusal {
-  if command is :acknowledge(number) {
-    // A change also sees marks that aren't on disk yet, though their notices can't have been
-    // written.
-    database.state().mailboxes.check_acknowledgment(clerk, number)
+// Acknowledging is how memory gets freed, so if that's short, it's done in steps that fit.
+fn acknowledge(clerk: Clerk, number: Int, staff: [Clerk]) -> Outcome fails Refusal {
+  claim before commands.run(_, who, _, names) { who == clerk and names == staff }
 
-    // Acknowledging is how memory gets freed, so if that's short, it's done in steps that fit.
-    loop {
-      count = max(memory.room_for_connection() / memory_per_notice_acknowledged, 1)
-      step = database.state().mailboxes.number_of_first(clerk, count) else break
-      if step >= number { break }
-      _ = save(clerk, :acknowledge(step), staff)
-    }
+  // This can't be left to the change, which also sees marks that aren't on disk yet, though their
+  // notices can't have been written.
+  database.state().mailboxes.check_acknowledgment(clerk, number)
+
+  loop {
+    count = memory.notices_to_acknowledge()
+    step = database.state().mailboxes.number_of_first(clerk, count) else break
+    if step >= number { break }
+    _ = save(clerk, :acknowledge(step), staff)
   }
 
-  save(clerk, command, staff)
+  save(clerk, :acknowledge(number), staff)
 }
 
 fn save(clerk: Clerk, command: Command, staff: [Clerk]) -> Outcome fails Refusal {
