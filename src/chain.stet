@@ -23,8 +23,10 @@ pub fn Chain.length(self) -> Size { @filings.size - 1 }
 
 pub fn Chain.place(self) -> Place { (@length(), @end()) }
 
-// About the most memory that a lead or a notice with this chain can take, with its keys.
-pub fn Chain.bytes(self) -> Int { 100 * (@length() + 6) }
+// About the most memory that a lead or a notice with this chain can take. It's a round estimate,
+// which allows 100 bytes for each number: up to 64 characters, and the store's overhead. Beside the
+// chain's own numbers it allows for five more, which cover the clerk, the document and the keys.
+pub fn Chain.bytes(self) -> Int { 100 * (@filings.size + 5) }
 
 // Whether it crosses the link between these two, in either direction.
 pub fn Chain.uses_link(self, first: Filing, second: Filing) -> Bool {

@@ -533,6 +533,8 @@ proof fn sweeping_leaves_less(before: Broker, after: Broker, lead: Lead, next: P
 
 // ## Why a batch fits in memory
 
+// How far a batch may overdraw its bytes: by the row that uses them up, and by the lead that it
+// leaves to the rest. `Chain.bytes` gives 3,800 for each, if its chain has the longest reach.
 const max_overrun = 7_600
 
 spec fn Broker.backlog_bytes(self) -> Int { @leads.bytes() + @mailboxes.bytes() }

@@ -1,6 +1,7 @@
 // The background task that turns leads into notices. It works in rounds, with one batch for each
 // clerk, so that one clerk's large backlog doesn't hold up another's notice. While memory is
 // short, the rounds take turns with freeing it.
+import error
 import random
 import tasks
 import server/rules
@@ -9,37 +10,48 @@ import ./cases { Clerk }
 import ./folding
 import ./memory { Allowance }
 
-const check_interval = 1s
+const memory_check_interval = 1s
 const pause_after_failure = 2s
 
-pub fn run() { dispatch(run_batch) }
+// The clerks whose batches have failed, and when they'll all be tried again.
+data Rest { clerks: Set<Clerk> = Set(), end: MonotonicTime }
+
+pub fn run() { dispatch(try_to_make_notices) }
 
 // `try_batch` returns whether the clerk's next batch was saved. One that wasn't leaves its leads
-// where they were, and that clerk rests until the next check of memory, while the others go on.
+// where they were, and that clerk rests, while the others go on.
 fn dispatch(try_batch: concurrent fn(Clerk, Allowance) -> Bool) {
-  var resting = Set<Clerk>(), next_check = Clock.monotonic() + check_interval
+  var rest: Rest? = none, next_memory_check = Clock.monotonic() + memory_check_interval
   var pass: folding.Pass? = none, rng = random.new(0)
   while not tasks.is_canceled() {
-    if Clock.monotonic() >= next_check {
+    if Clock.monotonic() >= time_to_check(next_memory_check, rest) {
       if pass is none {
-        pass = memory.shortage(not resting.is_empty()).map(folding.Pass.new)
+        pass = memory.shortage(is_anyone_stuck: rest is not none).map(folding.Pass.new)
       }
 
-      resting.clear()
-      next_check = Clock.monotonic() + check_interval
+      rest = none
+      next_memory_check = Clock.monotonic() + memory_check_interval
     }
 
-    var clerks =
-      wait_for_work(resting, if pass is none { next_check - Clock.monotonic() } else { 0s })
+    time_left = time_to_check(next_memory_check, rest) - Clock.monotonic()
+    var clerks = wait_for_work(rest, if pass is none { time_left } else { 0s })
     rng.shuffle(edit clerks)  // If there's room for just a few batches, everyone gets a chance.
-    failed = run_round(clerks, try_batch)
-    if resting.is_empty() and not failed.is_empty() {
-      next_check = Clock.monotonic() + pause_after_failure
-    }
-
-    resting.extend(failed)
+    for clerk in run_round(clerks, try_batch) { send_to_rest(edit rest, clerk) }
     pass = pass?.advance(max(clerks.size, 1))
   }
+}
+
+// A rest puts off the check of memory until it ends. A shortage that has stopped a batch sets work
+// back, so it has to outlast the rest to count.
+fn time_to_check(next_memory_check: MonotonicTime, rest: Rest?) -> MonotonicTime {
+  rest?.end else next_memory_check
+}
+
+// The clerk joins the rest that's going on, or begins one.
+fn send_to_rest(edit rest: Rest?, clerk: Clerk) {
+  var joined = rest.take() else Rest { end: Clock.monotonic() + pause_after_failure }
+  joined.clerks.add(clerk)
+  rest = joined
 }
 
 // Returns the clerks whose batches weren't saved.
@@ -53,22 +65,23 @@ fn run_round(clerks: [Clerk], try_batch: concurrent fn(Clerk, Allowance) -> Bool
   outcomes.filter_map(clerk => clerk)
 }
 
-fn wait_for_work(resting: Set<Clerk>, timeout: Duration) -> List<Clerk> {
-  news = database.watch(state => not clerks_to_serve(state, resting).is_empty()) catch _ {
+fn wait_for_work(rest: Rest?, timeout: Duration) -> List<Clerk> {
+  news = database.watch(state => not clerks_to_serve(state, rest).is_empty()) catch _ {
     _ = tasks.sleep(pause_after_failure)
     return []
   }
 
   _ = news.key.wait_until(timeout, () => news.is_due())
-  clerks_to_serve(database.state(), resting)
+  clerks_to_serve(database.state(), rest)
 }
 
-fn clerks_to_serve(state: Broker, resting: Set<Clerk>) -> List<Clerk> {
-  state.clerks_with_work().filter(clerk => not resting.has(clerk))
+fn clerks_to_serve(state: Broker, rest: Rest?) -> List<Clerk> {
+  state.clerks_with_work().filter(clerk => rest?.clerks.has(clerk) != true)
 }
 
-fn run_batch(clerk: Clerk, allowance: Allowance) -> Bool {
-  save_guarded_batch(clerk, allowance) catch e {
+// Returns false, and logs why, if the batch wasn't saved.
+fn try_to_make_notices(clerk: Clerk, allowance: Allowance) -> Bool {
+  isolate_unless_too_large(() => save_batch(clerk, allowance)) catch e {
     if not tasks.is_canceled() { Log.line("can't make notices for {clerk}: {e}") }
     return false
   }
@@ -76,16 +89,17 @@ fn run_batch(clerk: Clerk, allowance: Allowance) -> Bool {
   true
 }
 
-// It's isolated so that a panic over one clerk's lead doesn't end the server. But once memory is
-// about 70% full, isolated work gets too little to walk through a large family. The quota on links
-// keeps that to a few MB, so a batch that was stopped for memory is run again with no such limit.
-fn save_guarded_batch(clerk: Clerk, allowance: Allowance) {
+// Isolation keeps a panic over one clerk's lead from ending the server. But once memory is about
+// 70% full, isolated work gets too little to walk through a large family. The quota on links keeps
+// that to a few MB, so work that was stopped for memory is run again with no such limit. A panic in
+// that second run does end the server.
+fn isolate_unless_too_large(work: concurrent fn() fails error.Error) {
   tasks.isolated(() => {
     memory.wait_until_repaid()
-    save_batch(clerk, allowance)
+    work()
   }) catch tasks.StopReport(report) {
     if report.reason is not :memory { fail report }
-    memory.borrow(() => save_batch(clerk, allowance))
+    memory.borrow(work)
   }
 }
 

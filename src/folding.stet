@@ -31,7 +31,9 @@ pub fn Pass.advance(take self, batch_count: Int) -> Pass? {
   self
 }
 
-// It's isolated so that running out of memory doesn't end the server.
+// It's isolated so that running out of memory doesn't end the server. It needn't call
+// `memory.wait_until_repaid`, since only the dispatcher's batches borrow, and it folds between
+// them.
 fn fold_batch(shortage: Shortage, last: LeadKey?, limit: Int) -> LeadKey? {
   tasks.isolated(() => {
     database.change(rules.no_caller(), (state, tx) => {

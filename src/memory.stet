@@ -10,6 +10,10 @@ const unlimited = Int.max_value()
 
 const percent_for_backlogs = 70
 
+// Careful: the 75% and 77% below are the store's own thresholds, which the code can't ask it for.
+// Check both whenever the toolchain is upgraded. If they're out of date, notices may stop while
+// citations are still accepted, which test/crowded_family.stet and test/large_family.stet look for.
+//
 // The store refuses new facts from here on, and takes just the smallest changes into its reserve.
 const percent_for_facts = 75
 
@@ -59,8 +63,8 @@ pub shared port Borrowing = semaphore.Semaphore
 // Runs work that isn't isolated, and holds much memory for a moment.
 pub fn borrow<E>(work: fn() fails E) { semaphore.with_permit(Borrowing, work) }
 
-// Call this just before a change. The store looks at the memory as a change arrives, and would take
-// what's borrowed for data.
+// Call this just before any change that could come during a round of the dispatcher's. The store
+// looks at the memory as a change arrives, and would take what's borrowed for data.
 pub fn wait_until_repaid() {
   // The change fails too.
   semaphore.with_permit(Borrowing, () => {}) catch tasks.CancelReason(_) {}
