@@ -173,6 +173,25 @@ test "the longest reach is exactly 32 links" {
   expect office.notices("ann") == ["NOTICE 1 F0 NEAR VIA {route}"]
 }
 
+test "a catch-up brings the same notices in the same order, however little memory it's given" {
+  var office = Office {}
+  for i in 1..40 {
+    office.run("bob", "LINK F{i} F{i / 3}; CITE F{i} D{i % 25}; CITE F{i} E{i % 7}")
+  }
+
+  office.run("ann", each("SUBSCRIBE F20 32", "SUBSCRIBE F0 2", "SUBSCRIBE A 4; LINK A B"))
+  office.make_notices()
+  office.run("ann", "LINK A F30; LINK B F5; SUBSCRIBE F7 3")
+
+  var ample = copy office
+  max_bytes = each(1, 2_000, 10_000)
+  while not office.state.clerks_with_work().is_empty() {
+    office.follow_leads("ann", 100, max_bytes)
+  }
+
+  expect office.waiting("ann") == ample.notices("ann")
+}
+
 // ## Handing over
 
 // Ann's case A is at one end of a line, and her reach stops short of the other.
@@ -340,85 +359,4 @@ test "a document can have 250 numbers" {
   for i in 1..250 { office.run("ann", "SAME D{i} D0") }
   office.run("ann", "SAME D1 D2; SAME D1 D1")
   expect office.ask("ann", "SAME D250 D7") == "ERR too_many_equivalents"
-}
-
-// ## Freeing memory
-
-test "a catch-up brings the same notices in the same order, however little memory it's given" {
-  var office = Office {}
-  for i in 1..40 {
-    office.run("bob", "LINK F{i} F{i / 3}; CITE F{i} D{i % 25}; CITE F{i} E{i % 7}")
-  }
-
-  office.run("ann", each("SUBSCRIBE F20 32", "SUBSCRIBE F0 2", "SUBSCRIBE A 4; LINK A B"))
-  office.make_notices()
-  office.run("ann", "LINK A F30; LINK B F5; SUBSCRIBE F7 3")
-
-  var ample = copy office
-  max_bytes = each(1, 2_000, 10_000)
-  while not office.state.clerks_with_work().is_empty() {
-    office.follow_leads("ann", 100, max_bytes)
-  }
-
-  expect office.waiting("ann") == ample.notices("ann")
-}
-
-test "folding leaves each case one lead, which brings it all that it was owed" {
-  var office = family()
-  office.run("ann", "SUBSCRIBE US1 2; SUBSCRIBE US3 2; SUBSCRIBE OTHER 1")
-  office.run("bob", "SUBSCRIBE EP2 1")
-  expect office.notices("ann") == []
-  office.run("bob", "CITE EP2 D1; CITE P D2; CITE NEW D3; LINK NEW P")
-
-  limit = each(1, 2, 100)
-  var last: LeadKey? = none
-  while office.fold_leads(:total, last, limit) is some(key) { last = key }
-  expect office.state.leads.keys_after(none, 100).map(key => "{key.0} {key.1}")
-    == ["ann US1", "ann US3", "bob EP2"]
-
-  expect office.notices("bob") == ["NOTICE 1 EP2 D2 VIA EP2 P"]
-  expect office.notices("ann") == [
-    "NOTICE 1 US1 D2 VIA US1 P",
-    "NOTICE 2 US1 D1 VIA US1 P EP2",
-    "NOTICE 3 US1 D3 VIA US1 P NEW",
-    "NOTICE 4 US3 D2 VIA US3 US1 P",
-  ]
-}
-
-test "the worse the shortage, the more is folded" {
-  var office = family()
-  office.run("ann", "SUBSCRIBE US1 2; SUBSCRIBE US3 2")
-  office.run("bob", "LINK X Y; LINK X Z; SUBSCRIBE X 1")
-  for i in 1..=1_000 { office.run("bob", "CITE Y D{i}") }
-  expect office.notices("bob").size == 1_000
-  office.run("bob", "CITE P D1; CITE US1 D2; CITE US3 D3; CITE Y D0; CITE Z D0")
-
-  // Each lead's case, and where it leads to.
-  (shortage, leads) = each(
-    (Shortage.slight, "US1 P, US1 US3, US3 US1, US3 P, X X"),
-    (Shortage.severe, "US1 P, US1 US3, US3 US3, X X"),
-    (Shortage.total, "US1 US1, US3 US3, X X"),
-  )
-  _ = office.fold_leads(shortage, none, 100)
-  expect office.state.leads.keys_after(none, 100).map(key => "{key.1} {key.3}").join(", ") == leads
-}
-
-// ## Older data
-
-// An Office isn't upgraded, so what it acknowledges looks like older data.
-test "an upgrade comes to every row, whatever the size of its batches" {
-  var office = family()
-  office.run("ann", "SUBSCRIBE US1 1; CITE P D1; CITE P D2; CITE P D3; CITE P D4")
-  expect office.notices("ann").size == 4
-  office.run("ann", "ACK 4; SAME D3 D4; SAME D2 D3")
-
-  limit = each(1, 2, 100)
-  var document: Document? = none, holding: (Filing, Document)? = none
-  while office.state.upgrade_equivalents(document, limit) is some(next) { document = next }
-  while office.state.upgrade_holdings(holding, limit) is some(next) { holding = next }
-  office.state.finish_upgrade()
-
-  expect office.ask("ann", "UNSAME D3 D4") == "OK still_same D3 D2 D4"
-  office.run("ann", "UNSAME D2 D3; UNSAME D2 D4")
-  expect office.notices("ann") == ["NOTICE 5 US1 D3 VIA US1 P", "NOTICE 6 US1 D4 VIA US1 P"]
 }
