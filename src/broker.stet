@@ -232,7 +232,7 @@ pub fn Broker.subscribe(edit self, clerk: Clerk, case: Filing, reach: Reach) {
     if notice.chain.length() > reach { fail Refusal.unacknowledged }
   }
 
-  @leads.add(@links, clerk, Lead { chain: Chain.at(case), task: :explore })
+  @leads.add(@links, clerk, Lead.starting_over(case))
   proof if (old self).is_valid() and (old self).misses_nothing() {
     subscription_misses_nothing(old self, self, clerk, case, reach)
   }
@@ -267,7 +267,7 @@ pub fn Broker.hand(edit self, clerk: Clerk, case: Filing, colleague: Clerk) -> O
   if current.clerk == colleague { return :unchanged }
   @cases.set_status(clerk, case, :subscribed(Subscription { ..current, clerk: colleague }))
   @withdraw(@mailboxes.for_case(case).map(row => row.0))
-  @leads.add(@links, colleague, Lead { chain: Chain.at(case), task: :explore })
+  @leads.add(@links, colleague, Lead.starting_over(case))
   proof if (old self).is_valid() and (old self).misses_nothing() {
     subscription_misses_nothing(old self, self, colleague, case, current.reach)
   }

@@ -144,7 +144,7 @@ test "a clerk who keeps sending the same subscription still hears about their ot
   office.run("bob", "CITE WO2 NEW")
   for _ in 0..20 {
     office.run("ann", "SUBSCRIBE US1 1")
-    office.follow_leads("ann", 5)
+    office.follow_leads("ann", max_steps: 5)
   }
 
   expect office.waiting("ann") == ["NOTICE 1 WO1 NEW VIA WO1 WO2"]
@@ -185,9 +185,7 @@ test "a catch-up brings the same notices in the same order, however little memor
 
   var ample = copy office
   max_bytes = each(1, 2_000, 10_000)
-  while not office.state.clerks_with_work().is_empty() {
-    office.follow_leads("ann", 100, max_bytes)
-  }
+  while not office.state.clerks_with_work().is_empty() { office.follow_leads("ann", max_bytes) }
 
   expect office.waiting("ann") == ample.notices("ann")
 }

@@ -266,9 +266,9 @@ fn Model.take_step(edit self, edit office: Office, step: Step) {
       expect reply == if were_sent { "OK" } else { "ERR not_sent" }
       if were_sent { @acknowledged.extend(first) }
     }
-    :follow_leads(clerk, max_steps) => office.follow_leads(clerk_names[clerk], max_steps)
+    :follow_leads(clerk, max_steps) => office.follow_leads(clerk_names[clerk], max_steps: max_steps)
     :follow_with_little_memory(clerk, rows) =>
-      office.follow_leads(clerk_names[clerk], 100, max_bytes: (rows - 1) * 800 + 1)
+      office.follow_leads(clerk_names[clerk], max_bytes: (rows - 1) * 800 + 1)
     :fold_leads(limit) => @last_folded = office.fold_leads(:total, @last_folded, limit)
     :settle => {
       _ = office.notices("ann")

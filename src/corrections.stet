@@ -102,7 +102,7 @@ fn Broker.start_over_around(
     clerk = @cases.clerk_within(case, visit.length) else continue
     keys = @mailboxes.using_link(case, first, second)
     if keys.is_empty() and not @leads.has_any_from(clerk, case) { continue }
-    @leads.add(@links, clerk, Lead { chain: Chain.at(case), task: :explore })
+    @leads.add(@links, clerk, Lead.starting_over(case))
     broken.append(keys)
   }
 

@@ -114,7 +114,7 @@ test "a notice stays as it is when another filing's citation of its document is 
 test "a backlog skips a citation that was taken back, and keeps the others in order" {
   var office = subscribed_office()
   office.run("bob", "CITE B D1; CITE B D2; CITE B D3; CITE B D4")
-  office.follow_leads("ann", 1)
+  office.follow_leads("ann", max_steps: 1)
   office.run("bob", "UNCITE B D2")
   expect office.notices("ann")
     == ["NOTICE 1 A D1 VIA A B", "NOTICE 2 A D3 VIA A B", "NOTICE 3 A D4 VIA A B"]
@@ -132,7 +132,7 @@ test "a citation that's taken back and made again counts as its filing's latest"
 test "a backlog misses no citation that takes the place of those that were taken back" {
   var office = subscribed_office()
   office.run("bob", "CITE B D1; CITE B D2; CITE B D3; CITE B D4")
-  office.follow_leads("ann", 3)
+  office.follow_leads("ann", max_steps: 3)
   office.run("ann", "UNCITE B D2; UNCITE B D3; UNCITE B D4; CITE B D5")
   expect office.notices("ann") == ["NOTICE 1 A D1 VIA A B", "NOTICE 4 A D5 VIA A B"]
 }

@@ -159,7 +159,7 @@ proof fn subscription_misses_nothing(
   }
 
   require after.cases.sets_only(before.cases, case, :subscribed(Subscription { clerk, reach }))
-  require after.leads.has(after.links, (clerk, case, 0, case), :explore)
+  require after.leads.starts_over(after.links, clerk, case)
   claim after.misses_nothing()
 
   // Every shortest chain begins at the case itself, so this one lead covers all that it's owed.
@@ -401,11 +401,10 @@ proof fn following_misses_nothing(before: Broker, others: Leads, after: Broker, 
 
 // ## A link that's taken back
 
-// Whether the case's clerk has a lead that explores from the case itself, and so covers all of its
-// debts.
+// Whether the case's clerk has the lead that starts it over, and so covers all of its debts.
 spec fn Broker.starts_over(self, case: Filing) -> Bool {
   if @cases.subscription(case) is some(subscription) {
-    @leads.has(@links, (subscription.clerk, case, 0, case), :explore)
+    @leads.starts_over(@links, subscription.clerk, case)
   }
 }
 

@@ -18,6 +18,10 @@ pub type Task =
 // The chain starts at the case that may be told something.
 pub data Lead { chain: Chain, task: Task }
 
+// The lead that starts a case's catch-up over. It explores from the case itself, so it comes to all
+// that any other lead of that case could.
+pub fn Lead.starting_over(case: Filing) -> Lead { Lead { chain: Chain.at(case), task: :explore } }
+
 pub fn Task.includes(self, other: Task) -> Bool {
   match (self, other) {
     (:sweep, _) | (:explore, :explore | :read(_)) => true
@@ -61,6 +65,11 @@ pub spec fn Leads.has_any_for(self, clerk: Clerk) -> Bool {
 // Whether the lead under this key would do all of the task.
 pub spec fn Leads.has(self, links: Links, key: LeadKey, task: Task) -> Bool {
   @task(links, key) is some(waiting) and waiting.includes(task)
+}
+
+// Whether the clerk has a lead that explores from the case itself.
+pub spec fn Leads.starts_over(self, links: Links, clerk: Clerk, case: Filing) -> Bool {
+  @has(links, (clerk, case, 0, case), :explore)
 }
 
 // Whether no work of `before` has been lost or misfiled.
@@ -173,11 +182,11 @@ pub fn Leads.keys_after(self, last: LeadKey?, limit: Int) -> List<LeadKey> {
   @waiting.all().after(key).limit(limit).keys()
 }
 
-// Replaces the lead by one that explores from its case, which comes to all that any other could.
+// Removes the lead, and starts its case over.
 pub fn Leads.fold(edit self, key: LeadKey) {
   claim if (old self).are_filed() { @are_filed() }
   claim every links: Links {
-    if (old self).are_filed() { @has(links, (key.0, key.1, 0, key.1), :explore) }
+    if (old self).are_filed() { @starts_over(links, key.0, key.1) }
   }
 
   claim every other: LeadKey {
@@ -188,7 +197,7 @@ pub fn Leads.fold(edit self, key: LeadKey) {
   from_case: LeadKey = (clerk, case, 0, case)
   if key != from_case { @waiting.remove(key) }
   if @waiting.get(from_case)?.task is not some(:explore) {
-    @waiting.put(from_case, Lead { chain: Chain.at(case), task: :explore })
+    @waiting.put(from_case, Lead.starting_over(case))
   }
 }
 

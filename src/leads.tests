@@ -10,7 +10,7 @@ test "every clerk who has a lead is found, once" (added: List<(NameId, CaseId)>)
   var leads = Leads()
   for (name, case) in added {
     filing = numbers.parse_filing("F{case}") else panic("a bad number in a test")
-    leads.add(Links(), names[name], Lead { chain: Chain.at(filing), task: :explore })
+    leads.add(Links(), names[name], Lead.starting_over(filing))
   }
 
   expected = Set.of(added.map(((name, _)) => names[name])).keys()

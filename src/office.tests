@@ -41,7 +41,12 @@ pub fn Office.run(edit self, clerk: Str, lines: Str) {
   for line in lines.split(';') { expect @ask(clerk, line) == "OK" }
 }
 
-pub fn Office.follow_leads(edit self, clerk: Str, max_steps: Int, max_bytes: Int = ample_bytes) {
+pub fn Office.follow_leads(
+  edit self,
+  clerk: Str,
+  max_bytes: Int = ample_bytes,
+  max_steps: Int = 100,
+) {
   var draft = copy @state
   draft.follow_leads(clerk, max_bytes, max_steps)
   @save(draft)
@@ -62,7 +67,7 @@ pub fn Office.mark_sent(edit self, clerk: Str, number: Int) {
 
 // Follows leads until there's nothing to do.
 pub fn Office.make_notices(edit self) {
-  while @state.clerks_with_work() is [next, ..] { @follow_leads(next, 100) }
+  while @state.clerks_with_work() is [next, ..] { @follow_leads(next) }
 }
 
 // Makes the notices, and sends the clerk their unacknowledged ones.
