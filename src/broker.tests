@@ -22,6 +22,19 @@ test "a closed case stays closed until it's reopened" {
   office.run("bob", "REOPEN US1; SUBSCRIBE US1 1")
 }
 
+test "a request with too few arguments or too many is refused" {
+  var office = Office {}
+  (verbs, wrong_counts) = each(
+    ("UNSUBSCRIBE CLOSE ACK REOPEN STATUS", [0, 2, 3]),
+    ("LINK CITE SAME SUBSCRIBE HAND UNLINK UNCITE UNSAME", [0, 1, 3]),
+  )
+  for verb in verbs.words() {
+    for count in wrong_counts {
+      expect office.ask("ann", verb + " 1".repeat(count)) == "ERR bad_arguments"
+    }
+  }
+}
+
 test "a reach is from 1 to 32" {
   var office = Office {}
   reach = each("", "0", "33", "-1", "two", "99999999999999999999")

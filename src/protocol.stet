@@ -55,25 +55,36 @@ pub fn parse_login(line: [u8]) -> Login {
 }
 
 pub fn parse(line: [u8]) -> Request {
-  match split(line) {
-    ("LINK", [first, second]) => :command(:link(filing(first), filing(second)))
-    ("CITE", [case, cited]) => :command(:cite(filing(case), document(cited)))
-    ("SAME", [first, second]) => :command(:same(document(first), document(second)))
-    ("SUBSCRIBE", [case, links]) => :command(:subscribe(filing(case), reach(links)))
-    ("UNSUBSCRIBE", [case]) => :command(:unsubscribe(filing(case)))
-    ("HAND", [case, colleague]) => :command(:hand(filing(case), colleague))
-    ("CLOSE", [case]) => :command(:close(filing(case)))
-    ("ACK", [number]) => :command(:acknowledge(whole_number(number)))
-    ("UNLINK", [first, second]) => :command(:correct(:unlink(filing(first), filing(second))))
-    ("UNCITE", [case, cited]) => :command(:correct(:uncite(filing(case), document(cited))))
-    ("UNSAME", [first, second]) => :command(:correct(:unsame(document(first), document(second))))
-    ("REOPEN", [case]) => :command(:correct(:reopen(filing(case))))
-    ("STATUS", [case]) => :query(:status(filing(case)))
-    ("LINK" | "CITE" | "SAME" | "SUBSCRIBE" | "UNSUBSCRIBE" | "CLOSE" | "ACK" | "STATUS", _) =>
-      fail Refusal.bad_arguments
-    ("HAND" | "UNLINK" | "UNCITE" | "UNSAME" | "REOPEN", _) => fail Refusal.bad_arguments
+  (verb, words) = split(line)
+  match verb {
+    "LINK" => :command(:link(filing(first(words)), filing(second(words))))
+    "CITE" => :command(:cite(filing(first(words)), document(second(words))))
+    "SAME" => :command(:same(document(first(words)), document(second(words))))
+    "SUBSCRIBE" => :command(:subscribe(filing(first(words)), reach(second(words))))
+    "UNSUBSCRIBE" => :command(:unsubscribe(filing(only(words))))
+    "HAND" => :command(:hand(filing(first(words)), second(words)))
+    "CLOSE" => :command(:close(filing(only(words))))
+    "ACK" => :command(:acknowledge(whole_number(only(words))))
+    "UNLINK" => :command(:correct(:unlink(filing(first(words)), filing(second(words)))))
+    "UNCITE" => :command(:correct(:uncite(filing(first(words)), document(second(words)))))
+    "UNSAME" => :command(:correct(:unsame(document(first(words)), document(second(words)))))
+    "REOPEN" => :command(:correct(:reopen(filing(only(words)))))
+    "STATUS" => :query(:status(filing(only(words))))
     else => fail Refusal.unknown_command
   }
+}
+
+// These give the only argument, or one of two, and refuse a line that has too few or too many.
+fn only(words: [Str]) -> Str {
+  if words.size == 1 { words[0] } else { fail Refusal.bad_arguments }
+}
+
+fn first(words: [Str]) -> Str {
+  if words.size == 2 { words[0] } else { fail Refusal.bad_arguments }
+}
+
+fn second(words: [Str]) -> Str {
+  if words.size == 2 { words[1] } else { fail Refusal.bad_arguments }
 }
 
 fn filing(word: Str) -> Filing { numbers.parse_filing(word) else fail Refusal.bad_arguments }
