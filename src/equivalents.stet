@@ -277,12 +277,7 @@ pub fn Equivalents.declare_groups(edit self, last: Document?, limit: Int) -> Doc
   claim if (old self).is_valid() { @is_valid() and @builds_on(old self) }
   claim identical(@members, old @members)
 
-  documents = if last is some(done) {
-    @members.all().after(done).limit(limit).keys()
-  } else {
-    @members.all().limit(limit).keys()
-  }
-
+  documents = @members.all().after(last).limit(limit).keys()
   for document in documents {
     invariant if (old self).is_valid() { @is_valid() and @builds_on(old self) }
 

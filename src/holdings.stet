@@ -293,8 +293,7 @@ pub fn Holdings.keys_after(
   last: (Filing, Document)?,
   limit: Int,
 ) -> List<(Filing, Document)> {
-  key = last else return @held.all().limit(limit).keys()
-  @held.all().after(key).limit(limit).keys()
+  @held.all().after(last).limit(limit).keys()
 }
 
 // There a position was how many documents the case had before, and none was ever removed.

@@ -178,8 +178,7 @@ pub fn Leads.take_first(edit self, clerk: Clerk) -> Lead? {
 
 // The first keys after this one, or the first of all.
 pub fn Leads.keys_after(self, last: LeadKey?, limit: Int) -> List<LeadKey> {
-  key = last else return @waiting.all().limit(limit).keys()
-  @waiting.all().after(key).limit(limit).keys()
+  @waiting.all().after(last).limit(limit).keys()
 }
 
 // Removes the lead, and starts its case over.
