@@ -16,7 +16,7 @@ import ./equivalents { Equivalents }
 import ./holdings { Holdings }
 import ./leads { Lead, LeadKey, Leads, Task, key_of }
 import ./links { Links, Walk }
-import ./mailboxes { Mailboxes, Notice, NoticeKey, max_unacknowledged }
+import ./mailboxes { Mailboxes, Notice, NoticeKey }
 import ./memory { Shortage }
 import ./numbers { Document, Filing }
 import ./protocol { Command, Correction, Outcome }

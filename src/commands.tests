@@ -389,7 +389,7 @@ test "however often memory is freed, every notice that's owed comes" {
   model.expect_nothing_missed()
 }
 
-// Those have few equivalences, which seldom form a cycle.
+// `likely_step` declares few equivalences, which seldom form a cycle, so this adds many more.
 test "tangled equivalences keep the rules" {
   set_time_limit(120s)
   var rng = random.new(each(0..200)), steps = List<Step>()

@@ -143,7 +143,7 @@ pub spec fn Holdings.builds_on(self, before: Holdings) -> Bool {
   }
 }
 
-// Each filing's citations are all listed, from 0 on.
+// Each citation that stands is in its filing's list, which may have gaps but no negative index.
 pub spec fn Holdings.lists_every_citation(self) -> Bool {
   (every filing: Filing, index: Int {
     if @citation(filing, index) is not none { index >= 0 and @listed_count(filing) > 0 }

@@ -6,7 +6,7 @@ import ./numbers { Document, Filing }
 import ./refusal { Refusal }
 
 // A clerk's further notices wait, as leads, until they acknowledge some of these.
-pub const max_unacknowledged = 1_000
+const max_unacknowledged = 1_000
 
 // The chain runs from the case that's being told to the filing where the document was cited.
 pub data Notice { document: Document, chain: Chain }
@@ -107,7 +107,11 @@ pub spec fn Mailboxes.has_unsent(self, clerk: Clerk, number: Int) -> Bool {
   }
 }
 
-pub spec fn Mailboxes.count(self, clerk: Clerk) -> Int { @notices.count_in(:under(clerk)) }
+// The size is README.md's, and is written out so that a slip in the code's constant can't change
+// it.
+pub spec fn Mailboxes.is_full(self, clerk: Clerk) -> Bool {
+  @notices.count_in(:under(clerk)) >= 1_000
+}
 
 pub spec fn Mailboxes.bytes(self) -> Int { @notices.sum(notice => notice.chain.bytes()) }
 

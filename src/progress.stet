@@ -18,7 +18,7 @@ spec fn Broker.has_less_work(self, before: Leads, lead: Lead?) -> Bool {
 // Whether each clerk whose mailbox has room has just the leads that they had.
 spec fn Broker.spares_work_in_progress(self, before: Broker) -> Bool {
   every key: LeadKey {
-    if before.mailboxes.count(key.0) < 1_000 { @leads.lead(key) == before.leads.lead(key) }
+    if not before.mailboxes.is_full(key.0) { @leads.lead(key) == before.leads.lead(key) }
   }
 }
 

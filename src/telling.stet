@@ -13,7 +13,7 @@ fn Budget.has_more(self) -> Bool { @steps > 0 and @bytes > 0 }
 // The clerks for whom `follow_leads` has something to do.
 pub fn Broker.clerks_with_work(self) -> List<Clerk> {
   claim every clerk: Clerk {
-    result.has(clerk) == (@leads.clerks().has(clerk) and @mailboxes.count(clerk) < 1_000)
+    result.has(clerk) == (@leads.clerks().has(clerk) and not @mailboxes.is_full(clerk))
   }
 
   @leads.clerks().filter(clerk => @mailboxes.has_room(clerk))
@@ -36,7 +36,7 @@ pub fn Broker.follow_leads(
   claim if max_steps > 0
       and max_bytes > 0
       and (old @leads).has_any_for(clerk)
-      and (old @mailboxes).count(clerk) < 1_000 {
+      and not (old @mailboxes).is_full(clerk) {
     @has_less_work(old @leads, none)
   }
 
@@ -64,7 +64,7 @@ fn Broker.follow_first_lead(edit self, clerk: Clerk, edit budget: Budget) -> Boo
   claim @keeps_covering(old self)
   claim @has_paid(old self, old budget, budget)
   claim if result {
-    if (old @mailboxes).count(clerk) < max_unacknowledged { @has_less_work(old @leads, none) }
+    if not (old @mailboxes).is_full(clerk) { @has_less_work(old @leads, none) }
   } else {
     identical(self, old self) and not @leads.has_any_for(clerk)
   }
@@ -82,7 +82,7 @@ fn Broker.follow_first_lead(edit self, clerk: Clerk, edit budget: Budget) -> Boo
 fn Broker.follow(edit self, clerk: Clerk, lead: Lead, edit budget: Budget) {
   require budget.has_more()
   claim @has_paid(old self, old budget, budget)
-  claim if (old @mailboxes).count(clerk) < max_unacknowledged { @has_less_work(old @leads, lead) }
+  claim if not (old @mailboxes).is_full(clerk) { @has_less_work(old @leads, lead) }
   claim @only_delivers(old self)
   claim if (old self).is_valid() and lead.task.is_valid() {
     @is_valid()
@@ -188,7 +188,7 @@ fn Broker.read_citations(edit self, clerk: Clerk, chain: Chain, first: Int, edit
   require budget.has_more(), chain.length() <= max_reach
   spec is_sound = (old self).is_valid() and (old self).is_in_reach(clerk, chain) and first >= 0
   claim @has_paid(old self, old budget, budget)
-  claim if (old @mailboxes).count(clerk) < max_unacknowledged {
+  claim if not (old @mailboxes).is_full(clerk) {
     @has_less_work(old @leads, Lead { chain, task: :read(first) })
   }
 
