@@ -18,6 +18,9 @@ pub fn Chain.start(self) -> Filing { @filings[0] }
 
 pub fn Chain.end(self) -> Filing { @filings[@filings.size - 1] }
 
+// The filings before its end.
+pub fn Chain.approach(self) -> [Filing] { @filings[..@length()] }
+
 // The number of links.
 pub fn Chain.length(self) -> Size { @filings.size - 1 }
 

@@ -1,5 +1,5 @@
 // The links between filings, which join them into families.
-part distances, nearest
+part distances, nearest, spreading
 
 import server/store
 import ./chain { Chain, Reach, max_reach }
@@ -183,20 +183,14 @@ spec fn Links.is_counting(
     }
 }
 
-// How a walk came to a filing: by a chain of `length` links, whose last is from `previous`.
-pub data Visit { previous: Filing, length: Int }
-
 // The filings that a walk found, nearest first. Most of their chains are never needed, so each is
 // built only when it's asked for.
 pub type Walk { pub readonly start: Chain, pub readonly visits: Map<Filing, Visit> }
   claim is_tree(@start, @visits)
 
-// Each visit leads back to the end of `start`, one link at a time.
+// It's a forest whose only source is the end of `start`.
 spec fn is_tree(start: Chain, visits: Map<Filing, Visit>) -> Bool {
-  visits.get(start.end())?.length == start.length() and every filing, visit in visits {
-    filing == start.end()
-      or (visit.length > start.length() and visits.get(visit.previous)?.length == visit.length - 1)
-  }
+  is_forest(visits, start.length()) and has_sources(visits, start.length(), [start.end()])
 }
 
 pub spec fn Walk.follows(self, links: Links) -> Bool {
@@ -205,26 +199,8 @@ pub spec fn Walk.follows(self, links: Links) -> Bool {
   }
 }
 
-// Whether each neighbor of the filing was visited by a chain of at most `length` links, or is on
-// `start`.
-spec fn Links.is_expanded(
-  self,
-  start: Chain,
-  visits: Map<Filing, Visit>,
-  filing: Filing,
-  length: Int,
-) -> Bool {
-  every neighbor: Filing {
-    if @has(filing, neighbor) and not start.filings.has(neighbor) {
-      visits.get(neighbor) is some(visit) and visit.length <= length
-    }
-  }
-}
-
 spec fn Walk.is_complete(self, links: Links, reach: Int) -> Bool {
-  every filing, visit in @visits {
-    visit.length >= reach or links.is_expanded(@start, @visits, filing, visit.length + 1)
-  }
+  links.has_spread(@start.approach(), @visits, reach)
 }
 
 // Whether the walk came by a shortest chain to each filing in reach that has one through the end of
@@ -252,86 +228,7 @@ pub fn Links.walk(self, start: Chain, reach: Reach) -> Walk {
     complete_walk_finds_shortest(self, result, reach)
   }
 
-  var visits = Map<Filing, Visit>(), frontier: List<Filing> = [start.end()]
-  visits[start.end()] = Visit { previous: start.end(), length: start.length() }
-  for length in start.length()..reach {
-    invariant is_tree(start, visits)
-    invariant every each in frontier { visits.get(each)?.length == length }
-    invariant every each, visit in visits {
-      (each == start.end() or @has(visit.previous, each))
-        and visit.length <= length
-        and if visit.length == length {
-          frontier.has(each)
-        } else {
-          @is_expanded(start, visits, each, visit.length + 1)
-        }
-    }
-
-    frontier = @visit_neighbors(start.filings, frontier, length + 1, edit visits)
-  }
-
-  Walk { start, visits }
-}
-
-// Visits the frontier's neighbors that are new to the walk and aren't avoided, and returns them.
-fn Links.visit_neighbors(
-  self,
-  avoided: [Filing],
-  frontier: [Filing],
-  length: Int,
-  edit visits: Map<Filing, Visit>,
-) -> List<Filing> {
-  claim @only_adds(old visits, visits, frontier, length, result)
-  claim every filing in frontier { @has_seen_around(avoided, visits, filing) }
-
-  var found = List<Filing>()
-  for filing in frontier {
-    spec earlier = visits
-    neighbors = @neighbors(filing)
-    for index, neighbor in neighbors {
-      invariant @only_adds(old visits, visits, frontier, length, found)
-      invariant every each, _ in earlier { visits.has(each) }
-      invariant every done in neighbors[..index] { visits.has(done) or avoided.has(done) }
-
-      if visits.has(neighbor) or avoided.has(neighbor) { continue }
-      visits[neighbor] = Visit { previous: filing, length }
-      found.push(neighbor)
-    }
-  }
-
-  found
-}
-
-spec fn Links.has_seen_around(
-  self,
-  avoided: [Filing],
-  visits: Map<Filing, Visit>,
-  filing: Filing,
-) -> Bool {
-  every neighbor: Filing {
-    if @has(filing, neighbor) { visits.has(neighbor) or avoided.has(neighbor) }
-  }
-}
-
-spec fn Links.only_adds(
-  self,
-  before: Map<Filing, Visit>,
-  after: Map<Filing, Visit>,
-  frontier: [Filing],
-  length: Int,
-  added: [Filing],
-) -> Bool {
-  every filing: Filing {
-    if added.has(filing) {
-      not before.has(filing)
-        and after.get(filing) is some(visit)
-        and visit.length == length
-        and frontier.has(visit.previous)
-        and @has(visit.previous, filing)
-    } else {
-      after.get(filing) == before.get(filing)
-    }
-  }
+  Walk { start, visits: @spread(start.approach(), [start.end()], reach) }
 }
 
 pub fn Walk.chain_to(self, filing: Filing) -> Chain {
@@ -343,12 +240,8 @@ pub fn Walk.chain_to(self, filing: Filing) -> Chain {
   }
 
   claim terminates
-  decreases @visits[filing].length
 
-  if filing == @start.end() { return copy @start }
-
-  // allow(deep-input): A chain has at most `max_reach` links.
-  @chain_to(@visits[filing].previous).then(filing)
+  trace_back(@visits, @start.approach(), filing)
 }
 
 // A walk misses no relative: if any chain within the reach leads to it, the walk finds one as

@@ -1,17 +1,14 @@
 // A walk from many filings at once, which finds the nearest of them to each of their relatives. It
 // visits each family once, however many of them are in it.
+//
+// It shares its search with `Links.walk`, but not its type or its claims. All of a Walk's chains
+// begin with one chain, so they can be measured against the distances from that one's start. Here
+// each chain begins at its own source, and all that can be said is that no source is nearer.
 part of links
 
 // A source's own visit has a length of 0.
 pub type Nearest { pub readonly visits: Map<Filing, Visit> }
-  claim is_forest(@visits)
-
-spec fn is_forest(visits: Map<Filing, Visit>) -> Bool {
-  every _, visit in visits {
-    visit.length == 0
-      or (visit.length > 0 and visits.get(visit.previous)?.length == visit.length - 1)
-  }
-}
+  claim is_forest(@visits, 0)
 
 // Whether each visit leads back to one of the sources, by real links.
 pub spec fn Nearest.follows(self, links: Links, sources: [Filing]) -> Bool {
@@ -30,41 +27,7 @@ pub fn Links.find_nearest(self, sources: [Filing]) -> Nearest {
     spreading_arrives(self, result.visits, source, filing)
   }
 
-  var visits = Map<Filing, Visit>(), frontier = copy sources
-  for at, source in sources {
-    invariant every each, visit in visits { visit.length == 0 and sources.has(each) }
-    invariant every done in sources[..at] { visits.has(done) }
-
-    visits[source] = Visit { previous: source, length: 0 }
-  }
-
-  for length in 0..max_reach {
-    invariant is_forest(visits)
-    invariant every each in sources { visits.get(each)?.length == 0 }
-    invariant every each in frontier { visits.get(each)?.length == length }
-    invariant every each, visit in visits {
-      (if visit.length == 0 { sources.has(each) } else { @has(visit.previous, each) })
-        and visit.length <= length
-        and if visit.length == length {
-          frontier.has(each)
-        } else {
-          @has_spread(visits, each, visit.length + 1)
-        }
-    }
-
-    frontier = @visit_neighbors([], frontier, length + 1, edit visits)
-  }
-
-  Nearest { visits }
-}
-
-// Whether each neighbor of the filing was visited by a chain of at most `length` links.
-spec fn Links.has_spread(self, visits: Map<Filing, Visit>, filing: Filing, length: Int) -> Bool {
-  every neighbor: Filing {
-    if @has(filing, neighbor) {
-      visits.get(neighbor) is some(visit) and visit.length <= length
-    }
-  }
+  Nearest { visits: @spread([], sources, max_reach) }
 }
 
 proof fn spreading_arrives(
@@ -74,10 +37,7 @@ proof fn spreading_arrives(
   filing: Filing,
 ) {
   require visits.get(source)?.length == 0, links.distance(source, filing) <= max_reach
-  require every each, visit in visits {
-    visit.length >= max_reach or links.has_spread(visits, each, visit.length + 1)
-  }
-
+  require links.has_spread([], visits, max_reach)
   claim visits.get(filing) is some(visit) and visit.length <= links.distance(source, filing)
 
   decreases links.distance(source, filing)
@@ -104,10 +64,6 @@ pub fn Nearest.chain_to(self, filing: Filing) -> Chain {
   }
 
   claim terminates
-  decreases @visits[filing].length
 
-  if @visits[filing].length == 0 { return Chain.at(filing) }
-
-  // allow(deep-input): A chain has at most `max_reach` links.
-  @chain_to(@visits[filing].previous).then(filing)
+  trace_back(@visits, [], filing)
 }
