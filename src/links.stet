@@ -251,6 +251,7 @@ pub proof fn walk_misses_nobody(links: Links, chain: Chain, reach: Reach) {
   claim links.walk(Chain.at(chain.start()), reach).visits.get(chain.end()) is some(visit)
     and visit.length <= chain.length()
 
+  // The walk keeps up with the chain at each of its filings.
   spec visits = links.walk(Chain.at(chain.start()), reach).visits
   prove every i in 0..chain.filings.size {
     visits.get(chain.filings[i]) is some(visit) and visit.length <= i

@@ -32,7 +32,7 @@ pub fn Broker.upgrade_holdings(
     invariant @holdings.only_forgets(old @holdings) and @loses_nothing(old self)
     invariant if (old self).is_valid() { @is_valid() }
 
-    if @may_have_been_withdrawn(case, document) { @holdings.remove_told(case, document) }
+    @forget_if_in_doubt(case, document)
   }
 
   proof if (old self).is_valid() and (old self).misses_nothing() {
@@ -40,6 +40,14 @@ pub fn Broker.upgrade_holdings(
   }
 
   keys.last()
+}
+
+fn Broker.forget_if_in_doubt(edit self, case: Filing, document: Document) {
+  claim identical(self, Broker { ..old self, holdings: @holdings })
+  claim @holdings.only_forgets(old @holdings) and @loses_nothing(old self)
+  claim if (old self).is_valid() { @is_valid() }
+
+  if @may_have_been_withdrawn(case, document) { @holdings.remove_told(case, document) }
 }
 
 // That broker had only these reasons to withdraw a notice, and both lasted for good. So any other

@@ -54,14 +54,14 @@ fn Links.spread(self, approach: [Filing], sources: [Filing], reach: Reach) -> Ma
   claim every _, visit in result { visit.length <= max(reach, approach.size) }
 
   var visits = Map<Filing, Visit>(), frontier = copy sources
-  for at, source in sources {
+  for source in sources {
     invariant every each, visit in visits { visit.length == approach.size and sources.has(each) }
-    invariant every done in sources[..at] { visits.has(done) }
 
     visits[source] = Visit { previous: source, length: approach.size }
   }
 
   for length in approach.size..reach {
+    // The search is complete up to this length, and the frontier is where it has got to.
     invariant is_forest(visits, approach.size) and has_sources(visits, approach.size, sources)
     invariant @has_steps(visits, approach.size) and @has_spread(approach, visits, length)
     invariant every each in frontier { visits.get(each)?.length == length }

@@ -71,6 +71,9 @@ spec fn has_given_token(clerk: Clerk) -> Bool {
 }
 
 fn log_in(socket: net.Conn, line: [u8], tokens: config.Tokens, staff: [Clerk]) -> Clerk {
+  claim if succeeds { has_given_token(result) }
+  claim before commands.run(_, who, _, _) { has_given_token(who) }
+
   login = protocol.parse_login(line)
   clerk = match auth_throttle.verify_token_text(socket, login.token, tokens) {
     :valid(name) => name

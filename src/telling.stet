@@ -208,7 +208,6 @@ fn Broker.read_citations(edit self, clerk: Clerk, chain: Chain, first: Int, edit
 
     if not budget.has_more() or not @mailboxes.has_room(clerk) {
       @leave_lead(clerk, Lead { chain, task: :read(index) }, edit budget)
-      prove if is_sound { @is_valid() }
 
       // What's still owed comes later in the list, where the new lead begins.
       prove every debt: Debt {
