@@ -41,8 +41,8 @@ fn dispatch(try_batch: concurrent fn(Clerk, Allowance) -> Bool) {
   }
 }
 
-// A rest puts off the check of memory until it ends. A shortage that has stopped a batch sets work
-// back, so it has to outlast the rest to count.
+// A rest puts off the check of memory until it ends. Folding for a clerk who's stuck sets their
+// work back, so that's only done if memory is still full by then.
 fn time_to_check(next_memory_check: MonotonicTime, rest: Rest?) -> MonotonicTime {
   rest?.end else next_memory_check
 }
